@@ -1,0 +1,93 @@
+// One checkout lane: whether it has a cashier, and how many shoppers it can serve.
+import ./units { Seconds, one_shopper }
+
+// How long a lane that's closing takes to finish its own line.
+const closing_time = 5m
+
+// A lane's pace is a moving average over about this many sales.
+const sales_in_average = 20
+
+// The milliseconds that a sale takes.
+type Pace = Int where 1000 <= it <= 3_600_000
+
+// `staffed` holds the time from which the cashier is at the register, which may be still to come.
+pub type Duty = closed | staffed(from: Moment) | closing(until: Moment)
+pub type Status = closed | walking | open | closing
+
+// What the supervisor can do to a lane. `open` is for a cashier who is already at the register.
+pub type Order = call(walk: Seconds) | open | close
+
+pub data Lane { duty: Duty = :closed, pace: Pace }
+
+pub fn Lane.new(sale_time: Seconds) -> Lane { Lane { pace: sale_time * 1000 } }
+
+pub fn Lane.status(self, now: Moment) -> Status {
+  match @duty {
+    :closed => :closed
+    :staffed(from) => if now < from { :walking } else { :open }
+    :closing(until) => if now < until { :closing } else { :closed }
+  }
+}
+
+pub table allows(status: Status, order: Order) -> Bool {
+  :closed or :closing | :call(_) or :open => true
+  :walking or :open   | :close            => true
+  _                   | _                 => false
+}
+
+// Carries out the order, or does nothing if the lane's status doesn't allow it.
+pub fn Lane.obey(edit self, order: Order, now: Moment) {
+  claim @pace == old @pace
+  claim if order is :call(walk) and (old @duty) is not :staffed(_) {
+    @duty == :staffed(now + Duration.from_seconds(walk))
+  }
+
+  // No order makes a cashier who is on the way arrive any sooner.
+  claim if (old self).status(now) is :walking { @duty == old @duty or @duty is :closed }
+
+  status = @status(now)
+  if not allows(status, order) { return }
+  @duty = match order {
+    :call(walk) => :staffed(now + Duration.from_seconds(walk))
+    :open => :staffed(now)
+    :close => if status is :walking { :closed } else { :closing(now + closing_time) }
+  }
+}
+
+// Returns the lane as it would be after the order.
+pub fn Lane.after(self, order: Order, now: Moment) -> Lane {
+  var changed = self
+  changed.obey(order, now)
+  changed
+}
+
+pub fn Lane.time_sale(edit self, took: Seconds) {
+  claim @duty == old @duty
+
+  @pace = (@pace * (sales_in_average - 1) + took * 1000) / sales_in_average
+}
+
+// Thousandths of a shopper a minute, when it's open.
+fn Lane.full_speed(self) -> Size { 60_000 * one_shopper / @pace }
+
+// Thousandths of a shopper a minute, at this moment. A lane that's closing takes nobody new.
+pub fn Lane.speed(self, at: Moment) -> Size {
+  claim result == if @duty is :staffed(from) and from <= at { 60_000_000 / @pace } else { 0 }
+
+  if @status(at) is :open { @full_speed() } else { 0 }
+}
+
+// The thousandths of a shopper that it can serve in the minute that ends at `end`.
+pub fn Lane.capacity(self, end: Moment) -> Size {
+  claim result <= @speed(end)
+  claim if @duty is :staffed(from) and end - from >= 1m { result == @speed(end) }
+
+  // A cashier who arrives during the minute counts only for the rest of it.
+  claim if @duty is :staffed(from) and from <= end {
+    result * 60_000 <= @speed(end) * (end - from).ms()
+  }
+
+  :staffed(from) = @duty else return 0
+  if end <= from { return 0 }
+  @full_speed() * min(end - from, 1m).ms() / 60_000
+}
