@@ -1,0 +1,62 @@
+// Turns people at the door into arrivals at the registers, without counting anyone twice.
+import ./units { one_shopper }
+
+// The average time from the door to the registers.
+pub type ShoppingMinutes = Int where 3 <= it <= 60
+
+// The thousandths of those who come in who go on to pay.
+pub type Share = Int where 0 <= it <= one_shopper
+
+// `parts[n]` is how much of a shopper reaches the registers n minutes after coming in.
+pub type Spread { pub readonly parts: List<Size>, pub readonly buyers: Share }
+  claim @parts.sum() == @buyers
+
+// Trips follow a lopsided hump, the beta(2, 4) distribution, which ends at three times its average.
+// Most are a little shorter than the average, and a few are much longer.
+pub fn Spread.new(average: ShoppingMinutes, buyers: Share) -> Spread {
+  claim result.buyers == buyers
+
+  longest = 3 * average
+  weights = List.filled_by(longest, minute => Size(minute * (longest - minute).pow(3)))
+  Spread { parts: apportion(buyers, weights), buyers }
+}
+
+// Shares out `total` in proportion to the weights. What's rounded off one part is carried to the
+// next, so that the parts add up exactly.
+fn apportion(total: Size, weights: [Size]) -> List<Size> {
+  require weights.sum() > 0
+  claim result.sum() == total
+
+  whole = weights.sum()
+  var parts = List<Size>(), carry = 0
+  for at, weight in weights {
+    invariant 0 <= carry < whole and parts.sum() * whole + carry == total * weights[..at].sum()
+
+    due = total * weight + carry
+    parts.push(due / whole)
+    carry = due % whole
+  }
+
+  parts
+}
+
+// Takes the people who came in during each minute, and returns the thousandths of a shopper who
+// reach the registers in each. That list starts at the same minute, and goes on until all are done.
+pub fn Spread.arrivals(self, entered: [Size]) -> List<Size> {
+  claim result.size == entered.size + @parts.size
+  claim result.sum() == entered.sum() * @buyers
+  claim result.sum() <= entered.sum() * one_shopper
+
+  var arrivals = List.filled(entered.size + @parts.size, Size(0))
+  for minute, people in entered {
+    invariant arrivals.sum() == entered[..minute].sum() * @buyers
+
+    for later, part in @parts {
+      invariant arrivals.sum() == entered[..minute].sum() * @buyers + people * @parts[..later].sum()
+
+      arrivals[minute + later] += people * part
+    }
+  }
+
+  arrivals
+}
