@@ -93,3 +93,20 @@ pub proof fn a_call_adds_nothing_early(
     a_call_adds_nothing_early(outlook, lanes, called, ready, minute - 1)
   }
 }
+
+// With fewer arrivals, the line is never longer.
+pub proof fn fewer_arrivals_shorten_the_line(
+  quiet: Outlook,
+  busy: Outlook,
+  lanes: [Lane],
+  minutes: Int,
+) {
+  require quiet.start == busy.start and quiet.line <= busy.line
+  require quiet.arrivals.size == busy.arrivals.size
+  require every minute, arriving in quiet.arrivals { arriving <= busy.arrivals[minute] }
+  claim line_after(quiet, lanes, minutes) <= line_after(busy, lanes, minutes)
+
+  if minutes > 0 {
+    fewer_arrivals_shorten_the_line(quiet, busy, lanes, minutes - 1)
+  }
+}

@@ -1,0 +1,172 @@
+// Decides what to tell the supervisor.
+import ./lane { Lane, Order }
+import ./projection { Outlook, first_miss, meets_target, misses_target, project }
+import ./units { Seconds }
+
+// A lane may close only if the rest could take this much more than is expected. Without a margin, a
+// cashier would be sent away and called back within minutes.
+const closing_margin_percent = 25
+
+// `target` is the longest acceptable wait, and `walk` is how long a called cashier takes to come.
+pub data Policy { target: Seconds, walk: Seconds }
+
+// Lanes are given by their positions in the list.
+pub type Advice =
+  // The target holds, and no lane can be spared.
+  | steady
+  // The target holds without this lane.
+  | close(at: Size)
+  // Call for this lane no later than `deadline`. `needed` counts it and those likely to follow.
+  | call(at: Size, deadline: Moment, needed: Size)
+  // The target will be missed, but it's met again by the time that another cashier could come.
+  | clearing
+  // The target will be missed, and every lane has a cashier or has one on the way.
+  | no_lane_left
+
+pub fn advise(outlook: Outlook, lanes: [Lane], policy: Policy, now: Moment) -> Advice {
+  claim if result is :close(at) {
+    at < lanes.size
+      and lanes[at].status(now) is :open
+      and meets_target(outlook, after_order(lanes, at, :close, now), policy.target)
+  }
+
+  // However quiet it is, the store is never left without an open lane.
+  claim if result is :close(at) {
+    any other, lane in lanes { other != at and lane.status(now) is :open }
+  }
+
+  claim (result is :steady | :close(_)) == meets_target(outlook, lanes, policy.target)
+  claim if result is :call(at, _, _) {
+    at < lanes.size and lanes[at].status(now) is :closed | :closing
+  }
+
+  claim if result is :no_lane_left {
+    every lane in lanes { lane.status(now) is :walking | :open }
+  }
+
+  // A countdown leaves time to walk over before any minute that would miss the target begins.
+  claim if result is :call(_, deadline, _) and deadline > now {
+    every minute in 0..outlook.arrivals.size {
+      if misses_target(outlook, lanes, policy.target, minute) {
+        deadline <= outlook.end_of(minute - 1) - Duration.from_seconds(policy.walk)
+      }
+    }
+  }
+
+  first = first_miss(outlook, lanes, policy.target) else {
+    return if lane_to_close(outlook, lanes, policy.target, now) is some(at) {
+      :close(at)
+    } else {
+      :steady
+    }
+  }
+
+  if recovers_in_time(outlook, lanes, policy, now) { return :clearing }
+  at = next_to_call(lanes, now) else return :no_lane_left
+  needed = calls_needed(outlook, lanes, policy, now)
+  :call(at, last_time_to_call(outlook, lanes, policy, now, needed, first), needed)
+}
+
+// Returns the lanes as they would be after an order to one of them.
+fn after_order(lanes: [Lane], at: Size, order: Order, now: Moment) -> List<Lane> {
+  var changed = copy lanes
+  changed[at].obey(order, now)
+  changed
+}
+
+// Lanes are called from the lowest number up, so they're closed from the highest down.
+fn lane_to_close(outlook: Outlook, lanes: [Lane], target: Seconds, now: Moment) -> Size? {
+  claim if result is some(at) {
+    at < lanes.size
+      and lanes[at].status(now) is :open
+      and meets_target(outlook, after_order(lanes, at, :close, now), target)
+      and any other, lane in lanes { other != at and lane.status(now) is :open }
+  }
+
+  if lanes.any(lane => lane.status(now) is :walking) { return none }
+  lowest = try lanes.find_where(lane => lane.status(now) is :open)
+  busier = Outlook {
+    ..outlook,
+    arrivals: outlook.arrivals.map(
+      arriving => Size(arriving + arriving * closing_margin_percent / 100)
+    ),
+  }
+
+  for at in reverse lowest + 1..lanes.size {
+    if lanes[at].status(now) is not :open { continue }
+    remaining = after_order(lanes, at, :close, now)
+    if first_miss(busier, remaining, target) is none {
+      prove every minute in 0..outlook.arrivals.size {
+        not misses_target(outlook, remaining, target, minute)
+      } by {
+        projection.fewer_arrivals_shorten_the_line(outlook, busier, remaining, minute + 1)
+        prove not misses_target(busier, remaining, target, minute)
+      }
+
+      return at
+    }
+  }
+
+  none
+}
+
+// A lane that's still closing is the last choice, since its cashier has just been let go.
+fn next_to_call(lanes: [Lane], now: Moment) -> Size? {
+  lanes.find_where(lane => lane.status(now) is :closed)
+    else lanes.find_where(lane => lane.status(now) is :closing)
+}
+
+// Returns the lanes as they would be if so many of those that are spare now were called at `time`.
+fn after_calls(lanes: [Lane], count: Size, walk: Seconds, now: Moment, time: Moment) -> List<Lane> {
+  var changed = copy lanes
+  for _ in 0..count {
+    at = next_to_call(changed, now) else panic("there were enough spare lanes")
+    changed[at].obey(:call(walk), time)
+  }
+
+  changed
+}
+
+// Whether the target is met from the moment when a cashier who is called now would arrive. If the
+// walk is longer than the outlook, its last minute has to stand for that.
+fn recovers_in_time(outlook: Outlook, lanes: [Lane], policy: Policy, now: Moment) -> Bool {
+  arrival = min(now + Duration.from_seconds(policy.walk), outlook.end_of(outlook.arrivals.size - 1))
+  for minute, point in project(outlook, lanes) {
+    if outlook.end_of(minute) >= arrival and point.is_over(policy.target) { return false }
+  }
+
+  true
+}
+
+// The fewest cashiers who would restore the target if they were called now, or else all there are.
+fn calls_needed(outlook: Outlook, lanes: [Lane], policy: Policy, now: Moment) -> Size {
+  spare = lanes.count(lane => lane.status(now) is :closed | :closing)
+  for count in 1..spare {
+    helped = after_calls(lanes, count, policy.walk, now, now)
+    if recovers_in_time(outlook, helped, policy, now) { return count }
+  }
+
+  spare
+}
+
+// The last time at which calling them all would keep to the target. If that has passed, it's now.
+fn last_time_to_call(
+  outlook: Outlook,
+  lanes: [Lane],
+  policy: Policy,
+  now: Moment,
+  count: Size,
+  first_missed: Size,
+) -> Moment {
+  claim result == now
+    or result <= outlook.end_of(first_missed - 1) - Duration.from_seconds(policy.walk)
+
+  for minute in reverse 0..first_missed + 1 {
+    time = outlook.end_of(minute - 1) - Duration.from_seconds(policy.walk)
+    if time <= now { break }
+    helped = after_calls(lanes, count, policy.walk, now, time)
+    if first_miss(outlook, helped, policy.target) is none { return time }
+  }
+
+  now
+}
