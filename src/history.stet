@@ -1,0 +1,75 @@
+// The counts for each minute of the last few hours.
+import ./units { one_shopper }
+
+// This covers the longest shopping trip that a Spread allows, with an hour to spare.
+pub const kept_minutes = 240
+
+// The lanes count as busy if they made this much of the sales that they could have, over so long.
+const busy_percent = 80
+const busy_minutes = 10
+
+// `capacity` is what the open lanes could have served, in thousandths of a shopper.
+pub data Minute { entered: Size = 0, sales: Size = 0, capacity: Size = 0 }
+
+// The last of `minutes` is the one that's under way, which began at `start`.
+pub type History { pub readonly start: Moment, pub readonly minutes: List<Minute> }
+  where minutes.size == kept_minutes
+
+pub const current = kept_minutes - 1
+
+pub fn History.new(now: Moment) -> History {
+  claim result.entered() == 0
+
+  start = Moment.from_seconds(now.seconds().floor_div(60) * 60)
+  History { start, minutes: List.filled(kept_minutes, Minute {}) }
+}
+
+pub spec fn History.entered(self) -> Int { @minutes.sum(minute => minute.entered) }
+
+// Ends the current minute, and forgets the oldest.
+pub fn History.roll(edit self, capacity: Size) {
+  claim @entered() == (old self).entered() - (old @minutes)[0].entered
+
+  @minutes[current].capacity = capacity
+  @minutes.remove(0)
+  @minutes.push(Minute {})
+  @start += 1m
+}
+
+// A count that's reported late still goes in its own minute, unless that has been forgotten.
+pub fn History.add_entries(edit self, time: Moment, people: Size) {
+  claim @entered()
+    == (old self).entered() + if (old self).position(time) is none { 0 } else { people }
+
+  if @position(time) is some(at) { @minutes[at].entered += people }
+}
+
+pub fn History.add_sale(edit self, time: Moment) {
+  claim @entered() == (old self).entered()
+
+  if @position(time) is some(at) { @minutes[at].sales += 1 }
+}
+
+fn History.position(self, time: Moment) -> Size? {
+  at = current + (time - @start).micros().floor_div(1m.micros())
+  if 0 <= at <= current { at } else { none }
+}
+
+// Returns up to `count` minutes, of which the last is at position `last`.
+pub fn History.up_to(self, last: Size, count: Size) -> [Minute] {
+  @minutes[..last + 1].last_items(count)
+}
+
+// Whether the lanes were working about as fast as they can, as they do when there's a line.
+pub fn History.was_busy(self, at: Size) -> Bool {
+  recent = @up_to(at, busy_minutes)
+  sold = recent.sum(minute => minute.sales) * one_shopper
+  sold * 100 >= recent.sum(minute => minute.capacity) * busy_percent
+}
+
+// Thousandths of a person a minute. It's the median of the last three spans of five minutes, so
+// that one coachload isn't taken for a trend.
+pub fn History.door_pace(self) -> Size {
+  spans = @up_to(current - 1, 15).chunks(5).map(span => span.sum(minute => minute.entered))
+  spans.sorted()[1] * one_shopper / 5
+}

@@ -1,0 +1,46 @@
+const noon = Moment.from_seconds(1_800_014_400)
+
+fn after_door_counts(counts: [Size]) -> History {
+  var history = History.new(noon)
+  for people in counts {
+    history.add_entries(history.start, people)
+    history.roll(0)
+  }
+
+  history
+}
+
+test "a count goes in the minute when it happened" {
+  var history = History.new(noon + 30s)
+  history.add_entries(noon + 59s, 1)
+  history.roll(2000)
+  history.add_entries(noon + 1m, 10)
+  history.add_entries(noon, 2)
+  history.add_sale(noon - 1ms)
+  expect history.start == noon + 1m
+  expect history.up_to(current, 3)
+    == [Minute { sales: 1 }, Minute { entered: 3, capacity: 2000 }, Minute { entered: 10 }]
+}
+
+test "a count from before the oldest minute is left out" {
+  var history = History.new(noon)
+  history.add_entries(noon - 239m, 1)
+  history.add_entries(noon - 239m - 1ms, 10)
+  expect history.minutes[0].entered == 1 and history.minutes.sum(minute => minute.entered) == 1
+}
+
+test "the door's pace ignores one burst, but follows a lasting rise" {
+  steady = List.filled(15, Size(2))
+  expect after_door_counts(steady).door_pace() == 2000
+  expect after_door_counts(steady + [Size(50)]).door_pace() == 2000
+  expect after_door_counts(steady + List.filled(10, Size(5))).door_pace() == 5000
+}
+
+test "the lanes are busy when they sell nearly all that they can" {
+  var history = History.new(noon)
+  for _ in 0..8 { history.add_sale(noon) }
+  for _ in 0..10 { history.roll(1000) }
+  expect history.was_busy(current - 1)
+  history.roll(1000)
+  expect not history.was_busy(current - 1)
+}
