@@ -1,0 +1,83 @@
+// Works out the line at the registers now, and who will join it in the next half hour.
+import ./history { History, current }
+import ./projection { Outlook }
+import ./spread { Spread }
+import ./units { one_shopper }
+
+// The minute that's under way, and the thirty after it.
+pub const forecast_minutes = 31
+
+// Amounts are in thousandths of a shopper, and the lists have one for each minute from `start`.
+pub data Forecast {
+  start: Moment,
+  // Those who had reached the registers by `start` and hadn't finished paying.
+  at_registers: Size,
+  // Arrivals of people who have come through the door.
+  counted: List<Size>,
+  // Arrivals of other people, who will come in if the door keeps its pace.
+  allowance: List<Size>,
+  // Counted shoppers who won't reach the registers until after the last minute.
+  later: Size,
+} where counted.size == forecast_minutes and allowance.size == forecast_minutes
+
+pub fn Forecast.new(past: History, spread: Spread, now: Moment) -> Forecast {
+  require past.start <= now < past.start + 1m
+
+  // Between the line and all the minutes to come, nobody is counted more than once.
+  claim result.at_registers + result.counted.sum() + result.later <= past.entered() * one_shopper
+
+  entered = past.minutes.map(minute => minute.entered) + List.filled(forecast_minutes, Size(0))
+  arrivals = spread.arrivals(entered)
+  Forecast {
+    start: past.start,
+    at_registers: unserved(past, arrivals[..current]),
+    counted: copy arrivals[current..current + forecast_minutes],
+    allowance: newcomers(past.door_pace(), spread, past.start + 1m - now),
+    later: arrivals[current + forecast_minutes..].sum(),
+  }
+}
+
+// Nothing counts the line, so it's found from those who should have arrived and those who have
+// paid. When the lanes had time to spare, whoever is unaccounted for can't have been waiting. That
+// keeps errors from piling up over the day.
+fn unserved(past: History, arrivals: [Size]) -> Size {
+  require arrivals.size == current
+  claim result <= arrivals.sum()
+
+  var line = 0
+  for at, arriving in arrivals {
+    invariant 0 <= line <= arrivals[..at].sum()
+
+    minute = past.minutes[at]
+    sold = minute.sales * one_shopper
+    gone = if past.was_busy(at) { sold } else { max(sold, minute.capacity) }
+    line = max(line + arriving - gone, 0)
+  }
+
+  line
+}
+
+// `pace` is in thousandths of a person a minute, so the arrivals come out in millionths.
+fn newcomers(pace: Size, spread: Spread, rest_of_minute: Duration) -> List<Size> {
+  var entering = List.filled(forecast_minutes, pace)
+  entering[0] = pace * rest_of_minute.ms() / 1m.ms()
+  spread.arrivals(entering)[..forecast_minutes].map(millionths => Size(millionths / one_shopper))
+}
+
+// Those who are being served, one at each of the `open_lanes`, aren't waiting.
+pub fn Forecast.outlook(self, open_lanes: Size) -> Outlook {
+  claim result.start == @start and result.line <= @at_registers
+  claim result.arrivals.size == forecast_minutes
+  claim every minute, arriving in result.arrivals {
+    arriving == @counted[minute] + @allowance[minute]
+  }
+
+  Outlook {
+    start: @start,
+    line: max(@at_registers - open_lanes * one_shopper, 0),
+    arrivals: List.filled_by(
+      forecast_minutes,
+      minute => Size(@counted[minute] + @allowance[minute]),
+    ),
+  }
+}
