@@ -68,7 +68,7 @@ pub fn advise(outlook: Outlook, lanes: [Lane], policy: Policy, now: Moment) -> A
 }
 
 // Returns the lanes as they would be after an order to one of them.
-fn after_order(lanes: [Lane], at: Size, order: Order, now: Moment) -> List<Lane> {
+pub fn after_order(lanes: [Lane], at: Size, order: Order, now: Moment) -> List<Lane> {
   var changed = copy lanes
   changed[at].obey(order, now)
   changed

@@ -7,11 +7,18 @@ import ./units { one_shopper }
 // The minute that's under way, and the thirty after it.
 pub const forecast_minutes = 31
 
+// Chance makes a line wander by about the square root of the sales made since it was last empty.
+// Waits are projected with this much of that on top. Without it, a quarter of a made-up crowd waits
+// longer than the target, and with it a twentieth does.
+const margin_percent = 80
+
 // Amounts are in thousandths of a shopper, and the lists have one for each minute from `start`.
 pub data Forecast {
   start: Moment,
-  // Those who had reached the registers by `start` and hadn't finished paying.
-  at_registers: Size,
+  // Those who were waiting at `start`.
+  line: Size,
+  // How much longer than that the line may be, by chance.
+  line_margin: Size,
   // Arrivals of people who have come through the door.
   counted: List<Size>,
   // Arrivals of other people, who will come in if the door keeps its pace.
@@ -24,13 +31,14 @@ pub fn Forecast.new(past: History, spread: Spread, now: Moment) -> Forecast {
   require past.start <= now < past.start + 1m
 
   // Between the line and all the minutes to come, nobody is counted more than once.
-  claim result.at_registers + result.counted.sum() + result.later <= past.entered() * one_shopper
+  claim result.line + result.counted.sum() + result.later <= past.entered() * one_shopper
 
   entered = past.minutes.map(minute => minute.entered) + List.filled(forecast_minutes, Size(0))
   arrivals = spread.arrivals(entered)
   Forecast {
     start: past.start,
-    at_registers: unserved(past, arrivals[..current]),
+    line: unserved(past, arrivals[..current]),
+    line_margin: (past.unbroken_sales() * one_shopper * one_shopper).isqrt() * margin_percent / 100,
     counted: copy arrivals[current..current + forecast_minutes],
     allowance: newcomers(past.door_pace(), spread, past.start + 1m - now),
     later: arrivals[current + forecast_minutes..].sum(),
@@ -38,8 +46,8 @@ pub fn Forecast.new(past: History, spread: Spread, now: Moment) -> Forecast {
 }
 
 // Nothing counts the line, so it's found from those who should have arrived and those who have
-// paid. When the lanes had time to spare, whoever is unaccounted for can't have been waiting. That
-// keeps errors from piling up over the day.
+// paid. An idle cashier is good evidence that it was empty, which keeps errors from piling up over
+// the day. Some of it is kept even then, since that cashier may only have paused.
 fn unserved(past: History, arrivals: [Size]) -> Size {
   require arrivals.size == current
   claim result <= arrivals.sum()
@@ -49,9 +57,8 @@ fn unserved(past: History, arrivals: [Size]) -> Size {
     invariant 0 <= line <= arrivals[..at].sum()
 
     minute = past.minutes[at]
-    sold = minute.sales * one_shopper
-    gone = if past.was_busy(at) { sold } else { max(sold, minute.capacity) }
-    line = max(line + arriving - gone, 0)
+    line = max(line + arriving - minute.sales * one_shopper, 0)
+    if minute.had_no_line { line /= 4 }
   }
 
   line
@@ -64,9 +71,8 @@ fn newcomers(pace: Size, spread: Spread, rest_of_minute: Duration) -> List<Size>
   spread.arrivals(entering)[..forecast_minutes].map(millionths => Size(millionths / one_shopper))
 }
 
-// Those who are being served, one at each of the `open_lanes`, aren't waiting.
-pub fn Forecast.outlook(self, open_lanes: Size) -> Outlook {
-  claim result.start == @start and result.line <= @at_registers
+pub fn Forecast.outlook(self) -> Outlook {
+  claim result.start == @start and result.line == @line + @line_margin
   claim result.arrivals.size == forecast_minutes
   claim every minute, arriving in result.arrivals {
     arriving == @counted[minute] + @allowance[minute]
@@ -74,7 +80,7 @@ pub fn Forecast.outlook(self, open_lanes: Size) -> Outlook {
 
   Outlook {
     start: @start,
-    line: max(@at_registers - open_lanes * one_shopper, 0),
+    line: @line + @line_margin,
     arrivals: List.filled_by(
       forecast_minutes,
       minute => Size(@counted[minute] + @allowance[minute]),

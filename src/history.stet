@@ -4,12 +4,8 @@ import ./units { one_shopper }
 // This covers the longest shopping trip that a Spread allows, with an hour to spare.
 pub const kept_minutes = 240
 
-// The lanes count as busy if they made this much of the sales that they could have, over so long.
-const busy_percent = 80
-const busy_minutes = 10
-
-// `capacity` is what the open lanes could have served, in thousandths of a shopper.
-pub data Minute { entered: Size = 0, sales: Size = 0, capacity: Size = 0 }
+// `had_no_line` is set if a cashier was seen to be waiting for a shopper.
+pub data Minute { entered: Size = 0, sales: Size = 0, had_no_line: Bool = false }
 
 // The last of `minutes` is the one that's under way, which began at `start`.
 pub type History { pub readonly start: Moment, pub readonly minutes: List<Minute> }
@@ -27,10 +23,9 @@ pub fn History.new(now: Moment) -> History {
 pub spec fn History.entered(self) -> Int { @minutes.sum(minute => minute.entered) }
 
 // Ends the current minute, and forgets the oldest.
-pub fn History.roll(edit self, capacity: Size) {
+pub fn History.roll(edit self) {
   claim @entered() == (old self).entered() - (old @minutes)[0].entered
 
-  @minutes[current].capacity = capacity
   @minutes.remove(0)
   @minutes.push(Minute {})
   @start += 1m
@@ -50,6 +45,12 @@ pub fn History.add_sale(edit self, time: Moment) {
   if @position(time) is some(at) { @minutes[at].sales += 1 }
 }
 
+pub fn History.mark_no_line(edit self, time: Moment) {
+  claim @entered() == (old self).entered()
+
+  if @position(time) is some(at) { @minutes[at].had_no_line = true }
+}
+
 fn History.position(self, time: Moment) -> Size? {
   at = current + (time - @start).micros().floor_div(1m.micros())
   if 0 <= at <= current { at } else { none }
@@ -60,11 +61,10 @@ pub fn History.up_to(self, last: Size, count: Size) -> [Minute] {
   @minutes[..last + 1].last_items(count)
 }
 
-// Whether the lanes were working about as fast as they can, as they do when there's a line.
-pub fn History.was_busy(self, at: Size) -> Bool {
-  recent = @up_to(at, busy_minutes)
-  sold = recent.sum(minute => minute.sales) * one_shopper
-  sold * 100 >= recent.sum(minute => minute.capacity) * busy_percent
+// The sales that the lanes have made since they last had no line.
+pub fn History.unbroken_sales(self) -> Size {
+  last_break = @minutes.find_last_where(minute => minute.had_no_line) else -1
+  @minutes[last_break + 1..].sum(minute => minute.sales)
 }
 
 // Thousandths of a person a minute. It's the median of the last three spans of five minutes, so

@@ -4,7 +4,7 @@ fn after_door_counts(counts: [Size]) -> History {
   var history = History.new(noon)
   for people in counts {
     history.add_entries(history.start, people)
-    history.roll(0)
+    history.roll()
   }
 
   history
@@ -13,13 +13,13 @@ fn after_door_counts(counts: [Size]) -> History {
 test "a count goes in the minute when it happened" {
   var history = History.new(noon + 30s)
   history.add_entries(noon + 59s, 1)
-  history.roll(2000)
+  history.roll()
   history.add_entries(noon + 1m, 10)
   history.add_entries(noon, 2)
   history.add_sale(noon - 1ms)
   expect history.start == noon + 1m
   expect history.up_to(current, 3)
-    == [Minute { sales: 1 }, Minute { entered: 3, capacity: 2000 }, Minute { entered: 10 }]
+    == [Minute { sales: 1 }, Minute { entered: 3 }, Minute { entered: 10 }]
 }
 
 test "a count from before the oldest minute is left out" {
@@ -36,11 +36,14 @@ test "the door's pace ignores one burst, but follows a lasting rise" {
   expect after_door_counts(steady + List.filled(10, Size(5))).door_pace() == 5000
 }
 
-test "the lanes are busy when they sell nearly all that they can" {
+test "sales are counted back to the last minute that had no line" {
   var history = History.new(noon)
-  for _ in 0..8 { history.add_sale(noon) }
-  for _ in 0..10 { history.roll(1000) }
-  expect history.was_busy(current - 1)
-  history.roll(1000)
-  expect not history.was_busy(current - 1)
+  for _ in 0..5 {
+    history.add_sale(history.start)
+    history.roll()
+  }
+
+  expect history.unbroken_sales() == 5
+  history.mark_no_line(noon + 1m)
+  expect history.unbroken_sales() == 3
 }

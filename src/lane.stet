@@ -7,6 +7,9 @@ const closing_time = 5m
 // A lane's pace is a moving average over about this many sales.
 const sales_in_average = 20
 
+// A longer pause between two sales means that nobody was waiting.
+const changeover_time = 20s
+
 // The milliseconds that a sale takes.
 type Pace = Int where 1000 <= it <= 3_600_000
 
@@ -17,7 +20,7 @@ pub type Status = closed | walking | open | closing
 // What the supervisor can do to a lane. `open` is for a cashier who is already at the register.
 pub type Order = call(walk: Seconds) | open | close
 
-pub data Lane { duty: Duty = :closed, pace: Pace }
+pub data Lane { duty: Duty = :closed, pace: Pace, last_sale: Moment? = none }
 
 pub fn Lane.new(sale_time: Seconds) -> Lane { Lane { pace: sale_time * 1000 } }
 
@@ -61,10 +64,33 @@ pub fn Lane.after(self, order: Order, now: Moment) -> Lane {
   changed
 }
 
-pub fn Lane.time_sale(edit self, took: Seconds) {
+pub fn Lane.finish_sale(edit self, time: Moment, took: Seconds?) {
   claim @duty == old @duty
 
-  @pace = (@pace * (sales_in_average - 1) + took * 1000) / sales_in_average
+  @last_sale = max(@last_sale else time, time)
+  if took is some(seconds) {
+    @pace = (@pace * (sales_in_average - 1) + seconds * 1000) / sales_in_average
+  }
+}
+
+// How long an open lane has gone without finishing a sale.
+pub fn Lane.time_without_sale(self, now: Moment) -> Duration? {
+  :staffed(from) = @duty else return none
+  if now < from { none } else { now - max(@last_sale else from, from) }
+}
+
+// Takes a sale that's about to be recorded, and returns when it began if the lane was standing idle
+// until then. One that wasn't timed may have been a long one, so it needs a longer gap.
+pub fn Lane.idle_until(self, time: Moment, took: Seconds?) -> Moment? {
+  gap = try @time_without_sale(time)
+  length = if took is some(seconds) { 1s * seconds } else { 1ms * @pace }
+  longest = if took is none { length * 2 } else { length }
+  if gap > longest + changeover_time { time - length } else { none }
+}
+
+// Whether it's open, and has gone without a sale for far longer than one takes.
+pub fn Lane.seems_idle(self, now: Moment) -> Bool {
+  @time_without_sale(now) is some(gap) and gap > 1ms * @pace * 3
 }
 
 // Thousandths of a shopper a minute, when it's open.

@@ -25,8 +25,23 @@ test "a closing lane takes nobody new, and can reopen at once" {
 
 test "the speed follows the lane's own sales" {
   var lane = Lane.new(60).after(:open, noon)
-  lane.time_sale(120)
+  lane.finish_sale(noon, 120)
   expect lane.pace == 63_000
-  for _ in 0..200 { lane.time_sale(120) }
+  for _ in 0..200 { lane.finish_sale(noon, 120) }
   expect lane.speed(noon) == 500
+}
+
+test "a pause before a sale shows that nobody was waiting" {
+  var lane = Lane.new(60).after(:open, noon)
+  lane.finish_sale(noon + 1m, 60)
+  expect lane.idle_until(noon + 170s, 90) is none
+  expect lane.idle_until(noon + 171s, 90) == noon + 81s
+  expect lane.idle_until(noon + 200s, none) is none
+  expect lane.idle_until(noon + 201s, none) == noon + 141s
+}
+
+test "a lane isn't idle while it's closed, or its cashier is on the way" {
+  called = Lane.new(60).after(:call(600), noon)
+  expect not Lane.new(60).seems_idle(noon) and not called.seems_idle(noon + 13m)
+  expect called.seems_idle(noon + 14m) and called.idle_until(noon + 11m, 60) is none
 }

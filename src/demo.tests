@@ -1,0 +1,66 @@
+// These run whole days of a made-up crowd through the monitor, and compare it with the truth.
+import ./learner
+
+const midnight = Moment.from_seconds(1_799_971_200)
+const usual = Policy { target: 180, walk: 180 }
+
+// Six lanes are open, and the monitor starts at this hour with no knowledge of those inside.
+fn running_store(habits: Habits, hour: Int) -> (Crowd, Store) {
+  var crowd = Crowd.new(habits, 1, midnight), store = Store.new(6, 90, midnight + 1h * hour)
+  for at in 0..6 {
+    store.record(Event { time: midnight, action: :order(at, :open) })
+  }
+
+  while crowd.now < store.now { _ = crowd.step(store.lanes) }
+  (crowd, store)
+}
+
+fn is_near(learned: learner.Habits, truth: Habits) -> Bool {
+  learned.is_learned
+    and (F64(learned.minutes) / truth.shopping_minutes - 1.0).abs() <= 0.15
+    and (F64(learned.buyers) / 1000.0 - truth.buyers).abs() <= 0.04
+}
+
+test "a day teaches it how long people shop and how many pay, even if it starts in a rush" {
+  (minutes, buyers) = each((10.0, 1.0), (24.0, 0.85), (40.0, 0.7))
+  truth = Habits { ..usual_habits, shopping_minutes: minutes, buyers }
+  var (crowd, store) = running_store(truth, hour: each(6, 12))
+  expect not store.learner.habits().is_learned
+  run(edit crowd, edit store, 24 * 3600)
+  expect is_near(store.learner.habits(), truth)
+}
+
+test "it follows a change of habits" {
+  var (crowd, store) = running_store(usual_habits, hour: 6)
+  run(edit crowd, edit store, 24 * 3600)
+  crowd.habits = Habits { ..usual_habits, shopping_minutes: 12.0, buyers: 0.95 }
+  run(edit crowd, edit store, 48 * 3600)
+  expect is_near(store.learner.habits(), crowd.habits)
+}
+
+test "time in a long line isn't taken for shopping" {
+  var (crowd, store) = running_store(usual_habits, hour: 6)
+  for at in 4..6 {
+    store.record(Event { time: store.now, action: :order(at, :close) })
+  }
+
+  run(edit crowd, edit store, 24 * 3600)
+  expect crowd.take_waits().any(wait => wait > 20 * 60)
+  expect is_near(store.learner.habits(), usual_habits)
+}
+
+test "a supervisor who follows the advice keeps nine waits in ten within the target" {
+  set_time_limit(120s)
+  var (crowd, store) = running_store(usual_habits, hour: 6)
+  var lane_minutes = 0
+  for _ in 0..15 * 60 {
+    run_supervised(edit crowd, edit store, usual, until: crowd.now + 1m)
+    lane_minutes += store.open_lanes()
+  }
+
+  waits = crowd.take_waits()
+  expect waits.count(wait => wait > usual.target) * 10 < waits.size
+
+  // It doesn't get there by leaving every lane open: cashiers are serving 70% of the time.
+  expect waits.size * 80 * 100 > lane_minutes * 60 * 70
+}

@@ -1,0 +1,105 @@
+// Learns how long people shop, and what share of them pay.
+//
+// No sale can be matched to the person who came in, so this tries every average shopping time. Each
+// predicts arrivals from the door counts, and the best is the one whose arrivals follow the sales
+// most closely. Time in a line would look like shopping time, so they're only compared in minutes
+// when there was no line.
+import ./history { History, current }
+import ./spread { Share, ShoppingMinutes, Spread }
+import ./units { one_shopper }
+
+const shortest = 3
+const longest = 60
+const spreads = List.filled_by(longest - shortest + 1, at => Spread.new(shortest + at, one_shopper))
+
+// What's assumed until there have been enough sales to learn from.
+const assumed_minutes = 20
+const sales_needed = 100
+
+// How much evidence it takes to move away from the assumed time. It was tuned on made-up crowds.
+const surprise_weight = 300.0
+
+// A lower share more likely means that some sales aren't being reported.
+const lowest_share = 0.4
+
+// A minute is studied when it's this old, so that counts that were reported late are in it.
+const settling_minutes = 3
+
+// Arrivals and sales are compared as running totals, which lose this much each minute.
+const total_fading = 0.05
+
+// The evidence so far loses this much with each sale, so that a change of habits is followed.
+const evidence_fading = 0.001
+
+// How one shopping time has fared. The sums are those of a least-squares fit of the running total
+// of sales to that of arrivals, whose slope is the share who pay.
+data Candidate { arrivals: F64 = 0.0, arrivals_squared: F64 = 0.0, arrivals_by_sales: F64 = 0.0 }
+
+fn Candidate.share(self) -> F64 {
+  if @arrivals_squared <= 0.0 { return 1.0 }
+  (@arrivals_by_sales / @arrivals_squared).clamp(lowest_share, 1.0)
+}
+
+// The sum of the squared errors, less a term that's the same for every candidate.
+fn Candidate.error(self) -> F64 {
+  share = @share()
+  share * (share * @arrivals_squared - 2.0 * @arrivals_by_sales)
+}
+
+pub data Habits { minutes: ShoppingMinutes, buyers: Share, is_learned: Bool }
+
+pub type Learner {
+  candidates: List<Candidate> = List.filled(spreads.size, Candidate {}),
+  sales: F64 = 0.0,
+  sales_studied: Int = 0,
+}
+
+pub fn Learner.new() -> Learner { Learner {} }
+
+pub fn Learner.habits(self) -> Habits {
+  if @sales_studied < sales_needed {
+    return Habits { minutes: assumed_minutes, buyers: one_shopper, is_learned: false }
+  }
+
+  scores = List.filled_by(@candidates.size, at => @candidates[at].error() + surprise(shortest + at))
+  best = scores.find_min_by(score => score) else panic("there are candidates")
+  buyers = (@candidates[best].share() * F64(one_shopper)).round().to_int_clamped(0, one_shopper)
+  Habits { minutes: shortest + best, buyers, is_learned: true }
+}
+
+// While the door is steady, any shopping time fits. This keeps chance from choosing an odd one.
+fn surprise(minutes: Int) -> F64 {
+  surprise_weight * (F64(minutes) / F64(assumed_minutes)).ln().powi(2)
+}
+
+// Call this once a minute. A sale ends `sale_minutes` after its shopper reached the register.
+pub fn Learner.study(edit self, past: History, sale_minutes: Size) {
+  at = current - settling_minutes
+  sold = past.minutes[at].sales
+  is_comparable = past.minutes[at].had_no_line
+  total_kept = if is_comparable { 1.0 - total_fading } else { 1.0 }
+  evidence_kept = (1.0 - evidence_fading).pow(F64(sold))
+  @sales = @sales * total_kept + F64(sold)
+  @sales_studied += sold
+
+  for which, edit candidate in @candidates {
+    arriving = arrivals_in(past, at - sale_minutes, spreads[which])
+    candidate.arrivals = candidate.arrivals * total_kept + arriving
+    candidate.arrivals_squared *= evidence_kept
+    candidate.arrivals_by_sales *= evidence_kept
+    if is_comparable {
+      candidate.arrivals_squared += candidate.arrivals * candidate.arrivals
+      candidate.arrivals_by_sales += candidate.arrivals * @sales
+    }
+  }
+}
+
+// The shoppers who reach the registers in the minute at position `at`.
+fn arrivals_in(past: History, at: Size, spread: Spread) -> F64 {
+  var arriving = 0
+  for earlier, part in spread.parts.first_items(at + 1) {
+    arriving += past.minutes[at - earlier].entered * part
+  }
+
+  F64(arriving) / F64(one_shopper)
+}

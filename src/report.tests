@@ -1,0 +1,63 @@
+import ./store { Event }
+
+const noon = Moment.from_seconds(1_800_014_400)
+const usual = Policy { target: 180, walk: 120 }
+
+// Three of its eight lanes are open, and each can serve one shopper a minute.
+fn open_store() -> Store {
+  var store = Store.new(8, 60, noon)
+  for at in 0..3 {
+    store.record(Event { time: noon, action: :order(at, :open) })
+  }
+
+  store
+}
+
+// If `entering` is none, the door counter says nothing.
+fn trade(edit store: Store, minutes: Int, entering: store.People?, is_selling: Bool) {
+  for _ in 0..minutes {
+    time = store.now
+    if entering is some(people) { store.record(Event { time, action: :enter(people) }) }
+    if is_selling { store.record(Event { time, action: :sale(0, none) }) }
+    store.advance(time + 1m)
+  }
+}
+
+fn verdict(store: Store) -> (Advice, Doubt?) {
+  report = Report.new(store, usual, is_log_readable: true)
+  (report.advice, report.doubt)
+}
+
+test "a quiet store may close a lane, but not until its shoppers have been counted" {
+  var store = open_store()
+  trade(edit store, 29, entering: 1, is_selling: true)
+  expect verdict(store) == (:steady, :warming_up)
+  trade(edit store, 1, entering: 1, is_selling: true)
+  expect verdict(store) == (:close(2), none)
+  expect Report.new(store, usual, is_log_readable: false).advice is :steady
+}
+
+test "a dead door counter isn't taken for an empty store" {
+  var store = open_store()
+  trade(edit store, 60, entering: 1, is_selling: true)
+  trade(edit store, 10, entering: none, is_selling: true)
+  expect verdict(store) == (:steady, :door_silent)
+}
+
+test "silent registers are only suspect if shoppers should have reached them" {
+  var store = open_store()
+  trade(edit store, 60, entering: 1, is_selling: true)
+  trade(edit store, 10, entering: 1, is_selling: false)
+  expect verdict(store) == (:steady, :registers_silent)
+  trade(edit store, 60, entering: 0, is_selling: false)
+  expect verdict(store) == (:close(2), none)
+}
+
+test "a crowd at the door starts a countdown while the lanes are still quiet" {
+  var store = open_store()
+  trade(edit store, each(5, 60), entering: 1, is_selling: true)
+  store.record(Event { time: store.now, action: :enter(150) })
+  report = Report.new(store, usual, is_log_readable: true)
+  expect report.forecast.line < one_shopper
+  expect report.advice is :call(3, deadline, _) and deadline > store.now
+}

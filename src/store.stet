@@ -1,0 +1,128 @@
+// All that's known about the store, which follows from its events and the time.
+import ./history { History, kept_minutes }
+import ./lane { Lane, Order }
+import ./learner { Learner }
+import ./spread { Spread }
+import ./units { Seconds }
+
+// The door counter or the registers may be broken after this many minutes without a word.
+pub const silent_minutes = 10
+
+// Sales to people who were never counted would teach that shopping takes no time at all, so
+// learning waits until those have gone.
+const counting_before_learning = 90m
+
+pub type LaneCount = Int where 1 <= it <= 999
+
+// No door lets in more at once, so a larger count comes from a fault.
+pub type People = Int where 0 <= it <= 10_000
+
+// Lanes are given by their positions in the list.
+pub type Action = enter(People) | sale(at: Size, took: Seconds?) | order(at: Size, Order)
+
+pub data Event { time: Moment, action: Action }
+
+pub type Store {
+  pub readonly now: Moment,
+  pub readonly lanes: List<Lane>,
+  pub readonly past: History,
+  pub readonly learner: Learner = Learner.new(),
+  // When the door counter began to report, or began again after a silence.
+  counting_since: Moment? = none,
+  last_count: Moment? = none,
+  last_sale: Moment? = none,
+}
+
+// `sale_time` is how long a sale is taken to last until a lane has timed its own.
+pub fn Store.new(lanes: LaneCount, sale_time: Seconds, now: Moment) -> Store {
+  Store { now, lanes: List.filled(lanes, Lane.new(sale_time)), past: History.new(now) }
+}
+
+pub fn Store.spread(self) -> Spread {
+  habits = @learner.habits()
+  Spread.new(habits.minutes, habits.buyers)
+}
+
+pub fn Store.open_lanes(self) -> Size { @lanes.count(lane => lane.status(@now) is :open) }
+
+pub fn Store.is_door_silent(self) -> Bool { is_silent(@last_count, @now) }
+
+pub fn Store.are_registers_silent(self) -> Bool { is_silent(@last_sale, @now) }
+
+fn is_silent(last_heard: Moment?, now: Moment) -> Bool {
+  time = last_heard else return true
+  now - time > 1m * silent_minutes
+}
+
+// Whether the door counter has been reporting for this long, without falling silent.
+pub fn Store.has_counted_for(self, time: Duration) -> Bool {
+  not @is_door_silent() and @counting_since is some(since) and @now - since >= time
+}
+
+// Moves the store's clock on. It never goes back.
+pub fn Store.advance(edit self, now: Moment) {
+  claim @past.entered() <= (old @past).entered()
+  claim @lanes == old @lanes and @now == max(old @now, now)
+
+  latest = max(@now, now)
+  var rolled = 0
+  while now - @past.start >= 1m {
+    invariant @past.entered() <= (old @past).entered()
+
+    // By now every count has been forgotten, so the rest of a long gap can be skipped.
+    if rolled == kept_minutes {
+      @past = History.new(now)
+      break
+    }
+
+    @end_minute()
+    rolled += 1
+  }
+
+  @now = latest
+}
+
+fn Store.end_minute(edit self) {
+  end = @past.start + 1m
+  @now = end
+
+  // One lane that sells nothing may just be held up, but most of them won't be.
+  if @lanes.count(lane => lane.seems_idle(end)) * 2 > @open_lanes() {
+    @past.mark_no_line(@past.start)
+  }
+
+  @past.roll()
+  if not @has_counted_for(counting_before_learning) or @are_registers_silent() { return }
+
+  average_pace = @lanes.sum(lane => lane.pace) / @lanes.size
+  @learner.study(@past, sale_minutes: (average_pace + 30_000) / 60_000)
+}
+
+// Events may come a little out of order, since the door and the registers report separately.
+pub fn Store.record(edit self, event: Event) {
+  claim @past.entered()
+    <= (old @past).entered() + if event.action is :enter(people) { people } else { 0 }
+
+  // Only the supervisor can put a lane on duty. A sale doesn't.
+  claim @lanes.size == (old @lanes).size
+  claim if event.action is not :order(_, _) {
+    every at, lane in @lanes { lane.duty == (old @lanes)[at].duty }
+  }
+
+  time = event.time
+  @advance(time)
+  match event.action {
+    :enter(people) => {
+      @past.add_entries(time, people)
+      if @is_door_silent() { @counting_since = @now }
+      @last_count = max(@last_count else time, time)
+    }
+    :sale(at, took) => {
+      @past.add_sale(time)
+      @last_sale = max(@last_sale else time, time)
+      if @lanes[at].idle_until(time, took) is some(began) { @past.mark_no_line(began) }
+      @lanes[at].finish_sale(time, took)
+    }
+    :order(at, order) => @lanes[at].obey(order, time)
+  }
+}

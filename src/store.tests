@@ -1,0 +1,53 @@
+const noon = Moment.from_seconds(1_800_014_400)
+
+test "a minute had no line if a cashier paused in it, or most lanes had long sold nothing" {
+  var store = Store.new(2, 60, noon)
+  for at in 0..2 {
+    store.record(Event { time: noon, action: :order(at, :open) })
+  }
+
+  for seconds in [60, 150, 210, 270] {
+    store.record(Event { time: noon + 1s * seconds, action: :sale(0, 60) })
+  }
+
+  store.advance(noon + 9m)
+  expect store.past.up_to(history.current - 1, 9).map(minute => minute.had_no_line)
+    == [false, true, false, false, false, false, false, true, true]
+}
+
+test "counting starts over when the door counter comes back from a silence" {
+  var store = Store.new(1, 60, noon)
+  for minute in [0, 10, 20] {
+    store.record(Event { time: noon + 1m * minute, action: :enter(0) })
+  }
+
+  expect store.has_counted_for(20m)
+  store.record(Event { time: noon + 31m, action: :enter(1) })
+  expect store.has_counted_for(0m) and not store.has_counted_for(1m)
+}
+
+test "a sale sets its own lane's pace, and doesn't end a cashier's walk" {
+  var store = Store.new(2, 60, noon)
+  store.record(Event { time: noon, action: :order(1, :call(90)) })
+  store.record(Event { time: noon + 10s, action: :sale(1, 120) })
+  store.record(Event { time: noon + 20s, action: :sale(0, none) })
+  expect store.lanes.map(lane => lane.pace) == [60_000, 63_000] and store.open_lanes() == 0
+  expect store.past.minutes[history.current].sales == 2
+}
+
+test "a late count doesn't turn the clock back" {
+  var store = Store.new(1, 60, noon)
+  store.record(Event { time: noon + 5m, action: :enter(1) })
+  store.record(Event { time: noon + 3m, action: :enter(2) })
+  expect store.now == noon + 5m and store.last_count == noon + 5m
+  expect store.past.up_to(history.current, 3).map(minute => minute.entered) == [2, 0, 1]
+}
+
+test "after a gap of years, the store is empty and its lanes are as they were" {
+  var store = Store.new(1, 60, Moment.epoch())
+  store.record(Event { time: Moment.epoch(), action: :enter(5) })
+  store.record(Event { time: Moment.epoch(), action: :order(0, :open) })
+  store.advance(noon + 30s)
+  expect store.past.start == noon and store.past.minutes.all(minute => minute.entered == 0)
+  expect store.open_lanes() == 1
+}
