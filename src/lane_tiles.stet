@@ -2,7 +2,7 @@
 import extra/term_ui as ui
 import extra/tui { Style }
 import ./lane { Lane, Status }
-import ./units { minutes_and_seconds }
+import ./units { time_left }
 
 const tile_width = 9
 const tile_height = 3
@@ -41,6 +41,6 @@ fn tile(number: Int, lane: Lane, now: Moment) {
 // The rest of the walk, or the time that a sale takes.
 fn detail(lane: Lane, now: Moment) -> Text {
   :staffed(from) = lane.duty else return ""
-  if now < from { return minutes_and_seconds((from - now).ms().ceil_div(1000)) }
+  if now < from { return time_left(now, from) }
   "{lane.pace / 1000}s"
 }

@@ -14,6 +14,11 @@ pub fn minutes_and_seconds(seconds: Int) -> Text {
   "{seconds / 60}:{(seconds % 60).zero_pad(2)}"
 }
 
+// Rounds up, so that a countdown doesn't show 0:00 early.
+pub fn time_left(now: Moment, end: Moment) -> Text {
+  minutes_and_seconds((end - now).ms().ceil_div(1000))
+}
+
 test minutes_and_seconds {
   0    => "0:00"
   185  => "3:05"

@@ -1,14 +1,77 @@
-// Returns the text on the screen after these keys are typed.
-fn screen_after(keys: Str) -> Text {
-  var app = App.new(), session = ui.Session.new((80, 24))
-  session.send_keys(keys)
-  now = Clock.now()
-  frame = session.render((edit provider) => with ui.View = edit provider { show(edit app, now) })
+// A Session runs the view with no terminal.
+import ./advice { Policy }
+
+type Screen { app: App, session: ui.Session }
+
+fn Screen.of_demo(lanes: Int = 8) -> Screen {
+  app = App.of_demo(lanes, 90, Policy { target: 180, walk: 180 }, seed: 1)
+  Screen { app, session: ui.Session.new((80, 24)) }
+}
+
+fn Screen.text(edit self) -> Text {
+  frame = @session.render((edit provider) => with ui.View = edit provider {
+    show(edit @app, Zone.new_utc())
+  })
+
   frame.text()
 }
 
+fn Screen.press(edit self, keys: Str) -> Text {
+  @session.send_keys(keys)
+  @text()
+}
+
+// Lets the demo run until the screen has this text.
+fn Screen.run_until(edit self, wanted: Str) -> Text {
+  for _ in 0..3000 {
+    text = @text()
+    if text.contains(wanted) { return text }
+    @session.advance(demo.tick)
+  }
+
+  panic("it never showed {wanted}, but {@text()}")
+}
+
 test "keys call, open and close the selected lane" {
-  expect screen_after("3c").contains("walking") and screen_after("3c").contains("3:00")
-  expect screen_after("o").contains("90s")
-  expect screen_after("ox").lines()[1].starts_with("closing")
+  var screen = Screen.of_demo()
+  expect screen.press("8c").contains("Lane 8 is called, and counts in 3:00.")
+  expect screen.text().contains("walking")
+  expect screen.press("o").contains("Lane 8's cashier is still on the way.")
+  expect screen.press("x").contains("Lane 8's call is canceled.")
+  expect screen.press("x").contains("Lane 8 is already closed.")
+  expect screen.press("\x1b[Do").contains("Lane 7 is open.")
+  expect screen.press("x").contains("Lane 7 is closing.")
+}
+
+test "a rush brings a countdown, then an alarm, and accepting it calls that lane" {
+  var screen = Screen.of_demo()
+  _ = screen.press("+++")
+  expect screen.run_until(" by 1").contains("Waits pass the 3:00 target at")
+  expect screen.run_until("CALL NOW").contains("Call a cashier to lane 5 now")
+  expect screen.press("a").contains("Lane 5 is called")
+
+  called_at = screen.app.store.now
+  expect screen.app.store.lanes[4].duty == :staffed(called_at + 3m)
+}
+
+test "with lanes to spare, closing is advised and there's no call to accept" {
+  var screen = Screen.of_demo()
+  expect screen.press("4o5o6o7o8o").contains("Lane 8 can close")
+  expect screen.press("a").contains("No call is advised")
+  expect screen.press("8x").contains("Lane 7 can close")
+}
+
+test "it warns when no lane is open, or none is left" {
+  var screen = Screen.of_demo(lanes: 1)
+  expect screen.text().contains("No lane is left")
+  expect screen.press("x").contains("no lane is open") and screen.text().contains("CALL NOW")
+}
+
+test "the demo can be paused, and sent a coach" {
+  var screen = Screen.of_demo()
+  expect screen.press(" ").contains("demo paused")
+  before = screen.app.report.forecast
+  screen.session.advance(1s)
+  expect screen.press("b").contains("Fri 16:20:00")
+  expect screen.app.report.forecast.counted.sum() > before.counted.sum() + 20_000
 }

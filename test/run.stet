@@ -30,7 +30,7 @@ fn main() {
   terminal = Exec.stream(child, :input) else panic("it has no terminal")
   var screen = tui.Pane.new(80, 24, 0)
   wait_for(terminal, edit screen, "Lane 1")
-  terminal.add("c".bytes)
+  terminal.add("8c".bytes)
   wait_for(terminal, edit screen, "walking")
   terminal.add("q".bytes)
 
