@@ -4,7 +4,7 @@ import ./demo { Demo }
 import ./lane { Order, allows }
 import ./report { Report }
 import ./store { Event, LaneCount, Store }
-import ./units { Seconds, minutes_and_seconds }
+import ./units { Seconds, short_time }
 
 pub type App {
   pub readonly store: Store,
@@ -58,7 +58,7 @@ pub fn App.give(edit self, order: Order) {
   @store.record(Event { time: @store.now, action: :order(@selected, order) })
   @refresh()
   @notice = match order {
-    :call(walk) => "{name} is called, and counts in {minutes_and_seconds(walk)}."
+    :call(walk) => "{name} is called, and counts in {short_time(walk)}."
     :open => "{name} is open."
     :close => if status is :walking { "{name}'s call is canceled." } else { "{name} is closing." }
   }

@@ -5,7 +5,7 @@ import extra/tui { Color, Frame, Style }
 import ./advice { Policy }
 import ./projection { Point }
 import ./report { Report }
-import ./units { minutes_and_seconds, time_left }
+import ./units { short_time, time_left }
 
 const badge_width = 17
 
@@ -28,7 +28,7 @@ pub fn show(report: Report, policy: Policy, now: Moment, local: Zone) {
 }
 
 fn compose(report: Report, policy: Policy, now: Moment, local: Zone) -> Banner {
-  target = minutes_and_seconds(policy.target)
+  target = short_time(policy.target)
   reason = describe_waits(report, policy, local)
   match report.advice {
     :steady => Banner {
@@ -70,7 +70,7 @@ fn compose(report: Report, policy: Policy, now: Moment, local: Zone) -> Banner {
 }
 
 fn describe_waits(report: Report, policy: Policy, local: Zone) -> Text {
-  target = minutes_and_seconds(policy.target)
+  target = short_time(policy.target)
   peak =
     longest_wait(report.points) else return "Shoppers are coming, and no lane is open for them."
   first = report.points.find_where(point => point.is_over(policy.target))
@@ -88,7 +88,7 @@ fn describe_waits(report: Report, policy: Policy, local: Zone) -> Text {
 pub fn longest_wait(points: [Point]) -> Text? {
   var longest = 0
   for point in points { longest = max(longest, try point.wait()) }
-  minutes_and_seconds(longest)
+  short_time(longest)
 }
 
 fn draw_badge(edit frame: Frame, banner: Banner) {

@@ -7,20 +7,24 @@ pub const one_shopper = 1000
 // The length of a walk, a sale or a wait.
 pub type Seconds = Int where 1 <= it <= 3600
 
-// Returns minutes and seconds, such as "3:05".
-pub fn minutes_and_seconds(seconds: Int) -> Text {
+// Returns a length of time such as "3m05s", which can't be mistaken for a time of day.
+pub fn short_time(seconds: Int) -> Text {
   require seconds >= 0
 
+  if seconds < 60 { return "{seconds}s" }
+  if seconds % 60 == 0 { "{seconds / 60}m" } else { "{seconds / 60}m{(seconds % 60).zero_pad(2)}s" }
+}
+
+test short_time {
+  0   => "0s"
+  180 => "3m"
+  185 => "3m05s"
+}
+
+// Returns a countdown such as "3:05". It rounds up, so that it doesn't show 0:00 early.
+pub fn time_left(now: Moment, end: Moment) -> Text {
+  seconds = (end - now).ms().ceil_div(1000)
   "{seconds / 60}:{(seconds % 60).zero_pad(2)}"
 }
 
-// Rounds up, so that a countdown doesn't show 0:00 early.
-pub fn time_left(now: Moment, end: Moment) -> Text {
-  minutes_and_seconds((end - now).ms().ceil_div(1000))
-}
-
-test minutes_and_seconds {
-  0    => "0:00"
-  185  => "3:05"
-  3600 => "60:00"
-}
+expect time_left(Moment.epoch(), Moment.epoch() + 184_001ms) == "3:05"

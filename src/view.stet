@@ -4,8 +4,12 @@ import extra/term_ui as ui
 import extra/tui { Style }
 import ./app { App }
 import ./banner
+import ./advice { after_order }
+import ./chart
 import ./demo
 import ./lane_tiles
+import ./projection { project }
+import ./units { one_shopper }
 
 const notice_time = 5s
 
@@ -16,7 +20,11 @@ pub fn show(edit app: App, local: Zone) {
   ui.column(padding: (1, 0), () => {
     header(app, local)
     banner.show(app.report, app.policy, app.store.now, local)
-    ui.spacer()
+    estimates(app)
+    chart.show_arrivals(app.report, height: :weighted(3))
+    chart.show_waits(app.report, app.policy.target, height: :weighted(2))
+    chart.show_times(app.report.forecast.start, local)
+    lanes_title(app)
     app.selected = lane_tiles.show(app.store.lanes, app.selected, app.store.now)
     footer(edit app)
   })
@@ -47,6 +55,45 @@ fn header(app: App, local: Zone) {
     )
     ui.label(local.format("%a %H:%M:%S", app.store.now), style: Style { bold: true })
   })
+}
+
+fn estimates(app: App) {
+  forecast = app.report.forecast
+  habits = app.store.learner.habits()
+  shopping = whole_people(forecast.counted.sum() + forecast.later)
+  source = if habits.is_learned { "learned" } else { "assumed" }
+  ui.row(gap: 2, () => {
+    door = chart.shoppers(app.store.past.door_pace())
+    ui.label(
+      "Door {door}/min → {shopping} shopping → {whole_people(forecast.line)} in line",
+      width: :fill,
+    )
+    ui.label(
+      "{habits.minutes} min a trip, {habits.buyers / 10}% pay ({source})",
+      style: ui.theme().muted,
+    )
+  })
+}
+
+fn whole_people(thousandths: Int) -> Int { (thousandths + one_shopper / 2) / one_shopper }
+
+// The supervisor may close any lane, so this shows what closing the selected one would do.
+fn lanes_title(app: App) {
+  store = app.store
+  var effect = ""
+  if store.lanes[app.selected].status(store.now) is :open {
+    remaining = after_order(store.lanes, app.selected, :close, store.now)
+    peak = banner.longest_wait(project(app.report.forecast.outlook(), remaining))
+    outcome = if peak is some(wait) {
+      "waits would peak at {wait}"
+    } else {
+      "shoppers would have no lane"
+    }
+
+    effect = "without lane {app.selected + 1}, {outcome}"
+  }
+
+  chart.title("{store.open_lanes()} of {store.lanes.size} lanes open", effect)
 }
 
 fn footer(edit app: App) {

@@ -34,7 +34,7 @@ fn Screen.run_until(edit self, wanted: Str) -> Text {
 
 test "keys call, open and close the selected lane" {
   var screen = Screen.of_demo()
-  expect screen.press("8c").contains("Lane 8 is called, and counts in 3:00.")
+  expect screen.press("8c").contains("Lane 8 is called, and counts in 3m.")
   expect screen.text().contains("walking")
   expect screen.press("o").contains("Lane 8's cashier is still on the way.")
   expect screen.press("x").contains("Lane 8's call is canceled.")
@@ -46,7 +46,7 @@ test "keys call, open and close the selected lane" {
 test "a rush brings a countdown, then an alarm, and accepting it calls that lane" {
   var screen = Screen.of_demo()
   _ = screen.press("+++")
-  expect screen.run_until(" by 1").contains("Waits pass the 3:00 target at")
+  expect screen.run_until(" by 1").contains("Waits pass the 3m target at")
   expect screen.run_until("CALL NOW").contains("Call a cashier to lane 5 now")
   expect screen.press("a").contains("Lane 5 is called")
 
@@ -74,4 +74,39 @@ test "the demo can be paused, and sent a coach" {
   screen.session.advance(1s)
   expect screen.press("b").contains("Fri 16:20:00")
   expect screen.app.report.forecast.counted.sum() > before.counted.sum() + 20_000
+}
+
+test "the screen shows what was learned, both charts, and what closing a lane would do" {
+  var screen = Screen.of_demo()
+  text = screen.text()
+  expect text.contains("% pay (learned)") and text.contains("█") and text.contains("░")
+  expect text.contains("3m│") and text.contains("╵16:50")
+  expect text.contains("without lane 1, waits would peak at")
+}
+
+type Key = accept | call | open | close | right | down | coach | wait
+
+table typed(key: Key) -> Str {
+  :accept => "a"
+  :call   => "c"
+  :open   => "o"
+  :close  => "x"
+  :right  => "\x1b[C"
+  :down   => "\x1b[B"
+  :coach  => "b"
+  :wait   => ""
+}
+
+type Keys = List<Key> where it.size <= 20
+
+test "any keys work on a screen of any size" (keys: Keys, columns: u8, rows: u8) {
+  set_time_limit(120s)
+  var screen = Screen.of_demo(lanes: 3)
+  screen.session.resize((columns, rows % 64))
+  for key in keys {
+    screen.session.advance(demo.tick)
+    _ = screen.press(typed(key))
+  }
+
+  expect screen.app.selected < 3
 }
