@@ -12,13 +12,16 @@ pub const silent_minutes = 10
 // learning waits until those have gone.
 const counting_before_learning = 90m
 
-pub type LaneCount = Int where 1 <= it <= 999
+const max_lanes = 999
+pub type LaneCount = Int where 1 <= it <= max_lanes
+
+// A lane's position in the store's list.
+pub type LaneAt = Int where 0 <= it < max_lanes
 
 // No door lets in more at once, so a larger count comes from a fault.
 pub type People = Int where 0 <= it <= 10_000
 
-// Lanes are given by their positions in the list.
-pub type Action = enter(People) | sale(at: Size, took: Seconds?) | order(at: Size, Order)
+pub type Action = enter(People) | sale(at: LaneAt, took: Seconds?) | order(at: LaneAt, Order)
 
 pub data Event { time: Moment, action: Action }
 

@@ -1,0 +1,76 @@
+// How an event is written as a line of the log. README.md describes the format.
+//
+// No order ends in a digit, so one that a crash has cut short can't be read as another.
+import time
+import ./store { Action, Event, LaneAt, LaneCount, People }
+import ./units { Seconds }
+
+pub table Problem | message: Str {
+  not_text        | "it isn't UTF-8"
+  bad_time        | "it doesn't start with a time such as 2027-01-06T17:05:00Z"
+  bad_action      | "it isn't an enter, sale, call, open or close"
+  bad_people      | "the count isn't from 0 to 10,000"
+  bad_lane        | "the store has no such lane"
+  bad_seconds     | "the length isn't from 1s to 3600s"
+  in_future       | "its time is in the future"
+}
+
+// Returns none for a blank line or a comment.
+pub fn parse(line: [u8], lanes: LaneCount) -> Event? {
+  claim if succeeds and result is some(event) {
+    match event.action {
+      :enter(_) => true
+      :sale(at, _) | :order(at, _) => at < lanes
+    }
+  }
+
+  text = line.utf8() else fail Problem.not_text
+  words = text.trim_prefix("\u{feff}").words().list()
+  stamp = try words.first()
+  if stamp.starts_with("#") { return none }
+
+  happened = time.parse(stamp) else fail Problem.bad_time
+  action: Action = match words[1..] {
+    ["enter"] => :enter(1)
+    ["enter", count] => :enter(people(count))
+    ["lane", lane, "sale"] => :sale(position(lane, lanes), none)
+    ["lane", lane, "sale", took] => :sale(position(lane, lanes), seconds(took))
+    ["lane", lane, "call", walk] => :order(position(lane, lanes), :call(seconds(walk)))
+    ["lane", lane, "open"] => :order(position(lane, lanes), :open)
+    ["lane", lane, "close"] => :order(position(lane, lanes), :close)
+    else => fail Problem.bad_action
+  }
+
+  Event { time: happened, action }
+}
+
+fn people(word: Str) -> People {
+  number = word.parse_digits(10) else fail Problem.bad_people
+  People.of(number) else fail Problem.bad_people
+}
+
+fn seconds(word: Str) -> Seconds {
+  digits = word.strip_suffix("s") else fail Problem.bad_seconds
+  number = digits.parse_digits(10) else fail Problem.bad_seconds
+  Seconds.of(number) else fail Problem.bad_seconds
+}
+
+// The log numbers lanes from 1, as the screen does.
+fn position(word: Str, lanes: LaneCount) -> LaneAt {
+  number = word.parse_digits(10) else fail Problem.bad_lane
+  if not 1 <= number <= lanes { fail Problem.bad_lane }
+  LaneAt(number - 1)
+}
+
+pub fn format(event: Event) -> Text {
+  action = match event.action {
+    :enter(count) => "enter {count}"
+    :sale(at, none) => "lane {at + 1} sale"
+    :sale(at, some(took)) => "lane {at + 1} sale {took}s"
+    :order(at, :call(walk)) => "lane {at + 1} call {walk}s"
+    :order(at, :open) => "lane {at + 1} open"
+    :order(at, :close) => "lane {at + 1} close"
+  }
+
+  "{time.format(event.time)} {action}\n"
+}
