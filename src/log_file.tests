@@ -1,0 +1,90 @@
+import system { FakeDisk }
+
+with Fs, Disk, FileInfo, FileControl = FakeDisk.new()
+
+const noon = Moment.from_seconds(1_800_014_400)
+
+type Follower { log: LogFile, store: Store }
+
+fn Follower.new() -> Follower {
+  blank = Store.new(4, 60, Moment.epoch())
+  Follower { log: LogFile.new("log", blank), store: blank }
+}
+
+// Returns the people who have come in.
+fn Follower.read(edit self, now: Moment = noon) -> Int {
+  @log.catch_up(edit @store, now)
+  @store.past.minutes.sum(minute => minute.entered)
+}
+
+fn entry(people: Int) -> Text { "2027-01-15T11:59:00Z enter {people}\n" }
+
+test "each line counts once, wherever the writer pauses" {
+  whole = entry(1) + entry(20) + entry(300)
+  pause = each(0..=whole.size)
+  var follower = Follower.new()
+  Fs.write_file("log", whole[..pause])
+  expect follower.read() == [0, 1, 21, 321][whole[..pause].count("\n")]
+  Fs.write_file("log", whole)
+  expect follower.read() == 321 and follower.read() == 321 and follower.log.skipped is none
+}
+
+test "a log that's longer than one read is counted in full" {
+  Fs.write_file("log", entry(1).repeat(20_000))
+  var follower = Follower.new()
+  expect follower.read() == 20_000
+}
+
+test "a log that's replaced, cut or written over is read afresh" {
+  Fs.write_file("log", entry(1) + entry(2))
+  var follower = Follower.new()
+  expect follower.read() == 3
+  io.save("log", entry(1) + entry(2) + entry(4))
+  expect follower.read() == 7
+  Fs.write_file("log", entry(1))
+  expect follower.read() == 1
+  Fs.write_file("log", entry(5) + entry(5))
+  expect follower.read() == 10
+}
+
+test "bad lines are skipped and reported, and the rest still count" {
+  Fs.write_file("log", "junk\n" + entry(1) + "2099-01-01T00:00:00Z enter 50\n" + entry(2))
+  var follower = Follower.new()
+  expect follower.read() == 3 and follower.store.now == noon
+  expect follower.log.skipped == Skipped { count: 2, last_line: 3, problem: :in_future }
+}
+
+test "a sensor whose clock is a little fast doesn't hurry a cashier's walk" {
+  Fs.write_file("log", "2027-01-15T11:59:30Z lane 1 call 60s\n2027-01-15T12:00:59Z enter\n")
+  var follower = Follower.new()
+  expect follower.read() == 1 and follower.store.lanes[0].status(follower.store.now) is :walking
+}
+
+test "the store's clock follows one that's set back" {
+  Fs.write_file("log", entry(1))
+  var follower = Follower.new()
+  expect follower.read(noon + 5h) == 0
+  expect follower.read(noon) == 1 and follower.store.now == noon
+}
+
+test "time goes on while the log is missing" {
+  Fs.write_file("log", entry(1))
+  var follower = Follower.new()
+  _ = follower.read()
+  io.rename("log", "away")
+  expect follower.read(noon + 1m) fails io.Error { reason: :missing, .. }
+  expect follower.store.now == noon + 1m
+  io.rename("away", "log")
+  expect follower.read(noon + 2m) == 1
+}
+
+test "an order that's added survives a power cut, even after half a line" {
+  io.save("log", "2027-01-15T11:59:00Z lane 1 call 18")
+  Follower.new().log.add(Event { time: noon, action: :order(2, :call(180)) })
+  Disk.restart(each(0..9))
+
+  var restarted = Follower.new()
+  _ = restarted.read()
+  expect restarted.store.lanes.map(lane => lane.duty)
+    == [:closed, :closed, :staffed(noon + 3m), :closed]
+}
