@@ -2,33 +2,51 @@
 import ./advice { Policy }
 import ./demo { Demo }
 import ./lane { Order, allows }
+import ./log_file { LogFile }
 import ./report { Report }
-import ./store { Event, LaneCount, Store }
-import ./units { Seconds, short_time }
+import ./store { Event, Store }
+import ./units { short_time }
+
+// Where the store's events come from.
+pub type Source = log(LogFile) | demo(Demo)
 
 pub type App {
+  pub source: Source,
   pub readonly store: Store,
   pub readonly policy: Policy,
   pub readonly report: Report,
-  pub demo: Demo,
+  // Why the log couldn't be read, if the last try failed.
+  pub readonly read_failure: Text? = none,
   // The position of the lane that the keys act on.
   pub selected: Size = 0,
   // The answer to the last key.
   pub notice: Text = "",
 }
 
-pub fn App.of_demo(lanes: LaneCount, sale_time: Seconds, policy: Policy, seed: Int) -> App {
-  (demo, store) = demo.start(lanes, sale_time, policy, seed)
-  App { store, policy, report: Report.new(store, policy, is_log_readable: true), demo }
+pub fn App.new(take source: Source, take store: Store, policy: Policy) -> App {
+  report = Report.new(store, policy, is_log_readable: true)
+  App { source, store, policy, report }
 }
 
-// Takes in what has happened since the last call.
+// How often to call `update`.
+pub fn App.tick(self) -> Duration {
+  if @source is :demo(_) { demo.tick } else { 500ms }
+}
+
 pub fn App.update(edit self) {
-  @demo.step(edit @store)
+  if edit @source is :demo(running) { running.step(edit @store) }
   @refresh()
 }
 
-fn App.refresh(edit self) { @report = Report.new(@store, @policy, is_log_readable: true) }
+// Takes in what has been added to the log, and works out the report again.
+fn App.refresh(edit self) {
+  if edit @source is :log(log) {
+    @read_failure = none
+    log.catch_up(edit @store, Clock.now()) catch e { @read_failure = "{e}" }
+  }
+
+  @report = Report.new(@store, @policy, is_log_readable: @read_failure is none)
+}
 
 // Makes the call that's advised, even if its countdown is still running.
 pub fn App.accept_call(edit self) {
@@ -43,6 +61,13 @@ pub fn App.accept_call(edit self) {
 
 // Gives an order to the selected lane.
 pub fn App.give(edit self, order: Order) {
+  // A walk is timed from this moment, and another screen may have given an order since the last.
+  @refresh()
+  if @read_failure is not none {
+    @notice = "Not done, since the log can't be read."
+    return
+  }
+
   name = "Lane {@selected + 1}"
   status = @store.lanes[@selected].status(@store.now)
   if not allows(status, order) {
@@ -55,17 +80,28 @@ pub fn App.give(edit self, order: Order) {
     return
   }
 
-  @store.record(Event { time: @store.now, action: :order(@selected, order) })
+  event = Event { time: @store.now, action: :order(@selected, order) }
+  match @source {
+    :demo(_) => @store.record(event)
+    :log(log) => log.add(event) catch e {
+      @notice = "Not done, since it couldn't be saved: {e}"
+      return
+    }
+  }
+
+  // This tells what became of the lane, in case another screen's order reached the log first.
   @refresh()
-  @notice = match order {
-    :call(walk) => "{name} is called, and counts in {short_time(walk)}."
-    :open => "{name} is open."
-    :close => if status is :walking { "{name}'s call is canceled." } else { "{name} is closing." }
+  @notice = match @store.lanes[@selected].duty {
+    :staffed(from) if from > @store.now =>
+      "{name} is called, and counts in {short_time((from - @store.now).ms().ceil_div(1000))}."
+    :staffed(_) => "{name} is open."
+    :closing(_) => "{name} is closing."
+    :closed => "{name} is closed."
   }
 }
 
 pub fn App.send_coach(edit self) {
-  @demo.send_coach(edit @store)
+  if edit @source is :demo(running) { running.send_coach(edit @store) }
   @refresh()
   @notice = "A coachload has just come in."
 }

@@ -7,7 +7,7 @@ import ./units { Seconds }
 
 pub table Problem | message: Str {
   not_text        | "it isn't UTF-8"
-  bad_time        | "it doesn't start with a time such as 2027-01-06T17:05:00Z"
+  bad_time        | "its time isn't like 2027-01-06T17:05:00Z"
   bad_action      | "it isn't an enter, sale, call, open or close"
   bad_people      | "the count isn't from 0 to 10,000"
   bad_lane        | "the store has no such lane"

@@ -1,32 +1,52 @@
-// rush
+// rush LOG
+// rush --demo
 //
-// Shows a screen on the terminal until the user quits.
+// Shows a supervisor when to call a cashier, and when a lane can close.
 import cli
 import io
 import screen_io { ScreenIo }
+import system
 import terminal
 import zone { Zone }
 import extra/term_ui as ui
 import ./advice { Policy }
 import ./app { App }
-import ./store { LaneCount }
+import ./demo
+import ./log_file { LogFile }
+import ./store { LaneCount, Store }
 import ./units { Seconds }
 import ./view
 
 // Predicts checkout lines from the people coming through the door.
 data Options {
+  log: cli.File?,         // the file that door counts, sales and orders are added to
+  demo: Bool,             // watch a made-up store instead
   lanes: LaneCount = 8,   // how many lanes the store has
   target: Seconds = 180,  // the longest acceptable wait
   walk: Seconds = 180,    // how long a called cashier takes to reach a lane
   sale: Seconds = 90,     // how long a sale takes, until a lane has timed its own
-}
+} where demo != (log is not none), "give either a LOG or --demo"
 
 Options is cli.Cli {
-  target as "--target SECONDS", walk as "--walk SECONDS", sale as "--sale SECONDS"
+  log as "LOG", target as "--target SECONDS", walk as "--walk SECONDS", sale as "--sale SECONDS"
 }
 
 // How long the program has to finish after a signal such as SIGTERM.
 const time_to_stop = 5s
+
+// Returns the app, and the time zone to show its times in.
+fn start(options: Options) -> (App, Zone) {
+  policy = Policy { target: options.target, walk: options.walk }
+  file = options.log else {
+    (running, store) = demo.start(options.lanes, options.sale, policy, seed: Random.below(1 << 32))
+    return (App.new(:demo(running), store, policy), Zone.new_utc())
+  }
+
+  var store = Store.new(options.lanes, options.sale, Moment.epoch())
+  var log = LogFile.new(file.path(), blank: store)
+  log.catch_up(edit store, Clock.now())
+  (App.new(:log(log), store, policy), zone.local(system.time_zone()))
+}
 
 // Takes over the terminal, runs the view until it ends, and then puts the terminal back.
 fn run_on_screen(edit app: App, local: Zone) -> ui.Ending {
@@ -43,9 +63,8 @@ fn run_on_screen(edit app: App, local: Zone) -> ui.Ending {
 
 fn main() -> u8 {
   options = cli.read<Options>("rush") catch e { return cli.report(e) }
-  policy = Policy { target: options.target, walk: options.walk }
-  var app = App.of_demo(options.lanes, options.sale, policy, seed: Random.below(1_000_000))
-  ending = run_on_screen(edit app, Zone.new_utc()) catch e {
+  var (app, local) = start(options) catch e { return io.report(1, "rush: {e}") }
+  ending = run_on_screen(edit app, local) catch e {
     return io.report(1, "rush: can't use the terminal: {e}")
   }
 

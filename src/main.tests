@@ -1,14 +1,21 @@
 // These tests run the real main on a fake terminal. Time is simulated, so waiting takes no time.
 import sockets { FakeSignals }
-import system { FakeEnv, FakeLog, FakeStdin, FakeStdout }
+import system { FakeDisk, FakeEnv, FakeLog, FakeStdin, FakeStdout }
 import unix { FakeTerminal }
 
-with Env = FakeEnv.new(),
+with Env = FakeEnv { vars: Map(), arguments: ["store.log"] },
+  Fs, Disk, FileInfo, FileControl = disk_with_log(),
   Log = FakeLog.new(),
   Signals = FakeSignals.new(),
   Stdin = FakeStdin { input: [], stays_open: true },
   Stdout, Console = FakeStdout.new(),
   Terminal = FakeTerminal.new()
+
+fn disk_with_log() -> FakeDisk {
+  var disk = FakeDisk.new()
+  disk.write_file("store.log", "2027-03-01T08:55:00Z lane 1 open\n2027-03-01T08:56:00Z enter 3\n")
+  disk
+}
 
 test "q quits, and the terminal is put back" {
   // If the q were lost, the program would rightly keep running.
@@ -16,7 +23,16 @@ test "q quits, and the terminal is put back" {
   Stdin.after(1s, "8c")
   Stdin.after(2s, "q")
   expect main() == 0 and Terminal.mode is :normal
-  expect Stdout.out.contains("walking")
+  expect Stdout.out.contains("walking") and Fs.files["store.log"].ends_with(" lane 8 call 180s\n")
+}
+
+test "an order that can't be saved isn't shown as done" {
+  run_as_written()
+  Fs.free_bytes = 0
+  Stdin.after(1s, "8c")
+  Stdin.after(2s, "q")
+  expect main() == 0
+  expect Stdout.out.contains("Not done") and not Stdout.out.contains("walking")
 }
 
 test "Ctrl-C isn't a success" {
@@ -35,4 +51,11 @@ test "the terminal is put back after SIGTERM" {
 test "it says so if there's no terminal" {
   Terminal.attached = false
   expect main() == 1 and Log.lines.any(line => line.contains("can't use the terminal"))
+}
+
+test "a log that isn't there is an error, and isn't created" {
+  _ = Fs.files.swap_remove("store.log")
+  Stdin.after(1s, "q")
+  expect main() == 1 and Log.lines.any(line => line.contains("no such file"))
+  expect not Fs.files.has("store.log")
 }

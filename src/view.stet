@@ -6,7 +6,6 @@ import ./app { App }
 import ./banner
 import ./advice { after_order }
 import ./chart
-import ./demo
 import ./lane_tiles
 import ./projection { project }
 import ./units { one_shopper }
@@ -15,7 +14,7 @@ const notice_time = 5s
 
 // This runs again after every key or timer, so the state changes only inside a handler.
 pub fn show(edit app: App, local: Zone) {
-  if ui.every("update", demo.tick) { app.update() }
+  if ui.every("update", app.tick()) { app.update() }
 
   ui.column(padding: (1, 0), () => {
     header(app, local)
@@ -26,6 +25,7 @@ pub fn show(edit app: App, local: Zone) {
     chart.show_times(app.report.forecast.start, local)
     lanes_title(app)
     app.selected = lane_tiles.show(app.store.lanes, app.selected, app.store.now)
+    log_trouble(app)
     footer(edit app)
   })
 
@@ -38,23 +38,37 @@ pub fn show(edit app: App, local: Zone) {
 }
 
 fn demo_keys(edit app: App) {
-  if ui.is_pressed(:char('b')) { app.send_coach() }
-  if ui.is_pressed(:char(' ')) { app.demo.is_paused = not app.demo.is_paused }
-  if ui.is_pressed(:char('+')) { app.demo.speed_up() }
-  if ui.is_pressed(:char('-')) { app.demo.slow_down() }
+  if app.source is :demo(_) and ui.is_pressed(:char('b')) { app.send_coach() }
+  :demo(demo) = edit app.source else return
+  if ui.is_pressed(:char(' ')) { demo.is_paused = not demo.is_paused }
+  if ui.is_pressed(:char('+')) { demo.speed_up() }
+  if ui.is_pressed(:char('-')) { demo.slow_down() }
 }
 
 fn header(app: App, local: Zone) {
   ui.row(gap: 2, () => {
     ui.label("Checkout Rush Warning", style: Style { bold: true })
-    pace = if app.demo.is_paused { "paused" } else { "×{app.demo.speed()}" }
-    ui.label(
-      "demo {pace}, true line {app.demo.crowd.line.size}",
-      style: ui.theme().muted,
-      width: :fill,
-    )
+    ui.label(demo_status(app), style: ui.theme().muted, width: :fill)
     ui.label(local.format("%a %H:%M:%S", app.store.now), style: Style { bold: true })
   })
+}
+
+fn demo_status(app: App) -> Text {
+  :demo(demo) = app.source else return ""
+  pace = if demo.is_paused { "paused" } else { "×{demo.speed()}" }
+  "demo {pace}, true line {demo.crowd.line.size}"
+}
+
+fn log_trouble(app: App) {
+  if app.read_failure is some(reason) {
+    ui.label("Can't read {reason}", style: ui.theme().error)
+  } else if app.source is :log(log) and log.skipped is some(skipped) {
+    count = skipped.count.with_noun("bad line", "bad lines")
+    ui.label(
+      "{count} skipped. Line {skipped.last_line}: {skipped.problem.message}",
+      style: ui.theme().error,
+    )
+  }
 }
 
 fn estimates(app: App) {

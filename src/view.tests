@@ -1,10 +1,13 @@
 // A Session runs the view with no terminal.
 import ./advice { Policy }
+import ./demo
 
 type Screen { app: App, session: ui.Session }
 
 fn Screen.of_demo(lanes: Int = 8) -> Screen {
-  app = App.of_demo(lanes, 90, Policy { target: 180, walk: 180 }, seed: 1)
+  policy = Policy { target: 180, walk: 180 }
+  (running, store) = demo.start(lanes, 90, policy, seed: 1)
+  app = App.new(:demo(running), store, policy)
   Screen { app, session: ui.Session.new((80, 24)) }
 }
 
@@ -37,7 +40,7 @@ test "keys call, open and close the selected lane" {
   expect screen.press("8c").contains("Lane 8 is called, and counts in 3m.")
   expect screen.text().contains("walking")
   expect screen.press("o").contains("Lane 8's cashier is still on the way.")
-  expect screen.press("x").contains("Lane 8's call is canceled.")
+  expect screen.press("x").contains("Lane 8 is closed.")
   expect screen.press("x").contains("Lane 8 is already closed.")
   expect screen.press("\x1b[Do").contains("Lane 7 is open.")
   expect screen.press("x").contains("Lane 7 is closing.")

@@ -2,9 +2,11 @@
 //
 // Keep this to starting, a key or two and quitting. Test whole screens with a ui.Session.
 import exec
+import io
 import net
 import settings
 import tasks
+import time
 import extra/tui
 
 // Plays the program's output on `screen`, which is a terminal emulator, until that shows `text`.
@@ -17,6 +19,7 @@ fn wait_for(terminal: net.Conn, edit screen: tui.Pane, text: Str) {
 
 fn main() {
   program = settings.program("PROGRAM") else panic("PROGRAM isn't set")
+  io.save("store.log", "{time.format(Clock.now())} lane 1 open\n")
   options = exec.Start {
     input: :terminal,
     output: :terminal,
@@ -25,12 +28,13 @@ fn main() {
     input_permit: exec.any_input(),
   }
 
-  // To pass arguments, write "{program} ARG" in place of `program`.
-  :started(child) = exec.start(program, options) else panic("it didn't start")
+  :started(child) = exec.start("{program} store.log", options) else panic("it didn't start")
   terminal = Exec.stream(child, :input) else panic("it has no terminal")
   var screen = tui.Pane.new(80, 24, 0)
-  wait_for(terminal, edit screen, "Lane 1")
-  terminal.add("8c".bytes)
+  wait_for(terminal, edit screen, "1 of 8 lanes open")
+  io.append_lines("store.log", "{time.format(Clock.now())} enter 60\n")
+  wait_for(terminal, edit screen, "Call a cashier to lane 2")
+  terminal.add("a".bytes)
   wait_for(terminal, edit screen, "walking")
   terminal.add("q".bytes)
 
