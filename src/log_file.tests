@@ -1,3 +1,4 @@
+import sim
 import system { FakeDisk }
 
 with Fs, Disk, FileInfo, FileControl = FakeDisk.new()
@@ -87,4 +88,24 @@ test "an order that's added survives a power cut, even after half a line" {
   _ = restarted.read()
   expect restarted.store.lanes.map(lane => lane.duty)
     == [:closed, :closed, :staffed(noon + 3m), :closed]
+}
+
+test "whatever fails, an order that was accepted is kept, and no count is repeated" {
+  io.save("log", entry(7))
+  var accepted = List<Int>()
+  simulate(() => {
+    var follower = Follower.new()
+    for at in 0..4 {
+      _ = follower.read() catch _ { continue }
+      follower.log.add(Event { time: noon, action: :order(at, :call(180)) }) catch _ { continue }
+      accepted.push(at)
+    }
+
+    expect follower.store.past.minutes.sum(minute => minute.entered) is 0 | 7
+  })
+
+  Disk.restart(Sim.below(9))
+  var restarted = Follower.new()
+  expect restarted.read() == 7
+  expect accepted.all(at => restarted.store.lanes[at].duty == :staffed(noon + 3m))
 }
