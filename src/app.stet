@@ -21,6 +21,7 @@ pub type App {
   pub selected: Size = 0,
   // The answer to the last key.
   pub notice: Text = "",
+  pub is_showing_help: Bool = false,
 }
 
 pub fn App.new(take source: Source, take store: Store, policy: Policy) -> App {

@@ -34,7 +34,11 @@ fn compose(report: Report, policy: Policy, now: Moment, local: Zone) -> Banner {
     :steady => Banner {
       badge: :word(if report.doubt is none { "STEADY" } else { "UNSURE" }),
       color: if report.doubt is none { :green } else { :yellow },
-      headline: "No rush is in sight for the next half hour",
+      headline: if report.doubt is none {
+        "No rush is in sight for the next half hour"
+      } else {
+        "No rush shows in the counts so far"
+      },
       reason,
     }
     :close(at) => Banner {

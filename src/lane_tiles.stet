@@ -38,9 +38,10 @@ fn tile(number: Int, lane: Lane, now: Moment) {
   })
 }
 
-// The rest of the walk, or the time that a sale takes.
+// The rest of the walk, or the time that a sale takes. A lane that has stopped selling may have
+// lost its cashier, which the supervisor should see.
 fn detail(lane: Lane, now: Moment) -> Text {
   :staffed(from) = lane.duty else return ""
   if now < from { return time_left(now, from) }
-  "{lane.pace / 1000}s"
+  if lane.seems_idle(now) { "idle" } else { "{lane.pace / 1000}s" }
 }

@@ -12,6 +12,20 @@ import ./units { one_shopper }
 
 const notice_time = 5s
 
+const key_guide = """
+  a         Accept the advised call, even before its time
+  1-9 ← →   Choose a lane, which the next three keys act on
+  c         Call a cashier, who counts once the walk is over
+  o         Mark it open, if its cashier is there already
+  x         Mark it as closing, or cancel its call
+  """
+
+const demo_key_guide = """
+  b         Send in a coachload of shoppers
+  + -       Run the demo faster or slower
+  Space     Pause it
+  """
+
 // This runs again after every key or timer, so the state changes only inside a handler.
 pub fn show(edit app: App, local: Zone) {
   if ui.every("update", app.tick()) { app.update() }
@@ -33,8 +47,23 @@ pub fn show(edit app: App, local: Zone) {
   if ui.is_pressed(:char('c'), help: "call") { app.give(:call(app.policy.walk)) }
   if ui.is_pressed(:char('o'), help: "open") { app.give(:open) }
   if ui.is_pressed(:char('x'), help: "closing") { app.give(:close) }
+  if ui.is_pressed(:char('?'), help: "help") { app.is_showing_help = true }
   if ui.is_pressed(:char('q'), help: "quit") { ui.quit() }
   demo_keys(edit app)
+  if app.is_showing_help { help(edit app) }
+}
+
+fn help(edit app: App) {
+  ui.dialog("help", "Keys", width: :fixed(66), () => {
+    ui.text(key_guide)
+    if app.source is :demo(_) { ui.text(demo_key_guide) }
+    if ui.is_pressed(:escape, help: "back") or ui.is_pressed(:char('?')) {
+      app.is_showing_help = false
+    }
+
+    if ui.is_pressed(:char('q'), help: "quit") { ui.quit() }
+    ui.key_help()
+  })
 }
 
 fn demo_keys(edit app: App) {

@@ -87,6 +87,20 @@ test "the screen shows what was learned, both charts, and what closing a lane wo
   expect text.contains("without lane 1, waits would peak at")
 }
 
+test "help lists the keys, and takes them until it's closed" {
+  var screen = Screen.of_demo()
+  expect screen.press("?").contains("Send in a coachload")
+  expect not screen.press("8c").contains("walking")
+  expect not screen.press("\x1b").contains("coachload") and screen.press("8c").contains("walking")
+}
+
+test "an open lane that has stopped selling is shown as idle" {
+  var screen = Screen.of_demo()
+  expect not screen.text().contains("idle")
+  _ = screen.press("5o6o7o8o+++")
+  expect screen.run_until("idle").contains("open")
+}
+
 type Key = accept | call | open | close | right | down | coach | wait
 
 table typed(key: Key) -> Str {
