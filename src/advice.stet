@@ -69,6 +69,13 @@ pub fn advise(outlook: Outlook, lanes: [Lane], policy: Policy, now: Moment) -> A
 
 // Returns the lanes as they would be after an order to one of them.
 pub fn after_order(lanes: [Lane], at: Size, order: Order, now: Moment) -> List<Lane> {
+  require at < lanes.size
+  claim result.size == lanes.size
+    and every other, lane in lanes { other == at or result[other] == lane }
+
+  // The rule about closing relies on this: the lane that's closed serves nobody afterward.
+  claim if order is :close { result[at].duty is not :staffed(_) }
+
   var changed = copy lanes
   changed[at].obey(order, now)
   changed

@@ -25,6 +25,9 @@ pub data Lane { duty: Duty = :closed, pace: Pace, last_sale: Moment? = none }
 pub fn Lane.new(sale_time: Seconds) -> Lane { Lane { pace: sale_time * 1000 } }
 
 pub fn Lane.status(self, now: Moment) -> Status {
+  claim (result is :open) == (@duty is :staffed(from) and from <= now)
+  claim (result is :walking) == (@duty is :staffed(from) and from > now)
+
   match @duty {
     :closed => :closed
     :staffed(from) => if now < from { :walking } else { :open }

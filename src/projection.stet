@@ -5,7 +5,12 @@ import ./units { Seconds }
 // The line at `start`, and those who join it in each minute after, in thousandths of a shopper.
 pub data Outlook { start: Moment, line: Size, arrivals: List<Size> }
 
-pub fn Outlook.end_of(self, minute: Int) -> Moment { @start + 1m * (minute + 1) }
+pub fn Outlook.end_of(self, minute: Int) -> Moment {
+  // If minutes were dated late, a cashier would count before arriving.
+  claim if 0 <= minute < 60 { result - @start <= Duration.from_seconds(60 * minute + 60) }
+
+  @start + 1m * (minute + 1)
+}
 
 // The line at the end of a minute, and the speed of the lanes that are open then.
 pub data Point { line: Size, speed: Size }
