@@ -148,8 +148,9 @@ fn recovers_in_time(outlook: Outlook, lanes: [Lane], policy: Policy, now: Moment
 // The fewest cashiers who would restore the target if they were called now, or else all there are.
 fn calls_needed(outlook: Outlook, lanes: [Lane], policy: Policy, now: Moment) -> Size {
   spare = lanes.count(lane => lane.status(now) is :closed | :closing)
+  var helped = copy lanes
   for count in 1..spare {
-    helped = after_calls(lanes, count, policy.walk, now, now)
+    helped = after_calls(helped, 1, policy.walk, now, now)
     if recovers_in_time(outlook, helped, policy, now) { return count }
   }
 
