@@ -43,6 +43,7 @@ pub fn LogFile.catch_up(edit self, edit store: Store, now: Moment) {
 fn LogFile.read_new_lines(edit self, edit store: Store, now: Moment) {
   file = io.open(@path)
   stat = file.stat()
+  if stat.kind is :folder { fail file.error(:is_folder) }
   if stat.kind is not :file { fail file.error(:not_file) }
   if not @progress.still_fits(file, stat) or now < store.now - clock_tolerance {
     (store, @progress, @skipped) = (copy @blank, Progress { file: stat }, none)

@@ -68,6 +68,12 @@ test "the store's clock follows one that's set back" {
   expect follower.read(noon) == 1 and follower.store.now == noon
 }
 
+test "a folder isn't a log" {
+  io.make_folders("log")
+  var follower = Follower.new()
+  expect follower.read() fails io.Error { reason: :is_folder, .. }
+}
+
 test "time goes on while the log is missing" {
   Fs.write_file("log", entry(1))
   var follower = Follower.new()
