@@ -9,6 +9,7 @@
 - **What about people who haven't come in yet?** Many of those who'll pay in half an hour are still
   outside, and leaving them out would make every forecast fade away. They're a separate allowance,
   drawn apart from the counted shoppers, which assumes that the door keeps its usual recent pace.
+  So a lasting rise at the door raises the allowance too, though a single burst doesn't.
 
 ## Rules that must always hold
 1. Nobody who comes through the door is counted as more than one shopper, however their trip to the
@@ -18,3 +19,27 @@
 4. If the projected wait goes over the target, the screen never says that all is well, and the
    countdown ends early enough for the cashier to walk over.
 5. A restart loses no call or closing that the screen accepted, and counts nobody twice.
+
+## Other rules
+- The store is treated as having one line, which every open lane serves. A wait is that line divided
+  by the speed of the lanes that are open at the time.
+- Projected waits include a margin for chance, which grows while the lanes work without a pause.
+- One call is advised at a time, for the lowest closed lane. The highest open lane is closed first.
+- Closing is advised only if the other lanes could take a quarter more arrivals than expected, and
+  no cashier is on the way. The supervisor may still close any lane.
+- A closing lane adds no capacity, and shows as closed after five minutes.
+- Closing isn't advised while the log can't be read, after ten minutes without a word from the door,
+  or after ten minutes without a sale when at least five shoppers were due. Nor is it for the first
+  half hour after the door counter starts or comes back.
+- Learning starts 90 minutes after the door counter starts or comes back. Until it has seen 100
+  sales, trips are assumed to take 20 minutes, and everyone to pay. It finds an average from 3 to 60
+  minutes and a share from 40% to 100%, and goes mostly by the last thousand sales.
+- A lane's sales are taken to last `--sale` seconds, 90 by default, until it has timed its own.
+- Only an order opens a lane. A sale at a closed lane counts as a sale, and leaves it closed.
+- A bad line is skipped, and the screen shows how many were and the last one's reason. That includes
+  a lane that the store doesn't have, a count above 10,000, a length above an hour, and a time more
+  than a minute ahead. Blank lines and those that start with `#` are ignored.
+- Lines may be out of order. A count that's more than four hours late has no effect.
+- The log has to exist at the start. If it's replaced or cut short, or the clock is set back by more
+  than a minute, all that was known is dropped and the log is read from its first line.
+- An order is refused while the log can't be read or written.

@@ -1,2 +1,64 @@
 # Checkout Rush Warning
-A supermarket monitor that uses the people coming through the door to predict checkout lines.
+A full-screen terminal monitor for a supermarket's checkout supervisor. It follows door counts and
+completed sales, learns how long people shop, and projects the next half hour at the registers. When
+the open lanes won't keep up, it counts down to the last moment for calling a cashier.
+
+    stet build -o tmp/rush
+    tmp/rush --demo
+
+The demo is a made-up store just before its evening rush. Press `b` to send in a coachload.
+
+| Key | What it does |
+|-|-|
+| `a` | Accepts the advised call, even before its countdown ends |
+| `1`-`9`, arrows | Chooses a lane |
+| `c` | Calls a cashier to that lane, who counts once the walk is over |
+| `o` | Marks it open, if its cashier is there already |
+| `x` | Marks it as closing, or cancels its call |
+| `?`, `q` | Shows help, quits |
+| `b`, `+`, `-`, Space | In the demo: a coachload, faster, slower, pause |
+
+The screen needs 80 columns and 24 rows to show everything.
+
+## In a real store
+The door counters and registers add whole lines to a text file, and the monitor follows it.
+
+    now=$(date -u +%Y-%m-%dT%H:%M:%SZ)
+    printf '%s\n' "$now lane 1 open" "$now enter 40" >> store.log
+    tmp/rush store.log --lanes 6 --target 180 --walk 120
+
+`--target` is the longest acceptable wait, and `--walk` is how long a called cashier takes to come,
+both in seconds. Each line is an RFC 3339 time, and then one of these:
+
+| Line | Meaning |
+|-|-|
+| `enter`, `enter 3` | People came in. When nobody does, send `enter 0` every few minutes |
+| `lane 2 sale`, `lane 2 sale 95s` | A sale ended. Its length teaches the monitor that lane's speed |
+| `lane 4 call 120s`, `lane 4 open`, `lane 4 close` | An order, which the monitor adds for a key |
+
+The file is all that's stored. A restart reads it again, at about three seconds for each year, and
+several screens can share it.
+
+## What's proved
+- **One shopper each.** The parts that a person is spread into add up to exactly the share of people
+  who pay, which is never more than one. The estimated line and all the arrivals still to come from
+  counted people never add up to more than came in. The allowance for people who are still outside,
+  and a margin for chance in the line, are added on top of that.
+- **Walking time.** A called lane has no speed or capacity until its walk is over, and until then the
+  projected line is what it would be without the call. No sale or order shortens a walk, short of
+  canceling the call.
+- **Closing.** It's advised only if every projected minute meets the target without that lane, and
+  another lane stays open.
+- **Warning.** The advice is "steady" or "close" only if every projected minute meets the target. A
+  countdown ends at least a walk before the first minute that doesn't.
+
+These are about the projection, and not about what shoppers will really do.
+
+## What's only tested
+- Learning the shopping time, the share who pay and each lane's speed, estimating the line, and
+  noticing a silent sensor. The tests use made-up crowds, and no real store's data. With the demo's
+  crowd, following the advice keeps at least nine waits in ten within the target.
+- How many cashiers are asked for, and when no call would come in time to help.
+- Reading the log so that each line counts once, and keeping accepted orders through a restart, a
+  failing disk or several screens at once.
+- The screen and its keys.
