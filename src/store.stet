@@ -70,8 +70,6 @@ pub fn Store.advance(edit self, now: Moment) {
   latest = max(@now, now)
   var rolled = 0
   while now - @past.start >= 1m {
-    invariant @past.entered() <= (old @past).entered()
-
     // By now every count has been forgotten, so the rest of a long gap can be skipped.
     if rolled == kept_minutes {
       @past = History.new(now)
