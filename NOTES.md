@@ -1,15 +1,7 @@
 # Notes
 
 ## Open questions
-- **Where do the counts come from?** The spec doesn't say. The door counters and the registers add
-  lines to one text file, which the program follows. The supervisor's orders go in the same file.
-- **Does everyone who comes in buy something?** "Only one shopper" is read as "never more than
-  one". Families and browsers make fewer sales than door counts, so the program learns what share of
-  people pay, and starts by assuming that all do.
-- **What about people who haven't come in yet?** Many of those who'll pay in half an hour are still
-  outside, and leaving them out would make every forecast fade away. They're a separate allowance,
-  drawn apart from the counted shoppers, which assumes that the door keeps its usual recent pace.
-  So a lasting rise at the door raises the allowance too, though a single burst doesn't.
+None.
 
 ## Rules that must always hold
 1. Nobody who comes through the door is counted as more than one shopper, however their trip to the
@@ -21,6 +13,13 @@
 5. A restart loses no call or closing that the screen accepted, and counts nobody twice.
 
 ## Other rules
+- The door counters and the registers add lines to one text file, which the program follows. The
+  supervisor's orders go in the same file.
+- "Only one shopper" means never more than one. Families and browsers make fewer sales than door
+  counts, so the program learns what share of people pay, and starts by assuming that all do.
+- People who haven't come in yet are a separate allowance, drawn apart from the counted shoppers,
+  which assumes that the door keeps its usual recent pace. So a lasting rise at the door raises the
+  allowance too, though a single burst doesn't.
 - The store is treated as having one line, which every open lane serves. A wait is that line divided
   by the speed of the lanes that are open at the time.
 - Projected waits include a margin for chance, which grows while the lanes work without a pause.
