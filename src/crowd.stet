@@ -15,12 +15,14 @@ const door_rates = [
 // The door counter reports at least this often, to show that it's working.
 const heartbeat_seconds = 300
 
-// The standard deviations of the logarithms of a shopping trip and of a sale.
+// The standard deviations of the logarithms of a shopping trip, a sale and a pause.
 const trip_variation = 0.45
 const sale_variation = 0.4
+const pause_variation = 0.7
 
-// The truth that the monitor has to learn. `buyers` is the share of people who pay.
-pub data Habits { shopping_minutes: F64, buyers: F64, sale_seconds: F64 }
+// The truth that the monitor has to learn. `buyers` is the share of people who pay. A cashier
+// pauses for about `pause_seconds` after each sale, and the register doesn't time that.
+pub data Habits { shopping_minutes: F64, buyers: F64, sale_seconds: F64, pause_seconds: F64 = 0.0 }
 
 data Sale { ends: Moment, took: Seconds }
 
@@ -35,6 +37,8 @@ pub type Crowd {
   // When each shopper in the aisles will be done.
   shopping: List<Moment> = [],
   sales: Map<Int, Sale> = Map(),
+  // When each lane's latest pause ends.
+  pauses: Map<Int, Moment> = Map(),
 }
 
 pub fn Crowd.new(habits: Habits, seed: Int, now: Moment) -> Crowd {
@@ -56,9 +60,11 @@ pub fn Crowd.step(edit self, lanes: [Lane]) -> List<Event> {
     if @sales.get(at) is some(sale) and sale.ends <= now {
       events.push(Event { time: now, action: :sale(at, sale.took) })
       _ = @sales.swap_remove(at)
+      if @habits.pause_seconds > 0.0 { @start_pause(at) }
     }
 
-    if lane.status(now) is :open and not @sales.has(at) { @start_sale(at) }
+    is_busy = @sales.has(at) or (@pauses.get(at) is some(ends) and now < ends)
+    if lane.status(now) is :open and not is_busy { @start_sale(at) }
   }
 
   events
@@ -83,6 +89,11 @@ fn Crowd.start_sale(edit self, at: Size) {
   average = @habits.sale_seconds * (0.9 + 0.1 * F64(at % 3))
   took = Seconds(lopsided(edit @rng, average, sale_variation).to_int_clamped(1, 3600))
   @sales[at] = Sale { ends: @now + 1s * took, took }
+}
+
+fn Crowd.start_pause(edit self, at: Size) {
+  pause = lopsided(edit @rng, @habits.pause_seconds, pause_variation)
+  @pauses[at] = @now + 1s * pause.round().to_int_clamped(0, 3600)
 }
 
 pub fn Crowd.take_waits(edit self) -> List<Int> { replace(edit @waits, []) }

@@ -27,3 +27,21 @@ test "shoppers wait until a called cashier has arrived" {
   expect trade(edit crowd, lanes, 3599).1 == 0 and crowd.line.size > 20
   expect trade(edit crowd, lanes, 600).1 > 5 and crowd.take_waits().all(wait => wait > 600)
 }
+
+test "a cashier's pauses take time, which isn't in the sales' lengths" {
+  var crowd = Crowd.new(Habits { ..habits, pause_seconds: 15.0 }, 1, midnight)
+  _ = crowd.admit(2000)
+  lanes = [Lane.new(60).after(:open, midnight)]
+  _ = trade(edit crowd, lanes, 3600)
+
+  var sales = 0, untimed = 36_000
+  for _ in 0..36_000 {
+    for event in crowd.step(lanes) {
+      :sale(_, some(took)) = event.action else continue
+      sales += 1
+      untimed -= took
+    }
+  }
+
+  expect 14 * sales < untimed < 16 * sales
+}
