@@ -51,7 +51,8 @@ test "time in a long line isn't taken for shopping" {
 
 test "a supervisor who follows the advice keeps nine waits in ten within the target" {
   set_time_limit(120s)
-  var (crowd, store) = running_store(usual_habits, hour: 6)
+  pause = each(0, 15)
+  var (crowd, store) = running_store(Habits { ..usual_habits, pause_seconds: F64(pause) }, hour: 6)
   var lane_minutes = 0
   for _ in 0..15 * 60 {
     run_supervised(edit crowd, edit store, usual, until: crowd.now + 1m)
@@ -62,5 +63,5 @@ test "a supervisor who follows the advice keeps nine waits in ten within the tar
   expect waits.count(wait => wait > usual.target) * 10 < waits.size
 
   // It doesn't get there by leaving every lane open: cashiers are serving 70% of the time.
-  expect waits.size * 80 * 100 > lane_minutes * 60 * 70
+  expect waits.size * (80 + pause) * 100 > lane_minutes * 60 * 70
 }

@@ -28,6 +28,61 @@ fn write_log(actions: [Str]) {
   write_file("store.log", actions.map(action => "{now} {action}\n").join(""))
 }
 
+// Starts a screen for four lanes, so long after noon. The log's times are given from noon too.
+fn screen_at(after_noon: Duration, log: [(Duration, Text)]) -> Text {
+  noon = time.parse("2027-03-01T12:00:00Z") else panic("it's a time")
+  lines = log.sorted_by(line => line.0).map(((at, action)) => "{time.format(noon + at)} {action}\n")
+  write_file("store.log", lines.join(""))
+  wait(noon + after_noon - Clock.now() + 1ms)  // A wait is rounded down to whole milliseconds.
+  text_on(start_screen("store.log --lanes 4"))
+}
+
+// Returns the screen at 13:20, after an hour in which three lanes made 80-second sales.
+fn after_busy_hour(entering: Int, seconds_apart: Int) -> Text {
+  var log = List<(Duration, Text)>()
+  for minute in 0..80 { log.push((1m * minute, "enter {entering}")) }
+  for lane in 1..=3 {
+    log.push((0s, "lane {lane} open"))
+    for sale in 0..=3600 / seconds_apart {
+      log.push((20m + 1s * seconds_apart * sale, "lane {lane} sale 80s"))
+    }
+  }
+
+  screen_at(80m, log)
+}
+
+// What each open lane shows below its status.
+fn lane_details(screen: Str) -> Text { screen.lines()[22].words().list().join(" ") }
+
+test "lanes that pause between sales are slower, and their line is seen" with scenarios {
+  scenarios.run(main.main, autostart: false, () => {
+    screen = after_busy_hour(entering: 2, seconds_apart: 105)
+    expect screen.contains("CALL NOW") and screen.contains("Call a cashier to lane 4 now")
+    expect [12, 13, 14, 15].any(line => screen.contains("→ 40 shopping → {line} in line"))
+    expect lane_details(screen) == "102s 102s 102s"
+  })
+}
+
+test "lanes that never pause show the length of their sales" with scenarios {
+  scenarios.run(main.main, autostart: false, () => {
+    expect lane_details(after_busy_hour(entering: 2, seconds_apart: 80)) == "80s 80s 80s"
+  })
+}
+
+test "a pause of exactly a minute is part of serving a shopper" with scenarios {
+  scenarios.run(main.main, autostart: false, () => {
+    screen = after_busy_hour(entering: 1, seconds_apart: 140)
+    expect lane_details(screen) == "125s 125s 125s" and not screen.contains("can close")
+  })
+}
+
+test "a pause of over a minute means that nobody was waiting" with scenarios {
+  scenarios.run(main.main, autostart: false, () => {
+    screen = after_busy_hour(entering: 1, seconds_apart: 141)
+    expect lane_details(screen) == "82s 82s 82s" and screen.contains("Lane 3 can close")
+  })
+}
+
 test "an accepted call outlasts a power cut, and counts only after its walk" with scenarios {
   scenarios.run(main.main, autostart: false, () => {
     write_log(["lane 1 open", "enter 60"])
