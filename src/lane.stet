@@ -68,7 +68,17 @@ pub fn Lane.after(self, order: Order, now: Moment) -> Lane {
 }
 
 pub fn Lane.finish_sale(edit self, time: Moment, took: Seconds?) {
+  claim never panics
   claim @duty == old @duty
+  claim if took is none { @pace == old @pace }
+
+  // A busy lane's pace follows the whole time from one sale's end to the next, however much of it
+  // was a pause. The first sale after it opens doesn't follow another.
+  claim if took is some(seconds) and (old @last_sale) is some(last) {
+    pause = time - last - Duration.from_seconds(seconds)
+    is_first = @duty is :staffed(from) and last < from <= time
+    if 0s <= pause <= 60s and not is_first { @pace == (old @pace * 19 + (time - last).ms()) / 20 }
+  }
 
   @last_sale = max(@last_sale else time, time)
   if took is some(seconds) {
@@ -85,6 +95,12 @@ pub fn Lane.time_without_sale(self, now: Moment) -> Duration? {
 // Takes a sale that's about to be recorded, and returns when it began if the lane was standing idle
 // until then. One that wasn't timed may have been a long one, so it needs a longer gap.
 pub fn Lane.idle_until(self, time: Moment, took: Seconds?) -> Moment? {
+  // A pause of up to a minute is never taken for an empty line, and a longer one always is.
+  claim if took is some(seconds) and @last_sale is some(last) {
+    pause = time - last - Duration.from_seconds(seconds)
+    if pause <= 60s { result is none } else if @status(last) is :open { result == last + pause }
+  }
+
   gap = try @time_without_sale(time)
   length = if took is some(seconds) { 1s * seconds } else { 1ms * @pace }
   longest = if took is none { length * 2 } else { length }

@@ -51,3 +51,42 @@ test "after a gap of years, the store is empty and its lanes are as they were" {
   expect store.past.start == noon and store.past.minutes.all(minute => minute.entered == 0)
   expect store.open_lanes() == 1
 }
+
+type Pause = Int where 0 <= it <= 60
+
+// The pause before a shopper's sale, and that sale's length.
+data Shopper { pause: Pause, took: Seconds } where pause + took <= 3600
+type Shoppers = List<Shopper> where it.size <= 30
+
+// Returns a store whose only lane has served these shoppers, one straight after another.
+fn after_serving(shoppers: [Shopper], sale_time: Seconds, order: Order) -> Store {
+  var store = Store.new(1, sale_time, noon)
+  store.record(Event { time: noon, action: :order(0, :open) })
+  store.record(Event { time: noon + 1s, action: :sale(0, none) })
+  store.record(Event { time: noon + 1s, action: :order(0, order) })
+  for shopper in shoppers {
+    time = store.now + 1s * (shopper.pause + shopper.took)
+    store.record(Event { time, action: :sale(0, shopper.took) })
+  }
+
+  store
+}
+
+test "it makes no difference how much of a busy lane's time falls between its sales" (
+  shoppers: Shoppers,
+  sale_time: Seconds,
+  order: Order,
+) {
+  timed_whole = shoppers.map(shopper => Shopper { pause: 0, took: shopper.pause + shopper.took })
+  found = after_serving(shoppers, sale_time, order)
+  wanted = after_serving(timed_whole, sale_time, order)
+  expect found.lanes == wanted.lanes and found.past == wanted.past
+}
+
+test "no pause of up to a minute is taken for an empty line, however quick the sales are" (
+  pauses: List<Pause>,
+) {
+  took = each(1, 5, 20, 80)
+  store = after_serving(pauses.map(pause => Shopper { pause, took }), took, :open)
+  expect store.past.minutes.count(minute => minute.had_no_line) == 0
+}
