@@ -1,7 +1,10 @@
 # Notes
 
 ## Open questions
-None.
+- **How many lanes does the pausing crowd get?** The ticket's case 8 wants nine waits in ten within
+  the target, and its cases use `--lanes 4`. But four lanes can't serve the demo's crowd: with all of
+  them open all day and no pauses, a fifth or more of the waits pass the target. So it's tested with
+  the demo's eight.
 
 ## Rules that must always hold
 1. Nobody who comes through the door is counted as more than one shopper, however their trip to the
@@ -11,6 +14,8 @@ None.
 4. If the projected wait goes over the target, the screen never says that all is well, and the
    countdown ends early enough for the cashier to walk over.
 5. A restart loses no call or closing that the screen accepted, and counts nobody twice.
+6. A busy lane that times its sales is never taken to be faster because up to a minute of each
+   shopper's time fell between two sales.
 
 ## Other rules
 - The door counters and the registers add lines to one text file, which the program follows. The
@@ -33,7 +38,12 @@ None.
 - Learning starts 90 minutes after the door counter starts or comes back. Until it has seen 100
   sales, trips are assumed to take 20 minutes, and everyone to pay. It finds an average from 3 to 60
   minutes and a share from 40% to 100%, and goes mostly by the last thousand sales.
-- A lane's sales are taken to last `--sale` seconds, 90 by default, until it has timed its own.
+- A pause counts toward a lane's speed even if the lane is closing or closed, or the sale before it
+  had no length.
+- A minute is taken to have had no line if an open lane began a timed sale in it more than 60 seconds
+  after it opened or last sold. For a sale without a length, the gap between sales has to be over
+  twice the lane's time and 20 seconds. So is a minute at whose end most open lanes show "idle", and
+  have sold nothing for over their time and 60 seconds.
 - Only an order opens a lane. A sale at a closed lane counts as a sale, and leaves it closed.
 - A bad line is skipped, and the screen shows how many were and the last one's reason. That includes
   a lane that the store doesn't have, a count above 10,000, a length above an hour, and a time more

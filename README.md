@@ -39,6 +39,23 @@ both in seconds. Each line is an RFC 3339 time, and then one of these:
 The file is all that's stored. A restart reads it again, at about three seconds for each year, and
 several screens can share it.
 
+### Pauses between sales
+A register times a sale from the first scan to payment, which leaves out packing up and stepping
+forward. A pause runs from the end of a lane's sale to the start of its next timed sale.
+
+- A pause of up to 60 seconds is part of serving a shopper. It counts with that next sale's length
+  toward the lane's speed, and the lane shows that whole time. It's no sign that the line was empty.
+- A longer pause means that nobody was waiting, and the sale counts by its length alone.
+- The first sale after a lane opens counts by its length alone too, as does one that overlaps the
+  sale before it or is reported out of order.
+- Sales without a length teach no speed.
+
+So **a store whose busy lanes often pause for over a minute will be warned too late.**
+
+`--sale` is the whole time from one shopper to the next, pause included, and is 90 seconds by
+default. A lane uses it until it has timed its own sales. A store whose sales carry no length must
+set it, and not too low, or its lanes will seem faster than they are.
+
 ## What's proved
 - **One shopper each.** The parts that a person is spread into add up to exactly the share of people
   who pay, which is never more than one. The estimated line and all the arrivals still to come from

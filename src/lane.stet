@@ -7,11 +7,15 @@ const closing_time = 5m
 // A lane's pace is a moving average over about this many sales.
 const sales_in_average = 20
 
-// A longer pause between two sales means that nobody was waiting.
-const changeover_time = 20s
+// A register doesn't time one shopper packing up and the next stepping forward. So a pause of up to
+// this long before a timed sale is part of serving, and a longer one means that nobody was waiting.
+const longest_pause = 60s
 
-// The milliseconds that a sale takes.
-type Pace = Int where 1000 <= it <= 3_600_000
+// A sale that wasn't timed may have been a long one, so it's allowed this much over twice the pace.
+const untimed_margin = 20s
+
+// The milliseconds from one shopper to the next, which is at most the longest sale and pause.
+type Pace = Int where 1000 <= it <= 3_660_000
 
 // `staffed` holds the time from which the cashier is at the register, which may be still to come.
 pub type Duty = closed | staffed(from: Moment) | closing(until: Moment)
@@ -53,6 +57,9 @@ pub fn Lane.obey(edit self, order: Order, now: Moment) {
 
   status = @status(now)
   if not allows(status, order) { return }
+
+  // A lane that's closing no longer knows when it opened, but its next sale may still be the first.
+  if @has_opened_since_last_sale(now) { @last_sale = none }
   @duty = match order {
     :call(walk) => :staffed(now + Duration.from_seconds(walk))
     :open => :staffed(now)
@@ -80,10 +87,25 @@ pub fn Lane.finish_sale(edit self, time: Moment, took: Seconds?) {
     if 0s <= pause <= 60s and not is_first { @pace == (old @pace * 19 + (time - last).ms()) / 20 }
   }
 
-  @last_sale = max(@last_sale else time, time)
   if took is some(seconds) {
-    @pace = (@pace * (sales_in_average - 1) + seconds * 1000) / sales_in_average
+    @pace = (@pace * (sales_in_average - 1) + @serving_time(time, seconds).ms()) / sales_in_average
   }
+
+  @last_sale = max(@last_sale else time, time)
+}
+
+// The length of a sale that's about to be recorded, with any short pause before it. The pause is
+// negative if the sale overlaps the last one, or is reported out of order.
+fn Lane.serving_time(self, time: Moment, took: Seconds) -> Duration {
+  length = Duration.from_seconds(took)
+  last = @last_sale else return length
+  if @has_opened_since_last_sale(time) { return length }
+  pause = time - last - length
+  if 0s <= pause <= longest_pause { length + pause } else { length }
+}
+
+fn Lane.has_opened_since_last_sale(self, now: Moment) -> Bool {
+  @duty is :staffed(from) and @last_sale is some(last) and last < from <= now
 }
 
 // How long an open lane has gone without finishing a sale.
@@ -93,7 +115,7 @@ pub fn Lane.time_without_sale(self, now: Moment) -> Duration? {
 }
 
 // Takes a sale that's about to be recorded, and returns when it began if the lane was standing idle
-// until then. One that wasn't timed may have been a long one, so it needs a longer gap.
+// until then.
 pub fn Lane.idle_until(self, time: Moment, took: Seconds?) -> Moment? {
   // A pause of up to a minute is never taken for an empty line, and a longer one always is.
   claim if took is some(seconds) and @last_sale is some(last) {
@@ -103,13 +125,18 @@ pub fn Lane.idle_until(self, time: Moment, took: Seconds?) -> Moment? {
 
   gap = try @time_without_sale(time)
   length = if took is some(seconds) { 1s * seconds } else { 1ms * @pace }
-  longest = if took is none { length * 2 } else { length }
-  if gap > longest + changeover_time { time - length } else { none }
+  longest = if took is none { length * 2 + untimed_margin } else { length + longest_pause }
+  if gap > longest { time - length } else { none }
 }
 
 // Whether it's open, and has gone without a sale for far longer than one takes.
 pub fn Lane.seems_idle(self, now: Moment) -> Bool {
   @time_without_sale(now) is some(gap) and gap > 1ms * @pace * 3
+}
+
+// Whether it seems idle, and a short pause wouldn't explain that, as it can on a very quick lane.
+pub fn Lane.seems_to_have_no_line(self, now: Moment) -> Bool {
+  @seems_idle(now) and @time_without_sale(now) is some(gap) and gap > longest_pause + 1ms * @pace
 }
 
 // Thousandths of a shopper a minute, when it's open.

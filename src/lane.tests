@@ -31,11 +31,62 @@ test "the speed follows the lane's own sales" {
   expect lane.speed(noon) == 500
 }
 
-test "a pause before a sale shows that nobody was waiting" {
+// It opened at noon, and a sale ended ten minutes later. Its pace is still 80 seconds.
+const last_sale = noon + 10m
+
+fn selling_lane() -> Lane {
+  var lane = Lane.new(80).after(:open, noon)
+  lane.finish_sale(last_sale, none)
+  lane
+}
+
+// The milliseconds that the lane counts for an 80-second sale that ends so long after its last.
+fn counted(take lane: Lane, later: Duration) -> Int {
+  before = lane.pace
+  lane.finish_sale(last_sale + later, 80)
+  lane.pace * 20 - before * 19
+}
+
+test "a pause of up to a minute counts with the next sale, and a longer one doesn't" {
+  expect [80s, 80.5s, 105s, 140s, 140.001s].map(later => counted(selling_lane(), later))
+    == [80_000, 80_500, 105_000, 140_000, 80_000]
+}
+
+test "a sale that overlaps the last one, or comes out of order, counts by its length" {
+  expect counted(selling_lane(), each(79s, 0s, 0s - 30s, 0s - 105s)) == 80_000
+}
+
+test "a sale that comes out of order doesn't move the start of the pause" {
+  var lane = selling_lane()
+  lane.finish_sale(last_sale - 20s, 80)
+  expect counted(lane, 105s) == 105_000
+}
+
+test "the first sale after a lane opens counts by its length" {
+  expect counted(Lane.new(80).after(:open, last_sale), 105s) == 80_000
+
+  closing = selling_lane().after(:close, last_sale + 1s)
+  reopened = closing.after(each(Order.open, :call(5)), last_sale + 2s)
+  expect counted(reopened, 105s) == 80_000
+  expect counted(reopened.after(:close, last_sale + 30s), 105s) == 80_000
+}
+
+test "pauses still count while a lane finishes its line" {
+  closing = selling_lane().after(:close, last_sale + 1s)
+  expect counted(each(closing, closing.after(:call(180), last_sale + 2s)), 105s) == 105_000
+}
+
+test "the pace has room for the longest sale and the longest pause" {
+  var lane = Lane.new(3600).after(:open, noon)
+  for sale in 1..=300 { lane.finish_sale(noon + 3660s * sale, 3600) }
+  expect lane.pace / 1000 == 3659
+}
+
+test "a long pause before a sale shows that nobody was waiting" {
   var lane = Lane.new(60).after(:open, noon)
   lane.finish_sale(noon + 1m, 60)
-  expect lane.idle_until(noon + 170s, 90) is none
-  expect lane.idle_until(noon + 171s, 90) == noon + 81s
+  expect lane.idle_until(noon + 210s, 90) is none
+  expect lane.idle_until(noon + 211s, 90) == noon + 121s
   expect lane.idle_until(noon + 200s, none) is none
   expect lane.idle_until(noon + 201s, none) == noon + 141s
 }

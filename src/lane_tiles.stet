@@ -38,8 +38,8 @@ fn tile(number: Int, lane: Lane, now: Moment) {
   })
 }
 
-// The rest of the walk, or the time that a sale takes. A lane that has stopped selling may have
-// lost its cashier, which the supervisor should see.
+// The rest of the walk, or the time from one shopper to the next. A lane that has stopped selling
+// may have lost its cashier, which the supervisor should see.
 fn detail(lane: Lane, now: Moment) -> Text {
   :staffed(from) = lane.duty else return ""
   if now < from { return time_left(now, from) }

@@ -24,7 +24,7 @@ data Options {
   lanes: LaneCount = 8,   // how many lanes the store has
   target: Seconds = 180,  // the longest acceptable wait
   walk: Seconds = 180,    // how long a called cashier takes to reach a lane
-  sale: Seconds = 90,     // how long a sale takes, until a lane has timed its own
+  sale: Seconds = 90,     // from one shopper to the next, until a lane has timed its own
 } where demo != (log is not none), "give either a LOG or --demo"
 
 Options is cli.Cli {

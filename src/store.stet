@@ -36,7 +36,7 @@ pub type Store {
   last_sale: Moment? = none,
 }
 
-// `sale_time` is how long a sale is taken to last until a lane has timed its own.
+// `sale_time` is taken as the time from one shopper to the next until a lane has timed its own.
 pub fn Store.new(lanes: LaneCount, sale_time: Seconds, now: Moment) -> Store {
   Store { now, lanes: List.filled(lanes, Lane.new(sale_time)), past: History.new(now) }
 }
@@ -88,7 +88,7 @@ fn Store.end_minute(edit self) {
   @now = end
 
   // One lane that sells nothing may just be held up, but most of them won't be.
-  if @lanes.count(lane => lane.seems_idle(end)) * 2 > @open_lanes() {
+  if @lanes.count(lane => lane.seems_to_have_no_line(end)) * 2 > @open_lanes() {
     @past.mark_no_line(@past.start)
   }
 

@@ -1,18 +1,18 @@
 const noon = Moment.from_seconds(1_800_014_400)
 
-test "a minute had no line if a cashier paused in it, or most lanes had long sold nothing" {
+test "a minute had no line if a long pause ended in it, or most lanes had long sold nothing" {
   var store = Store.new(2, 60, noon)
   for at in 0..2 {
     store.record(Event { time: noon, action: :order(at, :open) })
   }
 
-  for seconds in [60, 150, 210, 270] {
+  for seconds in [60, 181, 241, 301] {
     store.record(Event { time: noon + 1s * seconds, action: :sale(0, 60) })
   }
 
-  store.advance(noon + 9m)
-  expect store.past.up_to(history.current - 1, 9).map(minute => minute.had_no_line)
-    == [false, true, false, false, false, false, false, true, true]
+  store.advance(noon + 10m)
+  expect store.past.up_to(history.current - 1, 10).map(minute => minute.had_no_line)
+    == [false, false, true, false, false, false, false, false, true, true]
 }
 
 test "counting starts over when the door counter comes back from a silence" {
@@ -89,4 +89,10 @@ test "no pause of up to a minute is taken for an empty line, however quick the s
   took = each(1, 5, 20, 80)
   store = after_serving(pauses.map(pause => Shopper { pause, took }), took, :open)
   expect store.past.minutes.count(minute => minute.had_no_line) == 0
+}
+
+test "a very quick lane that stops selling had no line, once a short pause can't explain it" {
+  var store = after_serving([], 5, :open)
+  store.advance(noon + 2m)
+  expect store.past.up_to(history.current - 1, 2).map(minute => minute.had_no_line) == [false, true]
 }
