@@ -51,6 +51,19 @@ fn after_busy_hour(entering: Int, seconds_apart: Int) -> Text {
   screen_at(80m, log)
 }
 
+// Returns the screen at 13:00, after a slow hour in which only some of the open lanes sold
+// anything.
+fn after_quiet_hour(open: Int, selling: [Int]) -> Text {
+  var log = List<(Duration, Text)>()
+  for lane in 1..=open { log.push((0s, "lane {lane} open")) }
+  for minute in 0..=55 by 5 { log.push((1m * minute, "enter")) }
+  for lane in selling {
+    for minute in 19..=59 by 5 { log.push((1m * minute, "lane {lane} sale 60s")) }
+  }
+
+  screen_at(60m, log)
+}
+
 // What each open lane shows below its status.
 fn lane_details(screen: Str) -> Text { screen.lines()[22].words().list().join(" ") }
 
@@ -80,6 +93,27 @@ test "a pause of over a minute means that nobody was waiting" with scenarios {
   scenarios.run(main.main, autostart: false, () => {
     screen = after_busy_hour(entering: 1, seconds_apart: 141)
     expect lane_details(screen) == "82s 82s 82s" and screen.contains("Lane 3 can close")
+  })
+}
+
+test "the idle lane is the one to close, even if it's the lowest" with scenarios {
+  scenarios.run(main.main, autostart: false, () => {
+    screen = after_quiet_hour(open: 2, selling: [2])
+    expect lane_details(screen) == "idle 78s" and screen.contains("Lane 1 can close")
+  })
+}
+
+test "of several idle lanes, the highest closes first" with scenarios {
+  scenarios.run(main.main, autostart: false, () => {
+    screen = after_quiet_hour(open: 3, selling: [3])
+    expect lane_details(screen) == "idle idle 78s" and screen.contains("Lane 2 can close")
+  })
+}
+
+test "with no idle lane, the highest closes" with scenarios {
+  scenarios.run(main.main, autostart: false, () => {
+    screen = after_quiet_hour(open: 2, selling: [1, 2])
+    expect lane_details(screen) == "78s 78s" and screen.contains("Lane 2 can close")
   })
 }
 
