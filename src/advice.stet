@@ -35,6 +35,11 @@ pub fn advise(outlook: Outlook, lanes: [Lane], policy: Policy, now: Moment) -> A
     any other, lane in lanes { other != at and lane.status(now) is :open }
   }
 
+  // An idle lane may have lost its cashier, so one that's selling is never closed ahead of it.
+  claim if result is :close(at) and (any lane in lanes { lane.seems_idle(now) }) {
+    lanes[at].seems_idle(now)
+  }
+
   claim (result is :steady | :close(_)) == meets_target(outlook, lanes, policy.target)
   claim if result is :call(at, _, _) {
     at < lanes.size and lanes[at].status(now) is :closed | :closing

@@ -93,3 +93,35 @@ test "calling all who are needed at the deadline meets the target" (
       .all(point => point.wait() is some(wait) and wait <= policy.target)
   }
 }
+
+type State = selling | idle | closed
+type Pace = Int where 20 <= it <= 200
+type Staffing = List<(State, Pace)> where it.size <= 5
+type Rate = Int where 0 <= it <= 3000
+
+fn lane_in(state: State, pace: Seconds) -> Lane {
+  match state {
+    :selling => Lane { ..Lane.new(pace).after(:open, noon - 1h), last_sale: noon }
+    :idle => Lane.new(pace).after(:open, noon - 1h)
+    :closed => Lane.new(pace)
+  }
+}
+
+test "the lane to close is the highest that can go, of the idle ones if there are any" (
+  staffing: Staffing,
+  rate: Rate,
+) {
+  lanes = staffing.map(((state, pace)) => lane_in(state, pace))
+  open = List.filled_by(lanes.size, at => Size(at)).filter(at => staffing[at].0 is not :closed)
+  idle = open.filter(at => staffing[at].0 is :idle)
+  choices = if idle.is_empty() { open.filter(at => at != open[0]) } else { idle }
+
+  busier = changing(0, 0, rate + rate / 4)
+  wanted = choices.last_where(at => {
+    rest = open.filter(other => other != at).map(other => lanes[other])
+    not rest.is_empty() and project(busier, rest).all(point => not point.is_over(usual.target))
+  })
+
+  advice = advise(changing(0, 0, rate), lanes, usual, noon)
+  expect if wanted is some(at) { advice == :close(at) } else { advice is not :close(_) }
+}

@@ -35,6 +35,10 @@ pub fn Report.new(store: Store, policy: Policy, is_log_readable: Bool) -> Report
       )
   }
 
+  claim if result.advice is :close(at) and (any lane in store.lanes { lane.seems_idle(store.now) }) {
+    store.lanes[at].seems_idle(store.now)
+  }
+
   // The advice agrees with the waits that are shown beside it.
   claim (result.advice is :steady | :close(_))
     == result.points.all(point => not point.is_over(policy.target))
