@@ -16,6 +16,7 @@
 5. A restart loses no call or closing that the screen accepted, and counts nobody twice.
 6. A busy lane that times its sales is never taken to be faster because up to a minute of each
    shopper's time fell between two sales.
+7. I'm never told to close a lane that is selling while another open lane shows "idle".
 
 ## Other rules
 - The door counters and the registers add lines to one text file, which the program follows. The
@@ -28,7 +29,12 @@
 - The store is treated as having one line, which every open lane serves. A wait is that line divided
   by the speed of the lanes that are open at the time.
 - Projected waits include a margin for chance, which grows while the lanes work without a pause.
-- One call is advised at a time, for the lowest closed lane. The highest open lane is closed first.
+- One call is advised at a time, for the lowest closed lane.
+- An open lane shows "idle" once it has sold nothing for over three times its time for a shopper. It
+  still counts toward the speed of the open lanes.
+- While any lane shows "idle", only an idle lane is advised to close: the highest one that can go.
+  If none can, no closing is advised. With no idle lane, it's the highest open lane that can go, and
+  never the lowest.
 - Closing is advised only if the other lanes could take a quarter more arrivals than expected, and
   no cashier is on the way. The supervisor may still close any lane.
 - A closing lane adds no capacity, and shows as closed after five minutes.

@@ -65,17 +65,24 @@ set it, and not too low, or its lanes will seem faster than they are.
   projected line is what it would be without the call. No sale or order shortens a walk, short of
   canceling the call.
 - **Closing.** It's advised only if every projected minute meets the target without that lane, and
-  another lane stays open.
+  another lane stays open. While any open lane is idle, only an idle lane is advised to close.
+- **Pauses.** When a timed sale follows a pause of up to 60 seconds, and isn't the first since the
+  lane opened, the lane's average takes in the pause as well as the sale. That sale is never read as
+  a sign of an empty line. A sale without a length leaves the lane's speed alone.
 - **Warning.** The advice is "steady" or "close" only if every projected minute meets the target. A
   countdown ends at least a walk before the first minute that doesn't.
 
-These are about the projection, and not about what shoppers will really do.
+These are about the projection and what goes into it, and not about what shoppers will really do.
 
 ## What's only tested
 - Learning the shopping time, the share who pay and each lane's speed, estimating the line, and
   noticing a silent sensor. The tests use made-up crowds, and no real store's data. With the demo's
-  crowd, following the advice keeps at least nine waits in ten within the target.
-- How many cashiers are asked for, and when no call would come in time to help.
+  crowd, following the advice keeps at least nine waits in ten within the target. With eight lanes
+  and pauses that average 15 seconds, it does so over several days, though not on every one.
+- Which sales count by their length alone, and that a lane in a short pause isn't taken to have no
+  line before its next sale is reported.
+- How many cashiers are asked for, when no call would come in time to help, and that the lane to
+  close is the highest that can go.
 - Reading the log so that each line counts once, and keeping accepted orders through a restart, a
   failing disk or several screens at once.
 - The screen and its keys.

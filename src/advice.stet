@@ -86,7 +86,8 @@ pub fn after_order(lanes: [Lane], at: Size, order: Order, now: Moment) -> List<L
   changed
 }
 
-// Lanes are called from the lowest number up, so they're closed from the highest down.
+// Lanes are called from the lowest number up, so they're closed from the highest down. While any is
+// idle, only those are considered. Otherwise the lowest stays open.
 fn lane_to_close(outlook: Outlook, lanes: [Lane], target: Seconds, now: Moment) -> Size? {
   claim if result is some(at) {
     at < lanes.size
@@ -97,6 +98,8 @@ fn lane_to_close(outlook: Outlook, lanes: [Lane], target: Seconds, now: Moment) 
 
   if lanes.any(lane => lane.status(now) is :walking) { return none }
   lowest = try lanes.find_where(lane => lane.status(now) is :open)
+  if lanes.find_last_where(lane => lane.status(now) is :open) == lowest { return none }
+  is_any_idle = lanes.any(lane => lane.seems_idle(now))
   busier = Outlook {
     ..outlook,
     arrivals: outlook.arrivals.map(
@@ -104,8 +107,9 @@ fn lane_to_close(outlook: Outlook, lanes: [Lane], target: Seconds, now: Moment) 
     ),
   }
 
-  for at in reverse lowest + 1..lanes.size {
-    if lanes[at].status(now) is not :open { continue }
+  for at in reverse lowest..lanes.size {
+    may_close = if is_any_idle { lanes[at].seems_idle(now) } else { at != lowest }
+    if lanes[at].status(now) is not :open or not may_close { continue }
     remaining = after_order(lanes, at, :close, now)
     if first_miss(busier, remaining, target) is none {
       prove every minute in 0..outlook.arrivals.size {

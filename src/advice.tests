@@ -125,3 +125,14 @@ test "the lane to close is the highest that can go, of the idle ones if there ar
   advice = advise(changing(0, 0, rate), lanes, usual, noon)
   expect if wanted is some(at) { advice == :close(at) } else { advice is not :close(_) }
 }
+
+test "nothing closes if the idle lane is needed, or is the only one open" {
+  (quick, slow) = (lane_in(:idle, 30), lane_in(:selling, 200))
+  expect advise(changing(0, 0, 1000), [quick, slow], usual, noon) is :steady
+  expect advise(changing(0, 0, 0), [quick], usual, noon) is :steady
+}
+
+test "a lower idle lane closes if the highest is needed" {
+  lanes = [lane_in(:idle, 200), lane_in(:idle, 30), lane_in(:selling, 200)]
+  expect advise(changing(0, 0, 1000), lanes, usual, noon) == :close(0)
+}

@@ -131,9 +131,9 @@ pub fn Lane.idle_until(self, time: Moment, took: Seconds?) -> Moment? {
 
 // Whether it's open, and has gone without a sale for far longer than one takes.
 pub fn Lane.seems_idle(self, now: Moment) -> Bool {
-  claim result == (
-    @duty is :staffed(from) and now - max(@last_sale else from, from) > Duration.from_ms(3 * @pace)
-  )
+  claim result
+    == (@duty is :staffed(from)
+      and now - max(@last_sale else from, from) > Duration.from_ms(3 * @pace))
 
   @time_without_sale(now) is some(gap) and gap > 1ms * @pace * 3
 }

@@ -35,7 +35,8 @@ pub fn Report.new(store: Store, policy: Policy, is_log_readable: Bool) -> Report
       )
   }
 
-  claim if result.advice is :close(at) and (any lane in store.lanes { lane.seems_idle(store.now) }) {
+  claim if result.advice is :close(at)
+      and (any lane in store.lanes { lane.seems_idle(store.now) }) {
     store.lanes[at].seems_idle(store.now)
   }
 
