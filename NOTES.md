@@ -28,7 +28,7 @@
   allowance too, though a single burst doesn't.
 - The store is treated as having one line, which every open lane serves. A wait is that line divided
   by the speed of the lanes that are open at the time.
-- Projected waits include a margin for chance, which grows while the lanes work without a pause.
+- Projected waits include a margin for chance, which grows until a minute has had no line.
 - One call is advised at a time, for the lowest closed lane.
 - An open lane shows "idle" once it has sold nothing for over three times its time for a shopper. It
   still counts toward the speed of the open lanes.
@@ -48,8 +48,9 @@
   had no length.
 - A minute is taken to have had no line if an open lane began a timed sale in it more than 60 seconds
   after it opened or last sold. For a sale without a length, the gap between sales has to be over
-  twice the lane's time and 20 seconds. So is a minute at whose end most open lanes show "idle", and
-  have sold nothing for over their time and 60 seconds.
+  twice the lane's time plus 20 seconds.
+- A minute also had no line if at its end most open lanes show "idle", and have sold nothing for over
+  their time plus 60 seconds.
 - Only an order opens a lane. A sale at a closed lane counts as a sale, and leaves it closed.
 - A bad line is skipped, and the screen shows how many were and the last one's reason. That includes
   a lane that the store doesn't have, a count above 10,000, a length above an hour, and a time more
