@@ -1,7 +1,8 @@
 // Decides what to tell the supervisor.
 import ./lane { Lane, Order }
-import ./projection { Outlook, first_miss, meets_target, misses_target, project }
+import ./projection { Outlook, project }
 import ./units { Seconds }
+import ./waits { first_miss, meets_target, misses_target }
 
 // A lane may close only if the rest could take this much more than is expected. Without a margin, a
 // cashier would be sent away and called back within minutes.
@@ -27,7 +28,7 @@ pub fn advise(outlook: Outlook, lanes: [Lane], policy: Policy, now: Moment) -> A
   claim if result is :close(at) {
     at < lanes.size
       and lanes[at].status(now) is :open
-      and meets_target(outlook, after_order(lanes, at, :close, now), policy.target)
+      and meets_target(outlook, after_order(lanes, at, :close, now), policy.target, now)
   }
 
   // However quiet it is, the store is never left without an open lane.
@@ -40,7 +41,7 @@ pub fn advise(outlook: Outlook, lanes: [Lane], policy: Policy, now: Moment) -> A
     lanes[at].seems_idle(now)
   }
 
-  claim (result is :steady | :close(_)) == meets_target(outlook, lanes, policy.target)
+  claim (result is :steady | :close(_)) == meets_target(outlook, lanes, policy.target, now)
   claim if result is :call(at, _, _) {
     at < lanes.size and lanes[at].status(now) is :closed | :closing
   }
@@ -52,13 +53,13 @@ pub fn advise(outlook: Outlook, lanes: [Lane], policy: Policy, now: Moment) -> A
   // A countdown leaves time to walk over before any minute that would miss the target begins.
   claim if result is :call(_, deadline, _) and deadline > now {
     every minute in 0..outlook.arrivals.size {
-      if misses_target(outlook, lanes, policy.target, minute) {
+      if misses_target(outlook, lanes, policy.target, now, minute) {
         deadline <= outlook.end_of(minute - 1) - Duration.from_seconds(policy.walk)
       }
     }
   }
 
-  first = first_miss(outlook, lanes, policy.target) else {
+  first = first_miss(outlook, lanes, policy.target, now) else {
     return if lane_to_close(outlook, lanes, policy.target, now) is some(at) {
       :close(at)
     } else {
@@ -92,7 +93,7 @@ fn lane_to_close(outlook: Outlook, lanes: [Lane], target: Seconds, now: Moment) 
   claim if result is some(at) {
     at < lanes.size
       and lanes[at].status(now) is :open
-      and meets_target(outlook, after_order(lanes, at, :close, now), target)
+      and meets_target(outlook, after_order(lanes, at, :close, now), target, now)
       and any other, lane in lanes { other != at and lane.status(now) is :open }
   }
 
@@ -111,12 +112,11 @@ fn lane_to_close(outlook: Outlook, lanes: [Lane], target: Seconds, now: Moment) 
     may_close = if is_any_idle { lanes[at].seems_idle(now) } else { at != lowest }
     if lanes[at].status(now) is not :open or not may_close { continue }
     remaining = after_order(lanes, at, :close, now)
-    if first_miss(busier, remaining, target) is none {
+    if first_miss(busier, remaining, target, now) is none {
       prove every minute in 0..outlook.arrivals.size {
-        not misses_target(outlook, remaining, target, minute)
+        not misses_target(outlook, remaining, target, now, minute)
       } by {
-        projection.fewer_arrivals_shorten_the_line(outlook, busier, remaining, minute + 1)
-        prove not misses_target(busier, remaining, target, minute)
+        waits.fewer_arrivals_meet_the_target(outlook, busier, remaining, target, now, minute)
       }
 
       return at
@@ -143,8 +143,8 @@ fn after_calls(lanes: [Lane], count: Size, walk: Seconds, now: Moment, time: Mom
   changed
 }
 
-// Whether the target is met from the moment when a cashier who is called now would arrive. If the
-// walk is longer than the outlook, its last minute has to stand for that.
+// Whether the target is met at the end of each minute, once a cashier who is called now would have
+// arrived. If the walk is longer than the outlook, its last minute has to stand for that.
 fn recovers_in_time(outlook: Outlook, lanes: [Lane], policy: Policy, now: Moment) -> Bool {
   arrival = min(now + Duration.from_seconds(policy.walk), outlook.end_of(outlook.arrivals.size - 1))
   for minute, point in project(outlook, lanes) {
@@ -182,7 +182,7 @@ fn last_time_to_call(
     time = outlook.end_of(minute - 1) - Duration.from_seconds(policy.walk)
     if time <= now { break }
     helped = after_calls(lanes, count, policy.walk, now, time)
-    if first_miss(outlook, helped, policy.target) is none { return time }
+    if first_miss(outlook, helped, policy.target, now) is none { return time }
   }
 
   now

@@ -136,3 +136,28 @@ test "a lower idle lane closes if the highest is needed" {
   lanes = [lane_in(:idle, 200), lane_in(:idle, 30), lane_in(:selling, 200)]
   expect advise(changing(0, 0, 1000), lanes, usual, noon) == :close(0)
 }
+
+test "no lane closes if the wait would then be over the target right now" {
+  // One lane would need 3m30s for this line, though only 2m30s by the end of the minute.
+  outlook = Outlook { ..changing(0, 0, 0), line: 3500 }
+  expect advise(outlook, lanes_like("oo"), usual, noon + each(0s, 29s)) is :steady
+  expect advise(outlook, lanes_like("oo"), usual, noon + 30s) == :close(1)
+}
+
+test "all isn't well while the wait is over the target, even if it's back by the minute's end" {
+  outlook = Outlook { ..changing(0, 0, 0), line: 3500 }
+  expect advise(outlook, lanes_like("o-"), usual, noon + each(0s, 29s)) is :clearing
+  expect advise(outlook, lanes_like("o-"), usual, noon + 30s) is :steady
+}
+
+test "a cashier who comes late in a minute doesn't hide the wait before that" {
+  // The line passes three at 12:01:30, and one lane has to serve it until the cashier comes.
+  lanes = [Lane.new(60).after(:open, noon), Lane.new(60).after(:call(each(91, 119, 120)), noon)]
+  expect advise(changing(3000, 2, 1000), lanes, usual, noon) is :clearing
+  expect advise(
+    changing(3000, 2, 1000),
+    [lanes[0], Lane.new(60).after(:call(90), noon)],
+    usual,
+    noon,
+  ) is :steady
+}

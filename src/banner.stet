@@ -75,9 +75,8 @@ fn compose(report: Report, policy: Policy, now: Moment, local: Zone) -> Banner {
 
 fn describe_waits(report: Report, policy: Policy, local: Zone) -> Text {
   target = short_time(policy.target)
-  peak =
-    longest_wait(report.points) else return "Shoppers are coming, and no lane is open for them."
-  first = report.points.find_where(point => point.is_over(policy.target))
+  peak = longest_wait(report.peaks) else return "Shoppers are coming, and no lane is open for them."
+  first = report.peaks.find_where(point => point.is_over(policy.target))
     else return "Waits peak at {peak}, within the {target} target."
 
   if first == 0 {

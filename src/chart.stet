@@ -20,7 +20,7 @@ pub fn show_arrivals(report: Report, height: ui.Length) {
   bars = List.filled_by(forecast_minutes, minute => Bar {
     solid: report.forecast.counted[minute],
     faint: report.forecast.allowance[minute],
-    limit: report.points[minute].speed,
+    limit: report.speeds[minute],
   })
 
   highest = bars.map(bar => max(bar.solid + bar.faint, bar.limit)).max() else 0
@@ -38,13 +38,13 @@ pub fn show_arrivals(report: Report, height: ui.Length) {
 }
 
 pub fn show_waits(report: Report, target: Seconds, height: ui.Length) {
-  longest = report.points.filter_map(point => point.wait()).max() else 0
+  longest = report.peaks.filter_map(point => point.wait()).max() else 0
 
   // Very long waits are cut off, so that the target stays clear of the floor.
   top = longest.clamp(target + target / 2, target * 3).round_up(60)
 
   // With no lane open, the wait has no end, and its bar fills the chart.
-  bars = report.points.map(point => Bar { solid: point.wait() else top, limit: target })
+  bars = report.peaks.map(point => Bar { solid: point.wait() else top, limit: target })
   chart = Chart {
     bars,
     top,

@@ -36,13 +36,9 @@ pub spec fn line_after(outlook: Outlook, lanes: [Lane], minutes: Int) -> Int {
 }
 
 // Whether the line at the end of this minute takes longer than the target to serve.
-pub spec fn misses_target(outlook: Outlook, lanes: [Lane], target: Int, minute: Int) -> Bool {
+pub spec fn ends_over_target(outlook: Outlook, lanes: [Lane], target: Int, minute: Int) -> Bool {
   speed = lanes.sum(lane => lane.speed(outlook.end_of(minute)))
   line_after(outlook, lanes, minute + 1) * 60 > target * speed
-}
-
-pub spec fn meets_target(outlook: Outlook, lanes: [Lane], target: Int) -> Bool {
-  every minute in 0..outlook.arrivals.size { not misses_target(outlook, lanes, target, minute) }
 }
 
 pub fn project(outlook: Outlook, lanes: [Lane]) -> List<Point> {
@@ -62,18 +58,6 @@ pub fn project(outlook: Outlook, lanes: [Lane]) -> List<Point> {
   }
 
   points
-}
-
-// Returns the first minute in which the wait is over the target.
-pub fn first_miss(outlook: Outlook, lanes: [Lane], target: Seconds) -> Size? {
-  claim (result is none) == meets_target(outlook, lanes, target)
-  claim if result is some(first) {
-    first < outlook.arrivals.size
-      and misses_target(outlook, lanes, target, first)
-      and every minute in 0..first { not misses_target(outlook, lanes, target, minute) }
-  }
-
-  project(outlook, lanes).find_where(point => point.is_over(target))
 }
 
 // Until the walk is over, the projection is just what it would have been without the call.

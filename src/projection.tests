@@ -16,12 +16,6 @@ test "a called lane starts to shorten the line when its cashier arrives" {
   expect lines([2000, 2000, 2000, 2000], lanes) == [1000, 2000, 2500, 2500]
 }
 
-test "a wait of exactly the target meets it" {
-  outlook = Outlook { start: noon, line: 0, arrivals: [2000, 2000, 2000, 1001] }
-  expect first_miss(outlook, [open_lane()], 180) == 3
-  expect first_miss(outlook, [open_lane()], 181) is none
-}
-
 test Point.wait {
   Point { line: 0, speed: 0 }       => 0
   Point { line: 1, speed: 0 }       => none

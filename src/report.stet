@@ -2,9 +2,10 @@
 import ./advice { Advice, Policy, advise, after_order }
 import ./forecast { Forecast }
 import ./history { current }
-import ./projection { Point, meets_target, project }
+import ./projection { Point, project }
 import ./store { Store, silent_minutes }
 import ./units { one_shopper }
+import ./waits { meets_target }
 
 // Until the door has been watched for this long, many of those inside may not have been counted.
 const warm_up_time = 30m
@@ -20,7 +21,15 @@ pub table Doubt    | message: Str {
   warming_up       | "Counting began under half an hour ago"
 }
 
-pub data Report { forecast: Forecast, points: List<Point>, advice: Advice, doubt: Doubt? }
+pub data Report {
+  forecast: Forecast,
+  // The speed of the open lanes at the end of each minute.
+  speeds: List<Size>,
+  // The longest wait in each minute.
+  peaks: List<Point>,
+  advice: Advice,
+  doubt: Doubt?,
+}
 
 pub fn Report.new(store: Store, policy: Policy, is_log_readable: Bool) -> Report {
   claim result.forecast.line + result.forecast.counted.sum() + result.forecast.later
@@ -32,6 +41,7 @@ pub fn Report.new(store: Store, policy: Policy, is_log_readable: Bool) -> Report
         result.forecast.outlook(),
         after_order(store.lanes, at, :close, store.now),
         policy.target,
+        store.now,
       )
   }
 
@@ -42,7 +52,7 @@ pub fn Report.new(store: Store, policy: Policy, is_log_readable: Bool) -> Report
 
   // The advice agrees with the waits that are shown beside it.
   claim (result.advice is :steady | :close(_))
-    == result.points.all(point => not point.is_over(policy.target))
+    == result.peaks.all(peak => not peak.is_over(policy.target))
 
   forecast = Forecast.new(store.past, store.spread(), store.now)
   outlook = forecast.outlook()
@@ -50,7 +60,8 @@ pub fn Report.new(store: Store, policy: Policy, is_log_readable: Bool) -> Report
   advice = advise(outlook, store.lanes, policy, store.now)
   Report {
     forecast,
-    points: project(outlook, store.lanes),
+    speeds: project(outlook, store.lanes).map(point => point.speed),
+    peaks: waits.peaks(outlook, store.lanes, store.now),
     advice: if advice is :close(_) and doubt is not none { :steady } else { advice },
     doubt,
   }

@@ -7,8 +7,8 @@ import ./banner
 import ./advice { after_order }
 import ./chart
 import ./lane_tiles
-import ./projection { project }
 import ./units { one_shopper }
+import ./waits
 
 const notice_time = 5s
 
@@ -126,7 +126,7 @@ fn lanes_title(app: App) {
   var effect = ""
   if store.lanes[app.selected].status(store.now) is :open {
     remaining = after_order(store.lanes, app.selected, :close, store.now)
-    peak = banner.longest_wait(project(app.report.forecast.outlook(), remaining))
+    peak = banner.longest_wait(waits.peaks(app.report.forecast.outlook(), remaining, store.now))
     outcome = if peak is some(wait) {
       "waits would peak at {wait}"
     } else {

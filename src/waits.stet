@@ -1,7 +1,7 @@
 // Finds the longest wait in each minute. That needn't be at its end: it may be right now, or just
 // before a cashier arrives.
 import ./lane { Lane }
-import ./projection { Outlook, Point, line_after, project }
+import ./projection { Outlook, Point, ends_over_target, line_after, project }
 import ./units { Seconds }
 
 const minute_micros = 60_000_000
@@ -50,10 +50,28 @@ pub spec fn misses_target(
   now: Moment,
   minute: Int,
 ) -> Bool {
-  projection.misses_target(outlook, lanes, target, minute) or any time: Moment {
+  ends_over_target(outlook, lanes, target, minute) or any time: Moment {
     max(outlook.end_of(minute - 1), now) <= time < outlook.end_of(minute)
       and is_over_at(outlook, lanes, target, minute, time)
   }
+}
+
+pub spec fn meets_target(outlook: Outlook, lanes: [Lane], target: Int, now: Moment) -> Bool {
+  every minute in 0..outlook.arrivals.size {
+    not misses_target(outlook, lanes, target, now, minute)
+  }
+}
+
+// Returns the first minute in which the wait is over the target.
+pub fn first_miss(outlook: Outlook, lanes: [Lane], target: Seconds, now: Moment) -> Size? {
+  claim (result is none) == meets_target(outlook, lanes, target, now)
+  claim if result is some(first) {
+    first < outlook.arrivals.size
+      and misses_target(outlook, lanes, target, now, first)
+      and every minute in 0..first { not misses_target(outlook, lanes, target, now, minute) }
+  }
+
+  peaks(outlook, lanes, now).find_where(peak => peak.is_over(target))
 }
 
 // Returns the point in each minute at which the wait is longest, leaving out what's before `now`.
@@ -159,6 +177,36 @@ fn longer(a: Point, b: Point) -> Point {
   first = a.wait() else return a
   second = b.wait() else return b
   if first >= second { a } else { b }
+}
+
+// With fewer arrivals, no wait is longer.
+pub proof fn fewer_arrivals_meet_the_target(
+  quiet: Outlook,
+  busy: Outlook,
+  lanes: [Lane],
+  target: Int,
+  now: Moment,
+  minute: Int,
+) {
+  require quiet.start == busy.start and quiet.line <= busy.line
+  require 0 <= minute < quiet.arrivals.size and quiet.arrivals.size == busy.arrivals.size
+  require every at, arriving in quiet.arrivals { arriving <= busy.arrivals[at] }
+  require not misses_target(busy, lanes, target, now, minute)
+  claim not misses_target(quiet, lanes, target, now, minute)
+
+  projection.fewer_arrivals_shorten_the_line(quiet, busy, lanes, minute)
+  projection.fewer_arrivals_shorten_the_line(quiet, busy, lanes, minute + 1)
+  prove every time: Moment {
+    if quiet.end_of(minute - 1) <= time {
+      growth(quiet, lanes, minute, time) <= growth(busy, lanes, minute, time)
+    }
+  }
+
+  prove every time: Moment {
+    if quiet.end_of(minute - 1) <= time and is_over_at(quiet, lanes, target, minute, time) {
+      is_over_at(busy, lanes, target, minute, time)
+    }
+  }
 }
 
 proof fn a_stretch_peaks_at_an_end(

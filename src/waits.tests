@@ -21,6 +21,12 @@ test "there's no end to a wait until the first cashier arrives" {
   expect longest_waits(1000, [0, 0], [lane_from(30)], noon + 30s) == [60, 30]
 }
 
+test "a wait of exactly the target meets it" {
+  outlook = Outlook { start: noon, line: 0, arrivals: [2000, 2000, 2000, 1001] }
+  expect first_miss(outlook, [lane_from(0)], 180, noon) == 3
+  expect first_miss(outlook, [lane_from(0)], 181, noon) is none
+}
+
 // These serve a whole number of thousandths a second, so that the model needn't round.
 type Pace = Int where it is 20 | 50 | 100 | 200
 type Second = Int where -60 <= it <= 240
