@@ -1,5 +1,5 @@
 // Works out the line at the registers now, and who will join it in the next half hour.
-import ./history { History, current }
+import ./history { History, Minute, current }
 import ./projection { Outlook }
 import ./spread { Spread }
 import ./units { one_shopper }
@@ -27,14 +27,50 @@ pub data Forecast {
   later: Size,
 } where counted.size == forecast_minutes and allowance.size == forecast_minutes
 
+// Whether nobody is lost. Each counted shopper who will pay is either still to come, in the minute
+// that the spread gives, or was due earlier, and is then in the line unless they've left it.
+pub spec fn Forecast.accounts_for(self, past: History, spread: Spread) -> Bool {
+  arrivals = counted_arrivals(past, spread)
+  @start == past.start
+    and arrivals[..current].sum() + @counted.sum() + @later == past.entered() * spread.buyers
+    and @counted == arrivals[current..current + forecast_minutes]
+    and holds_the_unserved(@line, past.minutes[..current], arrivals[..current])
+}
+
+// Over any run of minutes up to now in which no lane was seen to have no line, those who arrived
+// and didn't pay are all still in this line.
+spec fn holds_the_unserved(line: Int, minutes: [Minute], arrivals: [Size]) -> Bool {
+  every first in 0..min(minutes.size, arrivals.size) {
+    if every at in first..minutes.size { not minutes[at].had_no_line } {
+      line >= arrivals[first..].sum() - minutes[first..].sum(minute => minute.sales) * one_shopper
+    }
+  }
+}
+
+// Arrivals of those who have come through the door, for each minute from the oldest that's kept.
+pub fn counted_arrivals(past: History, spread: Spread) -> List<Size> {
+  claim result.size >= current + forecast_minutes
+  claim every minute, arriving in result {
+    arriving == spread.arriving_in(
+      past.minutes.map(each => each.entered) + List.filled(forecast_minutes, Size(0)),
+      minute,
+    )
+  }
+
+  claim result.sum() == past.entered() * spread.buyers
+
+  entered = past.minutes.map(minute => minute.entered) + List.filled(forecast_minutes, Size(0))
+  spread.arrivals(entered)
+}
+
 pub fn Forecast.new(past: History, spread: Spread, now: Moment) -> Forecast {
   require past.start <= now < past.start + 1m
 
   // Between the line and all the minutes to come, nobody is counted more than once.
   claim result.line + result.counted.sum() + result.later <= past.entered() * one_shopper
+  claim result.accounts_for(past, spread)
 
-  entered = past.minutes.map(minute => minute.entered) + List.filled(forecast_minutes, Size(0))
-  arrivals = spread.arrivals(entered)
+  arrivals = counted_arrivals(past, spread)
   Forecast {
     start: past.start,
     line: unserved(past, arrivals[..current]),
@@ -51,10 +87,12 @@ pub fn Forecast.new(past: History, spread: Spread, now: Moment) -> Forecast {
 fn unserved(past: History, arrivals: [Size]) -> Size {
   require arrivals.size == current
   claim result <= arrivals.sum()
+  claim holds_the_unserved(result, past.minutes[..current], arrivals)
 
   var line = 0
   for at, arriving in arrivals {
     invariant 0 <= line <= arrivals[..at].sum()
+    invariant holds_the_unserved(line, past.minutes[..at], arrivals[..at])
 
     minute = past.minutes[at]
     line = max(line + arriving - minute.sales * one_shopper, 0)

@@ -20,7 +20,8 @@ const sales_needed = 100
 const surprise_weight = 300.0
 
 // A lower share more likely means that some sales aren't being reported.
-const lowest_share = 0.4
+const fewest_buyers = 400
+const lowest_share = F64(fewest_buyers) / F64(one_shopper)
 
 // A minute is studied when it's this old, so that counts that were reported late are in it.
 const settling_minutes = 3
@@ -57,13 +58,17 @@ pub type Learner {
 pub fn Learner.new() -> Learner { Learner {} }
 
 pub fn Learner.habits(self) -> Habits {
+  // Whatever it has learned, it never expects that hardly anyone will pay.
+  claim result.buyers >= 400
+
   if @sales_studied < sales_needed {
     return Habits { minutes: assumed_minutes, buyers: one_shopper, is_learned: false }
   }
 
   scores = List.filled_by(@candidates.size, at => @candidates[at].error() + surprise(shortest + at))
   best = scores.find_min_by(score => score) else panic("there are candidates")
-  buyers = (@candidates[best].share() * F64(one_shopper)).round().to_int_clamped(0, one_shopper)
+  buyers = (@candidates[best].share() * F64(one_shopper)).round()
+    .to_int_clamped(fewest_buyers, one_shopper)
   Habits { minutes: shortest + best, buyers, is_learned: true }
 }
 

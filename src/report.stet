@@ -34,6 +34,7 @@ pub data Report {
 pub fn Report.new(store: Store, policy: Policy, is_log_readable: Bool) -> Report {
   claim result.forecast.line + result.forecast.counted.sum() + result.forecast.later
     <= store.past.entered() * one_shopper
+  claim result.forecast.accounts_for(store.past, store.spread())
   claim if result.advice is :close(at) {
     result.doubt is none
       and is_log_readable
@@ -78,6 +79,5 @@ fn find_doubt(store: Store) -> Doubt? {
 }
 
 fn recent_arrivals(store: Store) -> Int {
-  arrivals = store.spread().arrivals(store.past.minutes.map(minute => minute.entered))
-  arrivals[current - silent_minutes..current].sum()
+  forecast.counted_arrivals(store.past, store.spread())[current - silent_minutes..current].sum()
 }

@@ -40,19 +40,33 @@ fn apportion(total: Size, weights: [Size]) -> List<Size> {
   parts
 }
 
+// What reaches the registers in this minute, of the people who came in during each.
+pub spec fn Spread.arriving_in(self, entered: [Size], minute: Int) -> Int {
+  last = entered.last() else return 0
+  earlier = entered[..entered.size - 1]
+  @arriving_in(earlier, minute) + last * (@parts.get(minute - earlier.size) else 0)
+}
+
 // Takes the people who came in during each minute, and returns the thousandths of a shopper who
 // reach the registers in each. That list starts at the same minute, and goes on until all are done.
 pub fn Spread.arrivals(self, entered: [Size]) -> List<Size> {
   claim result.size == entered.size + @parts.size
   claim result.sum() == entered.sum() * @buyers
   claim result.sum() <= entered.sum() * one_shopper
+  claim every minute, arriving in result { arriving == @arriving_in(entered, minute) }
 
   var arrivals = List.filled(entered.size + @parts.size, Size(0))
   for minute, people in entered {
     invariant arrivals.sum() == entered[..minute].sum() * @buyers
+    invariant every at, arriving in arrivals { arriving == @arriving_in(entered[..minute], at) }
 
     for later, part in @parts {
       invariant arrivals.sum() == entered[..minute].sum() * @buyers + people * @parts[..later].sum()
+      invariant every at, arriving in arrivals {
+        arriving
+          == @arriving_in(entered[..minute], at)
+            + if minute <= at < minute + later { people * @parts[at - minute] } else { 0 }
+      }
 
       arrivals[minute + later] += people * part
     }

@@ -42,6 +42,8 @@ pub fn Store.new(lanes: LaneCount, sale_time: Seconds, now: Moment) -> Store {
 }
 
 pub fn Store.spread(self) -> Spread {
+  claim result.buyers == @learner.habits().buyers and result.buyers >= 400
+
   habits = @learner.habits()
   Spread.new(habits.minutes, habits.buyers)
 }
