@@ -10,11 +10,25 @@ pub data Minute { entered: Size = 0, sales: Size = 0, had_no_line: Bool = false 
 // The last of `minutes` is the one that's under way, which began at `start`.
 pub type History { pub readonly start: Moment, pub readonly minutes: List<Minute> }
   where minutes.size == kept_minutes
+  claim @start.micros() % 1m.micros() == 0
 
 pub const current = kept_minutes - 1
 
+// Claims name a minute by its number, which is counted from 1970 and doesn't change as time passes.
+pub spec fn minute_of(time: Moment) -> Int { time.micros().floor_div(1m.micros()) }
+
+pub spec fn History.keeps(self, number: Int) -> Bool {
+  0 <= minute_of(@start) - number < kept_minutes
+}
+
+// A minute that isn't kept is empty.
+pub spec fn History.minute(self, number: Int) -> Minute {
+  if @keeps(number) { @minutes[current + number - minute_of(@start)] } else { Minute {} }
+}
+
 pub fn History.new(now: Moment) -> History {
-  claim result.entered() == 0
+  claim result.entered() == 0 and minute_of(result.start) == minute_of(now)
+  claim every number: Int { result.minute(number) == Minute {} }
 
   start = Moment.from_seconds(now.seconds().floor_div(60) * 60)
   History { start, minutes: List.filled(kept_minutes, Minute {}) }
@@ -24,7 +38,12 @@ pub spec fn History.entered(self) -> Int { @minutes.sum(minute => minute.entered
 
 // Ends the current minute, and forgets the oldest.
 pub fn History.roll(edit self) {
+  proved require @start + 1m - @start == 1m  // Time hasn't run out.
   claim @entered() == (old self).entered() - (old @minutes)[0].entered
+  claim minute_of(@start) == minute_of(old @start) + 1
+  claim every number: Int {
+    if @keeps(number) { @minute(number) == (old self).minute(number) }
+  }
 
   @minutes.remove(0)
   @minutes.push(Minute {})
@@ -52,6 +71,9 @@ pub fn History.mark_no_line(edit self, time: Moment) {
 }
 
 fn History.position(self, time: Moment) -> Size? {
+  claim (result is not none) == @keeps(minute_of(time))
+  claim if result is some(at) { at == current + minute_of(time) - minute_of(@start) }
+
   at = current + (time - @start).micros().floor_div(1m.micros())
   if 0 <= at <= current { at } else { none }
 }

@@ -1,5 +1,5 @@
 // All that's known about the store, which follows from its events and the time.
-import ./history { History, kept_minutes }
+import ./history { History, kept_minutes, minute_of }
 import ./lane { Lane, Order }
 import ./learner { Learner }
 import ./spread { Spread }
@@ -35,6 +35,7 @@ pub type Store {
   last_count: Moment? = none,
   last_sale: Moment? = none,
 }
+  claim minute_of(@past.start) == minute_of(@now)
 
 // `sale_time` is taken as the time from one shopper to the next until a lane has timed its own.
 pub fn Store.new(lanes: LaneCount, sale_time: Seconds, now: Moment) -> Store {
@@ -64,14 +65,28 @@ pub fn Store.has_counted_for(self, time: Duration) -> Bool {
   not @is_door_silent() and @counting_since is some(since) and @now - since >= time
 }
 
+// Whether each minute that's still kept has the counts that it had before.
+spec fn keeps_counts(past: History, before: History) -> Bool {
+  every number: Int {
+    if past.keeps(number) {
+      past.minute(number).entered == before.minute(number).entered
+        and past.minute(number).sales == before.minute(number).sales
+    }
+  }
+}
+
 // Moves the store's clock on. It never goes back.
 pub fn Store.advance(edit self, now: Moment) {
   claim @past.entered() <= (old @past).entered()
   claim @lanes == old @lanes and @now == max(old @now, now)
+  claim keeps_counts(@past, old @past)
 
   latest = max(@now, now)
   var rolled = 0
   while now - @past.start >= 1m {
+    invariant minute_of(@past.start) == minute_of(old @past.start) + rolled
+    invariant keeps_counts(@past, old @past)
+
     // By now every count has been forgotten, so the rest of a long gap can be skipped.
     if rolled == kept_minutes {
       @past = History.new(now)
@@ -86,15 +101,19 @@ pub fn Store.advance(edit self, now: Moment) {
 }
 
 fn Store.end_minute(edit self) {
+  proved require @past.start + 1m - @past.start == 1m
+  claim keeps_counts(@past, old @past) and minute_of(@past.start) == minute_of(old @past.start) + 1
+
   end = @past.start + 1m
-  @now = end
+  open = @lanes.count(lane => lane.status(end) is :open)
 
   // One lane that sells nothing may just be held up, but most of them won't be.
-  if @lanes.count(lane => lane.seems_to_have_no_line(end)) * 2 > @open_lanes() {
+  if @lanes.count(lane => lane.seems_to_have_no_line(end)) * 2 > open {
     @past.mark_no_line(@past.start)
   }
 
   @past.roll()
+  @now = end
   if not @has_counted_for(counting_before_learning) or @are_registers_silent() { return }
 
   average_pace = @lanes.sum(lane => lane.pace) / @lanes.size
@@ -105,6 +124,20 @@ fn Store.end_minute(edit self) {
 pub fn Store.record(edit self, event: Event) {
   claim @past.entered()
     <= (old @past).entered() + if event.action is :enter(people) { people } else { 0 }
+
+  // A count or a sale is added once, to its own minute, and the other minutes keep theirs.
+  claim @now == max(old @now, event.time)
+  claim every number: Int {
+    (minute, before) = (@past.minute(number), (old @past).minute(number))
+    is_its_own = number == minute_of(event.time)
+    if @past.keeps(number) {
+      minute.entered
+          == before.entered
+            + (if is_its_own and event.action is :enter(people) { people } else { 0 })
+        and minute.sales
+          == before.sales + if is_its_own and event.action is :sale(_, _) { 1 } else { 0 }
+    }
+  }
 
   // Only the supervisor can put a lane on duty. A sale doesn't.
   claim @lanes.size == (old @lanes).size
