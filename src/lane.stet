@@ -79,6 +79,9 @@ pub fn Lane.finish_sale(edit self, time: Moment, took: Seconds?) {
   claim @duty == old @duty
   claim if took is none { @pace == old @pace }
 
+  // The next pause runs from the end of the latest sale, whatever order they're reported in.
+  claim @last_sale == if (old @last_sale) is some(last) and last > time { last } else { time }
+
   // A busy lane's pace follows the whole time from one sale's end to the next, however much of it
   // was a pause. The first sale after it opens doesn't follow another.
   claim if took is some(seconds) and (old @last_sale) is some(last) {
@@ -92,6 +95,13 @@ pub fn Lane.finish_sale(edit self, time: Moment, took: Seconds?) {
   }
 
   @last_sale = max(@last_sale else time, time)
+}
+
+// The lane as it would be after the sale.
+pub spec fn Lane.after_sale(self, time: Moment, took: Seconds?) -> Lane {
+  var changed = self
+  changed.finish_sale(time, took)
+  changed
 }
 
 // The length of a sale that's about to be recorded, with any short pause before it. The pause is
@@ -123,6 +133,13 @@ pub fn Lane.idle_until(self, time: Moment, took: Seconds?) -> Moment? {
     if pause <= 60s { result is none } else if @status(last) is :open { result == last + pause }
   }
 
+  // Nor is a first sale that begins within a minute of the lane's opening.
+  claim if took is some(seconds) and result is some(began) {
+    began == time - Duration.from_seconds(seconds)
+      and @duty is :staffed(from)
+      and began - from > 60s
+  }
+
   gap = try @time_without_sale(time)
   length = if took is some(seconds) { 1s * seconds } else { 1ms * @pace }
   longest = if took is none { length * 2 + untimed_margin } else { length + longest_pause }
@@ -138,8 +155,17 @@ pub fn Lane.seems_idle(self, now: Moment) -> Bool {
   @time_without_sale(now) is some(gap) and gap > 1ms * @pace * 3
 }
 
+// Whether it's open, and has sold nothing for longer than a shopper and a minute's pause would
+// take.
+pub spec fn Lane.is_past_a_pause(self, micros: Int) -> Bool {
+  @duty is :staffed(from)
+    and micros - max(@last_sale else from, from).micros() > (@pace + 60_000) * 1000
+}
+
 // Whether it seems idle, and a short pause wouldn't explain that, as it can on a very quick lane.
 pub fn Lane.seems_to_have_no_line(self, now: Moment) -> Bool {
+  claim result == (@seems_idle(now) and @is_past_a_pause(now.micros()))
+
   @seems_idle(now) and @time_without_sale(now) is some(gap) and gap > longest_pause + 1ms * @pace
 }
 

@@ -75,17 +75,37 @@ spec fn keeps_counts(past: History, before: History) -> Bool {
   }
 }
 
+// Whether, at the end of this minute, most open lanes had sold nothing for longer than a short
+// pause could explain.
+spec fn stood_still(lanes: [Lane], number: Int) -> Bool {
+  end = (number + 1) * 1m.micros()
+  lanes.count(lane => lane.is_past_a_pause(end)) * 2
+    > lanes.count(lane => lane.duty is :staffed(from) and from.micros() <= end)
+}
+
+spec fn is_newly_marked(past: History, before: History, number: Int) -> Bool {
+  past.minute(number).had_no_line and not before.minute(number).had_no_line
+}
+
 // Moves the store's clock on. It never goes back.
 pub fn Store.advance(edit self, now: Moment) {
   claim @past.entered() <= (old @past).entered()
   claim @lanes == old @lanes and @now == max(old @now, now)
   claim keeps_counts(@past, old @past)
 
+  // The check at the end of each minute doesn't take a short pause for an empty line.
+  claim every number: Int {
+    if is_newly_marked(@past, old @past, number) { stood_still(@lanes, number) }
+  }
+
   latest = max(@now, now)
   var rolled = 0
   while now - @past.start >= 1m {
     invariant minute_of(@past.start) == minute_of(old @past.start) + rolled
     invariant keeps_counts(@past, old @past)
+    invariant every number: Int {
+      if is_newly_marked(@past, old @past, number) { stood_still(@lanes, number) }
+    }
 
     // By now every count has been forgotten, so the rest of a long gap can be skipped.
     if rolled == kept_minutes {
@@ -103,6 +123,9 @@ pub fn Store.advance(edit self, now: Moment) {
 fn Store.end_minute(edit self) {
   proved require @past.start + 1m - @past.start == 1m
   claim keeps_counts(@past, old @past) and minute_of(@past.start) == minute_of(old @past.start) + 1
+  claim every number: Int {
+    if is_newly_marked(@past, old @past, number) { stood_still(@lanes, number) }
+  }
 
   end = @past.start + 1m
   open = @lanes.count(lane => lane.status(end) is :open)
@@ -143,6 +166,32 @@ pub fn Store.record(edit self, event: Event) {
   claim @lanes.size == (old @lanes).size
   claim if event.action is not :order(_, _) {
     every at, lane in @lanes { lane.duty == (old @lanes)[at].duty }
+  }
+
+  // A sale goes to its own lane, with its own time and length, and no other lane changes.
+  claim if event.action is :enter(_) { @lanes == old @lanes }
+  claim if event.action is :sale(at, took) {
+    @lanes == (old @lanes).with_item_at(at, (old @lanes)[at].after_sale(event.time, took))
+  }
+
+  // So the pause before it goes into that lane's pace.
+  claim if event.action is :sale(at, some(took)) and (old @lanes)[at].last_sale is some(last) {
+    lane = (old @lanes)[at]
+    pause = event.time - last - Duration.from_seconds(took)
+    is_first = lane.duty is :staffed(from) and last < from <= event.time
+    if 0s <= pause <= 60s and not is_first {
+      @lanes[at].pace == (lane.pace * 19 + (event.time - last).ms()) / 20
+    }
+  }
+
+  // Nothing but a long wait for a sale makes a minute count as having had no line.
+  claim every number: Int {
+    if is_newly_marked(@past, old @past, number) {
+      stood_still(old @lanes, number)
+        or (event.action is :sale(at, took)
+          and (old @lanes)[at].idle_until(event.time, took) is some(began)
+          and minute_of(began) == number)
+    }
   }
 
   time = event.time
