@@ -23,8 +23,11 @@ pub type App {
   pub notice: Text = "",
   pub is_showing_help: Bool = false,
 }
+  claim every method { @policy == old @policy }
 
 pub fn App.new(take source: Source, take store: Store, policy: Policy) -> App {
+  claim result.policy == policy
+
   report = Report.new(store, policy, is_log_readable: true)
   App { source, store, policy, report }
 }
@@ -51,6 +54,11 @@ fn App.refresh(edit self) {
 
 // Makes the call that's advised, even if its countdown is still running.
 pub fn App.accept_call(edit self) {
+  claim App.give.calls.size == if (old @report).advice is :call(_, _, _) { 1 } else { 0 }
+  claim before App.give(app, order) {
+    (old @report).advice is :call(at, _, _) and app.selected == at and order is :call(_)
+  }
+
   :call(at, _, _) = @report.advice else {
     @notice = "No call is advised. To call anyway, choose a lane and press c."
     return
@@ -62,6 +70,26 @@ pub fn App.accept_call(edit self) {
 
 // Gives an order to the selected lane.
 pub fn App.give(edit self, order: Order) {
+  // No key calls a cashier with any walk but the store's.
+  proved require if order is :call(walk) { walk == @policy.walk }
+
+  // The order is saved as it was given, and isn't dated before the key was pressed.
+  claim before LogFile.add(_, event) {
+    event.action is :order(at, saved)
+      and at == old @selected
+      and saved == order
+      and any Clock.now returned now { event.time >= now }
+  }
+
+  claim if (old @source) is :demo(_)
+      and @read_failure is none
+      and @selected < (old @store).lanes.size {
+    @store.lanes == (old @store).lanes.with_item_at(
+      @selected,
+      (old @store).lanes[@selected].after(order, @store.now),
+    )
+  }
+
   // A walk is timed from this moment, and another screen may have given an order since the last.
   @refresh()
   if @read_failure is not none {

@@ -52,6 +52,12 @@ pub fn Lane.obey(edit self, order: Order, now: Moment) {
     @duty == :staffed(now + Duration.from_seconds(walk))
   }
 
+  claim if order is :open and (old @duty) is not :staffed(_) { @duty == :staffed(now) }
+
+  // Whatever came before, the lane ends up with a cashier unless it's told to close.
+  claim (@duty is :staffed(_)) == (order is not :close)
+  claim if order is not :close and (old @duty) is :staffed(_) { self == old self }
+
   // No order makes a cashier who is on the way arrive any sooner.
   claim if (old self).status(now) is :walking { @duty == old @duty or @duty is :closed }
 

@@ -32,6 +32,8 @@ pub fn LogFile.new(path: Path, blank: Store) -> LogFile { LogFile { path, blank 
 // Records the lines that are new, and brings the store's clock up to `now` even if that fails. If
 // the file was replaced or the clock was set back, the store is rebuilt from the first line.
 pub fn LogFile.catch_up(edit self, edit store: Store, now: Moment) {
+  claim store.now >= now
+
   @read_new_lines(edit store, now) catch e {
     store.advance(now)
     fail e

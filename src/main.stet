@@ -36,6 +36,10 @@ const time_to_stop = 5s
 
 // Returns the app, and the time zone to show its times in.
 fn start(options: Options) -> (App, Zone) {
+  claim if succeeds {
+    result.0.policy == Policy { target: options.target, walk: options.walk }
+  }
+
   policy = Policy { target: options.target, walk: options.walk }
   file = options.log else {
     (running, store) = demo.start(options.lanes, options.sale, policy, seed: Random.below(1 << 32))

@@ -168,6 +168,15 @@ pub fn Store.record(edit self, event: Event) {
     every at, lane in @lanes { lane.duty == (old @lanes)[at].duty }
   }
 
+  // An order goes to its own lane, and a call's walk is timed from the order.
+  claim if event.action is :order(at, order) {
+    @lanes == (old @lanes).with_item_at(at, (old @lanes)[at].after(order, event.time))
+  }
+
+  claim if event.action is :order(at, :call(walk)) and (old @lanes)[at].duty is not :staffed(_) {
+    @lanes[at].duty == :staffed(event.time + Duration.from_seconds(walk))
+  }
+
   // A sale goes to its own lane, with its own time and length, and no other lane changes.
   claim if event.action is :enter(_) { @lanes == old @lanes }
   claim if event.action is :sale(at, took) {

@@ -179,6 +179,29 @@ fn longer(a: Point, b: Point) -> Point {
   if first >= second { a } else { b }
 }
 
+// Nor does a call change the line at any time within a minute, until the walk is over.
+pub proof fn a_call_shortens_no_wait_early(
+  outlook: Outlook,
+  lanes: [Lane],
+  called: [Lane],
+  ready: Moment,
+  minute: Int,
+  time: Moment,
+) {
+  require called.size == lanes.size
+  require every at, lane in lanes {
+    called[at] == lane or (lane.duty is not :staffed(_) and called[at].duty == :staffed(ready))
+  }
+
+  require 0 <= minute < outlook.arrivals.size and outlook.end_of(minute - 1) <= time < ready
+  claim line_at(outlook, called, minute, time) == line_at(outlook, lanes, minute, time)
+  claim called.sum(lane => lane.speed(time)) == lanes.sum(lane => lane.speed(time))
+
+  if minute > 0 {
+    projection.a_call_adds_nothing_early(outlook, lanes, called, ready, minute - 1)
+  }
+}
+
 // With fewer arrivals, no wait is longer.
 pub proof fn fewer_arrivals_meet_the_target(
   quiet: Outlook,
