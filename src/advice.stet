@@ -1,6 +1,6 @@
 // Decides what to tell the supervisor.
 import ./lane { Lane, Order }
-import ./projection { Outlook, project }
+import ./projection { Outlook, ends_over_target, project }
 import ./units { Seconds }
 import ./waits { first_miss, meets_target, misses_target }
 
@@ -48,6 +48,16 @@ pub fn advise(outlook: Outlook, lanes: [Lane], policy: Policy, now: Moment) -> A
 
   claim if result is :no_lane_left {
     every lane in lanes { lane.status(now) is :walking | :open }
+  }
+
+  // It says to hold on only if each minute ends within the target, once help could have come.
+  claim if result is :clearing {
+    every minute in 0..outlook.arrivals.size {
+      if outlook.end_of(minute) >= now + Duration.from_seconds(policy.walk)
+          or minute == outlook.arrivals.size - 1 {
+        not ends_over_target(outlook, lanes, policy.target, minute)
+      }
+    }
   }
 
   // A countdown leaves time to walk over before any minute that would miss the target begins.

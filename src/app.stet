@@ -24,9 +24,20 @@ pub type App {
   pub is_showing_help: Bool = false,
 }
   claim every method { @policy == old @policy }
+  claim every pub method {
+    if is_about(old @report, old @store, @policy, old @read_failure) {
+      is_about(@report, @store, @policy, @read_failure)
+    }
+  }
+
+// Whether the report is up to date.
+spec fn is_about(report: Report, store: Store, policy: Policy, read_failure: Text?) -> Bool {
+  report == Report.new(store, policy, is_log_readable: read_failure is none)
+}
 
 pub fn App.new(take source: Source, take store: Store, policy: Policy) -> App {
   claim result.policy == policy
+    and is_about(result.report, result.store, policy, result.read_failure)
 
   report = Report.new(store, policy, is_log_readable: true)
   App { source, store, policy, report }

@@ -28,6 +28,19 @@ pub fn show(report: Report, policy: Policy, now: Moment, local: Zone) {
 }
 
 fn compose(report: Report, policy: Policy, now: Moment, local: Zone) -> Banner {
+  // Only the advice that all is well gets a calm word or color.
+  claim if result.color is :green | :cyan
+      or result.badge == :word("STEADY")
+      or result.badge == :word("QUIET") {
+    report.advice is :steady | :close(_)
+  }
+
+  claim if report.advice is :close(at) { result.headline == "Lane {at + 1} can close" }
+  claim if report.advice is :call(_, deadline, _) {
+    result.badge
+      == if deadline > now { :countdown(time_left(now, deadline)) } else { :word("CALL NOW") }
+  }
+
   target = short_time(policy.target)
   reason = describe_waits(report, policy, local)
   match report.advice {

@@ -41,6 +41,8 @@ fn tile(number: Int, lane: Lane, now: Moment) {
 // The rest of the walk, or the time from one shopper to the next. A lane that has stopped selling
 // may have lost its cashier, which the supervisor should see.
 fn detail(lane: Lane, now: Moment) -> Text {
+  claim (result == "idle") == lane.seems_idle(now)
+
   :staffed(from) = lane.duty else return ""
   if now < from { return time_left(now, from) }
   if lane.seems_idle(now) { "idle" } else { "{lane.pace / 1000}s" }

@@ -1,11 +1,11 @@
 // What the screen has to say at one moment: the forecast, the projected waits and the advice.
 import ./advice { Advice, Policy, advise, after_order }
-import ./forecast { Forecast }
+import ./forecast { Forecast, forecast_minutes }
 import ./history { current }
-import ./projection { Point, project }
+import ./projection { Point, ends_over_target, project }
 import ./store { Store, silent_minutes }
-import ./units { one_shopper }
-import ./waits { meets_target }
+import ./units { Seconds, one_shopper }
+import ./waits { meets_target, misses_target }
 
 // Until the door has been watched for this long, many of those inside may not have been counted.
 const warm_up_time = 30m
@@ -49,6 +49,47 @@ pub fn Report.new(store: Store, policy: Policy, is_log_readable: Bool) -> Report
   claim if result.advice is :close(at)
       and (any lane in store.lanes { lane.seems_idle(store.now) }) {
     store.lanes[at].seems_idle(store.now)
+  }
+
+  claim if result.advice is :close(at) {
+    store.lanes[at].status(store.now) is :open
+      and any other, lane in store.lanes { other != at and lane.status(store.now) is :open }
+  }
+
+  // The waits and speeds that are shown are those of the store's own lanes, from its own time on.
+  claim result.peaks.size == forecast_minutes and result.speeds.size == forecast_minutes
+  claim every minute, peak in result.peaks {
+    every limit: Seconds {
+      peak.is_over(limit)
+        == misses_target(result.forecast.outlook(), store.lanes, limit, store.now, minute)
+    }
+  }
+
+  claim every minute, speed in result.speeds {
+    speed == store.lanes.sum(lane => lane.speed(store.past.start + 1m * (minute + 1)))
+  }
+
+  // A countdown leaves time to walk over before any minute that's shown over the target begins.
+  claim if result.advice is :call(_, deadline, _) and deadline > store.now {
+    every minute, peak in result.peaks {
+      if peak.is_over(policy.target) {
+        deadline <= store.past.start + 1m * minute - Duration.from_seconds(policy.walk)
+      }
+    }
+  }
+
+  // A call is left out only if no lane is spare, or the waits ease before it could help.
+  claim if result.advice is :call(at, _, _) { store.lanes[at].duty is not :staffed(_) }
+  claim if result.advice is :no_lane_left {
+    every lane in store.lanes { lane.duty is :staffed(_) }
+  }
+
+  claim if result.advice is :clearing {
+    every minute in 0..forecast_minutes {
+      if store.past.start + 1m * (minute + 1) >= store.now + Duration.from_seconds(policy.walk) {
+        not ends_over_target(result.forecast.outlook(), store.lanes, policy.target, minute)
+      }
+    }
   }
 
   // The advice agrees with the waits that are shown beside it.
