@@ -61,4 +61,5 @@
 - Lines may be out of order. A count that's more than four hours late has no effect.
 - The log has to exist at the start. If it's replaced or cut short, or the clock is set back by more
   than a minute, all that was known is dropped and the log is read from its first line.
-- An order is refused while the log can't be read or written.
+- An order is refused while the log can't be read or written. One that's saved just before the log
+  becomes unreadable is answered with "Saved", and shows once the log can be read.

@@ -1,7 +1,7 @@
 // The state of the screen, and what the supervisor can do.
 import ./advice { Policy }
 import ./demo { Demo }
-import ./lane { Order, allows }
+import ./lane { Lane, Order, allows }
 import ./log_file { LogFile }
 import ./report { Report }
 import ./store { Event, Store }
@@ -92,6 +92,10 @@ pub fn App.give(edit self, order: Order) {
       and any Clock.now returned now { event.time >= now }
   }
 
+  // It's saved once at most, and confirmed only after that.
+  claim LogFile.add.calls.size <= 1
+  claim before confirmation(_, _, _, _) { (old @source) is :demo(_) or LogFile.add returned _ }
+
   claim if (old @source) is :demo(_)
       and @read_failure is none
       and @selected < (old @store).lanes.size {
@@ -131,9 +135,15 @@ pub fn App.give(edit self, order: Order) {
 
   // This tells what became of the lane, in case another screen's order reached the log first.
   @refresh()
-  @notice = match @store.lanes[@selected].duty {
-    :staffed(from) if from > @store.now =>
-      "{name} is called, and counts in {short_time((from - @store.now).ms().ceil_div(1000))}."
+  @notice =
+    confirmation(name, @store.lanes[@selected], @store.now, is_log_readable: @read_failure is none)
+}
+
+fn confirmation(name: Str, lane: Lane, now: Moment, is_log_readable: Bool) -> Text {
+  if not is_log_readable { return "Saved. It will show once the log can be read." }
+  match lane.duty {
+    :staffed(from) if from > now =>
+      "{name} is called, and counts in {short_time((from - now).ms().ceil_div(1000))}."
     :staffed(_) => "{name} is open."
     :closing(_) => "{name} is closing."
     :closed => "{name} is closed."

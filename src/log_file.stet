@@ -83,5 +83,12 @@ fn LogFile.skip(edit self, problem: Problem) {
 
 // The event is on the disk when this returns, and reaches the store at the next `catch_up`.
 pub fn LogFile.add(self, event: Event) {
+  claim io.append_lines.calls.size == 1
+  claim before io.append_lines(path, line, header, _) {
+    path.display() == @path.display() and line == log_line.format(event).bytes and header.is_empty()
+  }
+
+  claim if succeeds { io.append_lines returned _ }
+
   io.append_lines(@path, log_line.format(event), wait: lock_wait)
 }

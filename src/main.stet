@@ -17,6 +17,11 @@ import ./store { LaneCount, Store }
 import ./units { Seconds }
 import ./view
 
+// Nothing is ever written but a supervisor's order, and that's only added to the end of the log.
+claim never uses files except [files.read, io.append_lines]
+claim never uses io.append_lines except [LogFile.add]
+claim never uses LogFile.add except [App.give]
+
 // Predicts checkout lines from the people coming through the door.
 data Options {
   log: cli.File?,         // the file that door counts, sales and orders are added to
