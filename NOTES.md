@@ -58,8 +58,11 @@
 - A bad line is skipped, and the screen shows how many were and the last one's reason. That includes
   a lane that the store doesn't have, a count above 10,000, a length above an hour, and a time more
   than a minute ahead. Blank lines and those that start with `#` are ignored.
+- A line that's up to a minute ahead is taken to have happened when it's read.
 - Lines may be out of order. A count that's more than four hours late has no effect.
 - The log has to exist at the start. If it's replaced or cut short, or the clock is set back by more
   than a minute, all that was known is dropped and the log is read from its first line.
+- An order that was skipped for being ahead of the clock isn't lost: the log is read again from its
+  first line once the clock reaches that order's time.
 - An order is refused while the log can't be read or written. One that's saved just before the log
   becomes unreadable is answered with "Saved", and shows once the log can be read.

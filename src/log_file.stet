@@ -16,8 +16,16 @@ const lock_wait = 2s
 
 pub data Skipped { count: Int, last_line: Int, problem: Problem }
 
-// `end` is the offset after the last whole line that was read, and `tail` is what came before it.
-data Progress { file: io.Stat? = none, end: Size = 0, tail: List<u8> = [], lines: Int = 0 }
+data Progress {
+  file: io.Stat? = none,
+  // The offset after the last whole line that was read, and what came before it.
+  end: Size = 0,
+  tail: List<u8> = [],
+  lines: Int = 0,
+  // The time of the earliest order that was skipped for being in the future. It may be this clock
+  // that was wrong, so the log is read again once that time comes.
+  order_due: Moment? = none,
+}
 
 pub type LogFile {
   path: Path,
@@ -30,7 +38,8 @@ pub type LogFile {
 pub fn LogFile.new(path: Path, blank: Store) -> LogFile { LogFile { path, blank } }
 
 // Records the lines that are new, and brings the store's clock up to `now` even if that fails. If
-// the file was replaced or the clock was set back, the store is rebuilt from the first line.
+// the file was replaced, the clock was set back or a skipped order is due, the store is rebuilt
+// from the first line.
 pub fn LogFile.catch_up(edit self, edit store: Store, now: Moment) {
   claim store.now >= now
 
@@ -47,7 +56,8 @@ fn LogFile.read_new_lines(edit self, edit store: Store, now: Moment) {
   stat = file.stat()
   if stat.kind is :folder { fail file.error(:is_folder) }
   if stat.kind is not :file { fail file.error(:not_file) }
-  if not @progress.still_fits(file, stat) or now < store.now - clock_tolerance {
+  is_order_due = @progress.order_due is some(due) and due <= now
+  if not @progress.still_fits(file, stat) or now < store.now - clock_tolerance or is_order_due {
     (store, @progress, @skipped) = (copy @blank, Progress { file: stat }, none)
   }
 
@@ -73,7 +83,14 @@ fn LogFile.take_line(edit self, edit store: Store, line: [u8], now: Moment) {
   @progress.lines += 1
   parsed = log_line.parse(line, store.lanes.size) catch problem { return @skip(problem) }
   event = parsed else return
-  if event.time > now + clock_tolerance { return @skip(:in_future) }
+  if event.time > now + clock_tolerance {
+    if event.action is :order(_, _) {
+      @progress.order_due = min(@progress.order_due else event.time, event.time)
+    }
+
+    return @skip(:in_future)
+  }
+
   store.record(Event { ..event, time: min(event.time, max(now, store.now)) })
 }
 

@@ -68,6 +68,28 @@ test "the store's clock follows one that's set back" {
   expect follower.read(noon) == 1 and follower.store.now == noon
 }
 
+test "a restart while the clock is behind loses no order, once the clock is put right" {
+  Fs.write_file(
+    "log",
+    entry(1) + "2027-01-15T11:50:00Z lane 1 open\n2027-01-15T11:59:30Z lane 2 call 60s\n",
+  )
+  var follower = Follower.new()
+  expect follower.read(noon - 1h) == 0 and follower.store.open_lanes() == 0
+  if each(false, true) {
+    expect follower.read(noon - 5m) == 0 and follower.store.open_lanes() == 1
+  }
+
+  expect follower.read(noon) == 1 and follower.log.skipped is none
+  expect follower.store.lanes[..2].map(lane => lane.duty)
+    == [:staffed(noon - 10m), :staffed(noon + 30s)]
+}
+
+test "a sensor whose clock is far ahead doesn't have the log read again" {
+  Fs.write_file("log", "2027-01-15T12:05:00Z enter\n")
+  var follower = Follower.new()
+  expect follower.read() == 0 and follower.read(noon + 10m) == 0
+}
+
 test "a folder isn't a log" {
   io.make_folders("log")
   var follower = Follower.new()
