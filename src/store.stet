@@ -1,6 +1,6 @@
 // All that's known about the store, which follows from its events and the time.
 import ./history { History, kept_minutes, minute_of }
-import ./lane { Lane, Order }
+import ./lane { Duty, Lane, Order }
 import ./learner { Learner }
 import ./spread { Spread }
 import ./units { Seconds }
@@ -34,11 +34,36 @@ pub type Store {
   counting_since: Moment? = none,
   last_count: Moment? = none,
   last_sale: Moment? = none,
+  // All that has been recorded, in order.
+  pub readonly events: ProofOnly<List<Event>> = proof_only([]),
 }
+  // It never holds more people than came in, and each lane is just as its orders left it.
+  claim @past.entered() <= people_in(@events)
+  claim every at, lane in @lanes { lane.duty == duty_after(@events, at) }
   claim minute_of(@past.start) == minute_of(@now)
+
+pub spec fn people_in(events: [Event]) -> Int {
+  events.sum(event => if event.action is :enter(people) { people } else { 0 })
+}
+
+// A plain model of what these events do to the duty of the lane at this position.
+pub spec fn duty_after(events: [Event], at: Int) -> Duty {
+  last = events.last() else return :closed
+  before = duty_after(events[..events.size - 1], at)
+  :order(lane, order) = last.action else return before
+  if lane != at { return before }
+  match (before, order) {
+    (:staffed(from), :close) => if last.time < from { :closed } else { :closing(last.time + 5m) }
+    (:staffed(_), _) | (_, :close) => before
+    (_, :open) => :staffed(last.time)
+    (_, :call(walk)) => :staffed(last.time + Duration.from_seconds(walk))
+  }
+}
 
 // `sale_time` is taken as the time from one shopper to the next until a lane has timed its own.
 pub fn Store.new(lanes: LaneCount, sale_time: Seconds, now: Moment) -> Store {
+  claim result.events.is_empty() and result.lanes.size == lanes and result.now == now
+
   Store { now, lanes: List.filled(lanes, Lane.new(sale_time)), past: History.new(now) }
 }
 
@@ -90,7 +115,7 @@ spec fn is_newly_marked(past: History, before: History, number: Int) -> Bool {
 // Moves the store's clock on. It never goes back.
 pub fn Store.advance(edit self, now: Moment) {
   claim @past.entered() <= (old @past).entered()
-  claim @lanes == old @lanes and @now == max(old @now, now)
+  claim @events == old @events and @lanes == old @lanes and @now == max(old @now, now)
   claim keeps_counts(@past, old @past)
 
   // The check at the end of each minute doesn't take a short pause for an empty line.
@@ -145,6 +170,7 @@ fn Store.end_minute(edit self) {
 
 // Events may come a little out of order, since the door and the registers report separately.
 pub fn Store.record(edit self, event: Event) {
+  claim @events == old @events + [event]
   claim @past.entered()
     <= (old @past).entered() + if event.action is :enter(people) { people } else { 0 }
 
@@ -205,6 +231,7 @@ pub fn Store.record(edit self, event: Event) {
 
   time = event.time
   @advance(time)
+  @events = proof_only(@events + [event])
   match event.action {
     :enter(people) => {
       @past.add_entries(time, people)
