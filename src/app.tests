@@ -7,9 +7,7 @@ with Fs, Disk, FileInfo, FileControl = FakeDisk.new()
 
 // Starts on the log, with three lanes.
 fn started() -> App {
-  var store = Store.new(3, 60, Moment.epoch())
-  var log = LogFile.new("log", blank: store)
-  log.catch_up(edit store, Clock.now())
+  (log, store) = log_file.open("log", 3, 60, Clock.now())
   App.new(:log(log), store, Policy { target: 180, walk: 120 })
 }
 

@@ -3,13 +3,16 @@
 // The store is only ever changed by reading this file, so a restart finds it as it was left.
 import io
 import ./log_line { Problem }
-import ./store { Event, Store }
+import ./store { Event, LaneCount, Store }
+import ./units { Seconds }
 
 // Clocks may disagree by this much. A line that's no further ahead is taken to have happened now.
 const clock_tolerance = 1m
 
 // So much of what was last read is kept, to notice a file that has been written over.
 const tail_bytes = 256
+
+const chunk_bytes = 64 * 1024
 
 // The screen is frozen while it waits for another to finish adding an order.
 const lock_wait = 2s
@@ -35,13 +38,94 @@ pub type LogFile {
   pub readonly skipped: Skipped? = none,
 }
 
-pub fn LogFile.new(path: Path, blank: Store) -> LogFile { LogFile { path, blank } }
+// Reads the log from its first line, as at a restart. Returns it, and the store that it describes.
+pub fn open(path: Path, lanes: LaneCount, sale_time: Seconds, now: Moment) -> (LogFile, Store) {
+  claim never uses files except [files.read]
+  claim every contents: List<u8> {
+    if succeeds and io.holds(path.display(), contents) {
+      result.1.events == events_in(contents, lanes, now, max(now, Moment.epoch()))
+    }
+  }
+
+  var store = Store.new(lanes, sale_time, Moment.epoch())
+  var log = LogFile { path, blank: store }
+  log.catch_up(edit store, now)
+  prove every contents: List<u8> {
+    if io.holds(path.display(), contents) {
+      store.events == events_in(contents, lanes, now, max(now, Moment.epoch()))
+    }
+  } by {
+    if io.holds(path.display(), contents) {
+      prove contents == contents[0..log.progress.end] + contents[log.progress.end..]
+      events_join(
+        contents[0..log.progress.end],
+        contents[log.progress.end..],
+        lanes,
+        now,
+        max(now, Moment.epoch()),
+      )
+    }
+  }
+
+  (log, store)
+}
+
+// What the store is to be told of a log's whole lines, when they're read at `now`: the event on
+// each, once and in order, unless it's too far ahead. None is dated after `latest`.
+pub spec fn events_in(log: [u8], lanes: Int, now: Moment, latest: Moment) -> [Event] {
+  decreases log.size
+
+  end = log.find('\n') else return []
+  events_on(log[..end], lanes, now, latest) + events_in(log[end + 1..], lanes, now, latest)
+}
+
+spec fn events_on(line: [u8], lanes: Int, now: Moment, latest: Moment) -> [Event] {
+  if line.size > 1 << 48 or not 1 <= lanes <= 999 { return [] }
+  event = log_line.event_on(line, lanes) else return []
+  if event.time > now + 1m { [] } else { [Event { ..event, time: min(event.time, latest) }] }
+}
+
+spec fn is_whole_lines(bytes: [u8]) -> Bool { bytes.size == 0 or bytes[bytes.size - 1] == '\n' }
+
+// Whether the store has had the `earlier` events, and then just those between these two offsets.
+pub spec fn has_read(
+  store: Store,
+  earlier: [Event],
+  log: [u8],
+  from: Int,
+  to: Int,
+  now: Moment,
+) -> Bool {
+  0 <= from <= to <= log.size
+    and is_whole_lines(log[from..to])
+    and store.events
+      == earlier + events_in(log[from..to], store.lanes.size, now, max(now, store.now))
+}
 
 // Records the lines that are new, and brings the store's clock up to `now` even if that fails. If
 // the file was replaced, the clock was set back or a skipped order is due, the store is rebuilt
 // from the first line.
 pub fn LogFile.catch_up(edit self, edit store: Store, now: Moment) {
-  claim store.now >= now
+  claim store.now == max(now, old store.now) or store.now == max(now, @blank.now)
+  claim store.lanes.size == old store.lanes.size or store.lanes.size == @blank.lanes.size
+  claim never uses files except [files.read]
+
+  // Even if it fails partway, it has either carried on from where it was or started from nothing.
+  // So no line counts twice, and none is passed over.
+  claim every contents: List<u8> {
+    if io.holds(@path.display(), contents) {
+      (fails and store.events == old store.events and @progress.end == old @progress.end)
+        or has_read(store, old store.events, contents, old @progress.end, @progress.end, now)
+        or has_read(store, @blank.events, contents, 0, @progress.end, now)
+    }
+  }
+
+  // If it succeeds, it has left no whole line unread.
+  claim every contents: List<u8> {
+    if succeeds and io.holds(@path.display(), contents) {
+      @progress.end <= contents.size and not contents[@progress.end..].has('\n')
+    }
+  }
 
   @read_new_lines(edit store, now) catch e {
     store.advance(now)
@@ -52,26 +136,79 @@ pub fn LogFile.catch_up(edit self, edit store: Store, now: Moment) {
 }
 
 fn LogFile.read_new_lines(edit self, edit store: Store, now: Moment) {
+  claim max(now, store.now) == max(now, old store.now)
+    or max(now, store.now) == max(now, @blank.now)
+  claim store.lanes.size == old store.lanes.size or store.lanes.size == @blank.lanes.size
+  claim never uses files except [files.read]
+  claim every contents: List<u8> {
+    if io.holds(@path.display(), contents) {
+      (fails and store.events == old store.events and @progress.end == old @progress.end)
+        or has_read(store, old store.events, contents, old @progress.end, @progress.end, now)
+        or has_read(store, @blank.events, contents, 0, @progress.end, now)
+    }
+  }
+
+  claim every contents: List<u8> {
+    if succeeds and io.holds(@path.display(), contents) {
+      @progress.end <= contents.size and not contents[@progress.end..].has('\n')
+    }
+  }
+
   file = io.open(@path)
   stat = file.stat()
   if stat.kind is :folder { fail file.error(:is_folder) }
   if stat.kind is not :file { fail file.error(:not_file) }
+  size = file.size()
   is_order_due = @progress.order_due is some(due) and due <= now
-  if not @progress.still_fits(file, stat) or now < store.now - clock_tolerance or is_order_due {
+  if size < @progress.end
+      or not @progress.still_fits(file, stat)
+      or now < store.now - clock_tolerance
+      or is_order_due {
     (store, @progress, @skipped) = (copy @blank, Progress { file: stat }, none)
   }
 
   // Part of a line is left until the rest has been written.
-  var unread = List<u8>()
-  file.read_with(at: @progress.end, chunk => {
+  spec (first, earlier) = (@progress.end, store.events)
+  var unread = List<u8>(), buffer = List.filled(min(size - @progress.end, chunk_bytes), u8(0))
+  while @progress.end + unread.size < size {
+    invariant first <= @progress.end and not unread.has('\n') and file.name == @path.display()
+    invariant every contents: List<u8> {
+      if io.holds(file.name, contents) {
+        contents.size == size
+          and @progress.end + unread.size <= size
+          and unread == contents[@progress.end..@progress.end + unread.size]
+          and has_read(store, earlier, contents, first, @progress.end, now)
+      }
+    }
+
+    chunk = buffer[..file.read_at(@progress.end + unread.size, edit buffer)]
+    if chunk.is_empty() { fail file.error(:changed) }
     unread.extend(chunk)
-    last_newline = chunk.find_last('\n') else return
-    size = unread.size - chunk.size + last_newline + 1
-    for line in unread[..size - 1].split('\n') { @take_line(edit store, line, now) }
-    @progress.end += size
-    @progress.tail = copy unread[..size].last_items(tail_bytes)
-    unread.remove_range(0, size)
-  })
+    last_newline = chunk.find_last('\n') else continue
+    whole = unread.size - chunk.size + last_newline + 1
+    spec (before, from) = (store.events, @progress.end)
+    @take_lines(edit store, unread[..whole], now)
+    prove every contents: List<u8> {
+      if io.holds(file.name, contents) {
+        has_read(store, earlier, contents, first, from + whole, now)
+      }
+    } by {
+      if io.holds(file.name, contents) {
+        prove contents[first..from + whole] == contents[first..from] + unread[..whole]
+        events_join(
+          contents[first..from],
+          unread[..whole],
+          store.lanes.size,
+          now,
+          max(now, store.now),
+        )
+      }
+    }
+
+    @progress.end += whole
+    @progress.tail = copy unread[..whole].last_items(tail_bytes)
+    unread.remove_range(0, whole)
+  }
 }
 
 fn Progress.still_fits(self, file: io.File, stat: io.Stat) -> Bool {
@@ -79,7 +216,29 @@ fn Progress.still_fits(self, file: io.File, stat: io.Stat) -> Bool {
   stat.is_same_file(before) and file.read_exact(@end - @tail.size, @tail.size) == @tail
 }
 
+fn LogFile.take_lines(edit self, edit store: Store, lines: [u8], now: Moment) {
+  claim store.lanes.size == old store.lanes.size and max(now, store.now) == max(now, old store.now)
+  claim store.events
+    == old store.events + events_in(lines, store.lanes.size, now, max(now, store.now))
+
+  var at = 0
+  while lines[at..].find('\n') is some(size) {
+    invariant 0 <= at <= lines.size
+    invariant store.lanes.size == old store.lanes.size
+      and max(now, store.now) == max(now, old store.now)
+    invariant store.events + events_in(lines[at..], store.lanes.size, now, max(now, store.now))
+      == old store.events + events_in(lines, store.lanes.size, now, max(now, store.now))
+
+    @take_line(edit store, lines[at..at + size], now)
+    at += size + 1
+  }
+}
+
 fn LogFile.take_line(edit self, edit store: Store, line: [u8], now: Moment) {
+  claim store.lanes.size == old store.lanes.size and max(now, store.now) == max(now, old store.now)
+  claim store.events
+    == old store.events + events_on(line, store.lanes.size, now, max(now, store.now))
+
   @progress.lines += 1
   parsed = log_line.parse(line, store.lanes.size) catch problem { return @skip(problem) }
   event = parsed else return
@@ -108,4 +267,19 @@ pub fn LogFile.add(self, event: Event) {
   claim if succeeds { io.append_lines returned _ }
 
   io.append_lines(@path, log_line.format(event), wait: lock_wait)
+}
+
+// It makes no difference how a log's lines are shared out between reads.
+pub proof fn events_join(first: [u8], rest: [u8], lanes: Int, now: Moment, latest: Moment) {
+  require is_whole_lines(first)
+  claim events_in(first + rest, lanes, now, latest)
+    == events_in(first, lanes, now, latest) + events_in(rest, lanes, now, latest)
+  decreases first.size
+
+  if first.find('\n') is some(end) {
+    prove (first + rest).find('\n') == end
+    prove (first + rest)[..end] == first[..end]
+      and (first + rest)[end + 1..] == first[end + 1..] + rest
+    events_join(first[end + 1..], rest, lanes, now, latest)
+  }
 }

@@ -9,7 +9,7 @@ type Follower { log: LogFile, store: Store }
 
 fn Follower.new() -> Follower {
   blank = Store.new(4, 60, Moment.epoch())
-  Follower { log: LogFile.new("log", blank), store: blank }
+  Follower { log: LogFile { path: "log", blank }, store: blank }
 }
 
 // Returns the people who have come in.

@@ -44,6 +44,11 @@ pub fn parse(line: [u8], lanes: LaneCount) -> Event? {
   Event { time: happened, action }
 }
 
+// For claims, which can't speak of a call that fails from inside a recursion.
+pub fn event_on(line: [u8], lanes: LaneCount) -> Event? {
+  parse(line, lanes) catch _ { none }
+}
+
 fn people(word: Str) -> People {
   number = word.parse_digits(10) else fail Problem.bad_people
   People.of(number) else fail Problem.bad_people

@@ -13,7 +13,7 @@ import ./advice { Policy }
 import ./app { App }
 import ./demo
 import ./log_file { LogFile }
-import ./store { LaneCount, Store }
+import ./store { LaneCount }
 import ./units { Seconds }
 import ./view
 
@@ -51,9 +51,7 @@ fn start(options: Options) -> (App, Zone) {
     return (App.new(:demo(running), store, policy), Zone.new_utc())
   }
 
-  var store = Store.new(options.lanes, options.sale, Moment.epoch())
-  var log = LogFile.new(file.path(), blank: store)
-  log.catch_up(edit store, Clock.now())
+  (log, store) = log_file.open(file.path(), options.lanes, options.sale, Clock.now())
   (App.new(:log(log), store, policy), zone.local(system.time_zone()))
 }
 
