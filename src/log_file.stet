@@ -283,3 +283,23 @@ pub proof fn events_join(first: [u8], rest: [u8], lanes: Int, now: Moment, lates
     events_join(first[end + 1..], rest, lanes, now, latest)
   }
 }
+
+// A restart finds an order that was saved, once and in its place, whatever else the log holds.
+pub proof fn a_restart_finds_an_order(
+  before: [u8],
+  event: Event,
+  after: [u8],
+  lanes: LaneCount,
+  now: Moment,
+) {
+  require event.action is :order(at, _) and at < lanes and is_whole_lines(before)
+  require Moment.epoch() <= event.time <= now and now.seconds() < 253_402_300_800
+  claim events_in(before + log_line.format(event).bytes + after, lanes, now, now)
+    == events_in(before, lanes, now, now) + [event] + events_in(after, lanes, now, now)
+
+  line = log_line.format(event).bytes
+  log_line.an_order_reads_back(event, lanes)
+  prove events_in(line, lanes, now, now) == [event]
+  events_join(before, line, lanes, now, now)
+  events_join(before + line, after, lanes, now, now)
+}

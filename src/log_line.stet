@@ -79,3 +79,66 @@ pub fn format(event: Event) -> Text {
 
   "{time.format(event.time)} {action}\n"
 }
+
+// An order is saved as one whole line, which reads back just as it was given.
+pub proof fn an_order_reads_back(event: Event, lanes: LaneCount) {
+  require event.action is :order(at, _) and at < lanes
+  require 0 <= event.time.seconds() < 253_402_300_800  // The year has four digits.
+  claim format(event).bytes.find('\n') == format(event).size - 1
+  claim event_on(format(event).bytes[..format(event).size - 1], lanes) == event
+
+  :order(at, order) = event.action else return
+  stamp = time.format(event.time).bytes
+  number = decimal(at + 1)
+  line = format(event).bytes[..format(event).size - 1]
+  number_reads_back(at + 1, 0)
+  prove time.parse(stamp) == event.time
+  verb = match order {
+    :call(walk) => "call".bytes + [' '] + (decimal(walk) + ['s'])
+    :open => "open".bytes
+    :close => "close".bytes
+  }
+
+  prove line == stamp + [' '] + ("lane".bytes + [' '] + (number + [' '] + verb))
+  prove every c in line { c < 128 }
+  utf8_ascii(line)
+  first_word(stamp, "lane".bytes + [' '] + (number + [' '] + verb))
+  first_word("lane".bytes, number + [' '] + verb)
+  first_word(number, verb)
+  prove line.word_list() == [stamp, "lane".bytes, number] + verb.word_list()
+  match order {
+    :call(walk) => {
+      number_reads_back(walk, 0)
+      first_word("call".bytes, decimal(walk) + ['s'])
+      first_word(decimal(walk) + ['s'], [])
+      prove line.word_list() == [stamp, "lane".bytes, number, "call".bytes, decimal(walk) + ['s']]
+      prove event_on(line, lanes) == event
+    }
+    else => {
+      first_word(verb, [])
+      prove line.word_list() == [stamp, "lane".bytes, number, verb]
+      prove event_on(line, lanes) == event
+    }
+  }
+}
+
+proof fn first_word(word: [u8], rest: [u8]) {
+  require word.size > 0 and every c in word { c > ' ' }
+  claim word.word_list() == [word]
+  claim (word + [' '] + rest).word_list() == [word] + rest.word_list()
+
+  line = word + [' '] + rest
+  prove word.word_start(0) == 0 and word.word_end(1) == word.size
+  prove line.word_start(0) == 0 and line.word_end(1) == word.size
+  prove line[..word.size] == word and line[word.size..] == [' '] + rest
+  spaced = [' '] + rest
+  start = rest.word_start(0)
+  prove spaced.word_start(0) == start + 1
+  if start < rest.size {
+    end = rest.word_end(start + 1)
+    prove spaced.word_end(start + 2) == end + 1
+    prove spaced[start + 1..end + 1] == rest[start..end] and spaced[end + 1..] == rest[end..]
+  }
+
+  prove spaced.word_list() == rest.word_list()
+}

@@ -247,3 +247,14 @@ pub fn Store.record(edit self, event: Event) {
     :order(at, order) => @lanes[at].obey(order, time)
   }
 }
+
+// Whatever came before it, an order stands until that lane is given another.
+pub proof fn an_order_stands(earlier: [Event], event: Event, later: [Event], at: Int) {
+  require event.action is :order(lane, _) and lane == at
+  require every other in later { not (other.action is :order(lane, _) and lane == at) }
+  claim duty_after(earlier + [event] + later, at) == duty_after(earlier + [event], at)
+  claim (duty_after(earlier + [event], at) is :staffed(_))
+    == (event.action is not :order(_, :close))
+
+  if later.size > 0 { an_order_stands(earlier, event, later[..later.size - 1], at) }
+}
