@@ -1,5 +1,7 @@
 import sim
 import system { FakeDisk }
+import ./lane { Order }
+import ./store { People }
 
 with Fs, Disk, FileInfo, FileControl = FakeDisk.new()
 
@@ -136,4 +138,50 @@ test "whatever fails, an order that was accepted is kept, and no count is repeat
   var restarted = Follower.new()
   expect restarted.read() == 7
   expect accepted.all(at => restarted.store.lanes[at].duty == :staffed(noon + 3m))
+}
+
+type Lane = Int where 0 <= it < 4
+
+type Step =
+  | enter(People)
+  | sale(Lane, Seconds?)
+  | order(Lane, Order)
+  | comment
+  | junk
+  | wait(u8)
+  | read
+
+type Steps = List<Step> where it.size <= 40
+
+test "a restart finds the lanes and counts that a screen has been following" (steps: Steps) {
+  var text = "", now = noon, people = 0, follower = Follower.new()
+  for step in steps + [:read] {
+    match step {
+      :enter(count) => {
+        text.add(log_line.format(Event { time: now, action: :enter(count) }))
+        people += count
+      }
+      :sale(at, took) => text.add(log_line.format(Event { time: now, action: :sale(at, took) }))
+      :order(at, order) => text.add(log_line.format(Event { time: now, action: :order(at, order) }))
+      :comment => text.add("# enter 5\n\n")
+      :junk => text.add("enter 5\n")
+      :wait(seconds) => now += 1s * seconds
+      :read => {
+        Fs.write_file("log", text)
+        expect follower.read(now) == people
+      }
+    }
+  }
+
+  (log, restarted) = open("log", 4, 60, now)
+  expect restarted.lanes == follower.store.lanes and restarted.past == follower.store.past
+  expect log.skipped == follower.log.skipped
+  expect (log.skipped?.count else 0) == steps.count(step => step is :junk)
+}
+
+test "a line that's longer than one read is skipped once, and those around it count" {
+  Fs.write_file("log", entry(1) + "x".repeat(3 * chunk_bytes) + "\n" + entry(2))
+  var follower = Follower.new()
+  expect follower.read() == 3
+  expect follower.log.skipped == Skipped { count: 1, last_line: 2, problem: :bad_time }
 }

@@ -117,6 +117,16 @@ test "with no idle lane, the highest closes" with scenarios {
   })
 }
 
+test "a wait that's over the target until a cashier arrives is shown, and isn't steady"
+    with scenarios {
+  scenarios.run(main.main, autostart: false, () => {
+    // A few shoppers are waiting, and no lane is open for another 30 seconds.
+    screen = screen_at(60m, [(0s, "enter 2"), (59m, "lane 1 call 90s")])
+    expect screen.contains("2 in line") and screen.contains("HOLD ON")
+    expect screen.contains("no lane is open")
+  })
+}
+
 test "an accepted call outlasts a power cut, and counts only after its walk" with scenarios {
   scenarios.run(main.main, autostart: false, () => {
     write_log(["lane 1 open", "enter 60"])
