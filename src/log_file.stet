@@ -56,7 +56,6 @@ pub fn open(path: Path, lanes: LaneCount, sale_time: Seconds, now: Moment) -> (L
     }
   } by {
     if io.holds(path.display(), contents) {
-      prove contents == contents[0..log.progress.end] + contents[log.progress.end..]
       events_join(
         contents[0..log.progress.end],
         contents[log.progress.end..],
@@ -223,9 +222,6 @@ fn LogFile.take_lines(edit self, edit store: Store, lines: [u8], now: Moment) {
 
   var at = 0
   while lines[at..].find('\n') is some(size) {
-    invariant 0 <= at <= lines.size
-    invariant store.lanes.size == old store.lanes.size
-      and max(now, store.now) == max(now, old store.now)
     invariant store.events + events_in(lines[at..], store.lanes.size, now, max(now, store.now))
       == old store.events + events_in(lines, store.lanes.size, now, max(now, store.now))
 
@@ -276,12 +272,7 @@ pub proof fn events_join(first: [u8], rest: [u8], lanes: Int, now: Moment, lates
     == events_in(first, lanes, now, latest) + events_in(rest, lanes, now, latest)
   decreases first.size
 
-  if first.find('\n') is some(end) {
-    prove (first + rest).find('\n') == end
-    prove (first + rest)[..end] == first[..end]
-      and (first + rest)[end + 1..] == first[end + 1..] + rest
-    events_join(first[end + 1..], rest, lanes, now, latest)
-  }
+  if first.find('\n') is some(end) { events_join(first[end + 1..], rest, lanes, now, latest) }
 }
 
 // A restart finds an order that was saved, once and in its place, whatever else the log holds.
@@ -300,6 +291,8 @@ pub proof fn a_restart_finds_an_order(
   line = log_line.format(event).bytes
   log_line.an_order_reads_back(event, lanes)
   prove events_in(line, lanes, now, now) == [event]
+
+  // The log is taken apart on both sides of the order's line.
   events_join(before, line, lanes, now, now)
   events_join(before + line, after, lanes, now, now)
 }

@@ -126,19 +126,4 @@ proof fn first_word(word: [u8], rest: [u8]) {
   require word.size > 0 and every c in word { c > ' ' }
   claim word.word_list() == [word]
   claim (word + [' '] + rest).word_list() == [word] + rest.word_list()
-
-  line = word + [' '] + rest
-  prove word.word_start(0) == 0 and word.word_end(1) == word.size
-  prove line.word_start(0) == 0 and line.word_end(1) == word.size
-  prove line[..word.size] == word and line[word.size..] == [' '] + rest
-  spaced = [' '] + rest
-  start = rest.word_start(0)
-  prove spaced.word_start(0) == start + 1
-  if start < rest.size {
-    end = rest.word_end(start + 1)
-    prove spaced.word_end(start + 2) == end + 1
-    prove spaced[start + 1..end + 1] == rest[start..end] and spaced[end + 1..] == rest[end..]
-  }
-
-  prove spaced.word_list() == rest.word_list()
 }

@@ -62,11 +62,6 @@ pub fn Spread.arrivals(self, entered: [Size]) -> List<Size> {
 
     for later, part in @parts {
       invariant arrivals.sum() == entered[..minute].sum() * @buyers + people * @parts[..later].sum()
-      invariant every at, arriving in arrivals {
-        arriving
-          == @arriving_in(entered[..minute], at)
-            + if minute <= at < minute + later { people * @parts[at - minute] } else { 0 }
-      }
 
       arrivals[minute + later] += people * part
     }

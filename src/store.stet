@@ -127,10 +127,6 @@ pub fn Store.advance(edit self, now: Moment) {
   var rolled = 0
   while now - @past.start >= 1m {
     invariant minute_of(@past.start) == minute_of(old @past.start) + rolled
-    invariant keeps_counts(@past, old @past)
-    invariant every number: Int {
-      if is_newly_marked(@past, old @past, number) { stood_still(@lanes, number) }
-    }
 
     // By now every count has been forgotten, so the rest of a long gap can be skipped.
     if rolled == kept_minutes {

@@ -218,7 +218,6 @@ pub proof fn fewer_arrivals_meet_the_target(
   claim not misses_target(quiet, lanes, target, now, minute)
 
   projection.fewer_arrivals_shorten_the_line(quiet, busy, lanes, minute)
-  projection.fewer_arrivals_shorten_the_line(quiet, busy, lanes, minute + 1)
   prove every time: Moment {
     if quiet.end_of(minute - 1) <= time {
       growth(quiet, lanes, minute, time) <= growth(busy, lanes, minute, time)
@@ -254,7 +253,6 @@ proof fn a_stretch_peaks_at_an_end(
   prove growth(outlook, lanes, minute, time) == at_first + rate * (time - first).micros()
   prove growth(outlook, lanes, minute, last) == at_first + rate * (last - first).micros()
   prove rate * (time - first).micros() <= max(0, rate * (last - first).micros())
-  prove growth(outlook, lanes, minute, time) <= max(at_first, growth(outlook, lanes, minute, last))
 }
 
 proof fn steady_work(lanes: [Lane], start: Moment, first: Moment, time: Moment) {
@@ -269,17 +267,8 @@ proof fn steady_work(lanes: [Lane], start: Moment, first: Moment, time: Moment) 
     rest = lanes[..lanes.size - 1]
     last = lanes[lanes.size - 1]
     steady_work(rest, start, first, time)
-    prove last.speed(time) == last.speed(first)
     prove last.speed(first) == 0
       or open_for(last, start, time).micros()
         == open_for(last, start, first).micros() + (time - first).micros()
-    prove work(last, start, time)
-      == work(last, start, first) + last.speed(first) * (time - first).micros()
-    prove lanes.sum(lane => work(lane, start, time))
-      == rest.sum(lane => work(lane, start, time)) + work(last, start, time)
-    prove lanes.sum(lane => work(lane, start, first))
-      == rest.sum(lane => work(lane, start, first)) + work(last, start, first)
-    prove lanes.sum(lane => lane.speed(first))
-      == rest.sum(lane => lane.speed(first)) + last.speed(first)
   }
 }
