@@ -1,6 +1,9 @@
 # Notes
 
 ## Open questions
+- **Should a saved order count while the clock is behind it?** Rule 5 says that a restart loses no
+  order, but a line more than a minute ahead is skipped. So after a restart with a clock that's
+  behind, recent orders show as skipped lines, and count only once the clock reaches them.
 - **How many lanes does the pausing crowd get?** The ticket's case 8 wants nine waits in ten within
   the target, and its cases use `--lanes 4`. But four lanes can't serve the demo's crowd: with all of
   them open all day and no pauses, a fifth or more of the waits pass the target. So it's tested with

@@ -57,32 +57,60 @@ default. A lane uses it until it has timed its own sales. A store whose sales ca
 set it, and not too low, or its lanes will seem faster than they are.
 
 ## What's proved
-- **One shopper each.** The parts that a person is spread into add up to exactly the share of people
-  who pay, which is never more than one. The estimated line and all the arrivals still to come from
-  counted people never add up to more than came in. The allowance for people who are still outside,
-  and a margin for chance in the line, are added on top of that.
-- **Walking time.** A called lane has no speed or capacity until its walk is over, and until then the
-  projected line is what it would be without the call. No sale or order shortens a walk, short of
-  canceling the call.
-- **Closing.** It's advised only if every projected minute meets the target without that lane, and
-  another lane stays open. While any open lane is idle, only an idle lane is advised to close.
-- **Pauses.** When a timed sale follows a pause of up to 60 seconds, and isn't the first since the
-  lane opened, the lane's average takes in the pause as well as the sale. That sale is never read as
-  a sign of an empty line. A sale without a length leaves the lane's speed alone.
-- **Warning.** The advice is "steady" or "close" only if every projected minute meets the target. A
-  countdown ends at least a walk before the first minute that doesn't.
-
 These are about the projection and what goes into it, and not about what shoppers will really do.
 
+- **One shopper each.** The parts that a person is spread into add up to exactly the share of people
+  who pay, which is from 40% to 100%. The estimated line and all the arrivals still to come from
+  counted people never add up to more than came in. The allowance for people who are still outside,
+  and a margin for chance in the line, are added on top of that.
+- **Nobody is lost.** Each count and sale is added once, to its own minute, and stays there for four
+  hours. Every paying shopper of those hours is either still to come or was due earlier. The line
+  holds at least those who were due and haven't paid since a minute last had no line.
+- **Walking time.** Every call that a key makes has the store's `--walk`, and is saved with a time
+  no earlier than the key. The store gives each order to its own lane, and times the walk from it. A
+  called lane has no speed or capacity until its walk is over, and until then the projected line is
+  what it would be without the call. No sale or order shortens a walk, short of canceling the call.
+- **Closing.** It's advised only if, without that lane, the wait meets the target right now and at
+  every moment of the next half hour, and another lane stays open. While any open lane shows "idle",
+  only an idle lane is advised to close.
+- **Warning.** The advice is "steady" or "close" exactly when the wait meets the target at every
+  such moment, and no other advice gets a calm word or color. A countdown ends at least a walk
+  before the first minute in which it doesn't. It says "hold on" only if every minute that ends
+  after a walk from now ends within the target, and "no lane is left" only if every lane has a
+  cashier or one on the way.
+- **What's shown.** The report that the screen draws is worked out again after every change to the
+  store. Its speeds are those of the store's own lanes, and its waits are their longest in each
+  minute, to the second for waits of up to an hour.
+- **Pauses.** The store gives each sale to its own lane. When a timed sale follows a pause of up to
+  60 seconds, and isn't the first since the lane opened, the lane's average takes in the pause as
+  well as the sale. That sale is never read as a sign of an empty line. The check at the end of a
+  minute finds no line only if most open lanes have sold nothing for over their time plus 60
+  seconds. A sale without a length leaves the lane's speed alone.
+- **Restarts.** An order is confirmed only after it has been added to the log, and nothing else is
+  ever written. Its line reads back as the same order, which stands until that lane's next. A
+  restart gives the store each whole, valid line once and in order. Each later read carries on from
+  where the last one stopped, or else starts again with an empty store, even if it fails partway.
+  The store never holds more people than those lines count, and each lane is as its orders left it.
+
+### Where the proofs stop
+- A claim is about calls that return. Indexes and overflow are checked as the program runs.
+- The proofs about the log suppose that the file doesn't change during one read, and that an order
+  was added on a line of its own. They say nothing of a crash or a power cut.
+- A line that's more than a minute ahead of the clock is skipped, even if it's an order.
+- They end at the report and at the banner's word, color and countdown, before anything is drawn.
+
 ## What's only tested
-- Learning the shopping time, the share who pay and each lane's speed, estimating the line, and
-  noticing a silent sensor. The tests use made-up crowds, and no real store's data. With the demo's
-  crowd, following the advice keeps at least nine waits in ten within the target. With eight lanes
-  and pauses that average 15 seconds, it does so over several days, though not on every one.
-- Which sales count by their length alone, and that a lane in a short pause isn't taken to have no
-  line before its next sale is reported.
-- How many cashiers are asked for, when no call would come in time to help, and that the lane to
-  close is the highest that can go.
-- Reading the log so that each line counts once, and keeping accepted orders through a restart, a
-  failing disk or several screens at once.
-- The screen and its keys.
+- Learning the shopping time, the share who pay and each lane's speed, the allowance, the margin,
+  how much of the line is kept after a minute that had none, and noticing a silent sensor. The tests
+  use made-up crowds, and no real store's data. With the demo's crowd, following the advice keeps at
+  least nine waits in ten within the target. With eight lanes and pauses that average 15 seconds, it
+  does so over several days, though not on every one.
+- Which sales count by their length alone, and that a long pause does show an empty line.
+- How many cashiers are asked for, that calling them all at the countdown's end is enough, that the
+  countdown is no shorter than it need be, and that closing is advised at all, for the highest lane
+  that can go.
+- What the door's and the registers' lines mean, and noticing that the log was replaced or written
+  over.
+- That a confirmed order outlasts a power cut, a failing disk or a clock that was behind, and that
+  several screens agree.
+- Which key does what, and how the screen is drawn.
