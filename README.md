@@ -65,7 +65,8 @@ These are about the projection and what goes into it, and not about what shopper
   and a margin for chance in the line, are added on top of that.
 - **Nobody is lost.** Each count and sale is added once, to its own minute, and stays there for four
   hours. Every paying shopper of those hours is either still to come or was due earlier. The line
-  holds at least those who were due and haven't paid since a minute last had no line.
+  holds at least those who were due and hadn't paid, from the last minute that had no line to the
+  start of this one.
 - **Walking time.** Every call that a key makes has the store's `--walk`, and is saved with a time
   no earlier than the key. The store gives each order to its own lane, and times the walk from it. A
   called lane has no speed or capacity until its walk is over, and until then the projected line is
@@ -86,11 +87,12 @@ These are about the projection and what goes into it, and not about what shopper
   well as the sale. That sale is never read as a sign of an empty line. The check at the end of a
   minute finds no line only if most open lanes have sold nothing for over their time plus 60
   seconds. A sale without a length leaves the lane's speed alone.
-- **Restarts.** An order is confirmed only after it has been added to the log, and nothing else is
-  ever written. Its line reads back as the same order, which stands until that lane's next. A
-  restart gives the store each whole, valid line once and in order. Each later read carries on from
-  where the last one stopped, or else starts again with an empty store, even if it fails partway.
-  The store never holds more people than those lines count, and each lane is as its orders left it.
+- **Restarts.** In a real store, an order is confirmed only after it has been added to the log, and
+  nothing else is ever saved. Its line reads back as the same order, which stands until that lane's
+  next. A restart gives the store each whole, valid line once and in order. Each later read carries
+  on from where the last one stopped, or else starts again with an empty store, even if it fails
+  partway. The store never holds more people than those lines count, and each lane is as its orders
+  left it.
 
 ### Where the proofs stop
 - A claim is about calls that return. Indexes and overflow are checked as the program runs.

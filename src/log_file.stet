@@ -79,6 +79,7 @@ pub spec fn events_in(log: [u8], lanes: Int, now: Moment, latest: Moment) -> [Ev
 }
 
 spec fn events_on(line: [u8], lanes: Int, now: Moment, latest: Moment) -> [Event] {
+  // The parser can't be given these, and nor could it be in a real run.
   if line.size > 1 << 48 or not 1 <= lanes <= 999 { return [] }
   event = log_line.event_on(line, lanes) else return []
   if event.time > now + 1m { [] } else { [Event { ..event, time: min(event.time, latest) }] }
@@ -185,7 +186,7 @@ fn LogFile.read_new_lines(edit self, edit store: Store, now: Moment) {
     unread.extend(chunk)
     last_newline = chunk.find_last('\n') else continue
     whole = unread.size - chunk.size + last_newline + 1
-    spec (before, from) = (store.events, @progress.end)
+    spec from = @progress.end
     @take_lines(edit store, unread[..whole], now)
     prove every contents: List<u8> {
       if io.holds(file.name, contents) {
