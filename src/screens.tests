@@ -37,8 +37,8 @@ fn screen_at(after_noon: Duration, log: [(Duration, Text)]) -> Text {
   text_on(start_screen("store.log --lanes 4"))
 }
 
-// Returns the screen at 13:20, after an hour in which three lanes made 80-second sales.
-fn after_busy_hour(entering: Int, seconds_apart: Int) -> Text {
+// Returns the log until 13:20, with an hour in which three lanes made 80-second sales.
+fn busy_hour(entering: Int, seconds_apart: Int) -> List<(Duration, Text)> {
   var log = List<(Duration, Text)>()
   for minute in 0..80 { log.push((1m * minute, "enter {entering}")) }
   for lane in 1..=3 {
@@ -48,7 +48,11 @@ fn after_busy_hour(entering: Int, seconds_apart: Int) -> Text {
     }
   }
 
-  screen_at(80m, log)
+  log
+}
+
+fn after_busy_hour(entering: Int, seconds_apart: Int) -> Text {
+  screen_at(80m, busy_hour(entering, seconds_apart))
 }
 
 // Returns the screen at 13:00, after a slow hour in which only some of the open lanes sold
@@ -73,6 +77,16 @@ test "lanes that pause between sales are slower, and their line is seen" with sc
     expect screen.contains("CALL NOW") and screen.contains("Call a cashier to lane 4 now")
     expect [12, 13, 14, 15].any(line => screen.contains("→ 40 shopping → {line} in line"))
     expect lane_details(screen) == "102s 102s 102s"
+  })
+}
+
+test "a cashier who is over a minute late doesn't make the line vanish" with scenarios {
+  scenarios.run(main.main, autostart: false, () => {
+    // The cashier is due at 13:17, and begins the first sale at 13:18:05.
+    help: List<(Duration, Text)> = [(74m, "lane 4 call 180s"), (79m + 25s, "lane 4 sale 80s")]
+    screen = screen_at(80m, busy_hour(entering: 2, seconds_apart: 105) + help)
+    expect [11, 12, 13, 14].any(line => screen.contains("→ {line} in line"))
+    expect screen.contains("Waits are over the 3m target")
   })
 }
 
