@@ -139,11 +139,9 @@ pub fn Lane.idle_until(self, time: Moment, took: Seconds?) -> Moment? {
     if pause <= 60s { result is none } else if @status(last) is :open { result == last + pause }
   }
 
-  // Nor is a first sale that begins within a minute of the lane's opening.
-  claim if took is some(seconds) and result is some(began) {
-    began == time - Duration.from_seconds(seconds)
-      and @duty is :staffed(from)
-      and began - from > 60s
+  // A cashier may come late, so only one who has been seen selling can have stood idle.
+  claim if result is not none {
+    @duty is :staffed(from) and @last_sale is some(last) and from <= last < time
   }
 
   gap = try @time_without_sale(time)
