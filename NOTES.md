@@ -53,8 +53,9 @@
 - A pause counts toward a lane's speed even if the lane is closing or closed, or the sale before it
   had no length.
 - A minute is taken to have had no line if an open lane began a timed sale in it more than 60 seconds
-  after it opened or last sold. For a sale without a length, the gap between sales has to be over
-  twice the lane's time plus 20 seconds.
+  after it last sold. For a sale without a length, the gap between sales has to be over twice the
+  lane's time plus 20 seconds. The first sale after a lane opens shows nothing, since its cashier
+  may have come late.
 - A minute also had no line if at its end most open lanes show "idle", and have sold nothing for over
   their time plus 60 seconds.
 - Only an order opens a lane. A sale at a closed lane counts as a sale, and leaves it closed.

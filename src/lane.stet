@@ -125,7 +125,7 @@ fn Lane.has_opened_since_last_sale(self, now: Moment) -> Bool {
 }
 
 // How long an open lane has gone without finishing a sale.
-pub fn Lane.time_without_sale(self, now: Moment) -> Duration? {
+fn Lane.time_without_sale(self, now: Moment) -> Duration? {
   :staffed(from) = @duty else return none
   if now < from { none } else { now - max(@last_sale else from, from) }
 }
@@ -144,10 +144,11 @@ pub fn Lane.idle_until(self, time: Moment, took: Seconds?) -> Moment? {
     @duty is :staffed(from) and @last_sale is some(last) and from <= last < time
   }
 
-  gap = try @time_without_sale(time)
+  last = try @last_sale
+  if @status(last) is not :open { return none }
   length = if took is some(seconds) { 1s * seconds } else { 1ms * @pace }
   longest = if took is none { length * 2 + untimed_margin } else { length + longest_pause }
-  if gap > longest { time - length } else { none }
+  if time - last > longest { time - length } else { none }
 }
 
 // Whether it's open, and has gone without a sale for far longer than one takes.
