@@ -30,8 +30,13 @@ fn write_log(actions: [Str]) {
 
 // Starts a screen for four lanes, so long after noon. The log's times are given from noon too.
 fn screen_at(after_noon: Duration, log: [(Duration, Text)]) -> Text {
+  screen_reading(after_noon, log.sorted_by(line => line.0))
+}
+
+// The same, with the lines in the order given.
+fn screen_reading(after_noon: Duration, log: [(Duration, Text)]) -> Text {
   noon = time.parse("2027-03-01T12:00:00Z") else panic("it's a time")
-  lines = log.sorted_by(line => line.0).map(((at, action)) => "{time.format(noon + at)} {action}\n")
+  lines = log.map(((at, action)) => "{time.format(noon + at)} {action}\n")
   write_file("store.log", lines.join(""))
   wait(noon + after_noon - Clock.now() + 1ms)  // A wait is rounded down to whole milliseconds.
   text_on(start_screen("store.log --lanes 4"))
@@ -87,6 +92,32 @@ test "a cashier who is over a minute late doesn't make the line vanish" with sce
     screen = screen_at(80m, busy_hour(entering: 2, seconds_apart: 105) + help)
     expect [11, 12, 13, 14].any(line => screen.contains("→ {line} in line"))
     expect screen.contains("Waits are over the 3m target")
+  })
+}
+
+test "one long sale doesn't make the line vanish" with scenarios {
+  scenarios.run(main.main, autostart: false, () => {
+    screen = screen_at(80m, [
+      (0s, "enter 10"),
+      (70m, "lane 1 open"),
+      (71m + 20s, "lane 1 sale 80s"),
+      (79m + 20s, "lane 1 sale 480s"),
+    ])
+
+    expect screen.contains("→ 8 in line") and screen.contains("CALL NOW")
+  })
+}
+
+test "sales that are reported late don't make the line vanish" with scenarios {
+  scenarios.run(main.main, autostart: false, () => {
+    // Seven minutes of sales reach the log last, or else just one of each lane's does.
+    (from, until) = each((73m, 80m), (75m, 77m))
+    log = busy_hour(entering: 2, seconds_apart: 105)
+      .sorted_by(((at, action)) => { (from < at < until and action.contains("sale"), at) })
+
+    screen = screen_reading(80m, log)
+    expect [12, 13, 14, 15].any(line => screen.contains("→ {line} in line"))
+    expect screen.contains("CALL NOW")
   })
 }
 
