@@ -96,3 +96,38 @@ test "a very quick lane that stops selling had no line, once a short pause can't
   store.advance(noon + 2m)
   expect store.past.up_to(history.current - 1, 2).map(minute => minute.had_no_line) == [false, true]
 }
+
+type Minutes = Int where 0 <= it <= 10
+
+// A sale of up to eleven minutes, which is reported so many minutes after it ends.
+data Reported { pause: Pause, minutes: Minutes, delay: Minutes }
+type Shift = List<Reported> where 1 <= it.size <= 12
+type Shifts = List<Shift> where 1 <= it.size <= 3
+
+test "lanes that never rested had a line throughout, however long or late their sales" (
+  shifts: Shifts,
+) {
+  var store = Store.new(shifts.size, 60, noon), reports = List<(Moment, Event)>()
+  var first_rest = noon + 3h
+  for at, shift in shifts {
+    store.record(Event { time: noon, action: :order(at, :open) })
+    var time = noon
+    for sale in shift {
+      took = 45 + 60 * sale.minutes
+      time += 1s * (sale.pause + took)
+      reports.push((time + 1m * sale.delay, Event { time, action: :sale(at, took) }))
+    }
+
+    first_rest = min(first_rest, time)
+  }
+
+  for (reported, event) in reports.sorted_by(report => report.0) {
+    store.advance(reported)
+    store.record(event)
+  }
+
+  for at, minute in store.past.minutes {
+    end = store.past.start + 1m * (at + 1 - history.current)
+    expect end > first_rest or not minute.had_no_line
+  }
+}
