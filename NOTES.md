@@ -58,6 +58,8 @@
   may have come late.
 - A minute also had no line if at its end most open lanes show "idle", and have sold nothing for over
   their time plus 60 seconds.
+- Either is taken back, lane by lane, if a sale that's long or reported late shows that the lane was
+  serving after all. The line that was dropped then comes back.
 - Only an order opens a lane. A sale at a closed lane counts as a sale, and leaves it closed.
 - A bad line is skipped, and the screen shows how many were and the last one's reason. That includes
   a lane that the store doesn't have, a count above 10,000, a length above an hour, and a time more

@@ -41,7 +41,7 @@ pub spec fn Forecast.accounts_for(self, past: History, spread: Spread) -> Bool {
 // and didn't pay are all still in this line.
 spec fn holds_the_unserved(line: Int, minutes: [Minute], arrivals: [Size]) -> Bool {
   every first in 0..min(minutes.size, arrivals.size) {
-    if every at in first..minutes.size { not minutes[at].had_no_line } {
+    if every at in first..minutes.size { not minutes[at].had_no_line() } {
       line >= arrivals[first..].sum() - minutes[first..].sum(minute => minute.sales) * one_shopper
     }
   }
@@ -96,7 +96,7 @@ fn unserved(past: History, arrivals: [Size]) -> Size {
 
     minute = past.minutes[at]
     line = max(line + arriving - minute.sales * one_shopper, 0)
-    if minute.had_no_line { line /= 4 }
+    if minute.had_no_line() { line /= 4 }
   }
 
   line

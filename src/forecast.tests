@@ -1,3 +1,5 @@
+import ./history { Lull }
+
 const noon = Moment.from_seconds(1_800_014_400)
 
 // Adds so many minutes, which each have these counts.
@@ -5,7 +7,10 @@ fn pass_minutes(edit past: History, count: Int, entered: Size, sales: Int, is_id
   for _ in 0..count {
     past.add_entries(past.start, entered)
     for _ in 0..sales { past.add_sale(past.start) }
-    if is_idle { past.mark_no_line(past.start) }
+    if is_idle {
+      past.add_ended_lull(Lull { lane: 0, from: past.start - 1m, until: past.start })
+    }
+
     past.roll()
   }
 }

@@ -4,8 +4,22 @@ import ./units { one_shopper }
 // This covers the longest shopping trip that a Spread allows, with an hour to spare.
 pub const kept_minutes = 240
 
-// `had_no_line` is set if a cashier was seen to be waiting for a shopper.
-pub data Minute { entered: Size = 0, sales: Size = 0, had_no_line: Bool = false }
+// A stretch in which the lane at this position seems to have waited for a shopper, since it has
+// reported no sale in it. A sale that's long or late may yet show that it was serving.
+pub data Lull { lane: Size, from: Moment, until: Moment }
+
+pub data Minute {
+  entered: Size = 0,
+  sales: Size = 0,
+  // The lulls that ended in this minute, when a sale began.
+  ended: List<Lull> = [],
+  // Those that were still going on at its end, and how many lanes were open then.
+  ongoing: List<Lull> = [],
+  open_lanes: Size = 0,
+}
+
+// One lane that sells nothing may just be held up, but most of them won't be.
+pub fn Minute.had_no_line(self) -> Bool { @ended.size > 0 or @ongoing.size * 2 > @open_lanes }
 
 // The last of `minutes` is the one that's under way, which began at `start`.
 pub type History { pub readonly start: Moment, pub readonly minutes: List<Minute> }
@@ -36,6 +50,14 @@ pub fn History.new(now: Moment) -> History {
 
 pub spec fn History.entered(self) -> Int { @minutes.sum(minute => minute.entered) }
 
+// Says what the lanes are doing as the current minute ends.
+pub fn History.note_lanes(edit self, open: Size, take ongoing: List<Lull>) {
+  claim @entered() == (old self).entered()
+
+  @minutes[current].open_lanes = open
+  @minutes[current].ongoing = ongoing
+}
+
 // Ends the current minute, and forgets the oldest.
 pub fn History.roll(edit self) {
   proved require @start + 1m - @start == 1m  // Time hasn't run out.
@@ -64,10 +86,23 @@ pub fn History.add_sale(edit self, time: Moment) {
   if @position(time) is some(at) { @minutes[at].sales += 1 }
 }
 
-pub fn History.mark_no_line(edit self, time: Moment) {
+pub fn History.add_ended_lull(edit self, lull: Lull) {
   claim @entered() == (old self).entered()
 
-  if @position(time) is some(at) { @minutes[at].had_no_line = true }
+  if @position(lull.until) is some(at) { @minutes[at].ended.push(lull) }
+}
+
+// Drops this lane's lulls that a sale between these times falls in.
+pub fn History.drop_lulls(edit self, lane: Size, began: Moment, ended: Moment) {
+  for at in (@position(began) else 0)..kept_minutes {
+    edit minute = @minutes[at]
+    minute.ended.retain(lull => not lull.overlaps(lane, began, ended))
+    minute.ongoing.retain(lull => not lull.overlaps(lane, began, ended))
+  }
+}
+
+fn Lull.overlaps(self, lane: Size, began: Moment, ended: Moment) -> Bool {
+  @lane == lane and began < @until and @from <= ended
 }
 
 fn History.position(self, time: Moment) -> Size? {
@@ -85,7 +120,7 @@ pub fn History.up_to(self, last: Size, count: Size) -> [Minute] {
 
 // The sales that the lanes have made since they last had no line.
 pub fn History.unbroken_sales(self) -> Size {
-  last_break = @minutes.find_last_where(minute => minute.had_no_line) else -1
+  last_break = @minutes.find_last_where(minute => minute.had_no_line()) else -1
   @minutes[last_break + 1..].sum(minute => minute.sales)
 }
 

@@ -146,9 +146,18 @@ pub fn Lane.idle_until(self, time: Moment, took: Seconds?) -> Moment? {
 
   last = try @last_sale
   if @status(last) is not :open { return none }
-  length = if took is some(seconds) { 1s * seconds } else { 1ms * @pace }
-  longest = if took is none { length * 2 + untimed_margin } else { length + longest_pause }
-  if time - last > longest { time - length } else { none }
+  if time - last > @longest_gap(took) { time - @sale_length(took) } else { none }
+}
+
+// A sale that wasn't timed is taken to have been an average one.
+pub fn Lane.sale_length(self, took: Seconds?) -> Duration {
+  if took is some(seconds) { 1s * seconds } else { 1ms * @pace }
+}
+
+// How long after the last sale this one could end, if its shopper was already waiting.
+pub fn Lane.longest_gap(self, took: Seconds?) -> Duration {
+  length = @sale_length(took)
+  if took is none { length * 2 + untimed_margin } else { length + longest_pause }
 }
 
 // Whether it's open, and has gone without a sale for far longer than one takes.
@@ -157,7 +166,7 @@ pub fn Lane.seems_idle(self, now: Moment) -> Bool {
     == (@duty is :staffed(from)
       and now - max(@last_sale else from, from) > Duration.from_ms(3 * @pace))
 
-  @time_without_sale(now) is some(gap) and gap > 1ms * @pace * 3
+  @time_without_sale(now) is some(gap) and gap > @time_until_idle()
 }
 
 // Whether it's open, and has sold nothing for longer than a shopper and a minute's pause would
@@ -171,8 +180,15 @@ pub spec fn Lane.is_past_a_pause(self, micros: Int) -> Bool {
 pub fn Lane.seems_to_have_no_line(self, now: Moment) -> Bool {
   claim result == (@seems_idle(now) and @is_past_a_pause(now.micros()))
 
-  @seems_idle(now) and @time_without_sale(now) is some(gap) and gap > longest_pause + 1ms * @pace
+  @time_without_sale(now) is some(gap) and gap > @longest_silence()
 }
+
+// How long it can go without a sale before it seems to have no line.
+pub fn Lane.longest_silence(self) -> Duration {
+  max(@time_until_idle(), 1ms * @pace + longest_pause)
+}
+
+fn Lane.time_until_idle(self) -> Duration { 1ms * @pace * 3 }
 
 // Thousandths of a shopper a minute, when it's open.
 fn Lane.full_speed(self) -> Size { 60_000 * one_shopper / @pace }

@@ -81,7 +81,7 @@ fn surprise(minutes: Int) -> F64 {
 pub fn Learner.study(edit self, past: History, sale_minutes: Size) {
   at = current - settling_minutes
   sold = past.minutes[at].sales
-  is_comparable = past.minutes[at].had_no_line
+  is_comparable = past.minutes[at].had_no_line()
   total_kept = if is_comparable { 1.0 - total_fading } else { 1.0 }
   evidence_kept = (1.0 - evidence_fading).pow(F64(sold))
   @sales = @sales * total_kept + F64(sold)

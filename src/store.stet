@@ -1,5 +1,5 @@
 // All that's known about the store, which follows from its events and the time.
-import ./history { History, kept_minutes, minute_of }
+import ./history { History, Lull, kept_minutes, minute_of }
 import ./lane { Duty, Lane, Order }
 import ./learner { Learner }
 import ./spread { Spread }
@@ -109,7 +109,7 @@ spec fn stood_still(lanes: [Lane], number: Int) -> Bool {
 }
 
 spec fn is_newly_marked(past: History, before: History, number: Int) -> Bool {
-  past.minute(number).had_no_line and not before.minute(number).had_no_line
+  past.minute(number).had_no_line() and not before.minute(number).had_no_line()
 }
 
 // Moves the store's clock on. It never goes back.
@@ -149,19 +149,26 @@ fn Store.end_minute(edit self) {
   }
 
   end = @past.start + 1m
-  open = @lanes.count(lane => lane.status(end) is :open)
-
-  // One lane that sells nothing may just be held up, but most of them won't be.
-  if @lanes.count(lane => lane.seems_to_have_no_line(end)) * 2 > open {
-    @past.mark_no_line(@past.start)
-  }
-
+  @past.note_lanes(@lanes.count(lane => lane.status(end) is :open), lulls_at(@lanes, end))
   @past.roll()
   @now = end
   if not @has_counted_for(counting_before_learning) or @are_registers_silent() { return }
 
   average_pace = @lanes.sum(lane => lane.pace) / @lanes.size
   @learner.study(@past, sale_minutes: (average_pace + 30_000) / 60_000)
+}
+
+fn lulls_at(lanes: [Lane], time: Moment) -> List<Lull> {
+  claim result.size == lanes.count(lane => lane.seems_to_have_no_line(time))
+
+  var lulls = List<Lull>()
+  for at, lane in lanes {
+    if lane.seems_to_have_no_line(time) {
+      lulls.push(Lull { lane: at, from: time - lane.longest_silence(), until: time })
+    }
+  }
+
+  lulls
 }
 
 // Events may come a little out of order, since the door and the registers report separately.
@@ -237,7 +244,12 @@ pub fn Store.record(edit self, event: Event) {
     :sale(at, took) => {
       @past.add_sale(time)
       @last_sale = max(@last_sale else time, time)
-      if @lanes[at].idle_until(time, took) is some(began) { @past.mark_no_line(began) }
+      lane = @lanes[at]
+      @past.drop_lulls(at, began: time - lane.sale_length(took), ended: time)
+      if lane.idle_until(time, took) is some(until) {
+        @past.add_ended_lull(Lull { lane: at, from: time - lane.longest_gap(took), until })
+      }
+
       @lanes[at].finish_sale(time, took)
     }
     :order(at, order) => @lanes[at].obey(order, time)

@@ -11,7 +11,7 @@ test "a minute had no line if a long pause ended in it, or most lanes had long s
   }
 
   store.advance(noon + 10m)
-  expect store.past.up_to(history.current - 1, 10).map(minute => minute.had_no_line)
+  expect store.past.up_to(history.current - 1, 10).map(minute => minute.had_no_line())
     == [false, false, true, false, false, false, false, false, true, true]
 }
 
@@ -88,13 +88,14 @@ test "no pause of up to a minute is taken for an empty line, however quick the s
 ) {
   took = each(1, 5, 20, 80)
   store = after_serving(pauses.map(pause => Shopper { pause, took }), took, :open)
-  expect store.past.minutes.count(minute => minute.had_no_line) == 0
+  expect store.past.minutes.count(minute => minute.had_no_line()) == 0
 }
 
 test "a very quick lane that stops selling had no line, once a short pause can't explain it" {
   var store = after_serving([], 5, :open)
   store.advance(noon + 2m)
-  expect store.past.up_to(history.current - 1, 2).map(minute => minute.had_no_line) == [false, true]
+  expect store.past.up_to(history.current - 1, 2).map(minute => minute.had_no_line())
+    == [false, true]
 }
 
 type Minutes = Int where 0 <= it <= 10
@@ -128,6 +129,22 @@ test "lanes that never rested had a line throughout, however long or late their 
 
   for at, minute in store.past.minutes {
     end = store.past.start + 1m * (at + 1 - history.current)
-    expect end > first_rest or not minute.had_no_line
+    expect end > first_rest or not minute.had_no_line()
   }
+}
+
+test "a late sale takes back only its own lane's lulls, and only those that it falls in" {
+  var store = Store.new(3, 60, noon)
+  for at in 0..3 {
+    store.record(Event { time: noon, action: :order(at, :open) })
+  }
+
+  store.advance(noon + 12m)
+
+  // Each lane has seemed to have no line since 12:03, and two of them are still most.
+  store.record(Event { time: noon + 7m, action: :sale(0, 60) })
+  expect store.past.up_to(history.current - 1, 9).all(minute => minute.had_no_line())
+  store.record(Event { time: noon + 7m, action: :sale(1, each(none, 60)) })
+  expect store.past.up_to(history.current - 1, 9).map(minute => minute.had_no_line())
+    == [true, true, true, false, false, false, false, true, true]
 }
