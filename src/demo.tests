@@ -38,6 +38,22 @@ test "it follows a change of habits" {
   expect is_near(store.learner.habits(), crowd.habits)
 }
 
+test "sales that reach the log every five minutes teach it the same" {
+  var (crowd, store) = running_store(usual_habits, hour: 6)
+  var held = List<Event>()
+  for second in 1..=24 * 3600 {
+    for event in crowd.step(store.lanes) {
+      if event.action is :sale(_, _) { held.push(event) } else { store.record(event) }
+    }
+
+    if second % 300 == 0 {
+      for event in replace(edit held, []) { store.record(event) }
+    }
+  }
+
+  expect is_near(store.learner.habits(), usual_habits)
+}
+
 test "time in a long line isn't taken for shopping" {
   var (crowd, store) = running_store(usual_habits, hour: 6)
   for at in 4..6 {
