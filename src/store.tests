@@ -148,3 +148,43 @@ test "a late sale takes back only its own lane's lulls, and only those that it f
   expect store.past.up_to(history.current - 1, 9).map(minute => minute.had_no_line())
     == [true, true, true, false, false, false, false, true, true]
 }
+
+type Lag = Int where 1 <= it <= 60
+
+// How a register's sales reach the log. A lag is in minutes.
+type Feed = prompt | behind(Lag) | in_batches(Lag)
+
+fn Feed.reports_at(self, time: Moment) -> Moment {
+  match self {
+    :prompt => time
+    :behind(lag) => time + 1m * lag
+    :in_batches(lag) => noon + 1s * (time - noon).seconds().round_up(60 * lag)
+  }
+}
+
+test "the share who pay is learned however late some registers report" (others: [Feed; 3]) {
+  set_time_limit(120s)
+
+  // Two people a minute come in, and four lanes make three sales in two minutes.
+  var store = Store.new(4, 60, noon), reports = List<(Moment, Event)>()
+  for minute in 0..23 * 60 {
+    time = noon + 1m * minute
+    reports.push((time, Event { time, action: :enter(2) }))
+  }
+
+  for at, feed in [Feed.prompt, others[0], others[1], others[2]] {
+    store.record(Event { time: noon, action: :order(at, :open) })
+    for second in 40 * at..23 * 3600 by 160 {
+      time = noon + 1s * second
+      reports.push((feed.reports_at(time), Event { time, action: :sale(at, 30) }))
+    }
+  }
+
+  for (reported, event) in reports.sorted_by(report => report.0) {
+    if reported > noon + 23h { break }
+    store.advance(reported)
+    store.record(event)
+  }
+
+  expect 720 <= store.learner.habits().buyers <= 780
+}
