@@ -50,6 +50,8 @@
 - Learning starts 90 minutes after the door counter starts or comes back. Until it has seen 100
   sales, trips are assumed to take 20 minutes, and everyone to pay. It finds an average from 3 to 60
   minutes and a share from 40% to 100%, and goes mostly by the last thousand sales.
+- A sale that's reported over three minutes late still counts toward the share who pay. It's learned
+  from as if it were three minutes old, so many such sales make trips seem longer than they are.
 - A pause counts toward a lane's speed even if the lane is closing or closed, or the sale before it
   had no length.
 - A minute is taken to have had no line if an open lane began a timed sale in it more than 60 seconds

@@ -16,6 +16,8 @@ pub data Minute {
   // Those that were still going on at its end, and how many lanes were open then.
   ongoing: List<Lull> = [],
   open_lanes: Size = 0,
+  // Whether the learner has had its sales.
+  is_studied: Bool = false,
 }
 
 // One lane that sells nothing may just be held up, but most of them won't be.
@@ -103,6 +105,16 @@ pub fn History.drop_lulls(edit self, lane: Size, began: Moment, ended: Moment) {
 
 fn Lull.overlaps(self, lane: Size, began: Moment, ended: Moment) -> Bool {
   @lane == lane and began < @until and @from <= ended
+}
+
+pub fn History.mark_studied(edit self, at: Size) {
+  claim @entered() == (old self).entered()
+
+  @minutes[at].is_studied = true
+}
+
+pub fn History.is_studied(self, time: Moment) -> Bool {
+  @position(time) is some(at) and @minutes[at].is_studied
 }
 
 fn History.position(self, time: Moment) -> Size? {

@@ -23,8 +23,8 @@ const surprise_weight = 300.0
 const fewest_buyers = 400
 const lowest_share = F64(fewest_buyers) / F64(one_shopper)
 
-// A minute is studied when it's this old, so that counts that were reported late are in it.
-const settling_minutes = 3
+// The position of the minute that's studied. It's three minutes old, so most late counts are in it.
+pub const settled = current - 3
 
 // Arrivals and sales are compared as running totals, which lose this much each minute.
 const total_fading = 0.05
@@ -53,6 +53,7 @@ pub type Learner {
   candidates: List<Candidate> = List.filled(spreads.size, Candidate {}),
   sales: F64 = 0.0,
   sales_studied: Int = 0,
+  late_sales: Size = 0,
 }
 
 pub fn Learner.new() -> Learner { Learner {} }
@@ -77,18 +78,21 @@ fn surprise(minutes: Int) -> F64 {
   surprise_weight * (F64(minutes) / F64(assumed_minutes)).ln().powi(2)
 }
 
+// Takes a sale whose minute has been studied without it. It goes in with the next, or its shopper
+// would seem not to have paid.
+pub fn Learner.add_late_sale(edit self) { @late_sales += 1 }
+
 // Call this once a minute. A sale ends `sale_minutes` after its shopper reached the register.
 pub fn Learner.study(edit self, past: History, sale_minutes: Size) {
-  at = current - settling_minutes
-  sold = past.minutes[at].sales
-  is_comparable = past.minutes[at].had_no_line()
+  sold = past.minutes[settled].sales + replace(edit @late_sales, 0)
+  is_comparable = past.minutes[settled].had_no_line()
   total_kept = if is_comparable { 1.0 - total_fading } else { 1.0 }
   evidence_kept = (1.0 - evidence_fading).pow(F64(sold))
   @sales = @sales * total_kept + F64(sold)
   @sales_studied += sold
 
   for which, edit candidate in @candidates {
-    arriving = arrivals_in(past, at - sale_minutes, spreads[which])
+    arriving = arrivals_in(past, settled - sale_minutes, spreads[which])
     candidate.arrivals = candidate.arrivals * total_kept + arriving
     candidate.arrivals_squared *= evidence_kept
     candidate.arrivals_by_sales *= evidence_kept

@@ -1,7 +1,7 @@
 // All that's known about the store, which follows from its events and the time.
 import ./history { History, Lull, kept_minutes, minute_of }
 import ./lane { Duty, Lane, Order }
-import ./learner { Learner }
+import ./learner { Learner, settled }
 import ./spread { Spread }
 import ./units { Seconds }
 
@@ -156,6 +156,7 @@ fn Store.end_minute(edit self) {
 
   average_pace = @lanes.sum(lane => lane.pace) / @lanes.size
   @learner.study(@past, sale_minutes: (average_pace + 30_000) / 60_000)
+  @past.mark_studied(settled)
 }
 
 fn lulls_at(lanes: [Lane], time: Moment) -> List<Lull> {
@@ -243,6 +244,7 @@ pub fn Store.record(edit self, event: Event) {
     }
     :sale(at, took) => {
       @past.add_sale(time)
+      if @past.is_studied(time) { @learner.add_late_sale() }
       @last_sale = max(@last_sale else time, time)
       lane = @lanes[at]
       @past.drop_lulls(at, began: time - lane.sale_length(took), ended: time)

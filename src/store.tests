@@ -162,17 +162,15 @@ fn Feed.reports_at(self, time: Moment) -> Moment {
   }
 }
 
-test "the share who pay is learned however late some registers report" (others: [Feed; 3]) {
-  set_time_limit(120s)
-
-  // Two people a minute come in, and four lanes make three sales in two minutes.
+// Two people a minute come in, and four lanes make three sales in two minutes.
+fn share_learned(feeds: [Feed; 4]) -> Int {
   var store = Store.new(4, 60, noon), reports = List<(Moment, Event)>()
   for minute in 0..23 * 60 {
     time = noon + 1m * minute
     reports.push((time, Event { time, action: :enter(2) }))
   }
 
-  for at, feed in [Feed.prompt, others[0], others[1], others[2]] {
+  for at, feed in feeds {
     store.record(Event { time: noon, action: :order(at, :open) })
     for second in 40 * at..23 * 3600 by 160 {
       time = noon + 1s * second
@@ -186,5 +184,14 @@ test "the share who pay is learned however late some registers report" (others: 
     store.record(event)
   }
 
-  expect 720 <= store.learner.habits().buyers <= 780
+  store.learner.habits().buyers
+}
+
+test "the share who pay is learned however late some registers report" (others: [Feed; 3]) {
+  set_time_limit(120s)
+  expect 720 <= share_learned([:prompt, others[0], others[1], others[2]]) <= 780
+}
+
+test "late sales from a time when nothing was being learned don't raise the share who pay" {
+  expect 720 <= share_learned([Feed.in_batches(each(20, 60)); 4]) <= 780
 }
