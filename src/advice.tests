@@ -161,3 +161,15 @@ test "a cashier who comes late in a minute doesn't hide the wait before that" {
     noon,
   ) is :steady
 }
+
+test "it doesn't say to hold on if a call would end a long wait sooner" {
+  // One lane has this line within the target at 12:02:54, and a cashier could come at 12:02:01.
+  outlook = Outlook { ..changing(0, 0, 0), line: 5900 }
+  expect advise(outlook, lanes_like("o-"), usual, noon + 1s) == :call(1, noon + 1s, 1)
+}
+
+test "a cashier who is far away doesn't hide the countdown for a nearer one" {
+  // The line passes three at 12:08:20, and the cashier who has been called comes at 12:08:50.
+  lanes = [Lane.new(60).after(:open, noon), Lane.new(60).after(:call(530), noon), Lane.new(60)]
+  expect advise(changing(1000, 5, 1900), lanes, usual, noon) == :call(2, noon + 6m, 1)
+}
