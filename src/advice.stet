@@ -1,6 +1,6 @@
 // Decides what to tell the supervisor.
 import ./lane { Lane, Order }
-import ./projection { Outlook, ends_over_target, project }
+import ./projection { Outlook, project }
 import ./units { Seconds }
 import ./waits { first_miss, meets_target, misses_target }
 
@@ -50,12 +50,12 @@ pub fn advise(outlook: Outlook, lanes: [Lane], policy: Policy, now: Moment) -> A
     every lane in lanes { lane.status(now) is :walking | :open }
   }
 
-  // It says to hold on only if each minute ends within the target, once help could have come.
+  // It says to hold on only if no wait is over the target, once help could have come.
   claim if result is :clearing {
     every minute in 0..outlook.arrivals.size {
-      if outlook.end_of(minute) >= now + Duration.from_seconds(policy.walk)
-          or minute == outlook.arrivals.size - 1 {
-        not ends_over_target(outlook, lanes, policy.target, minute)
+      arrival = now + Duration.from_seconds(policy.walk)
+      if outlook.end_of(minute) >= arrival or minute == outlook.arrivals.size - 1 {
+        not misses_target(outlook, lanes, policy.target, arrival, minute)
       }
     }
   }

@@ -2,7 +2,7 @@
 import ./advice { Advice, Policy, advise, after_order }
 import ./forecast { Forecast, forecast_minutes }
 import ./history { current }
-import ./projection { Point, ends_over_target, project }
+import ./projection { Point, project }
 import ./store { Store, silent_minutes }
 import ./units { Seconds, one_shopper }
 import ./waits { meets_target, misses_target }
@@ -86,8 +86,9 @@ pub fn Report.new(store: Store, policy: Policy, is_log_readable: Bool) -> Report
 
   claim if result.advice is :clearing {
     every minute in 0..forecast_minutes {
-      if store.past.start + 1m * (minute + 1) >= store.now + Duration.from_seconds(policy.walk) {
-        not ends_over_target(result.forecast.outlook(), store.lanes, policy.target, minute)
+      arrival = store.now + Duration.from_seconds(policy.walk)
+      if store.past.start + 1m * (minute + 1) >= arrival {
+        not misses_target(result.forecast.outlook(), store.lanes, policy.target, arrival, minute)
       }
     }
   }
