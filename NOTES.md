@@ -32,8 +32,7 @@
 - The store is treated as having one line, which every open lane serves. A wait is that line divided
   by the speed of the lanes that are open at the time.
 - Waits are judged at every moment from now on, with each minute's arrivals coming evenly through
-  it. The chart shows the longest in each minute. Whether a call would still help, and how many
-  cashiers it takes, is judged only at the ends of minutes.
+  it. The chart shows the longest in each minute.
 - Projected waits include a margin for chance, which grows until a minute has had no line.
 - One call is advised at a time, for the lowest closed lane.
 - An open lane shows "idle" once it has sold nothing for over three times its time for a shopper. It

@@ -76,9 +76,9 @@ These are about the projection and what goes into it, and not about what shopper
   only an idle lane is advised to close.
 - **Warning.** The advice is "steady" or "close" exactly when the wait meets the target at every
   such moment, and no other advice gets a calm word or color. A countdown ends at least a walk
-  before the first minute in which it doesn't. It says "hold on" only if every minute that ends
-  after a walk from now ends within the target, and "no lane is left" only if every lane has a
-  cashier or one on the way.
+  before the first minute in which it doesn't. It says "hold on" only if the wait meets the target
+  from the moment that a cashier called now would arrive, and "no lane is left" only if every lane
+  has a cashier or one on the way.
 - **What's shown.** The report that the screen draws is worked out again after every change to the
   store. Its speeds are those of the store's own lanes, and its waits are their longest in each
   minute, to the second for waits of up to an hour.

@@ -1,6 +1,6 @@
 // Decides what to tell the supervisor.
 import ./lane { Lane, Order }
-import ./projection { Outlook, project }
+import ./projection { Outlook }
 import ./units { Seconds }
 import ./waits { first_miss, meets_target, misses_target }
 
@@ -153,12 +153,12 @@ fn after_calls(lanes: [Lane], count: Size, walk: Seconds, now: Moment, time: Mom
   changed
 }
 
-// Whether the target is met at the end of each minute, once a cashier who is called now would have
-// arrived. If the walk is longer than the outlook, its last minute has to stand for that.
+// Whether the target is met from the moment that a cashier who is called now would arrive. If the
+// walk is longer than the outlook, the end of its last minute has to stand for that.
 fn recovers_in_time(outlook: Outlook, lanes: [Lane], policy: Policy, now: Moment) -> Bool {
   arrival = min(now + Duration.from_seconds(policy.walk), outlook.end_of(outlook.arrivals.size - 1))
-  for minute, point in project(outlook, lanes) {
-    if outlook.end_of(minute) >= arrival and point.is_over(policy.target) { return false }
+  for minute, peak in waits.peaks(outlook, lanes, arrival) {
+    if outlook.end_of(minute) >= arrival and peak.is_over(policy.target) { return false }
   }
 
   true

@@ -1,3 +1,5 @@
+import ./projection { project }
+
 const noon = Moment.from_seconds(1_800_014_400)
 const usual = Policy { target: 180, walk: 120 }
 
