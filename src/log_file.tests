@@ -86,6 +86,13 @@ test "a restart while the clock is behind loses no order, once the clock is put 
     == [:staffed(noon - 10m), :staffed(noon + 30s)]
 }
 
+test "a restart while the clock is behind loses no shopper, once the clock is put right" {
+  Fs.write_file("log", "2027-01-15T11:50:00Z enter 1\n" + entry(60))
+  var follower = Follower.new()
+  expect follower.read(noon - 5m) == 1
+  expect follower.read(noon) == 61 and follower.log.skipped is none
+}
+
 test "a sensor whose clock is far ahead doesn't have the log read again" {
   Fs.write_file("log", "2027-01-15T12:05:00Z enter\n")
   var follower = Follower.new()
