@@ -186,6 +186,46 @@ test "a restart finds the lanes and counts that a screen has been following" (st
   expect (log.skipped?.count else 0) == steps.count(step => step is :junk)
 }
 
+type Lag = Int where 61 <= it <= 3600
+
+// The people, the sales and the lanes that have a cashier.
+fn totals(store: Store) -> (Int, Int, List<Bool>) {
+  minutes = store.past.minutes
+  staffed = store.lanes.map(lane => lane.duty is :staffed(_))
+  (minutes.sum(minute => minute.entered), minutes.sum(minute => minute.sales), staffed)
+}
+
+test "once a clock that was behind is put right, nothing in the log is missing" (
+  steps: Steps,
+  lag: Lag,
+  is_log_away: Bool,
+) {
+  var text = "", now = noon, follower = Follower.new()
+  for step in steps + [:read] {
+    match step {
+      :enter(count) => text.add(log_line.format(Event { time: now, action: :enter(count) }))
+      :sale(at, took) => text.add(log_line.format(Event { time: now, action: :sale(at, took) }))
+      :order(at, order) => text.add(log_line.format(Event { time: now, action: :order(at, order) }))
+      :comment | :junk => {}
+      :wait(seconds) => now += 1s * seconds
+      :read => {
+        Fs.write_file("log", text)
+        _ = follower.read(now - 1s * lag)
+      }
+    }
+  }
+
+  if is_log_away {
+    io.rename("log", "away")
+    expect follower.read(now) fails io.Error { reason: :missing, .. }
+    io.rename("away", "log")
+  }
+
+  _ = follower.read(now)
+  expect totals(follower.store) == totals(open("log", 4, 60, now).1)
+  expect follower.log.skipped is none
+}
+
 test "a line that's longer than one read is skipped once, and those around it count" {
   Fs.write_file("log", entry(1) + "x".repeat(3 * chunk_bytes) + "\n" + entry(2))
   var follower = Follower.new()
