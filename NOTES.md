@@ -70,6 +70,7 @@
 - The log has to exist at the start. If it's replaced or cut short, or the clock is set back by more
   than a minute, all that was known is dropped and the log is read from its first line.
 - An order that was skipped for being ahead of the clock isn't lost: the log is read again from its
-  first line once the clock reaches that order's time.
+  first line once the clock reaches that order's time. The same goes for a count or a sale, but only
+  if the clock has since been put forward by more than a minute.
 - An order is refused while the log can't be read or written. One that's saved just before the log
   becomes unreadable is answered with "Saved", and shows once the log can be read.

@@ -25,9 +25,11 @@ data Progress {
   end: Size = 0,
   tail: List<u8> = [],
   lines: Int = 0,
-  // The time of the earliest order that was skipped for being in the future. It may be this clock
-  // that was wrong, so the log is read again once that time comes.
-  order_due: Moment? = none,
+  // The time of the earliest line that was skipped for being in the future.
+  first_ahead: Moment? = none,
+  // When to read the log again for such a line. A sensor whose clock is fast would have it read all
+  // the time, so this is set only for an order, or once it's this clock that was seen to be behind.
+  due: Moment? = none,
 }
 
 pub type LogFile {
@@ -103,7 +105,7 @@ pub spec fn has_read(
 }
 
 // Records the lines that are new, and brings the store's clock up to `now` even if that fails. If
-// the file was replaced, the clock was set back or a skipped order is due, the store is rebuilt
+// the file was replaced, the clock was set back or a skipped line is due, the store is rebuilt
 // from the first line.
 pub fn LogFile.catch_up(edit self, edit store: Store, now: Moment) {
   claim store.now == max(now, old store.now) or store.now == max(now, @blank.now)
@@ -127,6 +129,7 @@ pub fn LogFile.catch_up(edit self, edit store: Store, now: Moment) {
     }
   }
 
+  if now > store.now + clock_tolerance { @progress.due = @progress.first_ahead }
   @read_new_lines(edit store, now) catch e {
     store.advance(now)
     fail e
@@ -159,11 +162,11 @@ fn LogFile.read_new_lines(edit self, edit store: Store, now: Moment) {
   if stat.kind is :folder { fail file.error(:is_folder) }
   if stat.kind is not :file { fail file.error(:not_file) }
   size = file.size()
-  is_order_due = @progress.order_due is some(due) and due <= now
+  is_line_due = @progress.due is some(due) and due <= now
   if size < @progress.end
       or not @progress.still_fits(file, stat)
       or now < store.now - clock_tolerance
-      or is_order_due {
+      or is_line_due {
     (store, @progress, @skipped) = (copy @blank, Progress { file: stat }, none)
   }
 
@@ -240,8 +243,9 @@ fn LogFile.take_line(edit self, edit store: Store, line: [u8], now: Moment) {
   parsed = log_line.parse(line, store.lanes.size) catch problem { return @skip(problem) }
   event = parsed else return
   if event.time > now + clock_tolerance {
+    @progress.first_ahead = min(@progress.first_ahead else event.time, event.time)
     if event.action is :order(_, _) {
-      @progress.order_due = min(@progress.order_due else event.time, event.time)
+      @progress.due = min(@progress.due else event.time, event.time)
     }
 
     return @skip(:in_future)

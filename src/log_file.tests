@@ -96,7 +96,7 @@ test "a restart while the clock is behind loses no shopper, once the clock is pu
 test "a sensor whose clock is far ahead doesn't have the log read again" {
   Fs.write_file("log", "2027-01-15T12:05:00Z enter\n")
   var follower = Follower.new()
-  expect follower.read() == 0 and follower.read(noon + 10m) == 0
+  for minute in 0..=10 { expect follower.read(noon + 1m * minute) == 0 }
 }
 
 test "a folder isn't a log" {
