@@ -1,13 +1,29 @@
 # Notes
 
 ## Open questions
+- **Should an idle lane count as serving?** It does, and most lanes being idle is taken for an empty
+  line. So if two of three open lanes have lost their cashiers, the screen says STEADY and "0 in
+  line" while the line grows by one a minute. Leaving idle lanes out would catch that, but would
+  call for help in a quiet store whose cashiers are only waiting.
+- **Should the line be kept while no register reports?** It's dropped after about five minutes, and
+  the screen doubts the registers only after ten. In between, an outage in a rush turns CALL NOW
+  into a long countdown, until the sales arrive. Registers that report in batches do that before
+  each one. Keeping the line would raise false alarms when people come in and buy nothing.
+- **Should a new log keep the lanes?** Replacing the log, as a nightly rotation does, closes every
+  lane on the screen and forgets any call and all that was learned. Carrying them over would mean
+  writing them into the new log, or reading the old one too.
+- **What should it say once the store has shut?** With every lane closed, it can say CALL NOW for up
+  to four hours, even with nobody shopping or in line, since the margin for chance has no lane to
+  serve it. It could stay quiet below one whole shopper, at the risk of missing the last one.
 - **Should a saved order count while the clock is behind it?** Rule 5 says that a restart loses no
   order, but a line more than a minute ahead is skipped. So after a restart with a clock that's
   behind, recent orders show as skipped lines, and count only once the clock reaches them.
+  Counting them at once would also let in an order that's wrongly dated years ahead. And since walks
+  go by the clock, putting it forward shortens one that's under way.
 - **How many lanes does the pausing crowd get?** The ticket's case 8 wants nine waits in ten within
-  the target, and its cases use `--lanes 4`. But four lanes can't serve the demo's crowd: with all of
-  them open all day and no pauses, a fifth or more of the waits pass the target. So it's tested with
-  the demo's eight.
+  the target, and its cases use `--lanes 4`. But four lanes can't serve the demo's crowd: with all
+  of them open all day and no pauses, a fifth or more of the waits pass the target. So it's tested
+  with the demo's eight.
 
 ## Rules that must always hold
 1. Nobody who comes through the door is counted as more than one shopper, however their trip to the
@@ -53,12 +69,12 @@
   from as if it were three minutes old, so many such sales make trips seem longer than they are.
 - A pause counts toward a lane's speed even if the lane is closing or closed, or the sale before it
   had no length.
-- A minute is taken to have had no line if an open lane began a timed sale in it more than 60 seconds
-  after it last sold. For a sale without a length, the gap between sales has to be over twice the
-  lane's time plus 20 seconds. The first sale after a lane opens shows nothing, since its cashier
-  may have come late.
-- A minute also had no line if at its end most open lanes show "idle", and have sold nothing for over
-  their time plus 60 seconds.
+- A minute is taken to have had no line if an open lane began a timed sale in it more than 60
+  seconds after it last sold. For a sale without a length, the gap between sales has to be over
+  twice the lane's time plus 20 seconds. The first sale after a lane opens shows nothing, since its
+  cashier may have come late.
+- A minute also had no line if at its end most open lanes show "idle", and have sold nothing for
+  over their time plus 60 seconds.
 - Either is taken back, lane by lane, if a sale that's long or reported late shows that the lane was
   serving after all. The line that was dropped then comes back.
 - Only an order opens a lane. A sale at a closed lane counts as a sale, and leaves it closed.

@@ -18,7 +18,8 @@ The demo is a made-up store just before its evening rush. Press `b` to send in a
 | `?`, `q` | Shows help, quits |
 | `b`, `+`, `-`, Space | In the demo: a coachload, faster, slower, pause |
 
-The screen needs 80 columns and 24 rows to show everything.
+The screen needs 80 columns and 24 rows. That shows eight lanes at a time, and the arrows scroll to
+any others.
 
 ## In a real store
 The door counters and registers add whole lines to a text file, and the monitor follows it.
@@ -36,6 +37,9 @@ both in seconds. Each line is an RFC 3339 time, and then one of these:
 | `lane 2 sale`, `lane 2 sale 95s` | A sale ended. Its length teaches the monitor that lane's speed |
 | `lane 4 call 120s`, `lane 4 open`, `lane 4 close` | An order, which the monitor adds for a key |
 
+Report each sale as it ends. One that comes late still counts, but **while most open lanes report
+nothing for a few minutes, their line is taken to be empty.**
+
 The file is all that's stored. A restart reads it again, at about three seconds for each year, and
 several screens can share it.
 
@@ -47,7 +51,7 @@ forward. A pause runs from the end of a lane's sale to the start of its next tim
   toward the lane's speed, and the lane shows that whole time. It's no sign that the line was empty.
 - A longer pause means that nobody was waiting, and the sale counts by its length alone.
 - The first sale after a lane opens counts by its length alone too, as does one that overlaps the
-  sale before it or is reported out of order.
+  sale before it or is reported out of order. Neither shows that the line was empty.
 - Sales without a length teach no speed.
 
 So **a store whose busy lanes often pause for over a minute will be warned too late.**
@@ -84,9 +88,10 @@ These are about the projection and what goes into it, and not about what shopper
   minute, to the second for waits of up to an hour.
 - **Pauses.** The store gives each sale to its own lane. When a timed sale follows a pause of up to
   60 seconds, and isn't the first since the lane opened, the lane's average takes in the pause as
-  well as the sale. That sale is never read as a sign of an empty line. The check at the end of a
-  minute finds no line only if most open lanes have sold nothing for over their time plus 60
-  seconds. A sale without a length leaves the lane's speed alone.
+  well as the sale. That sale is never read as a sign of an empty line, and nor is the first since
+  the lane opened. The check at the end of a minute finds no line only if most open lanes have
+  reported no sale for over their time plus 60 seconds. A sale without a length leaves the lane's
+  speed alone.
 - **Restarts.** In a real store, an order is confirmed only after it has been added to the log, and
   nothing else is ever saved. Its line reads back as the same order, which stands until that lane's
   next. A restart gives the store each whole, valid line once and in order. Each later read carries
@@ -99,6 +104,8 @@ These are about the projection and what goes into it, and not about what shopper
 - The proofs about the log suppose that the file doesn't change during one read, and that an order
   was added on a line of its own. They say nothing of a crash or a power cut.
 - A line that's more than a minute ahead of the clock is skipped, even if it's an order.
+- A minute that's judged to have had no line may really have had one. Most of the estimated line is
+  dropped then, and the waits and the advice are worked out from what's left.
 - They end at the report and at the banner's word, color and countdown, before anything is drawn.
 
 ## What's only tested
@@ -108,6 +115,8 @@ These are about the projection and what goes into it, and not about what shopper
   least nine waits in ten within the target. With eight lanes and pauses that average 15 seconds, it
   does so over several days, though not on every one.
 - Which sales count by their length alone, and that a long pause does show an empty line.
+- That a long or late sale brings back a line that was dropped, that late sales count toward the
+  share who pay, and that skipped counts come back once a clock is put right.
 - How many cashiers are asked for, that calling them all at the countdown's end is enough, that the
   countdown is no shorter than it need be, and that closing is advised at all, for the highest lane
   that can go.
@@ -115,4 +124,4 @@ These are about the projection and what goes into it, and not about what shopper
   over.
 - That a confirmed order outlasts a power cut, a failing disk or a clock that was behind, and that
   several screens agree.
-- Which key does what, and how the screen is drawn.
+- Which key does what, that an allowed order isn't refused, and how the screen is drawn.
