@@ -73,8 +73,31 @@ fn after_quiet_hour(open: Int, selling: [Int]) -> Text {
   screen_at(60m, log)
 }
 
+// Lanes 1 to 3 open at noon, and the door reports on each minute up to this one.
+fn open_until(last_minute: Int, entering: Int) -> List<(Duration, Text)> {
+  var log = List<(Duration, Text)>()
+  for lane in 1..=3 { log.push((0s, "lane {lane} open")) }
+  for minute in 0..=last_minute { log.push((1m * minute, "enter {entering}")) }
+  log
+}
+
+// The sales of lanes that each report their first at 12:20.
+fn sales(lanes: [Int], took: Int, seconds_apart: Int, until: Duration) -> List<(Duration, Text)> {
+  var log = List<(Duration, Text)>()
+  for sale in 0..=(until - 20m).seconds() / seconds_apart {
+    for lane in lanes {
+      log.push((20m + 1s * seconds_apart * sale, "lane {lane} sale {took}s"))
+    }
+  }
+
+  log
+}
+
 // What each open lane shows below its status.
 fn lane_details(screen: Str) -> Text { screen.lines()[22].words().list().join(" ") }
+
+// The last row of the banner, beside the badge.
+fn doubt_on(screen: Str) -> Text { screen.lines()[3].trim() }
 
 test "lanes that pause between sales are slower, and their line is seen" with scenarios {
   scenarios.run(main.main, autostart: false, () => {
@@ -118,6 +141,43 @@ test "sales that are reported late don't make the line vanish" with scenarios {
     screen = screen_reading(80m, log)
     expect [12, 13, 14, 15].any(line => screen.contains("→ {line} in line"))
     expect screen.contains("CALL NOW")
+  })
+}
+
+test "the line grows when two of three cashiers have gone" with scenarios {
+  scenarios.run(main.main, autostart: false, () => {
+    (minute, line) = each((66, 9), (80, 28))
+    log = open_until(minute, entering: 2)
+      + sales([1], took: 80, seconds_apart: 90, until: 1m * minute)
+      + sales([2, 3], took: 80, seconds_apart: 90, until: 59m)
+
+    screen = screen_at(1m * minute, log)
+    expect screen.contains("CALL NOW") and screen.contains("Call a cashier to lane 4 now")
+    expect screen.contains("→ {line} in line")
+  })
+}
+
+test "the line grows when the registers stop reporting in a rush" with scenarios {
+  scenarios.run(main.main, autostart: false, () => {
+    (minute, line, doubt) =
+      each((77, 27, ""), (81, 35, "The registers are silent: no closing advice."))
+    log = open_until(minute, entering: 2)
+      + sales([1, 2, 3], took: 80, seconds_apart: 105, until: 69m)
+    screen = screen_at(1m * minute, log)
+    expect screen.contains("CALL NOW") and screen.contains("Call a cashier to lane 4 now")
+    expect screen.contains("→ {line} in line") and doubt_on(screen) == doubt
+  })
+}
+
+test "the sales that were missing come off the line once they're reported" with scenarios {
+  scenarios.run(main.main, autostart: false, () => {
+    log = open_until(77, entering: 2) + sales([1, 2, 3], took: 80, seconds_apart: 105, until: 76m)
+    as_reported = log.sorted_by(((at, action)) => {
+      if at > 69m and action.contains("sale") { 77m - 1s } else { at }
+    })
+
+    screen = screen_reading(77m, as_reported)
+    expect screen.contains("CALL NOW") and screen.contains("→ 15 in line")
   })
 }
 
