@@ -1,3 +1,4 @@
+import ./lane { Order }
 import ./store { Event }
 
 const noon = Moment.from_seconds(1_800_014_400)
@@ -60,4 +61,44 @@ test "a crowd at the door starts a countdown while the lanes are still quiet" {
   report = Report.new(store, usual, is_log_readable: true)
   expect report.forecast.line < one_shopper
   expect report.advice is :call(3, deadline, _) and deadline > store.now
+}
+
+type Few = Int where 0 <= it <= 9
+type AnyLane = Int where 0 <= it < 4
+type Length = Int where 1 <= it <= 300
+type Gap = Int where 0 <= it <= 400
+
+// What may happen while no lane reports a sale.
+type Unsold = enter(Few) | order(AnyLane, Order)
+type Sold = List<(Gap, AnyLane, Length?)> where it.size <= 12
+type Silence = List<(Gap, Unsold)> where it.size <= 12
+
+test "while no sale is reported, all who are due join the line, and its margin stays" (
+  sold: Sold,
+  silence: Silence,
+) {
+  var store = open_store()
+  store.record(Event { time: noon, action: :enter(40) })
+  for (gap, at, took) in sold {
+    store.record(Event { time: store.now + 1s * gap, action: :sale(at, took.map(t => Seconds(t))) })
+  }
+
+  // What the last sale showed is taken in at the end of its minute.
+  store.advance(store.past.start + 1m)
+  before = Report.new(store, usual, is_log_readable: true).forecast
+  var inside = before.line + before.counted.sum() + before.later
+  for (gap, unsold) in silence {
+    time = store.now + 1s * gap
+    match unsold {
+      :enter(people) => {
+        store.record(Event { time, action: :enter(people) })
+        inside += people * one_shopper
+      }
+      :order(at, order) => store.record(Event { time, action: :order(at, order) })
+    }
+
+    after = Report.new(store, usual, is_log_readable: true).forecast
+    expect after.line >= before.line and after.line_margin == before.line_margin
+    expect after.line + after.counted.sum() + after.later == inside
+  }
 }

@@ -100,14 +100,6 @@ spec fn keeps_counts(past: History, before: History) -> Bool {
   }
 }
 
-// Whether, at the end of this minute, most open lanes had sold nothing for longer than a short
-// pause could explain.
-spec fn stood_still(lanes: [Lane], number: Int) -> Bool {
-  end = (number + 1) * 1m.micros()
-  lanes.count(lane => lane.is_past_a_pause(end)) * 2
-    > lanes.count(lane => lane.duty is :staffed(from) and from.micros() <= end)
-}
-
 spec fn is_newly_marked(past: History, before: History, number: Int) -> Bool {
   past.minute(number).had_no_line() and not before.minute(number).had_no_line()
 }
@@ -118,10 +110,8 @@ pub fn Store.advance(edit self, now: Moment) {
   claim @events == old @events and @lanes == old @lanes and @now == max(old @now, now)
   claim keeps_counts(@past, old @past)
 
-  // The check at the end of each minute doesn't take a short pause for an empty line.
-  claim every number: Int {
-    if is_newly_marked(@past, old @past, number) { stood_still(@lanes, number) }
-  }
+  // However long the lanes are silent, that's no sign of an empty line.
+  claim every number: Int { not is_newly_marked(@past, old @past, number) }
 
   latest = max(@now, now)
   var rolled = 0
@@ -144,9 +134,7 @@ pub fn Store.advance(edit self, now: Moment) {
 fn Store.end_minute(edit self) {
   proved require @past.start + 1m - @past.start == 1m
   claim keeps_counts(@past, old @past) and minute_of(@past.start) == minute_of(old @past.start) + 1
-  claim every number: Int {
-    if is_newly_marked(@past, old @past, number) { stood_still(@lanes, number) }
-  }
+  claim every number: Int { not is_newly_marked(@past, old @past, number) }
 
   end = @past.start + 1m
   @past.note_lanes(@lanes.count(lane => lane.status(end) is :open), lulls_at(@lanes, end))
@@ -223,13 +211,12 @@ pub fn Store.record(edit self, event: Event) {
     }
   }
 
-  // Nothing but a long wait for a sale makes a minute count as having had no line.
+  // A minute comes to count as having had no line only if this is a sale that ended a lull in it.
   claim every number: Int {
     if is_newly_marked(@past, old @past, number) {
-      stood_still(old @lanes, number)
-        or (event.action is :sale(at, took)
-          and (old @lanes)[at].idle_until(event.time, took) is some(began)
-          and minute_of(began) == number)
+      event.action is :sale(at, took)
+        and (old @lanes)[at].idle_until(event.time, took) is some(began)
+        and minute_of(began) == number
     }
   }
 
