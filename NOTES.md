@@ -1,14 +1,7 @@
 # Notes
 
 ## Open questions
-- **Should an idle lane count as serving?** It does, and most lanes being idle is taken for an empty
-  line. So if two of three open lanes have lost their cashiers, the screen says STEADY and "0 in
-  line" while the line grows by one a minute. Leaving idle lanes out would catch that, but would
-  call for help in a quiet store whose cashiers are only waiting.
-- **Should the line be kept while no register reports?** It's dropped after about five minutes, and
-  the screen doubts the registers only after ten. In between, an outage in a rush turns CALL NOW
-  into a long countdown, until the sales arrive. Registers that report in batches do that before
-  each one. Keeping the line would raise false alarms when people come in and buy nothing.
+- **Should an idle lane count as serving?** It does, even if it has lost its cashier.
 - **Should a new log keep the lanes?** Replacing the log, as a nightly rotation does, closes every
   lane on the screen and forgets any call and all that was learned. Carrying them over would mean
   writing them into the new log, or reading the old one too.
@@ -36,6 +29,7 @@
 6. A busy lane that times its sales is never taken to be faster because up to a minute of each
    shopper's time fell between two sales.
 7. I'm never told to close a lane that is selling while another open lane shows "idle".
+8. Nobody is dropped from the estimated line just because lanes have reported nothing.
 
 ## Other rules
 - The door counters and the registers add lines to one text file, which the program follows. The
@@ -73,10 +67,8 @@
   seconds after it last sold. For a sale without a length, the gap between sales has to be over
   twice the lane's time plus 20 seconds. The first sale after a lane opens shows nothing, since its
   cashier may have come late.
-- A minute also had no line if at its end most open lanes show "idle", and have sold nothing for
-  over their time plus 60 seconds.
-- Either is taken back, lane by lane, if a sale that's long or reported late shows that the lane was
-  serving after all. The line that was dropped then comes back.
+- That's taken back, lane by lane, if a sale that's reported late shows that the lane was serving
+  after all. The line that was dropped then comes back.
 - Only an order opens a lane. A sale at a closed lane counts as a sale, and leaves it closed.
 - A bad line is skipped, and the screen shows how many were and the last one's reason. That includes
   a lane that the store doesn't have, a count above 10,000, a length above an hour, and a time more

@@ -37,8 +37,10 @@ both in seconds. Each line is an RFC 3339 time, and then one of these:
 | `lane 2 sale`, `lane 2 sale 95s` | A sale ended. Its length teaches the monitor that lane's speed |
 | `lane 4 call 120s`, `lane 4 open`, `lane 4 close` | An order, which the monitor adds for a key |
 
-Report each sale as it ends. One that comes late still counts, but **while most open lanes report
-nothing for a few minutes, their line is taken to be empty.**
+Report each sale as it ends, though one that comes late still counts. Only a reported sale can show
+that the line was empty, by the pause or gap before it. Until one does, the line and its margin are
+kept, however many lanes are silent. So **people who buy nothing, or registers that report in
+batches or stop reporting, can cause a needless call.**
 
 The file is all that's stored. A restart reads it again, at about three seconds for each year, and
 several screens can share it.
@@ -70,7 +72,7 @@ These are about the projection and what goes into it, and not about what shopper
 - **Nobody is lost.** Each count and sale is added once, to its own minute, and stays there for four
   hours. Every paying shopper of those hours is either still to come or was due earlier. The line
   holds at least those who were due and hadn't paid, from the last minute that had no line to the
-  start of this one.
+  start of this one. Only a reported sale makes a minute count as having had no line.
 - **Walking time.** Every call that a key makes has the store's `--walk`, and is saved with a time
   no earlier than the key. The store gives each order to its own lane, and times the walk from it. A
   called lane has no speed or capacity until its walk is over, and until then the projected line is
@@ -89,9 +91,7 @@ These are about the projection and what goes into it, and not about what shopper
 - **Pauses.** The store gives each sale to its own lane. When a timed sale follows a pause of up to
   60 seconds, and isn't the first since the lane opened, the lane's average takes in the pause as
   well as the sale. That sale is never read as a sign of an empty line, and nor is the first since
-  the lane opened. The check at the end of a minute finds no line only if most open lanes have
-  reported no sale for over their time plus 60 seconds. A sale without a length leaves the lane's
-  speed alone.
+  the lane opened. A sale without a length leaves the lane's speed alone.
 - **Restarts.** In a real store, an order is confirmed only after it has been added to the log, and
   nothing else is ever saved. Its line reads back as the same order, which stands until that lane's
   next. A restart gives the store each whole, valid line once and in order. Each later read carries

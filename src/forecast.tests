@@ -8,7 +8,7 @@ fn pass_minutes(edit past: History, count: Int, entered: Size, sales: Int, is_id
     past.add_entries(past.start, entered)
     for _ in 0..sales { past.add_sale(past.start) }
     if is_idle {
-      past.add_ended_lull(Lull { lane: 0, from: past.start - 1m, until: past.start })
+      past.add_lull(Lull { lane: 0, from: past.start - 1m, until: past.start })
     }
 
     past.roll()

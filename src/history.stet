@@ -4,24 +4,22 @@ import ./units { one_shopper }
 // This covers the longest shopping trip that a Spread allows, with an hour to spare.
 pub const kept_minutes = 240
 
-// A stretch in which the lane at this position seems to have waited for a shopper, since it has
-// reported no sale in it. A sale that's long or late may yet show that it was serving.
+// A stretch in which the lane at this position seems to have waited for a shopper, until a sale
+// began. Another sale that's reported late may yet show that it was serving.
 pub data Lull { lane: Size, from: Moment, until: Moment }
 
 pub data Minute {
   entered: Size = 0,
   sales: Size = 0,
   // The lulls that ended in this minute, when a sale began.
-  ended: List<Lull> = [],
-  // Those that were still going on at its end, and how many lanes were open then.
-  ongoing: List<Lull> = [],
-  open_lanes: Size = 0,
+  lulls: List<Lull> = [],
   // Whether the learner has had its sales.
   is_studied: Bool = false,
 }
 
-// One lane that sells nothing may just be held up, but most of them won't be.
-pub fn Minute.had_no_line(self) -> Bool { @ended.size > 0 or @ongoing.size * 2 > @open_lanes }
+// A lull counts only once a sale has ended it. A lane that's still silent may have lost its
+// cashier, or its register may have stopped reporting.
+pub fn Minute.had_no_line(self) -> Bool { @lulls.size > 0 }
 
 // The last of `minutes` is the one that's under way, which began at `start`.
 pub type History { pub readonly start: Moment, pub readonly minutes: List<Minute> }
@@ -52,14 +50,6 @@ pub fn History.new(now: Moment) -> History {
 
 pub spec fn History.entered(self) -> Int { @minutes.sum(minute => minute.entered) }
 
-// Says what the lanes are doing as the current minute ends.
-pub fn History.note_lanes(edit self, open: Size, take ongoing: List<Lull>) {
-  claim @entered() == (old self).entered()
-
-  @minutes[current].open_lanes = open
-  @minutes[current].ongoing = ongoing
-}
-
 // Ends the current minute, and forgets the oldest.
 pub fn History.roll(edit self) {
   proved require @start + 1m - @start == 1m  // Time hasn't run out.
@@ -88,18 +78,16 @@ pub fn History.add_sale(edit self, time: Moment) {
   if @position(time) is some(at) { @minutes[at].sales += 1 }
 }
 
-pub fn History.add_ended_lull(edit self, lull: Lull) {
+pub fn History.add_lull(edit self, lull: Lull) {
   claim @entered() == (old self).entered()
 
-  if @position(lull.until) is some(at) { @minutes[at].ended.push(lull) }
+  if @position(lull.until) is some(at) { @minutes[at].lulls.push(lull) }
 }
 
 // Drops this lane's lulls that a sale between these times falls in.
 pub fn History.drop_lulls(edit self, lane: Size, began: Moment, ended: Moment) {
   for at in (@position(began) else 0)..kept_minutes {
-    edit minute = @minutes[at]
-    minute.ended.retain(lull => not lull.overlaps(lane, began, ended))
-    minute.ongoing.retain(lull => not lull.overlaps(lane, began, ended))
+    @minutes[at].lulls.retain(lull => not lull.overlaps(lane, began, ended))
   }
 }
 

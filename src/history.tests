@@ -44,6 +44,6 @@ test "sales are counted back to the last minute that had no line" {
   }
 
   expect history.unbroken_sales() == 5
-  history.add_ended_lull(Lull { lane: 0, from: noon, until: noon + 1m })
+  history.add_lull(Lull { lane: 0, from: noon, until: noon + 1m })
   expect history.unbroken_sales() == 3
 }

@@ -169,25 +169,6 @@ pub fn Lane.seems_idle(self, now: Moment) -> Bool {
   @time_without_sale(now) is some(gap) and gap > @time_until_idle()
 }
 
-// Whether it's open, and has sold nothing for longer than a shopper and a minute's pause would
-// take.
-pub spec fn Lane.is_past_a_pause(self, micros: Int) -> Bool {
-  @duty is :staffed(from)
-    and micros - max(@last_sale else from, from).micros() > (@pace + 60_000) * 1000
-}
-
-// Whether it seems idle, and a short pause wouldn't explain that, as it can on a very quick lane.
-pub fn Lane.seems_to_have_no_line(self, now: Moment) -> Bool {
-  claim result == (@seems_idle(now) and @is_past_a_pause(now.micros()))
-
-  @time_without_sale(now) is some(gap) and gap > @longest_silence()
-}
-
-// How long it can go without a sale before it seems to have no line.
-pub fn Lane.longest_silence(self) -> Duration {
-  max(@time_until_idle(), 1ms * @pace + longest_pause)
-}
-
 fn Lane.time_until_idle(self) -> Duration { 1ms * @pace * 3 }
 
 // Thousandths of a shopper a minute, when it's open.

@@ -49,8 +49,21 @@ test "silent registers are only suspect if shoppers should have reached them" {
   var store = open_store()
   trade(edit store, 60, entering: 1, is_selling: true)
   trade(edit store, 10, entering: 1, is_selling: false)
-  expect verdict(store) == (:steady, :registers_silent)
+  expect verdict(store) == (:call(3, store.now, 2), :registers_silent)
+
+  // Nobody has been due lately, but nothing has shown that the line is gone.
   trade(edit store, 60, entering: 0, is_selling: false)
+  expect verdict(store) == (:call(3, store.now, 5), none)
+}
+
+test "once everyone has paid, the margin keeps the lanes open until a sale shows an empty line" {
+  var store = open_store()
+  trade(edit store, 60, entering: 1, is_selling: true)
+  trade(edit store, 60, entering: 0, is_selling: true)
+  trade(edit store, 30, entering: 0, is_selling: false)
+  expect verdict(store) == (:steady, none)
+  trade(edit store, 1, entering: 0, is_selling: true)
+  trade(edit store, 30, entering: 0, is_selling: false)
   expect verdict(store) == (:close(2), none)
 }
 

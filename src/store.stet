@@ -136,28 +136,13 @@ fn Store.end_minute(edit self) {
   claim keeps_counts(@past, old @past) and minute_of(@past.start) == minute_of(old @past.start) + 1
   claim every number: Int { not is_newly_marked(@past, old @past, number) }
 
-  end = @past.start + 1m
-  @past.note_lanes(@lanes.count(lane => lane.status(end) is :open), lulls_at(@lanes, end))
   @past.roll()
-  @now = end
+  @now = @past.start
   if not @has_counted_for(counting_before_learning) or @are_registers_silent() { return }
 
   average_pace = @lanes.sum(lane => lane.pace) / @lanes.size
   @learner.study(@past, sale_minutes: (average_pace + 30_000) / 60_000)
   @past.mark_studied(settled)
-}
-
-fn lulls_at(lanes: [Lane], time: Moment) -> List<Lull> {
-  claim result.size == lanes.count(lane => lane.seems_to_have_no_line(time))
-
-  var lulls = List<Lull>()
-  for at, lane in lanes {
-    if lane.seems_to_have_no_line(time) {
-      lulls.push(Lull { lane: at, from: time - lane.longest_silence(), until: time })
-    }
-  }
-
-  lulls
 }
 
 // Events may come a little out of order, since the door and the registers report separately.
@@ -236,7 +221,7 @@ pub fn Store.record(edit self, event: Event) {
       lane = @lanes[at]
       @past.drop_lulls(at, began: time - lane.sale_length(took), ended: time)
       if lane.idle_until(time, took) is some(until) {
-        @past.add_ended_lull(Lull { lane: at, from: time - lane.longest_gap(took), until })
+        @past.add_lull(Lull { lane: at, from: time - lane.longest_gap(took), until })
       }
 
       @lanes[at].finish_sale(time, took)

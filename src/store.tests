@@ -1,6 +1,6 @@
 const noon = Moment.from_seconds(1_800_014_400)
 
-test "a minute had no line if a long pause ended in it, or most lanes had long sold nothing" {
+test "a minute had no line if a long pause ended in it, but not if its lanes were only silent" {
   var store = Store.new(2, 60, noon)
   for at in 0..2 {
     store.record(Event { time: noon, action: :order(at, :open) })
@@ -12,7 +12,7 @@ test "a minute had no line if a long pause ended in it, or most lanes had long s
 
   store.advance(noon + 10m)
   expect store.past.up_to(history.current - 1, 10).map(minute => minute.had_no_line())
-    == [false, false, true, false, false, false, false, false, true, true]
+    == [false, false, true, false, false, false, false, false, false, false]
 }
 
 test "counting starts over when the door counter comes back from a silence" {
@@ -91,11 +91,12 @@ test "no pause of up to a minute is taken for an empty line, however quick the s
   expect store.past.minutes.count(minute => minute.had_no_line()) == 0
 }
 
-test "a very quick lane that stops selling had no line, once a short pause can't explain it" {
+test "a very quick lane that stops selling had no line only once it sells again" {
   var store = after_serving([], 5, :open)
   store.advance(noon + 2m)
-  expect store.past.up_to(history.current - 1, 2).map(minute => minute.had_no_line())
-    == [false, true]
+  store.record(Event { time: noon + 2m + 5s, action: :sale(0, 5) })
+  expect store.past.up_to(history.current, 3).map(minute => minute.had_no_line())
+    == [false, false, true]
 }
 
 type Minutes = Int where 0 <= it <= 10
@@ -133,20 +134,30 @@ test "lanes that never rested had a line throughout, however long or late their 
   }
 }
 
+// The minutes of the first quarter of an hour that had no line.
+fn minutes_without_line(store: Store) -> List<Int> {
+  first = history.current - (store.past.start - noon).seconds() / 60
+  List.filled_by(15, at => at).filter(at => store.past.minutes[first + at].had_no_line())
+}
+
 test "a late sale takes back only its own lane's lulls, and only those that it falls in" {
-  var store = Store.new(3, 60, noon)
-  for at in 0..3 {
+  var store = Store.new(2, 60, noon)
+  for at in 0..2 {
     store.record(Event { time: noon, action: :order(at, :open) })
+    store.record(Event { time: noon + 1m, action: :sale(at, 60) })
+    store.record(Event { time: noon + 7m, action: :sale(at, 60) })
   }
 
-  store.advance(noon + 12m)
+  store.record(Event { time: noon + 11m, action: :sale(0, 60) })
+  store.advance(noon + 15m)
+  expect minutes_without_line(store) == [6, 10]
 
-  // Each lane has seemed to have no line since 12:03, and two of them are still most.
-  store.record(Event { time: noon + 7m, action: :sale(0, 60) })
-  expect store.past.up_to(history.current - 1, 9).all(minute => minute.had_no_line())
-  store.record(Event { time: noon + 7m, action: :sale(1, each(none, 60)) })
-  expect store.past.up_to(history.current - 1, 9).map(minute => minute.had_no_line())
-    == [true, true, true, false, false, false, false, true, true]
+  // The second lane still paused for over a minute before 12:06.
+  store.record(Event { time: noon + 5m, action: :sale(0, 60) })
+  store.record(Event { time: noon + 4m, action: :sale(1, 60) })
+  expect minutes_without_line(store) == [6, 10]
+  store.record(Event { time: noon + 5m, action: :sale(1, each(none, 60)) })
+  expect minutes_without_line(store) == [10]
 }
 
 type Lag = Int where 1 <= it <= 60
