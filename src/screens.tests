@@ -35,11 +35,15 @@ fn screen_at(after_noon: Duration, log: [(Duration, Text)]) -> Text {
 
 // The same, with the lines in the order given.
 fn screen_reading(after_noon: Duration, log: [(Duration, Text)]) -> Text {
+  text_on(start_reading(after_noon, log))
+}
+
+fn start_reading(after_noon: Duration, log: [(Duration, Text)]) -> HostProcess {
   noon = time.parse("2027-03-01T12:00:00Z") else panic("it's a time")
   lines = log.map(((at, action)) => "{time.format(noon + at)} {action}\n")
   write_file("store.log", lines.join(""))
   wait(noon + after_noon - Clock.now() + 1ms)  // A wait is rounded down to whole milliseconds.
-  text_on(start_screen("store.log --lanes 4"))
+  start_screen("store.log --lanes 4")
 }
 
 // Returns the log until 13:20, with an hour in which three lanes made 80-second sales.
@@ -154,6 +158,7 @@ test "the line grows when two of three cashiers have gone" with scenarios {
     screen = screen_at(1m * minute, log)
     expect screen.contains("CALL NOW") and screen.contains("Call a cashier to lane 4 now")
     expect screen.contains("→ {line} in line")
+    expect screen.contains("Lane 2 is idle, so check its cashier")
   })
 }
 
@@ -212,6 +217,21 @@ test "of several idle lanes, the highest closes first" with scenarios {
   scenarios.run(main.main, autostart: false, () => {
     screen = after_quiet_hour(open: 3, selling: [3])
     expect lane_details(screen) == "idle idle 78s" and screen.contains("Lane 2 can close")
+    expect doubt_on(screen) == ""
+  })
+}
+
+test "it's unsure of idle lanes that are needed, and calls for help once they close"
+    with scenarios {
+  scenarios.run(main.main, autostart: false, () => {
+    log = open_until(40, entering: 1) + sales([1], took: 60, seconds_apart: 70, until: 40m)
+    screen = start_reading(40m, log.sorted_by(line => line.0))
+    expect text_on(screen).contains("UNSURE") and text_on(screen).contains("→ 2 in line")
+    expect doubt_on(text_on(screen)) == "Lane 2 is idle, so check its cashier: no closing advice."
+
+    screen.type_text("2x3x")
+    expect shows(screen, "CALL NOW") and shows(screen, "Call a cashier to lane 4 now")
+    expect doubt_on(text_on(screen)) == ""
   })
 }
 
