@@ -56,6 +56,20 @@ pub fn Report.new(store: Store, policy: Policy, is_log_readable: Bool) -> Report
       and any other, lane in store.lanes { other != at and lane.status(store.now) is :open }
   }
 
+  // While some lanes sell, it doesn't rely on idle ones without a doubt, unless a recent sale shows
+  // that their cashiers may just have had nobody to serve.
+  claim if result.doubt is none
+      and (any lane in store.lanes { lane.seems_idle(store.now) })
+      and (any lane in store.lanes {
+        lane.status(store.now) is :open and not lane.seems_idle(store.now)
+      }) {
+    others = store.lanes.filter(lane => not lane.seems_idle(store.now))
+    meets_target(result.forecast.outlook(), others, policy.target, store.now)
+      or any minute in store.past.minutes {
+        any lull in minute.lulls { store.now - lull.until <= 10m }
+      }
+  }
+
   // The waits and speeds that are shown are those of the store's own lanes, from its own time on.
   claim result.peaks.size == forecast_minutes and result.speeds.size == forecast_minutes
   claim every minute, peak in result.peaks {
