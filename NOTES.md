@@ -1,7 +1,6 @@
 # Notes
 
 ## Open questions
-- **Should an idle lane count as serving?** It does, even if it has lost its cashier.
 - **Should a new log keep the lanes?** Replacing the log, as a nightly rotation does, closes every
   lane on the screen and forgets any call and all that was learned. Carrying them over would mean
   writing them into the new log, or reading the old one too.
@@ -56,6 +55,8 @@
 - Closing isn't advised while the log can't be read, after ten minutes without a word from the door,
   or after ten minutes without a sale when at least five shoppers were due. Nor is it for the first
   half hour after the door counter starts or comes back.
+- One doubt is shown at a time, in this order: the log, the door, the registers, an idle lane, and
+  counting having just begun.
 - Learning starts 90 minutes after the door counter starts or comes back. Until it has seen 100
   sales, trips are assumed to take 20 minutes, and everyone to pay. It finds an average from 3 to 60
   minutes and a share from 40% to 100%, and goes mostly by the last thousand sales.

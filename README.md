@@ -62,6 +62,17 @@ So **a store whose busy lanes often pause for over a minute will be warned too l
 default. A lane uses it until it has timed its own sales. A store whose sales carry no length must
 set it, and not too low, or its lanes will seem faster than they are.
 
+### Idle lanes
+An open lane shows "idle" once it has sold nothing for over three times its time for a shopper. It
+still counts toward the speed, but its cashier may have gone. So the screen names the lowest, as in
+"Lane 2 is idle, so check its cashier", while all of these hold:
+
+- At least one open lane isn't idle.
+- No sale that began in the last ten minutes shows an empty line.
+- Without the idle lanes, the projected wait would pass the target. Cashiers on their way count.
+
+STEADY then becomes UNSURE and no closing is advised. Advice to call is unchanged.
+
 ## What's proved
 These are about the projection and what goes into it, and not about what shoppers will really do.
 

@@ -21,7 +21,7 @@ pub fn show(report: Report, policy: Policy, now: Moment, local: Zone) {
       ui.label(banner.headline, style: Style { color: banner.color, bold: true })
       ui.label(banner.reason)
       if report.doubt is some(doubt) {
-        ui.label("{doubt.message}: no closing advice.", style: Style { color: :yellow })
+        ui.label("{doubt.message()}: no closing advice.", style: Style { color: :yellow })
       }
     })
   })

@@ -95,6 +95,11 @@ fn Lull.overlaps(self, lane: Size, began: Moment, ended: Moment) -> Bool {
   @lane == lane and began < @until and @from <= ended
 }
 
+// Whether a sale that began at this time or later showed an empty line.
+pub fn History.has_lull_since(self, time: Moment) -> Bool {
+  @minutes.any(minute => minute.lulls.any(lull => lull.until >= time))
+}
+
 pub fn History.mark_studied(edit self, at: Size) {
   claim @entered() == (old self).entered()
 

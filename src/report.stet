@@ -2,10 +2,10 @@
 import ./advice { Advice, Policy, advise, after_order }
 import ./forecast { Forecast, forecast_minutes }
 import ./history { current }
-import ./projection { Point, project }
+import ./projection { Outlook, Point, project }
 import ./store { Store, silent_minutes }
 import ./units { Seconds, one_shopper }
-import ./waits { meets_target, misses_target }
+import ./waits { first_miss, meets_target, misses_target }
 
 // Until the door has been watched for this long, many of those inside may not have been counted.
 const warm_up_time = 30m
@@ -13,12 +13,20 @@ const warm_up_time = 30m
 // Silent registers are only suspected if at least this many shoppers should have reached them.
 const missing_sales = 5
 
-// A reason to think that the forecast is too low.
-pub table Doubt    | message: Str {
-  log_unreadable   | "The log can't be read"
-  door_silent      | "The door counter is silent"
-  registers_silent | "The registers are silent"
-  warming_up       | "Counting began under half an hour ago"
+// For this long after a sale showed an empty line, an idle lane may just have nobody to serve.
+const quiet_time = 10m
+
+// A reason to think that the projected waits are too short.
+pub type Doubt = log_unreadable | door_silent | registers_silent | idle_lane(at: Size) | warming_up
+
+pub fn Doubt.message(self) -> Text {
+  match self {
+    :log_unreadable => "The log can't be read"
+    :door_silent => "The door counter is silent"
+    :registers_silent => "The registers are silent"
+    :idle_lane(at) => "Lane {at + 1} is idle, so check its cashier"
+    :warming_up => "Counting began under half an hour ago"
+  }
 }
 
 pub data Report {
@@ -113,7 +121,12 @@ pub fn Report.new(store: Store, policy: Policy, is_log_readable: Bool) -> Report
 
   forecast = Forecast.new(store.past, store.spread(), store.now)
   outlook = forecast.outlook()
-  doubt = if is_log_readable { find_doubt(store) } else { Doubt.log_unreadable }
+  doubt = if is_log_readable {
+    find_doubt(store, outlook, policy.target)
+  } else {
+    Doubt.log_unreadable
+  }
+
   advice = advise(outlook, store.lanes, policy, store.now)
   Report {
     forecast,
@@ -124,14 +137,26 @@ pub fn Report.new(store: Store, policy: Policy, is_log_readable: Bool) -> Report
   }
 }
 
-fn find_doubt(store: Store) -> Doubt? {
+fn find_doubt(store: Store, outlook: Outlook, target: Seconds) -> Doubt? {
   if store.is_door_silent() { return :door_silent }
   if store.are_registers_silent() and recent_arrivals(store) >= missing_sales * one_shopper {
     return :registers_silent
   }
 
+  if lane_to_check(store, outlook, target) is some(at) { return :idle_lane(at) }
   if not store.has_counted_for(warm_up_time) { return :warming_up }
   none
+}
+
+// Returns the lowest idle lane, if the target can't be met without the idle ones. While every open
+// lane is idle, it's the registers that are suspect.
+fn lane_to_check(store: Store, outlook: Outlook, target: Seconds) -> Size? {
+  now = store.now
+  lowest = try store.lanes.find_where(lane => lane.seems_idle(now))
+  others = store.lanes.filter(lane => not lane.seems_idle(now))
+  if not others.any(lane => lane.status(now) is :open) { return none }
+  if store.past.has_lull_since(now - quiet_time) { return none }
+  if first_miss(outlook, others, target, now) is none { none } else { lowest }
 }
 
 fn recent_arrivals(store: Store) -> Int {

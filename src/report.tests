@@ -31,7 +31,9 @@ fn verdict(store: Store) -> (Advice, Doubt?) {
 
 test "a quiet store may close a lane, but not until its shoppers have been counted" {
   var store = open_store()
-  trade(edit store, 29, entering: 1, is_selling: true)
+  trade(edit store, 22, entering: 1, is_selling: true)
+  trade(edit store, 2, entering: 1, is_selling: false)  // This gap shows that it's quiet.
+  trade(edit store, 5, entering: 1, is_selling: true)
   expect verdict(store) == (:steady, :warming_up)
   trade(edit store, 1, entering: 1, is_selling: true)
   expect verdict(store) == (:close(2), none)
@@ -74,6 +76,63 @@ test "a crowd at the door starts a countdown while the lanes are still quiet" {
   report = Report.new(store, usual, is_log_readable: true)
   expect report.forecast.line < one_shopper
   expect report.advice is :call(3, deadline, _) and deadline > store.now
+}
+
+// Lane 1 just keeps up from 12:20, and lanes 2 and 3 sell nothing.
+fn with_idle_lanes(until_minute: Int) -> Store {
+  var store = open_store()
+  trade(edit store, 20, entering: 1, is_selling: false)
+  trade(edit store, until_minute - 20, entering: 1, is_selling: true)
+  store
+}
+
+test "idle lanes aren't doubted until ten minutes after a sale that showed an empty line began" {
+  var store = with_idle_lanes(40)
+  began = store.now + 30s
+  store.record(Event { time: began + 30s, action: :sale(0, 30) })
+  store.advance(store.now + 1m)
+  trade(edit store, 8, entering: 2, is_selling: true)
+  store.advance(began + 10m)
+  expect verdict(store) == (:close(2), none)
+  store.advance(began + 10m + 1us)
+  expect verdict(store) == (:steady, :idle_lane(1))
+}
+
+test "a cashier on the way counts against the doubt, but only from the end of the walk" {
+  var store = open_store()
+  trade(edit store, 40, entering: 1, is_selling: true)
+  store.record(Event { time: store.now, action: :enter(15) })
+  patient = Policy { target: 480, walk: 120 }
+  expect Report.new(store, patient, is_log_readable: true).doubt == :idle_lane(1)
+
+  walk = each(120, 1800)
+  store.record(Event { time: store.now, action: :order(3, :call(walk)) })
+  expect (Report.new(store, patient, is_log_readable: true).doubt is none) == (walk == 120)
+}
+
+test "no lane is singled out while every open one is idle" {
+  var store = with_idle_lanes(40)
+  trade(edit store, 5, entering: 1, is_selling: false)
+  store.record(Event { time: store.now, action: :order(3, :call(60)) })
+  expect verdict(store).1 is none
+  store.advance(store.now + 60s)
+  expect verdict(store).1 == :idle_lane(0)
+}
+
+test "an idle lane is shown after the log, the door and the registers, and before warming up" {
+  expect verdict(with_idle_lanes(25)).1 == :idle_lane(1)
+
+  store = with_idle_lanes(40)
+  expect Report.new(store, usual, is_log_readable: false).doubt == :log_unreadable
+
+  var no_counts = copy store
+  trade(edit no_counts, 11, entering: none, is_selling: true)
+  expect verdict(no_counts).1 == :door_silent
+
+  var no_sales = copy store
+  trade(edit no_sales, 11, entering: 1, is_selling: false)
+  no_sales.record(Event { time: no_sales.now, action: :order(3, :open) })
+  expect verdict(no_sales).1 == :registers_silent
 }
 
 type Few = Int where 0 <= it <= 9
