@@ -252,6 +252,55 @@ test "a wait that's over the target until a cashier arrives is shown, and isn't 
   })
 }
 
+// Returns the log up to this minute of a store whose 30 shoppers had all paid by 12:50.
+fn closing_up(last_minute: Int) -> List<(Duration, Text)> {
+  var log: List<(Duration, Text)> = [(0s, "lane 1 open"), (55m, "lane 1 close")]
+  for minute in 0..=last_minute {
+    log.push((1m * minute, if minute < 30 { "enter 1" } else { "enter 0" }))
+  }
+
+  for minute in 21..=50 { log.push((1m * minute, "lane 1 sale 60s")) }
+  log.sorted_by(line => line.0)
+}
+
+test "a shut store shows no line or wait, and calls nobody" with scenarios {
+  scenarios.run(main.main, autostart: false, () => {
+    minute = each(56, 120)
+    screen = start_reading(1m * minute, closing_up(minute))
+    text = text_on(screen)
+    expect text.contains("SHUT") and text.contains("No lane is open, and nobody is coming in")
+    expect not text.contains("in line") and not text.lower_ascii().contains("wait")
+
+    log = read_file("store.log")
+    screen.type_text("a")
+    expect shows(screen, "No call is advised") and read_file("store.log") == log
+  })
+}
+
+test "calling or opening a lane brings the usual screen back" with scenarios {
+  scenarios.run(main.main, autostart: false, () => {
+    screen = start_reading(2h, closing_up(120))
+    expect shows(screen, "SHUT")
+    screen.type_text(each("c", "o"))
+    expect shows(screen, "in line") and shows(screen, "Projected wait")
+    expect not text_on(screen).contains("SHUT")
+  })
+}
+
+test "someone who comes in brings the warning back for 15 minutes" with scenarios {
+  scenarios.run(main.main, autostart: false, () => {
+    (minute, badge, headline) = each(
+      (134, "CALL NOW", "Call a cashier to lane 1 now"),
+      (135, "SHUT", "No lane is open, and nobody is coming in"),
+    )
+
+    var log = closing_up(minute)
+    log.push((2h, "enter"))
+    screen = screen_at(1m * minute, log)
+    expect screen.contains(badge) and screen.contains(headline)
+  })
+}
+
 test "an accepted call outlasts a power cut, and counts only after its walk" with scenarios {
   scenarios.run(main.main, autostart: false, () => {
     write_log(["lane 1 open", "enter 60"])
