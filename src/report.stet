@@ -3,7 +3,7 @@ import ./advice { Advice, Policy, advise, after_order }
 import ./forecast { Forecast, forecast_minutes }
 import ./history { current }
 import ./projection { Outlook, Point, project }
-import ./store { Store, silent_minutes }
+import ./store { Store, nobody_came_lately, silent_minutes }
 import ./units { Seconds, one_shopper }
 import ./waits { first_miss, meets_target, misses_target }
 
@@ -113,6 +113,12 @@ pub fn Report.new(store: Store, policy: Policy, is_log_readable: Bool) -> Report
         not misses_target(result.forecast.outlook(), store.lanes, policy.target, arrival, minute)
       }
     }
+  }
+
+  // A store with no cashier, and nobody coming in, gets no warning.
+  claim if (every lane in store.lanes { lane.duty is not :staffed(_) })
+      and nobody_came_lately(store.events, store.now) {
+    result.advice is not :call(_, _, _) | :clearing | :no_lane_left
   }
 
   // The advice agrees with the waits that are shown beside it.

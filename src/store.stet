@@ -46,6 +46,12 @@ pub spec fn people_in(events: [Event]) -> Int {
   events.sum(event => if event.action is :enter(people) { people } else { 0 })
 }
 
+pub spec fn nobody_came_lately(events: [Event], now: Moment) -> Bool {
+  every event in events {
+    if event.action is :enter(people) and people > 0 { now - event.time >= 15m }
+  }
+}
+
 // A plain model of what these events do to the duty of the lane at this position.
 pub spec fn duty_after(events: [Event], at: Int) -> Duty {
   last = events.last() else return :closed
