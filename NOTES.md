@@ -4,9 +4,6 @@
 - **Should a new log keep the lanes?** Replacing the log, as a nightly rotation does, closes every
   lane on the screen and forgets any call and all that was learned. Carrying them over would mean
   writing them into the new log, or reading the old one too.
-- **What should it say once the store has shut?** With every lane closed, it can say CALL NOW for up
-  to four hours, even with nobody shopping or in line, since the margin for chance has no lane to
-  serve it. It could stay quiet below one whole shopper, at the risk of missing the last one.
 - **Should a saved order count while the clock is behind it?** Rule 5 says that a restart loses no
   order, but a line more than a minute ahead is skipped. So after a restart with a clock that's
   behind, recent orders show as skipped lines, and count only once the clock reaches them.
@@ -29,6 +26,7 @@
    shopper's time fell between two sales.
 7. I'm never told to close a lane that is selling while another open lane shows "idle".
 8. Nobody is dropped from the estimated line just because lanes have reported nothing.
+9. It never says SHUT while a lane is open or called, or within 15 minutes of someone coming in.
 
 ## Other rules
 - The door counters and the registers add lines to one text file, which the program follows. The
@@ -70,6 +68,8 @@
   cashier may have come late.
 - That's taken back, lane by lane, if a sale that's reported late shows that the lane was serving
   after all. The line that was dropped then comes back.
+- SHUT is in the terminal's own text color. Both charts are left out then, since any arrival would
+  be a red bar. The door's pace, those still shopping and the demo's "true line" stay.
 - Only an order opens a lane. A sale at a closed lane counts as a sale, and leaves it closed.
 - A bad line is skipped, and the screen shows how many were and the last one's reason. That includes
   a lane that the store doesn't have, a count above 10,000, a length above an hour, and a time more

@@ -73,6 +73,14 @@ still counts toward the speed, but its cashier may have gone. So the screen name
 
 STEADY then becomes UNSURE and no closing is advised. Advice to call is unchanged.
 
+### A shut store
+The store is shut while no lane is open or has a cashier on the way, and the door has counted nobody
+for 15 minutes, or never has. `enter 0` counts nobody, and a closing lane isn't open. The screen
+then says SHUT, shows no line or wait, and advises nothing. Doubts and bad lines still show.
+
+Nothing is forgotten, and the usual screen is back once someone comes in, or a lane is opened or
+called. So **staff who use the counted door at night bring the warning back for 15 minutes.**
+
 ## What's proved
 These are about the projection and what goes into it, and not about what shoppers will really do.
 

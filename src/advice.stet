@@ -23,6 +23,8 @@ pub type Advice =
   | clearing
   // The target will be missed, and every lane has a cashier or has one on the way.
   | no_lane_left
+  // The store is shut, so there's nothing to advise. A Report says this in place of any other.
+  | shut
 
 pub fn advise(outlook: Outlook, lanes: [Lane], policy: Policy, now: Moment) -> Advice {
   claim if result is :close(at) {
@@ -41,6 +43,7 @@ pub fn advise(outlook: Outlook, lanes: [Lane], policy: Policy, now: Moment) -> A
     lanes[at].seems_idle(now)
   }
 
+  claim result is not :shut
   claim (result is :steady | :close(_)) == meets_target(outlook, lanes, policy.target, now)
   claim if result is :call(at, _, _) {
     at < lanes.size and lanes[at].status(now) is :closed | :closing

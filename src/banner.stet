@@ -35,6 +35,8 @@ fn compose(report: Report, policy: Policy, now: Moment, local: Zone) -> Banner {
     report.advice is :steady | :close(_)
   }
 
+  claim (result.badge == :word("SHUT")) == (report.advice is :shut)
+  claim if report.advice is :shut { result.color is not :red | :yellow }
   claim if report.advice is :close(at) { result.headline == "Lane {at + 1} can close" }
   claim if report.advice is :call(_, deadline, _) {
     result.badge
@@ -82,6 +84,12 @@ fn compose(report: Report, policy: Policy, now: Moment, local: Zone) -> Banner {
       color: :red,
       headline: "No lane is left to call a cashier to",
       reason,
+    }
+    :shut => Banner {
+      badge: :word("SHUT"),
+      color: :usual,
+      headline: "No lane is open, and nobody is coming in",
+      reason: "",
     }
   }
 }

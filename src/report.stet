@@ -115,15 +115,16 @@ pub fn Report.new(store: Store, policy: Policy, is_log_readable: Bool) -> Report
     }
   }
 
-  // A store with no cashier, and nobody coming in, gets no warning.
-  claim if (every lane in store.lanes { lane.duty is not :staffed(_) })
-      and nobody_came_lately(store.events, store.now) {
-    result.advice is not :call(_, _, _) | :clearing | :no_lane_left
-  }
+  // A store with no cashier and nobody coming in gets no warning. No other is said to be shut.
+  claim (result.advice is :shut)
+    == ((every lane in store.lanes { lane.duty is not :staffed(_) })
+      and nobody_came_lately(store.events, store.now))
 
-  // The advice agrees with the waits that are shown beside it.
-  claim (result.advice is :steady | :close(_))
-    == result.peaks.all(peak => not peak.is_over(policy.target))
+  // Any other advice agrees with the waits that are shown beside it.
+  claim if result.advice is not :shut {
+    (result.advice is :steady | :close(_))
+      == result.peaks.all(peak => not peak.is_over(policy.target))
+  }
 
   forecast = Forecast.new(store.past, store.spread(), store.now)
   outlook = forecast.outlook()
@@ -133,7 +134,12 @@ pub fn Report.new(store: Store, policy: Policy, is_log_readable: Bool) -> Report
     Doubt.log_unreadable
   }
 
-  advice = advise(outlook, store.lanes, policy, store.now)
+  advice = if store.is_shut() {
+    Advice.shut
+  } else {
+    advise(outlook, store.lanes, policy, store.now)
+  }
+
   Report {
     forecast,
     speeds: project(outlook, store.lanes).map(point => point.speed),

@@ -270,10 +270,19 @@ test "a shut store shows no line or wait, and calls nobody" with scenarios {
     text = text_on(screen)
     expect text.contains("SHUT") and text.contains("No lane is open, and nobody is coming in")
     expect not text.contains("in line") and not text.lower_ascii().contains("wait")
+    expect text.lines()[19].contains("0 of 4 lanes open")
 
     log = read_file("store.log")
     screen.type_text("a")
     expect shows(screen, "No call is advised") and read_file("store.log") == log
+  })
+}
+
+test "a shut store still shows its doubts and bad lines" with scenarios {
+  scenarios.run(main.main, autostart: false, () => {
+    screen = screen_at(11m, [(0s, "enter 0"), (0s, "lane 9 open")])
+    expect screen.contains("SHUT") and screen.contains("1 bad line skipped")
+    expect doubt_on(screen) == "The door counter is silent: no closing advice."
   })
 }
 
@@ -282,7 +291,7 @@ test "calling or opening a lane brings the usual screen back" with scenarios {
     screen = start_reading(2h, closing_up(120))
     expect shows(screen, "SHUT")
     screen.type_text(each("c", "o"))
-    expect shows(screen, "in line") and shows(screen, "Projected wait")
+    expect shows(screen, "→ 4 in line") and shows(screen, "Projected wait")
     expect not text_on(screen).contains("SHUT")
   })
 }

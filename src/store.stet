@@ -12,6 +12,9 @@ pub const silent_minutes = 10
 // learning waits until those have gone.
 const counting_before_learning = 90m
 
+// A store with no cashier is shut once the door has counted nobody for this long.
+const time_until_shut = 15m
+
 const max_lanes = 999
 pub type LaneCount = Int where 1 <= it <= max_lanes
 
@@ -33,6 +36,8 @@ pub type Store {
   // When the door counter began to report, or began again after a silence.
   counting_since: Moment? = none,
   last_count: Moment? = none,
+  // The time of the latest count that wasn't zero.
+  last_entry: Moment? = none,
   last_sale: Moment? = none,
   // All that has been recorded, in order.
   pub readonly events: ProofOnly<List<Event>> = proof_only([]),
@@ -41,6 +46,9 @@ pub type Store {
   claim @past.entered() <= people_in(@events)
   claim every at, lane in @lanes { lane.duty == duty_after(@events, at) }
   claim minute_of(@past.start) == minute_of(@now)
+  claim every time: Moment {
+    nobody_came_lately(@events, time) == not (@last_entry is some(last) and time - last < 15m)
+  }
 
 pub spec fn people_in(events: [Event]) -> Int {
   events.sum(event => if event.action is :enter(people) { people } else { 0 })
@@ -81,6 +89,15 @@ pub fn Store.spread(self) -> Spread {
 }
 
 pub fn Store.open_lanes(self) -> Size { @lanes.count(lane => lane.status(@now) is :open) }
+
+pub fn Store.is_shut(self) -> Bool {
+  claim result
+    == ((every lane in @lanes { lane.duty is not :staffed(_) })
+      and nobody_came_lately(@events, @now))
+
+  if @last_entry is some(last) and @now - last < time_until_shut { return false }
+  @lanes.all(lane => lane.status(@now) is :closed | :closing)
+}
 
 pub fn Store.is_door_silent(self) -> Bool { is_silent(@last_count, @now) }
 
@@ -217,6 +234,7 @@ pub fn Store.record(edit self, event: Event) {
   match event.action {
     :enter(people) => {
       @past.add_entries(time, people)
+      if people > 0 { @last_entry = max(@last_entry else time, time) }
       if @is_door_silent() { @counting_since = @now }
       @last_count = max(@last_count else time, time)
     }

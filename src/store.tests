@@ -43,6 +43,18 @@ test "a late count doesn't turn the clock back" {
   expect store.past.up_to(history.current, 3).map(minute => minute.entered) == [2, 0, 1]
 }
 
+test "the store is shut 15 minutes after the latest person came, whenever that's reported" {
+  var store = Store.new(1, 60, noon)
+  expect store.is_shut()
+  store.record(Event { time: noon + 5m, action: :enter(1) })
+  store.record(Event { time: noon + 19m, action: each(Action.enter(0), :sale(0, 60)) })
+  store.record(Event { time: noon + 3m, action: :enter(2) })
+  store.advance(noon + 20m - 1us)
+  expect not store.is_shut()
+  store.advance(noon + 20m)
+  expect store.is_shut()
+}
+
 test "after a gap of years, the store is empty and its lanes are as they were" {
   var store = Store.new(1, 60, Moment.epoch())
   store.record(Event { time: Moment.epoch(), action: :enter(5) })

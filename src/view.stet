@@ -34,9 +34,7 @@ pub fn show(edit app: App, local: Zone) {
     header(app, local)
     banner.show(app.report, app.policy, app.store.now, local)
     estimates(app)
-    chart.show_arrivals(app.report, height: :weighted(3))
-    chart.show_waits(app.report, app.policy.target, height: :weighted(2))
-    chart.show_times(app.report.forecast.start, local)
+    if app.report.advice is :shut { ui.spacer() } else { charts(app, local) }
     lanes_title(app)
     app.selected = lane_tiles.show(app.store.lanes, app.selected, app.store.now)
     log_trouble(app)
@@ -51,6 +49,12 @@ pub fn show(edit app: App, local: Zone) {
   if ui.is_pressed(:char('q'), help: "quit") { ui.quit() }
   demo_keys(edit app)
   if app.is_showing_help { help(edit app) }
+}
+
+fn charts(app: App, local: Zone) {
+  chart.show_arrivals(app.report, height: :weighted(3))
+  chart.show_waits(app.report, app.policy.target, height: :weighted(2))
+  chart.show_times(app.report.forecast.start, local)
 }
 
 fn help(edit app: App) {
@@ -104,13 +108,11 @@ fn estimates(app: App) {
   forecast = app.report.forecast
   habits = app.store.learner.habits()
   shopping = whole_people(forecast.counted.sum() + forecast.later)
+  line = if app.report.advice is :shut { "" } else { " → {whole_people(forecast.line)} in line" }
   source = if habits.is_learned { "learned" } else { "assumed" }
   ui.row(gap: 2, () => {
     door = chart.shoppers(app.store.past.door_pace())
-    ui.label(
-      "Door {door}/min → {shopping} shopping → {whole_people(forecast.line)} in line",
-      width: :fill,
-    )
+    ui.label("Door {door}/min → {shopping} shopping{line}", width: :fill)
     ui.label(
       "{habits.minutes} min a trip, {habits.buyers / 10}% pay ({source})",
       style: ui.theme().muted,
