@@ -166,10 +166,8 @@ pub fn Lane.seems_idle(self, now: Moment) -> Bool {
     == (@duty is :staffed(from)
       and now - max(@last_sale else from, from) > Duration.from_ms(3 * @pace))
 
-  @time_without_sale(now) is some(gap) and gap > @time_until_idle()
+  @time_without_sale(now) is some(gap) and gap > 1ms * @pace * 3
 }
-
-fn Lane.time_until_idle(self) -> Duration { 1ms * @pace * 3 }
 
 // Thousandths of a shopper a minute, when it's open.
 fn Lane.full_speed(self) -> Size { 60_000 * one_shopper / @pace }
