@@ -1,18 +1,17 @@
 # Notes
 
 ## Open questions
-- **Should a new log keep the lanes?** Replacing the log, as a nightly rotation does, closes every
-  lane on the screen and forgets any call and all that was learned. Carrying them over would mean
-  writing them into the new log, or reading the old one too.
-- **Should a saved order count while the clock is behind it?** Rule 5 says that a restart loses no
-  order, but a line more than a minute ahead is skipped. So after a restart with a clock that's
-  behind, recent orders show as skipped lines, and count only once the clock reaches them.
-  Counting them at once would also let in an order that's wrongly dated years ahead. And since walks
-  go by the clock, putting it forward shortens one that's under way.
-- **How many lanes does the pausing crowd get?** The ticket's case 8 wants nine waits in ten within
-  the target, and its cases use `--lanes 4`. But four lanes can't serve the demo's crowd: with all
-  of them open all day and no pauses, a fifth or more of the waits pass the target. So it's tested
-  with the demo's eight.
+- **Should the first sale after a long silence show an empty line?** It does, like any after a
+  pause. So a cashier who comes back, or a register that lost its sales in an outage, cuts the line
+  to a quarter. With 28 waiting, two cashiers who come back a minute apart turn CALL NOW into STEADY
+  and 3 in line. Ignoring very long pauses would stop that, but a quiet store has few others.
+  Closing the lane and opening it again avoids it.
+- **Should the line outlast four hours?** Counts and sales are forgotten at that age, whatever the
+  lanes have reported, and so is their part of the line and its margin. I take that as no breach of
+  rule 8. Keeping them would carry last night's browsers into the morning's line.
+- **Should SHUT wait for those who are still shopping?** It doesn't. If 40 people come in and no
+  lane is open, it says SHUT 15 minutes later, beside "26 shopping". Waiting for them would keep the
+  warning up after closing time, since the estimate tails off slowly.
 
 ## Rules that must always hold
 1. Nobody who comes through the door is counted as more than one shopper, however their trip to the
@@ -42,8 +41,6 @@
   it. The chart shows the longest in each minute.
 - Projected waits include a margin for chance, which grows until a minute has had no line.
 - One call is advised at a time, for the lowest closed lane.
-- An open lane shows "idle" once it has sold nothing for over three times its time for a shopper. It
-  still counts toward the speed of the open lanes.
 - While any lane shows "idle", only an idle lane is advised to close: the highest one that can go.
   If none can, no closing is advised. With no idle lane, it's the highest open lane that can go, and
   never the lowest.

@@ -43,7 +43,8 @@ kept, however many lanes are silent. So **people who buy nothing, or registers t
 batches or stop reporting, can cause a needless call.**
 
 The file is all that's stored. A restart reads it again, at about three seconds for each year, and
-several screens can share it.
+several screens can share it. A new log starts afresh: **rotating it forgets the lanes, the calls
+and all that was learned,** so do that rarely, and only while the store is shut.
 
 ### Pauses between sales
 A register times a sale from the first scan to payment, which leaves out packing up and stepping
@@ -79,7 +80,8 @@ for 15 minutes, or never has. `enter 0` counts nobody, and a closing lane isn't 
 then says SHUT, shows no line or wait, and advises nothing. Doubts and bad lines still show.
 
 Nothing is forgotten, and the usual screen is back once someone comes in, or a lane is opened or
-called. So **staff who use the counted door at night bring the warning back for 15 minutes.**
+called. So **staff who use the counted door at night bring the warning back for 15 minutes.** It
+can also say SHUT while people are still shopping, or while the door counter is broken.
 
 ## What's proved
 These are about the projection and what goes into it, and not about what shoppers will really do.
@@ -99,11 +101,17 @@ These are about the projection and what goes into it, and not about what shopper
 - **Closing.** It's advised only if, without that lane, the wait meets the target right now and at
   every moment of the next half hour, and another lane stays open. While any open lane shows "idle",
   only an idle lane is advised to close.
-- **Warning.** The advice is "steady" or "close" exactly when the wait meets the target at every
-  such moment, and no other advice gets a calm word or color. A countdown ends at least a walk
-  before the first minute in which it doesn't. It says "hold on" only if the wait meets the target
-  from the moment that a cashier called now would arrive, and "no lane is left" only if every lane
-  has a cashier or one on the way.
+- **Warning.** Unless the store is shut, the advice is "steady" or "close" exactly when the wait
+  meets the target at every such moment. No other advice gets a calm word or color. A countdown ends
+  at least a walk before the first minute that misses the target. It says "hold on" only if the wait
+  meets the target from the moment that a cashier called now would arrive, and "no lane is left"
+  only if every lane has a cashier or one on the way.
+- **Idle lanes.** If some open lanes are idle and others aren't, and the wait would pass the target
+  without the idle ones, then there's a doubt and no closing is advised, unless a sale that began in
+  the last ten minutes is on record as showing an empty line.
+- **Shut.** It says SHUT exactly when no lane is open or called, and no count that it has taken from
+  the log has anyone coming in less than 15 minutes ago. That's in none of the calm or warning
+  colors, and there's then no call to accept.
 - **What's shown.** The report that the screen draws is worked out again after every change to the
   store. Its speeds are those of the store's own lanes, and its waits are their longest in each
   minute, to the second for waits of up to an hour.
@@ -122,7 +130,9 @@ These are about the projection and what goes into it, and not about what shopper
 - A claim is about calls that return. Indexes and overflow are checked as the program runs.
 - The proofs about the log suppose that the file doesn't change during one read, and that an order
   was added on a line of its own. They say nothing of a crash or a power cut.
-- A line that's more than a minute ahead of the clock is skipped, even if it's an order.
+- A line that's more than a minute ahead of the clock is skipped, even if it's an order. That order
+  counts once the clock reaches it.
+- People are forgotten four hours after they came in, even if they were still in the line.
 - A minute that's judged to have had no line may really have had one. Most of the estimated line is
   dropped then, and the waits and the advice are worked out from what's left.
 - They end at the report and at the banner's word, color and countdown, before anything is drawn.
@@ -134,8 +144,11 @@ These are about the projection and what goes into it, and not about what shopper
   least nine waits in ten within the target. With eight lanes and pauses that average 15 seconds, it
   does so over several days, though not on every one.
 - Which sales count by their length alone, and that a long pause does show an empty line.
-- That a long or late sale brings back a line that was dropped, that late sales count toward the
-  share who pay, and that skipped counts come back once a clock is put right.
+- That the margin is kept while no sale is reported.
+- That a late sale brings back a line that was dropped, that late sales count toward the share who
+  pay, and that skipped counts come back once a clock is put right.
+- Which doubt is shown, which idle lane it names, that none is raised needlessly, and that a doubt
+  turns STEADY into UNSURE.
 - How many cashiers are asked for, that calling them all at the countdown's end is enough, that the
   countdown is no shorter than it need be, and that closing is advised at all, for the highest lane
   that can go.
