@@ -1,17 +1,10 @@
 # Notes
 
 ## Open questions
-- **Should the first sale after a long silence show an empty line?** It does, like any after a
-  pause. So a cashier who comes back, or a register that lost its sales in an outage, cuts the line
-  to a quarter. With 28 waiting, two cashiers who come back a minute apart turn CALL NOW into STEADY
-  and 3 in line. Ignoring very long pauses would stop that, but a quiet store has few others.
-  Closing the lane and opening it again avoids it.
-- **Should the line outlast four hours?** Counts and sales are forgotten at that age, whatever the
-  lanes have reported, and so is their part of the line and its margin. I take that as no breach of
-  rule 8. Keeping them would carry last night's browsers into the morning's line.
-- **Should SHUT wait for those who are still shopping?** It doesn't. If 40 people come in and no
-  lane is open, it says SHUT 15 minutes later, beside "26 shopping". Waiting for them would keep the
-  warning up after closing time, since the estimate tails off slowly.
+- **Should learning skip a pause that a head count fell in?** It doesn't. Such a pause shows no empty
+  line to the estimate, the margin or the idle-lane doubt, but learning goes by the door and the
+  sales alone. I took "nothing is learned" strictly, since a minute is learned from only once, and a
+  head count's place in the log would otherwise matter.
 
 ## Rules that must always hold
 1. Nobody who comes through the door is counted as more than one shopper, however their trip to the
@@ -20,16 +13,20 @@
 3. I'm never told to close a lane if the projected wait would then go over the target.
 4. If the projected wait goes over the target, the screen never says that all is well, and the
    countdown ends early enough for the cashier to walk over.
-5. A restart loses no call or closing that the screen accepted, and counts nobody twice.
+5. A restart loses no call, closing or head count that the screen accepted, and counts nobody twice.
 6. A busy lane that times its sales is never taken to be faster because up to a minute of each
    shopper's time fell between two sales.
 7. I'm never told to close a lane that is selling while another open lane shows "idle".
 8. Nobody is dropped from the estimated line just because lanes have reported nothing.
 9. It never says SHUT while a lane is open or called, or within 15 minutes of someone coming in.
+10. Right after I give a head count, the screen shows that line unless it says SHUT, and its waits
+    and advice start from it.
+11. Nobody is both in the counted line and still shopping. A head count adds people only when it's
+    more than the line, those dropped in the last 30 minutes and those still shopping together.
 
 ## Other rules
 - The door counters and the registers add lines to one text file, which the program follows. The
-  supervisor's orders go in the same file.
+  supervisor's orders and head counts go in the same file.
 - "Only one shopper" means never more than one. Families and browsers make fewer sales than door
   counts, so the program learns what share of people pay, and starts by assuming that all do.
 - People who haven't come in yet are a separate allowance, drawn apart from the counted shoppers,
@@ -39,7 +36,8 @@
   by the speed of the lanes that are open at the time.
 - Waits are judged at every moment from now on, with each minute's arrivals coming evenly through
   it. The chart shows the longest in each minute.
-- Projected waits include a margin for chance, which grows until a minute has had no line.
+- Projected waits include a margin for chance, which grows with the sales since the last head count
+  or minute that had no line.
 - One call is advised at a time, for the lowest closed lane.
 - While any lane shows "idle", only an idle lane is advised to close: the highest one that can go.
   If none can, no closing is advised. With no idle lane, it's the highest open lane that can go, and
@@ -65,18 +63,31 @@
   cashier may have come late.
 - That's taken back, lane by lane, if a sale that's reported late shows that the lane was serving
   after all. The line that was dropped then comes back.
+- A head count falls in a pause from the moment that the earlier sale ends until just before the
+  next one begins, or just before it ends if it has no length.
+- A sign of an empty line drops people at the end of its minute, or at a head count later in that
+  minute. A head count can bring them back for 30 minutes from then, or exactly 30.
+- Those still shopping at a head count are the people who had come in by then. For the rest of that
+  minute, the first bar of the arrivals chart has only those who are due after it.
+- In a run of head counts that are each within 60 seconds of the next, only the last stands.
+- A later head count that isn't within 60 seconds doesn't cut short an earlier one's hold on SHUT,
+  or the ten minutes for which a 0 shows an empty line.
+- While it asks for a head count, a fourth digit is ignored, and so is Enter with nothing typed. The
+  terminal's own Ctrl-C, Ctrl-Z and Ctrl-L still work. Alt with a key cancels, since a terminal
+  sends that as Escape and the key.
 - SHUT is in the terminal's own text color. Both charts are left out then, since any arrival would
   be a red bar. The door's pace, those still shopping and the demo's "true line" stay.
 - Only an order opens a lane. A sale at a closed lane counts as a sale, and leaves it closed.
 - A bad line is skipped, and the screen shows how many were and the last one's reason. That includes
-  a lane that the store doesn't have, a count above 10,000, a length above an hour, and a time more
-  than a minute ahead. Blank lines and those that start with `#` are ignored.
+  a lane that the store doesn't have, a door count above 10,000, a head count above 999, a length
+  above an hour, and a time more than a minute ahead. Blank lines and those that start with `#` are
+  ignored.
 - A line that's up to a minute ahead is taken to have happened when it's read.
 - Lines may be out of order. A count that's more than four hours late has no effect.
 - The log has to exist at the start. If it's replaced or cut short, or the clock is set back by more
   than a minute, all that was known is dropped and the log is read from its first line.
-- An order that was skipped for being ahead of the clock isn't lost: the log is read again from its
-  first line once the clock reaches that order's time. The same goes for a count or a sale, but only
-  if the clock has since been put forward by more than a minute.
-- An order is refused while the log can't be read or written. One that's saved just before the log
-  becomes unreadable is answered with "Saved", and shows once the log can be read.
+- An order or a head count that was skipped for being ahead of the clock isn't lost: the log is read
+  again from its first line once the clock reaches its time. The same goes for a door count or a
+  sale, but only if the clock has since been put forward by more than a minute.
+- An order or a head count is refused while the log can't be read or written. One that's saved just
+  before the log becomes unreadable is answered with "Saved", and shows once the log can be read.
