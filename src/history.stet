@@ -8,11 +8,21 @@ pub const kept_minutes = 240
 // began. Another sale that's reported late may yet show that it was serving.
 pub data Lull { lane: Size, from: Moment, until: Moment }
 
+// A head count that's followed by another within this time was a slip.
+const slip_time = 60s
+
+pub type Waiting = Int where 0 <= it <= 999
+
+// How many the supervisor saw in the line.
+pub data HeadCount { time: Moment, waiting: Waiting }
+
 pub data Minute {
   entered: Size = 0,
   sales: Size = 0,
   // The lulls that ended in this minute, when a sale began.
   lulls: List<Lull> = [],
+  // These are in the log's order, and include slips.
+  head_counts: List<HeadCount> = [],
   // Whether the learner has had its sales.
   is_studied: Bool = false,
 }
@@ -20,6 +30,16 @@ pub data Minute {
 // A lull counts only once a sale has ended it. A lane that's still silent may have lost its
 // cashier, or its register may have stopped reporting.
 pub fn Minute.had_no_line(self) -> Bool { @lulls.size > 0 }
+
+// Of two with the same time, this is the later in the log.
+fn Minute.last_head_count(self) -> HeadCount? {
+  var last: HeadCount? = none
+  for count in @head_counts {
+    if count.time >= (last?.time else count.time) { last = count }
+  }
+
+  last
+}
 
 // The last of `minutes` is the one that's under way, which began at `start`.
 pub type History { pub readonly start: Moment, pub readonly minutes: List<Minute> }
@@ -76,6 +96,27 @@ pub fn History.add_sale(edit self, time: Moment) {
   claim @entered() == (old self).entered()
 
   if @position(time) is some(at) { @minutes[at].sales += 1 }
+}
+
+pub fn History.add_head_count(edit self, count: HeadCount) {
+  claim @entered() == (old self).entered()
+
+  if @position(count.time) is some(at) { @minutes[at].head_counts.push(count) }
+}
+
+// Returns the head count that stands in the minute at this position. Any before its last were
+// slips.
+pub fn History.head_count(self, at: Size) -> HeadCount? {
+  last = try @minutes[at].last_head_count()
+  is_slip =
+    at < current and @minutes[at + 1].head_counts.any(next => next.time - last.time <= slip_time)
+
+  if is_slip { none } else { last }
+}
+
+// The head counts that stand, from the oldest.
+pub fn History.head_counts(self) -> List<HeadCount> {
+  List.filled_by(kept_minutes, at => @head_count(at)).filter_map(count => count)
 }
 
 pub fn History.add_lull(edit self, lull: Lull) {

@@ -47,3 +47,31 @@ test "sales are counted back to the last minute that had no line" {
   history.add_lull(Lull { lane: 0, from: noon, until: noon + 1m })
   expect history.unbroken_sales() == 3
 }
+
+// Takes head counts in the log's order, each with its time after noon.
+fn standing(counts: [(Duration, Waiting)]) -> List<Int> {
+  var history = History.new(noon + 10m)
+  for (after, waiting) in counts {
+    history.add_head_count(HeadCount { time: noon + after, waiting })
+  }
+
+  history.head_counts().map(count => Int(count.waiting))
+}
+
+test "a head count that's followed by another within 60 seconds was a slip" {
+  expect standing([(10s, 51), (70s, 15)]) == [15]
+  expect standing([(10s, 51), (70s + 1us, 15)]) == [51, 15]
+  expect standing([(70s, 15), (10s, 51)]) == [15]
+  expect standing([(10s, 1), (10s, 2), (9s, 3)]) == [2]
+  expect standing([(110s, 3), (10s, 1), (65s, 2)]) == [3]
+}
+
+test "a head count is forgotten after four hours" {
+  var history = History.new(noon)
+  history.add_head_count(HeadCount { time: noon, waiting: 5 })
+  for _ in 0..239 { history.roll() }
+  expect history.head_counts().size == 1
+  history.roll()
+  history.add_head_count(HeadCount { time: noon + 59s, waiting: 6 })
+  expect history.head_counts().is_empty()
+}

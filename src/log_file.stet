@@ -28,7 +28,8 @@ data Progress {
   // The time of the earliest line that was skipped for being in the future.
   first_ahead: Moment? = none,
   // When to read the log again for such a line. A sensor whose clock is fast would have it read all
-  // the time, so this is set only for an order, or once it's this clock that was seen to be behind.
+  // the time, so this is set only for an order or a head count, or once it's this clock that was
+  // seen to be behind.
   due: Moment? = none,
 }
 
@@ -244,7 +245,7 @@ fn LogFile.take_line(edit self, edit store: Store, line: [u8], now: Moment) {
   event = parsed else return
   if event.time > now + clock_tolerance {
     @progress.first_ahead = min(@progress.first_ahead else event.time, event.time)
-    if event.action is :order(_, _) {
+    if event.action is :order(_, _) | :head_count(_) {
       @progress.due = min(@progress.due else event.time, event.time)
     }
 
@@ -280,24 +281,30 @@ pub proof fn events_join(first: [u8], rest: [u8], lanes: Int, now: Moment, lates
   if first.find('\n') is some(end) { events_join(first[end + 1..], rest, lanes, now, latest) }
 }
 
-// A restart finds an order that was saved, once and in its place, whatever else the log holds.
-pub proof fn a_restart_finds_an_order(
+// A restart finds a saved order or head count, once and in its place, whatever else the log holds.
+pub proof fn a_restart_finds_what_was_saved(
   before: [u8],
   event: Event,
   after: [u8],
   lanes: LaneCount,
   now: Moment,
 ) {
-  require event.action is :order(at, _) and at < lanes and is_whole_lines(before)
+  require event.action is :head_count(_) or (event.action is :order(at, _) and at < lanes)
+  require is_whole_lines(before)
   require Moment.epoch() <= event.time <= now and now.seconds() < 253_402_300_800
   claim events_in(before + log_line.format(event).bytes + after, lanes, now, now)
     == events_in(before, lanes, now, now) + [event] + events_in(after, lanes, now, now)
 
   line = log_line.format(event).bytes
-  log_line.an_order_reads_back(event, lanes)
+  if event.action is :head_count(_) {
+    log_line.a_head_count_reads_back(event, lanes)
+  } else {
+    log_line.an_order_reads_back(event, lanes)
+  }
+
   prove events_in(line, lanes, now, now) == [event]
 
-  // The log is taken apart on both sides of the order's line.
+  // The log is taken apart on both sides of that line.
   events_join(before, line, lanes, now, now)
   events_join(before + line, after, lanes, now, now)
 }

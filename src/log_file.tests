@@ -1,5 +1,6 @@
 import sim
 import system { FakeDisk }
+import ./history { HeadCount, Waiting }
 import ./lane { Order }
 import ./store { People }
 
@@ -93,6 +94,19 @@ test "a restart while the clock is behind loses no shopper, once the clock is pu
   expect follower.read(noon) == 61 and follower.log.skipped is none
 }
 
+test "a head count that's ahead of the clock is held until the clock reaches it" {
+  Fs.write_file("log", "2027-01-15T12:05:00Z 28 waiting\n")
+  var follower = Follower.new()
+  for minute in 0..5 {
+    _ = follower.read(noon + 1m * minute)
+    expect follower.store.past.head_counts().is_empty()
+  }
+
+  _ = follower.read(noon + 5m)
+  expect follower.store.past.head_counts() == [HeadCount { time: noon + 5m, waiting: 28 }]
+  expect follower.log.skipped is none
+}
+
 test "a sensor whose clock is far ahead doesn't have the log read again" {
   Fs.write_file("log", "2027-01-15T12:05:00Z enter\n")
   var follower = Follower.new()
@@ -153,6 +167,7 @@ type Step =
   | enter(People)
   | sale(Lane, Seconds?)
   | order(Lane, Order)
+  | head_count(Waiting)
   | comment
   | junk
   | wait(u8)
@@ -170,6 +185,8 @@ test "a restart finds the lanes and counts that a screen has been following" (st
       }
       :sale(at, took) => text.add(log_line.format(Event { time: now, action: :sale(at, took) }))
       :order(at, order) => text.add(log_line.format(Event { time: now, action: :order(at, order) }))
+      :head_count(count) =>
+        text.add(log_line.format(Event { time: now, action: :head_count(count) }))
       :comment => text.add("# enter 5\n\n")
       :junk => text.add("enter 5\n")
       :wait(seconds) => now += 1s * seconds
@@ -206,6 +223,8 @@ test "once a clock that was behind is put right, nothing in the log is missing" 
       :enter(count) => text.add(log_line.format(Event { time: now, action: :enter(count) }))
       :sale(at, took) => text.add(log_line.format(Event { time: now, action: :sale(at, took) }))
       :order(at, order) => text.add(log_line.format(Event { time: now, action: :order(at, order) }))
+      :head_count(count) =>
+        text.add(log_line.format(Event { time: now, action: :head_count(count) }))
       :comment | :junk => {}
       :wait(seconds) => now += 1s * seconds
       :read => {

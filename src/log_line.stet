@@ -1,7 +1,8 @@
 // How an event is written as a line of the log. README.md describes the format.
 //
-// No order ends in a digit, so one that a crash has cut short can't be read as another.
+// No order or head count ends in a digit, so one that a crash cut short can't be read as another.
 import time
+import ./history { Waiting }
 import ./store { Action, Event, LaneAt, LaneCount, People }
 import ./units { Seconds }
 
@@ -10,6 +11,7 @@ pub table Problem | message: Str {
   bad_time        | "its time isn't like 2027-01-06T17:05:00Z"
   bad_action      | "it isn't an enter, sale, call, open or close"
   bad_people      | "the count isn't from 0 to 10,000"
+  bad_head_count  | "the head count isn't from 0 to 999"
   bad_lane        | "the store has no such lane"
   bad_seconds     | "the length isn't from 1s to 3600s"
   in_future       | "its time is in the future"
@@ -19,7 +21,7 @@ pub table Problem | message: Str {
 pub fn parse(line: [u8], lanes: LaneCount) -> Event? {
   claim if succeeds and result is some(event) {
     match event.action {
-      :enter(_) => true
+      :enter(_) | :head_count(_) => true
       :sale(at, _) | :order(at, _) => at < lanes
     }
   }
@@ -38,6 +40,8 @@ pub fn parse(line: [u8], lanes: LaneCount) -> Event? {
     ["lane", lane, "call", walk] => :order(position(lane, lanes), :call(seconds(walk)))
     ["lane", lane, "open"] => :order(position(lane, lanes), :open)
     ["lane", lane, "close"] => :order(position(lane, lanes), :close)
+    [count, "waiting"] => :head_count(waiting(count))
+    ["waiting"] => fail Problem.bad_head_count
     else => fail Problem.bad_action
   }
 
@@ -52,6 +56,11 @@ pub fn event_on(line: [u8], lanes: LaneCount) -> Event? {
 fn people(word: Str) -> People {
   number = word.parse_digits(10) else fail Problem.bad_people
   People.of(number) else fail Problem.bad_people
+}
+
+fn waiting(word: Str) -> Waiting {
+  number = word.parse_digits(10) else fail Problem.bad_head_count
+  Waiting.of(number) else fail Problem.bad_head_count
 }
 
 fn seconds(word: Str) -> Seconds {
@@ -75,6 +84,7 @@ pub fn format(event: Event) -> Text {
     :order(at, :call(walk)) => "lane {at + 1} call {walk}s"
     :order(at, :open) => "lane {at + 1} open"
     :order(at, :close) => "lane {at + 1} close"
+    :head_count(count) => "{count} waiting"
   }
 
   "{time.format(event.time)} {action}\n"
@@ -120,6 +130,27 @@ pub proof fn an_order_reads_back(event: Event, lanes: LaneCount) {
       prove event_on(line, lanes) == event
     }
   }
+}
+
+// So is a head count.
+pub proof fn a_head_count_reads_back(event: Event, lanes: LaneCount) {
+  require event.action is :head_count(_)
+  require 0 <= event.time.seconds() < 253_402_300_800
+  claim format(event).bytes.find('\n') == format(event).size - 1
+  claim event_on(format(event).bytes[..format(event).size - 1], lanes) == event
+
+  :head_count(count) = event.action else return
+  stamp = time.format(event.time).bytes
+  line = format(event).bytes[..format(event).size - 1]
+  number_reads_back(count, 0)
+  prove time.parse(stamp) == event.time
+  prove line == stamp + [' '] + (decimal(count) + [' '] + "waiting".bytes)
+  prove every c in line { c < 128 }
+  utf8_ascii(line)
+  first_word(stamp, decimal(count) + [' '] + "waiting".bytes)
+  first_word(decimal(count), "waiting".bytes)
+  first_word("waiting".bytes, [])
+  prove line.word_list() == [stamp, decimal(count), "waiting".bytes]
 }
 
 proof fn first_word(word: [u8], rest: [u8]) {

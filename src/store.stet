@@ -1,5 +1,5 @@
 // All that's known about the store, which follows from its events and the time.
-import ./history { History, Lull, kept_minutes, minute_of }
+import ./history { HeadCount, History, Lull, Waiting, kept_minutes, minute_of }
 import ./lane { Duty, Lane, Order }
 import ./learner { Learner, settled }
 import ./spread { Spread }
@@ -24,7 +24,11 @@ pub type LaneAt = Int where 0 <= it < max_lanes
 // No door lets in more at once, so a larger count comes from a fault.
 pub type People = Int where 0 <= it <= 10_000
 
-pub type Action = enter(People) | sale(at: LaneAt, took: Seconds?) | order(at: LaneAt, Order)
+pub type Action =
+  | enter(People)
+  | sale(at: LaneAt, took: Seconds?)
+  | order(at: LaneAt, Order)
+  | head_count(Waiting)
 
 pub data Event { time: Moment, action: Action }
 
@@ -119,6 +123,7 @@ spec fn keeps_counts(past: History, before: History) -> Bool {
     if past.keeps(number) {
       past.minute(number).entered == before.minute(number).entered
         and past.minute(number).sales == before.minute(number).sales
+        and past.minute(number).head_counts == before.minute(number).head_counts
     }
   }
 }
@@ -188,6 +193,18 @@ pub fn Store.record(edit self, event: Event) {
     }
   }
 
+  // So is a head count.
+  claim every number: Int {
+    (counts, before) = (@past.minute(number).head_counts, (old @past).minute(number).head_counts)
+    if @past.keeps(number) {
+      if number == minute_of(event.time) and event.action is :head_count(waiting) {
+        counts == before + [HeadCount { time: event.time, waiting }]
+      } else {
+        counts == before
+      }
+    }
+  }
+
   // Only the supervisor can put a lane on duty. A sale doesn't.
   claim @lanes.size == (old @lanes).size
   claim if event.action is not :order(_, _) {
@@ -204,7 +221,7 @@ pub fn Store.record(edit self, event: Event) {
   }
 
   // A sale goes to its own lane, with its own time and length, and no other lane changes.
-  claim if event.action is :enter(_) { @lanes == old @lanes }
+  claim if event.action is :enter(_) | :head_count(_) { @lanes == old @lanes }
   claim if event.action is :sale(at, took) {
     @lanes == (old @lanes).with_item_at(at, (old @lanes)[at].after_sale(event.time, took))
   }
@@ -251,6 +268,7 @@ pub fn Store.record(edit self, event: Event) {
       @lanes[at].finish_sale(time, took)
     }
     :order(at, order) => @lanes[at].obey(order, time)
+    :head_count(waiting) => @past.add_head_count(HeadCount { time, waiting })
   }
 }
 
