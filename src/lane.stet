@@ -1,5 +1,5 @@
 // One checkout lane: whether it has a cashier, and how many shoppers it can serve.
-import ./units { Seconds, one_shopper }
+import ./units { PartOfMinute, Seconds, one_shopper }
 
 // How long a lane that's closing takes to finish its own line.
 const closing_time = 5m
@@ -179,10 +179,13 @@ pub fn Lane.speed(self, at: Moment) -> Size {
   if @status(at) is :open { @full_speed() } else { 0 }
 }
 
-// The thousandths of a shopper that it can serve in the minute that ends at `end`.
-pub fn Lane.capacity(self, end: Moment) -> Size {
+// The thousandths of a shopper that it can serve in the minute that ends at `end`, or in the last
+// `length` of it.
+pub fn Lane.capacity(self, end: Moment, length: PartOfMinute = 1m) -> Size {
   claim result <= @speed(end)
-  claim if @duty is :staffed(from) and end - from >= 1m { result == @speed(end) }
+  claim if @duty is :staffed(from) and end - from >= length {
+    result == @speed(end) * length.ms() / 60_000
+  }
 
   // A cashier who arrives during the minute counts only for the rest of it.
   claim if @duty is :staffed(from) and from <= end {
@@ -191,5 +194,5 @@ pub fn Lane.capacity(self, end: Moment) -> Size {
 
   :staffed(from) = @duty else return 0
   if end <= from { return 0 }
-  @full_speed() * min(end - from, 1m).ms() / 60_000
+  @full_speed() * min(end - from, length).ms() / 60_000
 }

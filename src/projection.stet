@@ -1,9 +1,23 @@
 // Projects the line, minute by minute. The store has one line, which every open lane serves.
 import ./lane { Lane }
-import ./units { Seconds }
+import ./units { PartOfMinute, Seconds }
 
-// The line at `start`, and those who join it in each minute after, in thousandths of a shopper.
-pub data Outlook { start: Moment, line: Size, arrivals: List<Size> }
+// A line, and those who join it in each minute from `start`, in thousandths of a shopper.
+pub data Outlook {
+  start: Moment,
+  line: Size,
+  arrivals: List<Size>,
+  // How much of the first minute was left when the line was that long. The rest is left out.
+  first_length: PartOfMinute = 1m,
+}
+
+pub fn Outlook.length_of(self, minute: Int) -> PartOfMinute {
+  if minute == 0 { @first_length } else { 1m }
+}
+
+pub fn Outlook.start_of(self, minute: Int) -> Moment {
+  if minute == 0 { @end_of(0) - @first_length } else { @end_of(minute - 1) }
+}
 
 pub fn Outlook.end_of(self, minute: Int) -> Moment {
   // If minutes were dated late, a cashier would count before arriving.
@@ -31,7 +45,8 @@ pub fn Point.is_over(self, target: Seconds) -> Bool { @line * 60 > target * @spe
 // The line after so many minutes.
 pub spec fn line_after(outlook: Outlook, lanes: [Lane], minutes: Int) -> Int {
   if not 0 < minutes <= outlook.arrivals.size { return outlook.line }
-  served = lanes.sum(lane => lane.capacity(outlook.end_of(minutes - 1)))
+  served =
+    lanes.sum(lane => lane.capacity(outlook.end_of(minutes - 1), outlook.length_of(minutes - 1)))
   max(line_after(outlook, lanes, minutes - 1) + outlook.arrivals[minutes - 1] - served, 0)
 }
 
@@ -52,8 +67,8 @@ pub fn project(outlook: Outlook, lanes: [Lane]) -> List<Point> {
   for minute, arriving in outlook.arrivals {
     invariant line == line_after(outlook, lanes, minute)
 
-    end = outlook.end_of(minute)
-    line = max(line + arriving - lanes.sum(lane => lane.capacity(end)), 0)
+    (end, length) = (outlook.end_of(minute), outlook.length_of(minute))
+    line = max(line + arriving - lanes.sum(lane => lane.capacity(end, length)), 0)
     points.push(Point { line, speed: lanes.sum(lane => lane.speed(end)) })
   }
 
@@ -90,7 +105,8 @@ pub proof fn fewer_arrivals_shorten_the_line(
   lanes: [Lane],
   minutes: Int,
 ) {
-  require quiet.start == busy.start and quiet.line <= busy.line
+  require quiet.start == busy.start and quiet.first_length == busy.first_length
+  require quiet.line <= busy.line
   require quiet.arrivals.size == busy.arrivals.size
   require every minute, arriving in quiet.arrivals { arriving <= busy.arrivals[minute] }
   claim line_after(quiet, lanes, minutes) <= line_after(busy, lanes, minutes)

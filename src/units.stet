@@ -7,6 +7,8 @@ pub const one_shopper = 1000
 // The length of a walk, a sale or a wait.
 pub type Seconds = Int where 1 <= it <= 3600
 
+pub type PartOfMinute = Duration where 0s < it <= 1m
+
 // Returns a length of time such as "3m05s", which can't be mistaken for a time of day.
 pub fn short_time(seconds: Int) -> Text {
   require seconds >= 0

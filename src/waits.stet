@@ -18,11 +18,18 @@ spec fn work(lane: Lane, start: Moment, end: Moment) -> Int {
   lane.speed(end) * open_for(lane, start, end).micros()
 }
 
+// The arrivals that a whole minute would have, at the pace of this one.
+fn arrival_rate(outlook: Outlook, minute: Int) -> i128 {
+  arriving = i128(outlook.arrivals.get(minute) else 0)
+  length = outlook.length_of(minute)
+  if length == 1m { arriving } else { arriving * minute_micros / length.micros() }
+}
+
 // How much the line has grown by a time within this minute, times the microseconds in a minute. The
 // minute's arrivals come evenly through it.
 spec fn growth(outlook: Outlook, lanes: [Lane], minute: Int, time: Moment) -> Int {
-  start = outlook.end_of(minute - 1)
-  (outlook.arrivals.get(minute) else 0) * (time - start).micros()
+  start = outlook.start_of(minute)
+  arrival_rate(outlook, minute) * (time - start).micros()
     - lanes.sum(lane => work(lane, start, time))
 }
 
@@ -51,7 +58,7 @@ pub spec fn misses_target(
   minute: Int,
 ) -> Bool {
   ends_over_target(outlook, lanes, target, minute) or any time: Moment {
-    max(outlook.end_of(minute - 1), now) <= time < outlook.end_of(minute)
+    max(outlook.start_of(minute), now) <= time < outlook.end_of(minute)
       and is_over_at(outlook, lanes, target, minute, time)
   }
 }
@@ -106,18 +113,18 @@ fn peak_within(outlook: Outlook, lanes: [Lane], now: Moment, minute: Size, line:
   proved require minute < outlook.arrivals.size and line == line_after(outlook, lanes, minute)
   claim every target: Seconds {
     result.is_over(target) == any time: Moment {
-      max(outlook.end_of(minute - 1), now) <= time < outlook.end_of(minute)
+      max(outlook.start_of(minute), now) <= time < outlook.end_of(minute)
         and is_over_at(outlook, lanes, target, minute, time)
     }
   }
 
   end = outlook.end_of(minute)
-  var peak = Point { line: 0, speed: 0 }, from = max(outlook.end_of(minute - 1), now)
+  var peak = Point { line: 0, speed: 0 }, from = max(outlook.start_of(minute), now)
   while from < end {
-    invariant max(outlook.end_of(minute - 1), now) <= from
+    invariant max(outlook.start_of(minute), now) <= from
     invariant every target: Seconds {
       peak.is_over(target) == any time: Moment {
-        max(outlook.end_of(minute - 1), now) <= time < min(from, end)
+        max(outlook.start_of(minute), now) <= time < min(from, end)
           and is_over_at(outlook, lanes, target, minute, time)
       }
     }
@@ -161,8 +168,8 @@ fn point_at(outlook: Outlook, lanes: [Lane], minute: Size, line: Size, time: Mom
   claim result.line == line_at(outlook, lanes, minute, time)
   claim result.speed == lanes.sum(lane => lane.speed(time))
 
-  start = outlook.end_of(minute - 1)
-  joined = i128(outlook.arrivals[minute]) * (time - start).micros()
+  start = outlook.start_of(minute)
+  joined = arrival_rate(outlook, minute) * (time - start).micros()
   served = lanes.sum(lane => lane.speed(time) * open_for(lane, start, time).micros())
   grown = Int((joined - served + minute_micros - 1).floor_div(minute_micros))
   Point { line: max(line + grown, 0), speed: lanes.sum(lane => lane.speed(time)) }
@@ -179,7 +186,13 @@ fn longer(a: Point, b: Point) -> Point {
   if first >= second { a } else { b }
 }
 
-// Nor does a call change the line at any time within a minute, until the walk is over.
+// Whichever lanes are open, nothing that came before the outlook's line is added to it or taken
+// off.
+pub proof fn waits_start_from_the_line(outlook: Outlook, lanes: [Lane]) {
+  claim line_at(outlook, lanes, 0, outlook.start_of(0)) == outlook.line
+}
+
+// A call doesn't change the line at any time within a minute, until the walk is over.
 pub proof fn a_call_shortens_no_wait_early(
   outlook: Outlook,
   lanes: [Lane],
@@ -193,7 +206,7 @@ pub proof fn a_call_shortens_no_wait_early(
     called[at] == lane or (lane.duty is not :staffed(_) and called[at].duty == :staffed(ready))
   }
 
-  require 0 <= minute < outlook.arrivals.size and outlook.end_of(minute - 1) <= time < ready
+  require 0 <= minute < outlook.arrivals.size and outlook.start_of(minute) <= time < ready
   claim line_at(outlook, called, minute, time) == line_at(outlook, lanes, minute, time)
   claim called.sum(lane => lane.speed(time)) == lanes.sum(lane => lane.speed(time))
 
@@ -211,7 +224,8 @@ pub proof fn fewer_arrivals_meet_the_target(
   now: Moment,
   minute: Int,
 ) {
-  require quiet.start == busy.start and quiet.line <= busy.line
+  require quiet.start == busy.start and quiet.first_length == busy.first_length
+  require quiet.line <= busy.line
   require 0 <= minute < quiet.arrivals.size and quiet.arrivals.size == busy.arrivals.size
   require every at, arriving in quiet.arrivals { arriving <= busy.arrivals[at] }
   require not misses_target(busy, lanes, target, now, minute)
@@ -219,13 +233,13 @@ pub proof fn fewer_arrivals_meet_the_target(
 
   projection.fewer_arrivals_shorten_the_line(quiet, busy, lanes, minute)
   prove every time: Moment {
-    if quiet.end_of(minute - 1) <= time {
+    if quiet.start_of(minute) <= time {
       growth(quiet, lanes, minute, time) <= growth(busy, lanes, minute, time)
     }
   }
 
   prove every time: Moment {
-    if quiet.end_of(minute - 1) <= time and is_over_at(quiet, lanes, target, minute, time) {
+    if quiet.start_of(minute) <= time and is_over_at(quiet, lanes, target, minute, time) {
       is_over_at(busy, lanes, target, minute, time)
     }
   }
@@ -239,16 +253,16 @@ proof fn a_stretch_peaks_at_an_end(
   time: Moment,
   last: Moment,
 ) {
-  require minute < outlook.arrivals.size and outlook.end_of(minute - 1) <= first <= time <= last
+  require minute < outlook.arrivals.size and outlook.start_of(minute) <= first <= time <= last
   require every lane in lanes { not (lane.duty is :staffed(from) and first < from <= last) }
   claim lanes.sum(lane => lane.speed(time)) == lanes.sum(lane => lane.speed(first))
   claim line_at(outlook, lanes, minute, time)
     <= max(line_at(outlook, lanes, minute, first), line_at(outlook, lanes, minute, last))
 
-  start = outlook.end_of(minute - 1)
+  start = outlook.start_of(minute)
   steady_work(lanes, start, first, time)
   steady_work(lanes, start, first, last)
-  rate = outlook.arrivals[minute] - lanes.sum(lane => lane.speed(first))
+  rate = arrival_rate(outlook, minute) - lanes.sum(lane => lane.speed(first))
   at_first = growth(outlook, lanes, minute, first)
   prove growth(outlook, lanes, minute, time) == at_first + rate * (time - first).micros()
   prove growth(outlook, lanes, minute, last) == at_first + rate * (last - first).micros()

@@ -21,6 +21,17 @@ test "there's no end to a wait until the first cashier arrives" {
   expect longest_waits(1000, [0, 0], [lane_from(30)], noon + 30s) == [60, 30]
 }
 
+test "a line that's known partway through a minute is projected from that moment" {
+  // Three more come in the last 20 seconds, in which the lane serves a third of one.
+  outlook = Outlook { start: noon, line: 2000, arrivals: [3000, 0], first_length: 20s }
+  expect project(outlook, [lane_from(0)]).map(point => point.line) == [4667, 3667]
+  expect point_at(outlook, [lane_from(0)], 0, 2000, noon + 40s).line == 2000
+  expect point_at(outlook, [lane_from(0)], 0, 2000, noon + 50s).line == 3334
+
+  shrinking = Outlook { ..outlook, arrivals: [0, 0] }
+  expect peaks(shrinking, [lane_from(0)], noon + 40s).map(peak => peak.wait()) == [120, 101]
+}
+
 test "a wait of exactly the target meets it" {
   outlook = Outlook { start: noon, line: 0, arrivals: [2000, 2000, 2000, 1001] }
   expect first_miss(outlook, [lane_from(0)], 180, noon) == 3
