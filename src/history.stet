@@ -1,5 +1,5 @@
 // The counts for each minute of the last few hours.
-import ./units { one_shopper }
+import ./units { PartOfMinute, one_shopper }
 
 // This covers the longest shopping trip that a Spread allows, with an hour to spare.
 pub const kept_minutes = 240
@@ -16,9 +16,18 @@ pub type Waiting = Int where 0 <= it <= 999
 // How many the supervisor saw in the line.
 pub data HeadCount { time: Moment, waiting: Waiting }
 
+pub fn HeadCount.rest_of_minute(self) -> PartOfMinute {
+  1m - 1us * @time.micros().floor_mod(1m.micros())
+}
+
+// One door count or sale.
+pub data Reading { time: Moment, entered: Size = 0, sales: Size = 0 }
+
 pub data Minute {
   entered: Size = 0,
   sales: Size = 0,
+  // What those two add up, in case a head count falls among them.
+  readings: List<Reading> = [],
   // The lulls that ended in this minute, when a sale began.
   lulls: List<Lull> = [],
   // These are in the log's order, and include slips.
@@ -39,6 +48,34 @@ fn Minute.last_head_count(self) -> HeadCount? {
   }
 
   last
+}
+
+// What the door and the registers showed in a minute, or in part of one.
+pub data Stretch { entered: Size = 0, sales: Size = 0, had_no_line: Bool = false }
+
+// A minute that's cut at its head count. If none stands in it, all of it is in `rest`.
+pub data Split { before: Stretch = Stretch {}, head_count: HeadCount? = none, rest: Stretch }
+
+// Whatever has the very same time as the head count came before it.
+fn Minute.split(self, head_count: HeadCount?) -> Split {
+  count = head_count else return Split {
+    rest: Stretch { entered: @entered, sales: @sales, had_no_line: @had_no_line() },
+  }
+
+  later = @readings.filter(reading => reading.time > count.time)
+  rest = Stretch {
+    entered: later.sum(reading => reading.entered),
+    sales: later.sum(reading => reading.sales),
+    had_no_line: @lulls.any(lull => lull.until > count.time),
+  }
+
+  before = Stretch {
+    entered: @entered - rest.entered,
+    sales: @sales - rest.sales,
+    had_no_line: @lulls.any(lull => lull.until <= count.time),
+  }
+
+  Split { before, head_count, rest }
 }
 
 // The last of `minutes` is the one that's under way, which began at `start`.
@@ -89,13 +126,19 @@ pub fn History.add_entries(edit self, time: Moment, people: Size) {
   claim @entered()
     == (old self).entered() + if (old self).position(time) is none { 0 } else { people }
 
-  if @position(time) is some(at) { @minutes[at].entered += people }
+  if @position(time) is some(at) {
+    @minutes[at].entered += people
+    @minutes[at].readings.push(Reading { time, entered: people })
+  }
 }
 
 pub fn History.add_sale(edit self, time: Moment) {
   claim @entered() == (old self).entered()
 
-  if @position(time) is some(at) { @minutes[at].sales += 1 }
+  if @position(time) is some(at) {
+    @minutes[at].sales += 1
+    @minutes[at].readings.push(Reading { time, sales: 1 })
+  }
 }
 
 pub fn History.add_head_count(edit self, count: HeadCount) {
@@ -117,6 +160,25 @@ pub fn History.head_count(self, at: Size) -> HeadCount? {
 // The head counts that stand, from the oldest.
 pub fn History.head_counts(self) -> List<HeadCount> {
   List.filled_by(kept_minutes, at => @head_count(at)).filter_map(count => count)
+}
+
+pub fn History.splits(self) -> List<Split> {
+  claim result.size == kept_minutes
+
+  // Each count and sale is on just one side of a head count.
+  claim every at, split in result {
+    split.head_count == @head_count(at)
+      and split.before.entered + split.rest.entered == @minutes[at].entered
+      and split.before.sales + split.rest.sales == @minutes[at].sales
+      and (split.head_count is not none or split.before == Stretch {})
+  }
+
+  // Only a sale can show that there was no line.
+  claim every at, split in result {
+    if split.before.had_no_line or split.rest.had_no_line { @minutes[at].had_no_line() }
+  }
+
+  List.filled_by(kept_minutes, at => @minutes[at].split(@head_count(at)))
 }
 
 pub fn History.add_lull(edit self, lull: Lull) {
@@ -164,10 +226,12 @@ pub fn History.up_to(self, last: Size, count: Size) -> [Minute] {
   @minutes[..last + 1].last_items(count)
 }
 
-// The sales that the lanes have made since they last had no line.
+// The sales that the lanes have made since they last had no line, or it was counted.
 pub fn History.unbroken_sales(self) -> Size {
-  last_break = @minutes.find_last_where(minute => minute.had_no_line()) else -1
-  @minutes[last_break + 1..].sum(minute => minute.sales)
+  splits = @splits()
+  last_break = splits.find_last_where(split => split.rest.had_no_line) else -1
+  last_count = splits.find_last_where(split => split.head_count is not none) else 0
+  splits[max(last_break + 1, last_count)..].sum(split => split.rest.sales)
 }
 
 // Thousandths of a person a minute. It's the median of the last three spans of five minutes, so

@@ -18,8 +18,14 @@ test "a count goes in the minute when it happened" {
   history.add_entries(noon, 2)
   history.add_sale(noon - 1ms)
   expect history.start == noon + 1m
-  expect history.up_to(current, 3)
-    == [Minute { sales: 1 }, Minute { entered: 3 }, Minute { entered: 10 }]
+  expect history.up_to(current, 3) == [
+    Minute { sales: 1, readings: [Reading { time: noon - 1ms, sales: 1 }] },
+    Minute {
+      entered: 3,
+      readings: [Reading { time: noon + 59s, entered: 1 }, Reading { time: noon, entered: 2 }],
+    },
+    Minute { entered: 10, readings: [Reading { time: noon + 1m, entered: 10 }] },
+  ]
 }
 
 test "a count from before the oldest minute is left out" {
@@ -74,4 +80,32 @@ test "a head count is forgotten after four hours" {
   history.roll()
   history.add_head_count(HeadCount { time: noon + 59s, waiting: 6 })
   expect history.head_counts().is_empty()
+}
+
+test "what has the same time as a head count came before it, wherever it is in the log" {
+  var history = History.new(noon)
+  count = HeadCount { time: noon + 10s, waiting: 5 }
+  history.add_entries(count.time + 1us, 20)
+  history.add_sale(count.time + 1us)
+  history.add_head_count(count)
+  history.add_entries(count.time, 3)
+  for time in [noon, count.time] { history.add_sale(time) }
+  history.add_lull(Lull { lane: 0, from: count.time - 1m, until: count.time })
+  expect history.splits()[current] == Split {
+    before: Stretch { entered: 3, sales: 2, had_no_line: true },
+    head_count: count,
+    rest: Stretch { entered: 20, sales: 1 },
+  }
+}
+
+test "sales are counted back no further than a head count" {
+  var history = History.new(noon + 5m)
+  for half in 0..10 { history.add_sale(noon + 30s * half) }
+  history.add_lull(Lull { lane: 0, from: noon, until: noon + 1m })
+  history.add_head_count(HeadCount { time: noon + 1m, waiting: 5 })
+  expect history.unbroken_sales() == 7
+  history.add_lull(Lull { lane: 0, from: noon + 2m, until: noon + 3m })
+  expect history.unbroken_sales() == 2
+  history.add_head_count(HeadCount { time: noon + 4m + 30s, waiting: 5 })
+  expect history.unbroken_sales() == 0
 }
