@@ -1,7 +1,8 @@
 // Works out the line at the registers now, and who will join it in the next half hour.
-import ./history { History, Minute, current }
+import ./history { HeadCount, History, current }
 import ./projection { Outlook }
 import ./spread { Spread }
+import ./tally { Tally, holds_the_unserved }
 import ./units { one_shopper }
 
 // The minute that's under way, and the thirty after it.
@@ -15,7 +16,9 @@ const margin_percent = 80
 // Amounts are in thousandths of a shopper, and the lists have one for each minute from `start`.
 pub data Forecast {
   start: Moment,
-  // Those who were waiting at `start`.
+  // The head count in the first minute, if there is one. What came before it is left out.
+  head_count: HeadCount?,
+  // Those who were waiting at that head count, or else at `start`.
   line: Size,
   // How much longer than that the line may be, by chance.
   line_margin: Size,
@@ -25,26 +28,22 @@ pub data Forecast {
   allowance: List<Size>,
   // Counted shoppers who won't reach the registers until after the last minute.
   later: Size,
+  // Those whom head counts added, since the door must have missed them.
+  missed: Size,
 } where counted.size == forecast_minutes and allowance.size == forecast_minutes
 
 // Whether nobody is lost. Each counted shopper who will pay is either still to come, in the minute
-// that the spread gives, or was due earlier, and is then in the line unless they've left it.
+// that the spread gives, or was due earlier or found by a head count, and is then in the line
+// unless they've left it.
 pub spec fn Forecast.accounts_for(self, past: History, spread: Spread) -> Bool {
-  arrivals = counted_arrivals(past, spread)
+  tally = Tally.new(past, spread, forecast_minutes)
+  arrivals = tally.arrivals
   @start == past.start
-    and arrivals[..current].sum() + @counted.sum() + @later == past.entered() * spread.buyers
+    and tally.early + arrivals[..current].sum() + @counted.sum() + @later
+      == past.entered() * spread.buyers
     and @counted == arrivals[current..current + forecast_minutes]
-    and holds_the_unserved(@line, past.minutes[..current], arrivals[..current])
-}
-
-// Over any run of minutes up to now in which no lane was seen to have no line, those who arrived
-// and didn't pay are all still in this line.
-spec fn holds_the_unserved(line: Int, minutes: [Minute], arrivals: [Size]) -> Bool {
-  every first in 0..min(minutes.size, arrivals.size) {
-    if every at in first..minutes.size { not minutes[at].had_no_line() } {
-      line >= arrivals[first..].sum() - minutes[first..].sum(minute => minute.sales) * one_shopper
-    }
-  }
+    and (@head_count is not none
+      or holds_the_unserved(@line, past.splits()[..current], arrivals[..current]))
 }
 
 // Arrivals of those who have come through the door, for each minute from the oldest that's kept.
@@ -67,39 +66,22 @@ pub fn Forecast.new(past: History, spread: Spread, now: Moment) -> Forecast {
   require past.start <= now < past.start + 1m
 
   // Between the line and all the minutes to come, nobody is counted more than once.
-  claim result.line + result.counted.sum() + result.later <= past.entered() * one_shopper
+  claim result.line + result.counted.sum() + result.later
+    <= past.entered() * one_shopper + result.missed
   claim result.accounts_for(past, spread)
 
-  arrivals = counted_arrivals(past, spread)
+  tally = Tally.new(past, spread, forecast_minutes)
+  arrivals = tally.arrivals
   Forecast {
     start: past.start,
-    line: unserved(past, arrivals[..current]),
+    head_count: past.head_count(current),
+    line: tally.line,
     line_margin: (past.unbroken_sales() * one_shopper * one_shopper).isqrt() * margin_percent / 100,
     counted: copy arrivals[current..current + forecast_minutes],
     allowance: newcomers(past.door_pace(), spread, past.start + 1m - now),
     later: arrivals[current + forecast_minutes..].sum(),
+    missed: tally.missed,
   }
-}
-
-// Nothing counts the line, so it's found from those who should have arrived and those who have
-// paid. An idle cashier is good evidence that it was empty, which keeps errors from piling up over
-// the day. Some of it is kept even then, since that cashier may only have paused.
-fn unserved(past: History, arrivals: [Size]) -> Size {
-  require arrivals.size == current
-  claim result <= arrivals.sum()
-  claim holds_the_unserved(result, past.minutes[..current], arrivals)
-
-  var line = 0
-  for at, arriving in arrivals {
-    invariant 0 <= line <= arrivals[..at].sum()
-    invariant holds_the_unserved(line, past.minutes[..at], arrivals[..at])
-
-    minute = past.minutes[at]
-    line = max(line + arriving - minute.sales * one_shopper, 0)
-    if minute.had_no_line() { line /= 4 }
-  }
-
-  line
 }
 
 // `pace` is in thousandths of a person a minute, so the arrivals come out in millionths.
@@ -123,5 +105,6 @@ pub fn Forecast.outlook(self) -> Outlook {
       forecast_minutes,
       minute => Size(@counted[minute] + @allowance[minute]),
     ),
+    first_length: @head_count?.rest_of_minute() else 1m,
   }
 }

@@ -41,7 +41,7 @@ pub data Report {
 
 pub fn Report.new(store: Store, policy: Policy, is_log_readable: Bool) -> Report {
   claim result.forecast.line + result.forecast.counted.sum() + result.forecast.later
-    <= store.past.entered() * one_shopper
+    <= store.past.entered() * one_shopper + result.forecast.missed
   claim result.forecast.accounts_for(store.past, store.spread())
   claim if result.advice is :close(at) {
     result.doubt is none

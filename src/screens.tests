@@ -310,6 +310,86 @@ test "someone who comes in brings the warning back for 15 minutes" with scenario
   })
 }
 
+// Lane 1 is open and sells nothing, and 20 people come in at noon.
+fn twenty_shoppers(last_minute: Int) -> List<(Duration, Text)> {
+  var log: List<(Duration, Text)> = [(0s, "lane 1 open"), (0s, "enter 20")]
+  for minute in 1..=last_minute { log.push((1m * minute, "enter 0")) }
+  log
+}
+
+test "a head count takes people from those still shopping, unless it was a slip" with scenarios {
+  scenarios.run(main.main, autostart: false, () => {
+    (second, shopping) = each((10, 5), (11, 0))
+    now = 11m + 1s * second
+    counts: List<(Duration, Text)> = [(10m + 10s, "51 waiting"), (now, "15 waiting")]
+    expect screen_at(now, twenty_shoppers(11) + counts)
+      .contains("→ {shopping} shopping → 15 in line")
+  })
+}
+
+// Returns the log until `now` of a store whose three lanes never pause, and just keep up.
+fn keeping_up(now: Duration) -> List<(Duration, Text)> {
+  log = open_until(now.seconds() / 60, entering: 2)
+    + sales([1, 2, 3], took: 80, seconds_apart: 80, until: now)
+  log.sorted_by(line => line.0)
+}
+
+test "a head count of 0 ends a call that only the margin asked for" with scenarios {
+  scenarios.run(main.main, autostart: false, () => {
+    now = 80m + 10s
+    var log = keeping_up(now)
+    if each(false, true) {
+      log.push((now, "0 waiting"))
+      screen = screen_at(now, log)
+      expect screen.contains("STEADY") and screen.contains("→ 42 shopping → 0 in line")
+    } else {
+      expect screen_at(now, log).contains("CALL NOW")
+    }
+  })
+}
+
+test "a head count goes by its time, wherever it is in the log" with scenarios {
+  scenarios.run(main.main, autostart: false, () => {
+    var log = keeping_up(80m)
+    log.push((70m + 10s, "12 waiting"))
+    screen = if each(false, true) { screen_at(80m, log) } else { screen_reading(80m, log) }
+
+    // Worked out in fractions, these are 35.56 and 5.46. The ticket has 6, give or take one.
+    expect screen.contains("→ 36 shopping → 5 in line")
+  })
+}
+
+// Returns the log until `now` of a store whose second and third cashiers were away from 12:59, and
+// sold again at 13:21:20 and 13:22:20.
+fn cashiers_back(now: Duration) -> List<(Duration, Text)> {
+  var log = open_until(now.seconds() / 60, entering: 2)
+    + sales([1], took: 80, seconds_apart: 90, until: now)
+    + sales([2, 3], took: 80, seconds_apart: 90, until: 59m)
+
+  for (lane, back) in [(2, 81m + 20s), (3, 82m + 20s)] {
+    for sale in 0..=(now - back).seconds() / 90 {
+      log.push((back + 90s * sale, "lane {lane} sale 80s"))
+    }
+  }
+
+  log
+}
+
+test "a head count brings back those who were dropped when cashiers returned" with scenarios {
+  scenarios.run(main.main, autostart: false, () => {
+    now = 85m + 10s
+    var log = cashiers_back(now)
+    if each(false, true) {
+      log.push((now, "26 waiting"))
+      screen = screen_at(now, log)
+      expect screen.contains("CALL NOW") and screen.contains("→ 42 shopping → 26 in line")
+    } else {
+      screen = screen_at(85m, cashiers_back(85m))
+      expect screen.contains("STEADY") and screen.contains("→ 2 in line")
+    }
+  })
+}
+
 test "an accepted call outlasts a power cut, and counts only after its walk" with scenarios {
   scenarios.run(main.main, autostart: false, () => {
     write_log(["lane 1 open", "enter 60"])

@@ -23,7 +23,7 @@ pub fn Spread.new(average: ShoppingMinutes, buyers: Share) -> Spread {
 
 // Shares out `total` in proportion to the weights. What's rounded off one part is carried to the
 // next, so that the parts add up exactly.
-fn apportion(total: Size, weights: [Size]) -> List<Size> {
+pub fn apportion(total: Size, weights: [Size]) -> List<Size> {
   require weights.sum() > 0
   claim result.sum() == total
 
@@ -32,9 +32,9 @@ fn apportion(total: Size, weights: [Size]) -> List<Size> {
   for at, weight in weights {
     invariant 0 <= carry < whole and parts.sum() * whole + carry == total * weights[..at].sum()
 
-    due = total * weight + carry
-    parts.push(due / whole)
-    carry = due % whole
+    due = i128(total) * weight + carry
+    parts.push(Size(due / whole))
+    carry = Int(due % whole)
   }
 
   parts
@@ -60,12 +60,22 @@ pub fn Spread.arrivals(self, entered: [Size]) -> List<Size> {
     invariant arrivals.sum() == entered[..minute].sum() * @buyers
     invariant every at, arriving in arrivals { arriving == @arriving_in(entered[..minute], at) }
 
-    for later, part in @parts {
-      invariant arrivals.sum() == entered[..minute].sum() * @buyers + people * @parts[..later].sum()
-
-      arrivals[minute + later] += people * part
-    }
+    @add_arrivals(edit arrivals, minute, people)
   }
 
   arrivals
+}
+
+// Adds the arrivals of people who came in during this minute.
+pub fn Spread.add_arrivals(self, edit arrivals: [Size], minute: Size, people: Size) {
+  claim arrivals.sum() == (old arrivals).sum() + people * @buyers
+  claim every at, arriving in arrivals {
+    arriving == (old arrivals)[at] + people * (@parts.get(at - minute) else 0)
+  }
+
+  for later, part in @parts {
+    invariant arrivals.sum() == (old arrivals).sum() + people * @parts[..later].sum()
+
+    arrivals[minute + later] += people * part
+  }
 }
