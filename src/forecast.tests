@@ -1,4 +1,4 @@
-import ./history { Lull }
+import ./lulls { lull_until }
 
 const noon = Moment.from_seconds(1_800_014_400)
 
@@ -7,9 +7,7 @@ fn pass_minutes(edit past: History, count: Int, entered: Size, sales: Int, is_id
   for _ in 0..count {
     past.add_entries(past.start, entered)
     for _ in 0..sales { past.add_sale(past.start) }
-    if is_idle {
-      past.add_lull(Lull { lane: 0, from: past.start - 1m, until: past.start })
-    }
+    if is_idle { past.add_lull(lull_until(past.start)) }
 
     past.roll()
   }

@@ -6,7 +6,16 @@ pub const kept_minutes = 240
 
 // A stretch in which the lane at this position seems to have waited for a shopper, until a sale
 // began. Another sale that's reported late may yet show that it was serving.
-pub data Lull { lane: Size, from: Moment, until: Moment }
+pub data Lull { lane: Size, from: Moment, until: Moment, pause: Pause }
+
+// The whole pause that a lull is the end of. For a sale without a length, it's the gap between
+// sales.
+pub data Pause { start: Moment, end: Moment }
+
+// A lane that paused while people were seen to be waiting wasn't short of shoppers.
+fn Lull.shows_no_line(self, head_counts: [HeadCount]) -> Bool {
+  not head_counts.any(count => count.waiting > 0 and @pause.start <= count.time < @pause.end)
+}
 
 // A head count that's followed by another within this time was a slip.
 const slip_time = 60s
@@ -37,7 +46,8 @@ pub data Minute {
 }
 
 // A lull counts only once a sale has ended it. A lane that's still silent may have lost its
-// cashier, or its register may have stopped reporting.
+// cashier, or its register may have stopped reporting. This goes by the sales alone, as learning
+// does, and a Split goes by the head counts too.
 pub fn Minute.had_no_line(self) -> Bool { @lulls.size > 0 }
 
 // Of two with the same time, this is the later in the log.
@@ -57,22 +67,23 @@ pub data Stretch { entered: Size = 0, sales: Size = 0, had_no_line: Bool = false
 pub data Split { before: Stretch = Stretch {}, head_count: HeadCount? = none, rest: Stretch }
 
 // Whatever has the very same time as the head count came before it.
-fn Minute.split(self, head_count: HeadCount?) -> Split {
+fn Minute.split(self, head_count: HeadCount?, all_counts: [HeadCount]) -> Split {
+  lulls = @lulls.filter(lull => lull.shows_no_line(all_counts))
   count = head_count else return Split {
-    rest: Stretch { entered: @entered, sales: @sales, had_no_line: @had_no_line() },
+    rest: Stretch { entered: @entered, sales: @sales, had_no_line: lulls.size > 0 },
   }
 
   later = @readings.filter(reading => reading.time > count.time)
   rest = Stretch {
     entered: later.sum(reading => reading.entered),
     sales: later.sum(reading => reading.sales),
-    had_no_line: @lulls.any(lull => lull.until > count.time),
+    had_no_line: lulls.any(lull => lull.until > count.time),
   }
 
   before = Stretch {
     entered: @entered - rest.entered,
     sales: @sales - rest.sales,
-    had_no_line: @lulls.any(lull => lull.until <= count.time),
+    had_no_line: lulls.any(lull => lull.until <= count.time),
   }
 
   Split { before, head_count, rest }
@@ -178,7 +189,8 @@ pub fn History.splits(self) -> List<Split> {
     if split.before.had_no_line or split.rest.had_no_line { @minutes[at].had_no_line() }
   }
 
-  List.filled_by(kept_minutes, at => @minutes[at].split(@head_count(at)))
+  all_counts = @head_counts()
+  List.filled_by(kept_minutes, at => @minutes[at].split(@head_count(at), all_counts))
 }
 
 pub fn History.add_lull(edit self, lull: Lull) {
@@ -187,10 +199,14 @@ pub fn History.add_lull(edit self, lull: Lull) {
   if @position(lull.until) is some(at) { @minutes[at].lulls.push(lull) }
 }
 
-// Drops this lane's lulls that a sale between these times falls in.
+// Drops this lane's lulls that a sale between these times falls in. If it's earlier in the pause,
+// that pause starts from it.
 pub fn History.drop_lulls(edit self, lane: Size, began: Moment, ended: Moment) {
   for at in (@position(began) else 0)..kept_minutes {
     @minutes[at].lulls.retain(lull => not lull.overlaps(lane, began, ended))
+    for edit lull in @minutes[at].lulls {
+      if lull.lane == lane and lull.pause.start < ended < lull.from { lull.pause.start = ended }
+    }
   }
 }
 
@@ -200,7 +216,10 @@ fn Lull.overlaps(self, lane: Size, began: Moment, ended: Moment) -> Bool {
 
 // Whether a sale that began at this time or later showed an empty line.
 pub fn History.has_lull_since(self, time: Moment) -> Bool {
-  @minutes.any(minute => minute.lulls.any(lull => lull.until >= time))
+  counts = @head_counts()
+  @minutes.any(
+    minute => minute.lulls.any(lull => lull.until >= time and lull.shows_no_line(counts))
+  )
 }
 
 pub fn History.mark_studied(edit self, at: Size) {

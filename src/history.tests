@@ -1,3 +1,5 @@
+import ./lulls { lull_until }
+
 const noon = Moment.from_seconds(1_800_014_400)
 
 fn after_door_counts(counts: [Size]) -> History {
@@ -50,7 +52,7 @@ test "sales are counted back to the last minute that had no line" {
   }
 
   expect history.unbroken_sales() == 5
-  history.add_lull(Lull { lane: 0, from: noon, until: noon + 1m })
+  history.add_lull(lull_until(noon + 1m))
   expect history.unbroken_sales() == 3
 }
 
@@ -90,7 +92,7 @@ test "what has the same time as a head count came before it, wherever it is in t
   history.add_head_count(count)
   history.add_entries(count.time, 3)
   for time in [noon, count.time] { history.add_sale(time) }
-  history.add_lull(Lull { lane: 0, from: count.time - 1m, until: count.time })
+  history.add_lull(lull_until(count.time))
   expect history.splits()[current] == Split {
     before: Stretch { entered: 3, sales: 2, had_no_line: true },
     head_count: count,
@@ -101,10 +103,10 @@ test "what has the same time as a head count came before it, wherever it is in t
 test "sales are counted back no further than a head count" {
   var history = History.new(noon + 5m)
   for half in 0..10 { history.add_sale(noon + 30s * half) }
-  history.add_lull(Lull { lane: 0, from: noon, until: noon + 1m })
+  history.add_lull(lull_until(noon + 1m))
   history.add_head_count(HeadCount { time: noon + 1m, waiting: 5 })
   expect history.unbroken_sales() == 7
-  history.add_lull(Lull { lane: 0, from: noon + 2m, until: noon + 3m })
+  history.add_lull(lull_until(noon + 3m))
   expect history.unbroken_sales() == 2
   history.add_head_count(HeadCount { time: noon + 4m + 30s, waiting: 5 })
   expect history.unbroken_sales() == 0

@@ -74,7 +74,11 @@ pub fn Report.new(store: Store, policy: Policy, is_log_readable: Bool) -> Report
     others = store.lanes.filter(lane => not lane.seems_idle(store.now))
     meets_target(result.forecast.outlook(), others, policy.target, store.now)
       or any minute in store.past.minutes {
-        any lull in minute.lulls { store.now - lull.until <= 10m }
+        any lull in minute.lulls {
+          store.now - lull.until <= 10m and every count in store.past.head_counts() {
+            count.waiting == 0 or not lull.pause.start <= count.time < lull.pause.end
+          }
+        }
       }
   }
 

@@ -375,6 +375,16 @@ fn cashiers_back(now: Duration) -> List<(Duration, Text)> {
   log
 }
 
+test "a cashier who returns after a head count doesn't make the line vanish" with scenarios {
+  scenarios.run(main.main, autostart: false, () => {
+    var log = cashiers_back(85m)
+    log.push((80m + 10s, "28 waiting"))
+    screen = screen_at(85m, log)
+    expect screen.contains("CALL NOW") and screen.contains("Call a cashier to lane 4 now")
+    expect screen.contains("→ 30 in line")
+  })
+}
+
 test "a head count brings back those who were dropped when cashiers returned" with scenarios {
   scenarios.run(main.main, autostart: false, () => {
     now = 85m + 10s

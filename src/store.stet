@@ -1,5 +1,5 @@
 // All that's known about the store, which follows from its events and the time.
-import ./history { HeadCount, History, Lull, Waiting, kept_minutes, minute_of }
+import ./history { HeadCount, History, Lull, Pause, Waiting, kept_minutes, minute_of }
 import ./lane { Duty, Lane, Order }
 import ./learner { Learner, settled }
 import ./spread { Spread }
@@ -261,8 +261,9 @@ pub fn Store.record(edit self, event: Event) {
       @last_sale = max(@last_sale else time, time)
       lane = @lanes[at]
       @past.drop_lulls(at, began: time - lane.sale_length(took), ended: time)
-      if lane.idle_until(time, took) is some(until) {
-        @past.add_lull(Lull { lane: at, from: time - lane.longest_gap(took), until })
+      if lane.idle_until(time, took) is some(until) and lane.last_sale is some(last) {
+        pause = Pause { start: last, end: if took is none { time } else { until } }
+        @past.add_lull(Lull { lane: at, from: time - lane.longest_gap(took), until, pause })
       }
 
       @lanes[at].finish_sale(time, took)

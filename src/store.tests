@@ -64,10 +64,10 @@ test "after a gap of years, the store is empty and its lanes are as they were" {
   expect store.open_lanes() == 1
 }
 
-type Pause = Int where 0 <= it <= 60
+type ShortPause = Int where 0 <= it <= 60
 
 // The pause before a shopper's sale, and that sale's length.
-data Shopper { pause: Pause, took: Seconds } where pause + took <= 3600
+data Shopper { pause: ShortPause, took: Seconds } where pause + took <= 3600
 type Shoppers = List<Shopper> where it.size <= 30
 
 // Returns a store whose only lane has served these shoppers, one straight after another.
@@ -96,7 +96,7 @@ test "it makes no difference how much of a busy lane's time falls between its sa
 }
 
 test "no pause of up to a minute is taken for an empty line, however quick the sales are" (
-  pauses: List<Pause>,
+  pauses: List<ShortPause>,
 ) {
   took = each(1, 5, 20, 80)
   store = after_serving(pauses.map(pause => Shopper { pause, took }), took, :open)
@@ -114,7 +114,7 @@ test "a very quick lane that stops selling had no line only once it sells again"
 type Minutes = Int where 0 <= it <= 10
 
 // A sale of up to eleven minutes, which is reported so many minutes after it ends.
-data Reported { pause: Pause, minutes: Minutes, delay: Minutes }
+data Reported { pause: ShortPause, minutes: Minutes, delay: Minutes }
 type Shift = List<Reported> where 1 <= it.size <= 12
 type Shifts = List<Shift> where 1 <= it.size <= 3
 
@@ -170,6 +170,46 @@ test "a late sale takes back only its own lane's lulls, and only those that it f
   expect minutes_without_line(store) == [6, 10]
   store.record(Event { time: noon + 5m, action: :sale(1, each(none, 60)) })
   expect minutes_without_line(store) == [10]
+}
+
+// Its only lane ends one sale at 12:01 and the next at 12:07.
+fn after_long_pause(took: Seconds?) -> Store {
+  var store = Store.new(1, 60, noon)
+  store.record(Event { time: noon, action: :order(0, :open) })
+  store.record(Event { time: noon + 1m, action: :sale(0, 60) })
+  store.record(Event { time: noon + 7m, action: :sale(0, took) })
+  store
+}
+
+fn shows_empty_line(store: Store) -> Bool {
+  shows = store.past.splits().any(split => split.before.had_no_line or split.rest.had_no_line)
+  expect store.past.has_lull_since(noon) == shows
+  shows
+}
+
+test "a pause or gap shows no empty line if a head count of one or more falls in it" {
+  (took, end) = each<(Seconds?, Duration)>((60, 6m), (none, 7m))
+  (at, is_inside) = each((1m - 1us, false), (1m, true), (end - 1us, true), (end, false))
+  waiting = each(0, 1)
+  var store = after_long_pause(took)
+  store.record(Event { time: noon + at, action: :head_count(waiting) })
+  expect shows_empty_line(store) == (waiting == 0 or not is_inside)
+}
+
+test "a slip doesn't take back what a pause showed" {
+  var store = after_long_pause(60)
+  store.record(Event { time: noon + 5m + 30s, action: :head_count(9) })
+  expect not shows_empty_line(store)
+  store.record(Event { time: noon + 6m + 30s, action: :head_count(8) })
+  expect shows_empty_line(store)
+}
+
+test "a late sale can show that a head count came before a pause" {
+  var store = after_long_pause(60)
+  (at, is_before) = each((2m, true), (4m, false))
+  store.record(Event { time: noon + at, action: :head_count(9) })
+  store.record(Event { time: noon + 3m, action: :sale(0, 120) })
+  expect shows_empty_line(store) == is_before
 }
 
 type Lag = Int where 1 <= it <= 60

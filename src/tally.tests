@@ -1,4 +1,5 @@
-import ./history { Lull, Waiting }
+import ./history { Waiting }
+import ./lulls { lull_until }
 
 const noon = Moment.from_seconds(1_800_014_400)
 
@@ -17,11 +18,7 @@ fn tally_of(past: History) -> Tally { Tally.new(past, Spread.new(20, 1000), 0) }
 
 test "those who were dropped can come back for 30 minutes" {
   var past = forty_waiting()
-  if each(false, true) {
-    past.count(2h, 10)
-  } else {
-    past.add_lull(Lull { lane: 0, from: noon + 118m, until: noon + 119m })
-  }
+  if each(false, true) { past.count(2h, 10) } else { past.add_lull(lull_until(noon + 119m)) }
 
   (later, missed) = each((30m, 0), (30m + 1us, 25_000))
   past.count(2h + later, 35)
