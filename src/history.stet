@@ -214,9 +214,10 @@ fn Lull.overlaps(self, lane: Size, began: Moment, ended: Moment) -> Bool {
   @lane == lane and began < @until and @from <= ended
 }
 
-// Whether a sale that began at this time or later showed an empty line.
-pub fn History.has_lull_since(self, time: Moment) -> Bool {
+// Whether a head count, or a sale that began, at this time or later showed an empty line.
+pub fn History.had_no_line_since(self, time: Moment) -> Bool {
   counts = @head_counts()
+  if counts.any(count => count.waiting == 0 and count.time >= time) { return true }
   @minutes.any(
     minute => minute.lulls.any(lull => lull.until >= time and lull.shows_no_line(counts))
   )

@@ -3,7 +3,7 @@ import ./advice { Advice, Policy, advise, after_order }
 import ./forecast { Forecast, forecast_minutes }
 import ./history { current }
 import ./projection { Outlook, Point, project }
-import ./store { Store, nobody_came_lately, silent_minutes }
+import ./store { Store, nobody_came_lately, nobody_waited_lately, silent_minutes }
 import ./units { Seconds, one_shopper }
 import ./waits { first_miss, meets_target, misses_target }
 
@@ -13,7 +13,7 @@ const warm_up_time = 30m
 // Silent registers are only suspected if at least this many shoppers should have reached them.
 const missing_sales = 5
 
-// For this long after a sale showed an empty line, an idle lane may just have nobody to serve.
+// For this long after the line was seen to be empty, an idle lane may just have nobody to serve.
 const quiet_time = 10m
 
 // A reason to think that the projected waits are too short.
@@ -64,8 +64,8 @@ pub fn Report.new(store: Store, policy: Policy, is_log_readable: Bool) -> Report
       and any other, lane in store.lanes { other != at and lane.status(store.now) is :open }
   }
 
-  // While some lanes sell, it doesn't rely on idle ones without a doubt, unless a recent sale shows
-  // that their cashiers may just have had nobody to serve.
+  // While some lanes sell, it doesn't rely on idle ones without a doubt, unless a recent sale or
+  // head count shows that their cashiers may just have had nobody to serve.
   claim if result.doubt is none
       and (any lane in store.lanes { lane.seems_idle(store.now) })
       and (any lane in store.lanes {
@@ -73,6 +73,9 @@ pub fn Report.new(store: Store, policy: Policy, is_log_readable: Bool) -> Report
       }) {
     others = store.lanes.filter(lane => not lane.seems_idle(store.now))
     meets_target(result.forecast.outlook(), others, policy.target, store.now)
+      or (any count in store.past.head_counts() {
+        count.waiting == 0 and store.now - count.time <= 10m
+      })
       or any minute in store.past.minutes {
         any lull in minute.lulls {
           store.now - lull.until <= 10m and every count in store.past.head_counts() {
@@ -119,10 +122,12 @@ pub fn Report.new(store: Store, policy: Policy, is_log_readable: Bool) -> Report
     }
   }
 
-  // A store with no cashier and nobody coming in gets no warning. No other is said to be shut.
+  // A store with no cashier and nobody coming in or waiting gets no warning. No other is said to be
+  // shut.
   claim (result.advice is :shut)
     == ((every lane in store.lanes { lane.duty is not :staffed(_) })
-      and nobody_came_lately(store.events, store.now))
+      and nobody_came_lately(store.events, store.now)
+      and nobody_waited_lately(store.past, store.now))
 
   // Any other advice agrees with the waits that are shown beside it.
   claim if result.advice is not :shut {
@@ -171,7 +176,7 @@ fn lane_to_check(store: Store, outlook: Outlook, target: Seconds) -> Size? {
   lowest = try store.lanes.find_where(lane => lane.seems_idle(now))
   others = store.lanes.filter(lane => not lane.seems_idle(now))
   if not others.any(lane => lane.status(now) is :open) { return none }
-  if store.past.has_lull_since(now - quiet_time) { return none }
+  if store.past.had_no_line_since(now - quiet_time) { return none }
   if first_miss(outlook, others, target, now) is none { none } else { lowest }
 }
 

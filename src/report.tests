@@ -98,6 +98,16 @@ test "idle lanes aren't doubted until ten minutes after a sale that showed an em
   expect verdict(store) == (:steady, :idle_lane(1))
 }
 
+test "nor are they doubted until ten minutes after a head count of 0" {
+  var store = with_idle_lanes(40)
+  counted = store.now
+  store.record(Event { time: counted, action: :head_count(0) })
+  trade(edit store, 10, entering: 2, is_selling: true)
+  expect store.now == counted + 10m and verdict(store).1 is none
+  store.advance(counted + 10m + 1us)
+  expect verdict(store).1 == :idle_lane(1)
+}
+
 test "a cashier on the way counts against the doubt, but only from the end of the walk" {
   var store = open_store()
   trade(edit store, 40, entering: 1, is_selling: true)

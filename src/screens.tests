@@ -400,6 +400,31 @@ test "a head count brings back those who were dropped when cashiers returned" wi
   })
 }
 
+test "only a head count of 0 puts off the doubt about an idle lane" with scenarios {
+  scenarios.run(main.main, autostart: false, () => {
+    (waiting, now, is_doubted) =
+      each((2, 40m + 10s, true), (0, 40m + 10s, false), (0, 50m, false), (0, 51m, true))
+
+    var log = open_until(now.seconds() / 60, entering: 1)
+      + sales([1], took: 60, seconds_apart: 70, until: now)
+    log.push((40m + 10s, "{waiting} waiting"))
+    screen = screen_at(now, log)
+    expect screen.contains(if is_doubted { "UNSURE" } else { "Lane 3 can close" })
+    expect screen.contains("Lane 2 is idle, so check its cashier") == is_doubted
+  })
+}
+
+test "people who are counted waiting bring the warning back for 15 minutes" with scenarios {
+  scenarios.run(main.main, autostart: false, () => {
+    (waiting, minute, is_shut) = each((3, 60, false), (3, 74, false), (3, 75, true), (0, 60, true))
+    var log = closing_up(minute)
+    log.push((60m, "{waiting} waiting"))
+    screen = screen_at(1m * minute, log)
+    expect screen.contains(if is_shut { "SHUT" } else { "CALL NOW" })
+    expect screen.contains("Call a cashier to lane 1 now") != is_shut
+  })
+}
+
 test "an accepted call outlasts a power cut, and counts only after its walk" with scenarios {
   scenarios.run(main.main, autostart: false, () => {
     write_log(["lane 1 open", "enter 60"])

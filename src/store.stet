@@ -12,7 +12,7 @@ pub const silent_minutes = 10
 // learning waits until those have gone.
 const counting_before_learning = 90m
 
-// A store with no cashier is shut once the door has counted nobody for this long.
+// A store with no cashier is shut once the door and head counts have found nobody for this long.
 const time_until_shut = 15m
 
 const max_lanes = 999
@@ -64,6 +64,10 @@ pub spec fn nobody_came_lately(events: [Event], now: Moment) -> Bool {
   }
 }
 
+pub spec fn nobody_waited_lately(past: History, now: Moment) -> Bool {
+  every count in past.head_counts() { count.waiting == 0 or now - count.time >= 15m }
+}
+
 // A plain model of what these events do to the duty of the lane at this position.
 pub spec fn duty_after(events: [Event], at: Int) -> Duty {
   last = events.last() else return :closed
@@ -97,10 +101,12 @@ pub fn Store.open_lanes(self) -> Size { @lanes.count(lane => lane.status(@now) i
 pub fn Store.is_shut(self) -> Bool {
   claim result
     == ((every lane in @lanes { lane.duty is not :staffed(_) })
-      and nobody_came_lately(@events, @now))
+      and nobody_came_lately(@events, @now)
+      and nobody_waited_lately(@past, @now))
 
   if @last_entry is some(last) and @now - last < time_until_shut { return false }
   @lanes.all(lane => lane.status(@now) is :closed | :closing)
+    and @past.head_counts().all(count => count.waiting == 0 or @now - count.time >= time_until_shut)
 }
 
 pub fn Store.is_door_silent(self) -> Bool { is_silent(@last_count, @now) }

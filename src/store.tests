@@ -55,6 +55,17 @@ test "the store is shut 15 minutes after the latest person came, whenever that's
   expect store.is_shut()
 }
 
+test "a head count of one or more holds off SHUT for 15 minutes, unless it was a slip" {
+  var store = Store.new(1, 60, noon)
+  store.record(Event { time: noon, action: :head_count(3) })
+  (later, is_slip) = each((60s, true), (61s, false))
+  store.record(Event { time: noon + later, action: :head_count(0) })
+  store.advance(noon + 15m - 1us)
+  expect store.is_shut() == is_slip
+  store.advance(noon + 15m)
+  expect store.is_shut()
+}
+
 test "after a gap of years, the store is empty and its lanes are as they were" {
   var store = Store.new(1, 60, Moment.epoch())
   store.record(Event { time: Moment.epoch(), action: :enter(5) })
@@ -183,7 +194,8 @@ fn after_long_pause(took: Seconds?) -> Store {
 
 fn shows_empty_line(store: Store) -> Bool {
   shows = store.past.splits().any(split => split.before.had_no_line or split.rest.had_no_line)
-  expect store.past.has_lull_since(noon) == shows
+  has_zero = store.past.head_counts().any(count => count.waiting == 0)
+  expect store.past.had_no_line_since(noon) == (shows or has_zero)
   shows
 }
 
