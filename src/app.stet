@@ -1,11 +1,14 @@
 // The state of the screen, and what the supervisor can do.
 import ./advice { Policy }
 import ./demo { Demo }
+import ./history { Waiting }
 import ./lane { Lane, Order, allows }
 import ./log_file { LogFile }
 import ./report { Report }
-import ./store { Event, Store }
+import ./store { Action, Event, Store }
 import ./units { short_time }
+
+const saved_but_unread = "Saved. It will show once the log can be read."
 
 // Where the store's events come from.
 pub type Source = log(LogFile) | demo(Demo)
@@ -22,6 +25,8 @@ pub type App {
   // The answer to the last key.
   pub notice: Text = "",
   pub is_showing_help: Bool = false,
+  // What has been typed, while it's asking for a head count.
+  pub digits: Text? = none,
 }
   claim every method { @policy == old @policy }
   claim every pub method {
@@ -106,11 +111,7 @@ pub fn App.give(edit self, order: Order) {
   }
 
   // A walk is timed from this moment, and another screen may have given an order since the last.
-  @refresh()
-  if @read_failure is not none {
-    @notice = "Not done, since the log can't be read."
-    return
-  }
+  if not @prepare_to_save() { return }
 
   name = "Lane {@selected + 1}"
   status = @store.lanes[@selected].status(@store.now)
@@ -124,23 +125,56 @@ pub fn App.give(edit self, order: Order) {
     return
   }
 
-  event = Event { time: @store.now, action: :order(@selected, order) }
-  match @source {
-    :demo(_) => @store.record(event)
-    :log(log) => log.add(event) catch e {
-      @notice = "Not done, since it couldn't be saved: {e}"
-      return
-    }
-  }
+  if not @save(:order(@selected, order)) { return }
 
   // This tells what became of the lane, in case another screen's order reached the log first.
-  @refresh()
   @notice =
     confirmation(name, @store.lanes[@selected], @store.now, is_log_readable: @read_failure is none)
 }
 
+// Takes how many the supervisor sees in the line.
+pub fn App.give_head_count(edit self, waiting: Waiting) {
+  // It's saved as it was given, and isn't dated before the key was pressed.
+  claim before LogFile.add(_, event) {
+    event.action == :head_count(waiting) and any Clock.now returned now { event.time >= now }
+  }
+
+  // It's saved once at most, and confirmed only after that.
+  claim LogFile.add.calls.size <= 1
+  claim before count_confirmation(_, _) { (old @source) is :demo(_) or LogFile.add returned _ }
+
+  if not @prepare_to_save() or not @save(:head_count(waiting)) { return }
+  @notice = count_confirmation(waiting, is_log_readable: @read_failure is none)
+}
+
+// Brings the store up to this moment. Returns false, and says why, if the log can't be read.
+fn App.prepare_to_save(edit self) -> Bool {
+  @refresh()
+  if @read_failure is not none { @notice = "Not done, since the log can't be read." }
+  @read_failure is none
+}
+
+// Saves the action at the store's time, and takes it in. Returns false, and says why, if it can't.
+fn App.save(edit self, action: Action) -> Bool {
+  event = Event { time: @store.now, action }
+  match @source {
+    :demo(_) => @store.record(event)
+    :log(log) => log.add(event) catch e {
+      @notice = "Not done, since it couldn't be saved: {e}"
+      return false
+    }
+  }
+
+  @refresh()
+  true
+}
+
+fn count_confirmation(waiting: Waiting, is_log_readable: Bool) -> Text {
+  if is_log_readable { "Your head count of {waiting} is in." } else { saved_but_unread }
+}
+
 fn confirmation(name: Str, lane: Lane, now: Moment, is_log_readable: Bool) -> Text {
-  if not is_log_readable { return "Saved. It will show once the log can be read." }
+  if not is_log_readable { return saved_but_unread }
   match lane.duty {
     :staffed(from) if from > now =>
       "{name} is called, and counts in {short_time((from - now).ms().ceil_div(1000))}."

@@ -36,3 +36,23 @@ test "whatever fails, a call is either refused or said to be saved, and then out
   expect store.past.minutes.sum(minute => minute.entered) == 7
   expect accepted.all(at => store.lanes[at].duty is :staffed(_))
 }
+
+test "whatever fails, a head count is either refused or shown, and then outlasts a power cut" {
+  io.save("log", "{time.format(Clock.now())} lane 1 open\n")
+  var app = started(), accepted = List<Int>()
+
+  // A clock that jumps looks just like time passing, which makes the store forget its counts.
+  simulate(except: [:clock_jump], () => {
+    for waiting in 1..=3 {
+      app.give_head_count(waiting)
+      if app.notice.starts_with("Not done") { continue }
+      is_shown = app.report.forecast.line == waiting * 1000
+      expect if app.read_failure is none { is_shown } else { app.notice.starts_with("Saved") }
+      accepted.push(waiting)
+    }
+  })
+
+  Disk.restart(Sim.below(9))
+  kept = started().store.past.minutes.flat_map(minute => minute.head_counts)
+  expect accepted.all(waiting => kept.any(count => count.waiting == waiting))
+}

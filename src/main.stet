@@ -17,10 +17,11 @@ import ./store { LaneCount }
 import ./units { Seconds }
 import ./view
 
-// Nothing is ever written but a supervisor's order, and that's only added to the end of the log.
+// Nothing is ever written but an order or a head count, and that's only added to the end of the
+// log.
 claim never uses files except [files.read, io.append_lines]
 claim never uses io.append_lines except [LogFile.add]
-claim never uses LogFile.add except [App.give]
+claim never uses LogFile.add except [App.give, App.give_head_count]
 
 // Predicts checkout lines from the people coming through the door.
 data Options {

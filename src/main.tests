@@ -35,9 +35,18 @@ test "an order that can't be saved isn't shown as done" {
   expect Stdout.out.contains("Not done") and not Stdout.out.contains("walking")
 }
 
+test "nor is a head count that can't be saved" {
+  run_as_written()
+  Fs.free_bytes = 0
+  Stdin.after(1s, "n15\r")
+  Stdin.after(2s, "q")
+  expect main() == 0
+  expect Stdout.out.contains("Not done") and not Stdout.out.contains("Counted")
+}
+
 test "Ctrl-C isn't a success" {
   run_as_written()
-  Stdin.after(1s, "\x03")
+  Stdin.after(1s, each("\x03", "n4\x03"))
   expect main() == 130
 }
 

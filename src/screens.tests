@@ -317,6 +317,79 @@ fn twenty_shoppers(last_minute: Int) -> List<(Duration, Text)> {
   log
 }
 
+test "a head count that's typed is saved, and outlasts a power cut" with scenarios {
+  scenarios.run(main.main, autostart: false, () => {
+    screen = start_reading(10m + 10s, twenty_shoppers(10))
+    log = read_file("store.log") else panic("it was written")
+    expect shows(screen, "→ 16 shopping → 4 in line")
+
+    (keys, waiting, shopping) = each(("n1x7\x7f5\r", 15, 5), ("n25\r", 25, 0))
+    screen.type_text(keys)
+    wanted = "→ {shopping} shopping → {waiting} in line"
+    expect shows(screen, wanted) and shows(screen, "1 of 4 lanes open")
+
+    added = (read_file("store.log") else "").trim_prefix(log).words().map(word => Text(word))
+    expect added[0].starts_with("2027-03-01T12:10:10") and added[1..] == ["{waiting}", "waiting"]
+
+    power_loss()
+    after = start_screen("store.log --lanes 4")
+    expect shows(after, wanted) and shows(after, "Counted {waiting} at 12:10")
+  })
+}
+
+test "a head count that's canceled or empty saves nothing" with scenarios {
+  scenarios.run(main.main, autostart: false, () => {
+    screen = start_reading(10m + 10s, twenty_shoppers(10))
+    log = read_file("store.log")
+    (keys, is_still_asking) = each(("n4\x1b", false), ("n\r", true))
+    screen.type_text(keys)
+    wait(1s)
+    expect text_on(screen).contains("How many are waiting?") == is_still_asking
+    expect read_file("store.log") == log
+  })
+}
+
+test "a head count is dated at Enter, and is shown for 30 minutes" with scenarios {
+  scenarios.run(main.main, autostart: false, () => {
+    screen = start_reading(10m + 10s, twenty_shoppers(10))
+    screen.type_text("n7")
+    wait(2m)
+    screen.type_text("\r")
+    expect shows(screen, "Counted 7 at 12:12")
+    wait(30m - 2s)
+    expect text_on(screen).contains("Counted 7 at 12:12")
+    wait(3s)
+    expect not text_on(screen).contains("Counted")
+  })
+}
+
+test "screens that give head counts at the same time agree on the last one" with scenarios {
+  scenarios.run(main.main, autostart: false, () => {
+    write_log(["lane 1 open", "enter 20"])
+    screens = [start_screen(), start_screen(), start_screen()]
+    for at, screen in screens { screen.type_text("n{at + 5}\r") }
+    wait(2s)
+
+    lines =
+      (read_file("store.log") else "").lines().map(line => line.words().map(word => Text(word)))
+    expect lines.size == 5
+    last = lines[2..].sorted_by(words => time.parse(words[0]) else panic("it's a time"))[2][1]
+    for screen in screens {
+      expect shows(screen, "→ {last} in line") and shows(screen, "Counted {last} at")
+    }
+  })
+}
+
+test "no head count is taken while the log is missing" with scenarios {
+  scenarios.run(main.main, autostart: false, () => {
+    write_log(["lane 1 open"])
+    screen = start_screen()
+    remove_file("store.log")
+    screen.type_text("n4\r")
+    expect shows(screen, "Not done") and read_file("store.log") is none
+  })
+}
+
 test "a head count takes people from those still shopping, unless it was a slip" with scenarios {
   scenarios.run(main.main, autostart: false, () => {
     (second, shopping) = each((10, 5), (11, 0))
@@ -381,7 +454,7 @@ test "a cashier who returns after a head count doesn't make the line vanish" wit
     log.push((80m + 10s, "28 waiting"))
     screen = screen_at(85m, log)
     expect screen.contains("CALL NOW") and screen.contains("Call a cashier to lane 4 now")
-    expect screen.contains("→ 30 in line")
+    expect screen.contains("→ 30 in line") and screen.contains("Counted 28 at 13:20")
   })
 }
 
@@ -422,6 +495,7 @@ test "people who are counted waiting bring the warning back for 15 minutes" with
     screen = screen_at(1m * minute, log)
     expect screen.contains(if is_shut { "SHUT" } else { "CALL NOW" })
     expect screen.contains("Call a cashier to lane 1 now") != is_shut
+    expect screen.contains("Counted") != is_shut
   })
 }
 

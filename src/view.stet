@@ -1,16 +1,22 @@
 // What the screen shows, and what each key does.
 import zone { Zone }
 import extra/term_ui as ui
-import extra/tui { Style }
+import extra/tui { Event, Style }
 import ./app { App }
 import ./banner
 import ./advice { after_order }
 import ./chart
+import ./history { Waiting }
 import ./lane_tiles
 import ./units { one_shopper }
 import ./waits
 
 const notice_time = 5s
+
+// How long the latest head count is shown.
+const head_count_time = 30m
+
+const max_digits = 3
 
 const key_guide = """
   a         Accept the advised call, even before its time
@@ -18,6 +24,7 @@ const key_guide = """
   c         Call a cashier, who counts once the walk is over
   o         Mark it open, if its cashier is there already
   x         Mark it as closing, or cancel its call
+  n         Give a head count of those who are waiting
   """
 
 const demo_key_guide = """
@@ -29,11 +36,13 @@ const demo_key_guide = """
 // This runs again after every key or timer, so the state changes only inside a handler.
 pub fn show(edit app: App, local: Zone) {
   if ui.every("update", app.tick()) { app.update() }
+  ui.intercept_keys(event => answer(edit app, event))
 
   ui.column(padding: (1, 0), () => {
     header(app, local)
     banner.show(app.report, app.policy, app.store.now, local)
     estimates(app)
+    latest_head_count(app, local)
     if app.report.advice is :shut { ui.spacer() } else { charts(app, local) }
     lanes_title(app)
     app.selected = lane_tiles.show(app.store.lanes, app.selected, app.store.now)
@@ -45,10 +54,32 @@ pub fn show(edit app: App, local: Zone) {
   if ui.is_pressed(:char('c'), help: "call") { app.give(:call(app.policy.walk)) }
   if ui.is_pressed(:char('o'), help: "open") { app.give(:open) }
   if ui.is_pressed(:char('x'), help: "closing") { app.give(:close) }
+  if ui.is_pressed(:char('n'), help: "head count") { (app.digits, app.notice) = ("", "") }
   if ui.is_pressed(:char('?'), help: "help") { app.is_showing_help = true }
   if ui.is_pressed(:char('q'), help: "quit") { ui.quit() }
   demo_keys(edit app)
   if app.is_showing_help { help(edit app) }
+}
+
+// While it's asking for a head count, this takes every key but the terminal's own, and returns
+// true.
+fn answer(edit app: App, event: Event) -> Bool {
+  edit digits = app.digits else return false
+  match event {
+    :key(:char('c' | 'l' | 'z'), :ctrl) => return false
+    :key(:char(digit), :plain) if digit is '0'..='9' and digits.size < max_digits =>
+      digits.push_char(digit)
+    :key(:backspace, :plain) => _ = digits.pop()
+    :key(:enter, :plain) => if digits.to_int() is some(waiting) {
+      app.digits = none
+      app.give_head_count(Waiting(waiting))
+    }
+    // An Escape that's followed at once by another key arrives as Alt and that key.
+    :key(:escape, _) | :key(_, :alt) => app.digits = none
+    else => {}
+  }
+
+  true
 }
 
 fn charts(app: App, local: Zone) {
@@ -120,6 +151,13 @@ fn estimates(app: App) {
   })
 }
 
+fn latest_head_count(app: App, local: Zone) {
+  counts = app.store.past.head_counts()
+  latest = counts.last() else return
+  if app.report.advice is :shut or app.store.now - latest.time >= head_count_time { return }
+  ui.label("Counted {latest.waiting} at {local.format("%H:%M", latest.time)}")
+}
+
 fn whole_people(thousandths: Int) -> Int { (thousandths + one_shopper / 2) / one_shopper }
 
 // The supervisor may close any lane, so this shows what closing the selected one would do.
@@ -142,6 +180,13 @@ fn lanes_title(app: App) {
 }
 
 fn footer(edit app: App) {
+  if app.digits is some(digits) {
+    return ui.row(gap: 2, () => {
+      ui.label("How many are waiting? {digits}▏", style: Style { bold: true }, width: :fill)
+      ui.label("Enter accepts, Escape cancels", style: ui.theme().muted)
+    })
+  }
+
   if app.notice.is_empty() { return ui.key_help() }
   ui.label(app.notice, style: Style { bold: true })
   if ui.after(app.notice, notice_time) { app.notice.clear() }

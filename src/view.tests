@@ -101,7 +101,36 @@ test "an open lane that has stopped selling is shown as idle" {
   expect screen.run_until("idle").contains("open")
 }
 
-type Key = accept | call | open | close | right | down | coach | wait
+test "n is in the footer and the help, and takes a head count in the demo" {
+  var screen = Screen.of_demo()
+  expect screen.text().contains("n head count") and screen.text().contains("q quit")
+  expect screen.press("?").contains("Give a head count")
+  expect not screen.press("n").contains("How many")
+  expect screen.press("?n").contains("How many are waiting?")
+
+  text = screen.press("0289\r")
+  expect text.contains("→ 28 in line") and text.contains("Counted 28 at 16:20")
+  expect text.contains("CALL NOW") and text.contains("Your head count of 28 is in.")
+}
+
+test "while it asks for a head count, no other key acts, and the advice keeps up" {
+  var screen = Screen.of_demo()
+  _ = screen.press("+++n\x7f8")
+  lanes = screen.app.store.lanes.map(lane => lane.duty)
+  expect screen.press("acoxqnb? -\t\x1b[C\x1b[200~77\x1b[201~").contains("How many are waiting? 8▏")
+  expect screen.app.selected == 0 and not screen.app.is_showing_help
+  expect screen.run_until("CALL NOW").contains("How many are waiting? 8▏")
+  expect screen.app.store.lanes.map(lane => lane.duty) == lanes and screen.text().contains("×120")
+}
+
+test "Escape cancels a head count, even if more keys follow at once" {
+  var screen = Screen.of_demo()
+  _ = screen.press("n4")
+  expect not screen.press(each("\x1b", "\x1b\r", "\x1bn\r")).contains("How many")
+  expect screen.app.store.past.head_counts().is_empty()
+}
+
+type Key = accept | call | open | close | right | down | coach | wait | count | nine | enter | erase
 
 table typed(key: Key) -> Str {
   :accept => "a"
@@ -112,6 +141,10 @@ table typed(key: Key) -> Str {
   :down   => "\x1b[B"
   :coach  => "b"
   :wait   => ""
+  :count  => "n"
+  :nine   => "9"
+  :enter  => "\r"
+  :erase  => "\x7f"
 }
 
 type Keys = List<Key> where it.size <= 20

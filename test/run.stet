@@ -36,6 +36,8 @@ fn main() {
   wait_for(terminal, edit screen, "Call a cashier to lane 2")
   terminal.add("a".bytes)
   wait_for(terminal, edit screen, "walking")
+  terminal.add("n12\r".bytes)
+  wait_for(terminal, edit screen, "Counted 12 at")
   terminal.add("q".bytes)
 
   // Read to the end, since it can't end while the terminal's buffer is full.
