@@ -2,7 +2,7 @@
 import ./history { HeadCount, History, current }
 import ./projection { Outlook }
 import ./spread { Spread }
-import ./tally { Tally, holds_the_unserved }
+import ./tally { Tally, found_in, holds_the_unserved }
 import ./units { one_shopper }
 
 // The minute that's under way, and the thirty after it.
@@ -68,7 +68,12 @@ pub fn Forecast.new(past: History, spread: Spread, now: Moment) -> Forecast {
   // Between the line and all the minutes to come, nobody is counted more than once.
   claim result.line + result.counted.sum() + result.later
     <= past.entered() * one_shopper + result.missed
+  claim result.missed <= past.splits().sum(minute => found_in(minute))
   claim result.accounts_for(past, spread)
+
+  // A head count is the line for the rest of its minute.
+  claim result.head_count == past.head_count(current)
+  claim if result.head_count is some(count) { result.line == count.waiting * one_shopper }
 
   tally = Tally.new(past, spread, forecast_minutes)
   arrivals = tally.arrivals
@@ -93,6 +98,7 @@ fn newcomers(pace: Size, spread: Spread, rest_of_minute: Duration) -> List<Size>
 
 pub fn Forecast.outlook(self) -> Outlook {
   claim result.start == @start and result.line == @line + @line_margin
+  claim result.first_length == if @head_count is some(count) { count.rest_of_minute() } else { 1m }
   claim result.arrivals.size == forecast_minutes
   claim every minute, arriving in result.arrivals {
     arriving == @counted[minute] + @allowance[minute]

@@ -26,6 +26,8 @@ pub type Waiting = Int where 0 <= it <= 999
 pub data HeadCount { time: Moment, waiting: Waiting }
 
 pub fn HeadCount.rest_of_minute(self) -> PartOfMinute {
+  claim @time.micros() + result.micros() == (minute_of(@time) + 1) * 1m.micros()
+
   1m - 1us * @time.micros().floor_mod(1m.micros())
 }
 
@@ -52,8 +54,18 @@ pub fn Minute.had_no_line(self) -> Bool { @lulls.size > 0 }
 
 // Of two with the same time, this is the later in the log.
 fn Minute.last_head_count(self) -> HeadCount? {
+  claim (result is none) == @head_counts.is_empty()
+  claim if result is some(last) {
+    @head_counts.has(last) and every count in @head_counts { count.time <= last.time }
+  }
+
   var last: HeadCount? = none
-  for count in @head_counts {
+  for at, count in @head_counts {
+    invariant (last is none) == (at == 0)
+    invariant if last is some(found) {
+      @head_counts.has(found) and every other in @head_counts[..at] { other.time <= found.time }
+    }
+
     if count.time >= (last?.time else count.time) { last = count }
   }
 
@@ -93,6 +105,9 @@ fn Minute.split(self, head_count: HeadCount?, all_counts: [HeadCount]) -> Split 
 pub type History { pub readonly start: Moment, pub readonly minutes: List<Minute> }
   where minutes.size == kept_minutes
   claim @start.micros() % 1m.micros() == 0
+  claim every at, minute in @minutes {
+    every count in minute.head_counts { minute_of(count.time) == minute_of(@start) + at - current }
+  }
 
 pub const current = kept_minutes - 1
 
@@ -158,9 +173,27 @@ pub fn History.add_head_count(edit self, count: HeadCount) {
   if @position(count.time) is some(at) { @minutes[at].head_counts.push(count) }
 }
 
+spec fn History.is_followed(self, count: HeadCount) -> Bool {
+  any minute in @minutes {
+    any other in minute.head_counts { 0s < other.time - count.time <= 60s }
+  }
+}
+
 // Returns the head count that stands in the minute at this position. Any before its last were
 // slips.
 pub fn History.head_count(self, at: Size) -> HeadCount? {
+  // It's one of that minute's, and no other anywhere follows it within 60 seconds.
+  claim if result is some(count) {
+    @minutes[at].head_counts.has(count)
+      and minute_of(count.time) == minute_of(@start) + at - current
+      and not @is_followed(count)
+  }
+
+  // A minute has none only if all of its own were slips.
+  claim if result is none {
+    every count in @minutes[at].head_counts { @is_followed(count) }
+  }
+
   last = try @minutes[at].last_head_count()
   is_slip =
     at < current and @minutes[at + 1].head_counts.any(next => next.time - last.time <= slip_time)
@@ -170,6 +203,14 @@ pub fn History.head_count(self, at: Size) -> HeadCount? {
 
 // The head counts that stand, from the oldest.
 pub fn History.head_counts(self) -> List<HeadCount> {
+  claim every count in result {
+    any at in 0..kept_minutes { @head_count(at) == count }
+  }
+
+  claim every at in 0..kept_minutes {
+    if @head_count(at) is some(count) { result.has(count) }
+  }
+
   List.filled_by(kept_minutes, at => @head_count(at)).filter_map(count => count)
 }
 
@@ -184,9 +225,15 @@ pub fn History.splits(self) -> List<Split> {
       and (split.head_count is not none or split.before == Stretch {})
   }
 
-  // Only a sale can show that there was no line.
+  // Only a sale can show that there was no line, and not by a pause in which people were counted.
   claim every at, split in result {
-    if split.before.had_no_line or split.rest.had_no_line { @minutes[at].had_no_line() }
+    if split.before.had_no_line or split.rest.had_no_line {
+      any lull in @minutes[at].lulls {
+        every count in @head_counts() {
+          count.waiting == 0 or not lull.pause.start <= count.time < lull.pause.end
+        }
+      }
+    }
   }
 
   all_counts = @head_counts()

@@ -16,7 +16,7 @@ pub fn Outlook.length_of(self, minute: Int) -> PartOfMinute {
 }
 
 pub fn Outlook.start_of(self, minute: Int) -> Moment {
-  if minute == 0 { @end_of(0) - @first_length } else { @end_of(minute - 1) }
+  if minute == 0 { @start + (1m - @first_length) } else { @end_of(minute - 1) }
 }
 
 pub fn Outlook.end_of(self, minute: Int) -> Moment {

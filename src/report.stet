@@ -43,6 +43,13 @@ pub fn Report.new(store: Store, policy: Policy, is_log_readable: Bool) -> Report
   claim result.forecast.line + result.forecast.counted.sum() + result.forecast.later
     <= store.past.entered() * one_shopper + result.forecast.missed
   claim result.forecast.accounts_for(store.past, store.spread())
+
+  // A head count is the line for the rest of its minute, and the waits start from it at its moment.
+  claim if store.past.head_count(current) is some(count) {
+    result.forecast.line == count.waiting * one_shopper
+      and result.forecast.outlook().start_of(0) == count.time
+  }
+
   claim if result.advice is :close(at) {
     result.doubt is none
       and is_log_readable

@@ -25,7 +25,7 @@ pub fn Spread.new(average: ShoppingMinutes, buyers: Share) -> Spread {
 // next, so that the parts add up exactly.
 pub fn apportion(total: Size, weights: [Size]) -> List<Size> {
   require weights.sum() > 0
-  claim result.sum() == total
+  claim result.sum() == total and result.size == weights.size
 
   whole = weights.sum()
   var parts = List<Size>(), carry = 0
