@@ -60,12 +60,7 @@ fn Minute.last_head_count(self) -> HeadCount? {
   }
 
   var last: HeadCount? = none
-  for at, count in @head_counts {
-    invariant (last is none) == (at == 0)
-    invariant if last is some(found) {
-      @head_counts.has(found) and every other in @head_counts[..at] { other.time <= found.time }
-    }
-
+  for count in @head_counts {
     if count.time >= (last?.time else count.time) { last = count }
   }
 

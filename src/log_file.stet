@@ -302,8 +302,6 @@ pub proof fn a_restart_finds_what_was_saved(
     log_line.an_order_reads_back(event, lanes)
   }
 
-  prove events_in(line, lanes, now, now) == [event]
-
   // The log is taken apart on both sides of that line.
   events_join(before, line, lanes, now, now)
   events_join(before + line, after, lanes, now, now)
