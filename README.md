@@ -15,6 +15,7 @@ The demo is a made-up store just before its evening rush. Press `b` to send in a
 | `c` | Calls a cashier to that lane, who counts once the walk is over |
 | `o` | Marks it open, if its cashier is there already |
 | `x` | Marks it as closing, or cancels its call |
+| `n` | Asks how many are waiting. Type the number, then Enter, or Escape to cancel |
 | `?`, `q` | Shows help, quits |
 | `b`, `+`, `-`, Space | In the demo: a coachload, faster, slower, pause |
 
@@ -36,15 +37,37 @@ both in seconds. Each line is an RFC 3339 time, and then one of these:
 | `enter`, `enter 3` | People came in. When nobody does, send `enter 0` every few minutes |
 | `lane 2 sale`, `lane 2 sale 95s` | A sale ended. Its length teaches the monitor that lane's speed |
 | `lane 4 call 120s`, `lane 4 open`, `lane 4 close` | An order, which the monitor adds for a key |
+| `28 waiting` | A head count from 0 to 999, which the monitor adds for `n` |
 
 Report each sale as it ends, though one that comes late still counts. Only a reported sale can show
-that the line was empty, by the pause or gap before it. Until one does, the line and its margin are
-kept, however many lanes are silent. So **people who buy nothing, or registers that report in
-batches or stop reporting, can cause a needless call.**
+that the line was empty, by the pause or gap before it. Until one does, or you give a head count, the
+line and its margin are kept, however many lanes are silent. So **people who buy nothing, or
+registers that report in batches or stop reporting, can cause a needless call.**
 
 The file is all that's stored. A restart reads it again, at about three seconds for each year, and
 several screens can share it. A new log starts afresh: **rotating it forgets the lanes, the calls
 and all that was learned,** so do that rarely, and only while the store is shut.
+
+### Head counts
+The line is an estimate, and `n` corrects it. Count those who are waiting, and leave out anyone
+who's being served. **Count when you check an idle lane, and every quarter of an hour in a rush.**
+For 30 minutes the screen shows the latest, as "Counted 28 at 13:20", unless it says SHUT.
+
+- It's the line until that minute ends, and the waits and the advice start from it. Only later
+  arrivals, sales and signs of an empty line change it. The margin starts again from nothing.
+- If it's below the estimate, the missing people are dropped from the line.
+- If it's above, the extra people are first those who were dropped in the last 30 minutes, oldest
+  first, and then those still shopping. If those are too few, the door missed some, and they're added.
+- To put a slip right, count again within 60 seconds. The first then has no effect at all.
+- Head counts go by their times, wherever they are in the log. Nothing is learned from them.
+
+The estimate has two limits that make it worth counting:
+
+- **The first sale after a long silence shows an empty line,** unless a head count of one or more
+  fell in that silence. So a cashier who comes back can cut the line to a quarter.
+- **People are forgotten four hours after they came in,** even if they're still in the line, and so
+  are head counts. A line that hasn't been empty in four hours is underestimated. A head count then
+  puts the line right, but can leave too few shopping, so the waits ahead still seem too short.
 
 ### Pauses between sales
 A register times a sale from the first scan to payment, which leaves out packing up and stepping
@@ -52,7 +75,8 @@ forward. A pause runs from the end of a lane's sale to the start of its next tim
 
 - A pause of up to 60 seconds is part of serving a shopper. It counts with that next sale's length
   toward the lane's speed, and the lane shows that whole time. It's no sign that the line was empty.
-- A longer pause means that nobody was waiting, and the sale counts by its length alone.
+- A longer pause means that nobody was waiting, unless a head count of one or more falls in it.
+  Either way, the sale counts by its length alone.
 - The first sale after a lane opens counts by its length alone too, as does one that overlaps the
   sale before it or is reported out of order. Neither shows that the line was empty.
 - Sales without a length teach no speed.
@@ -69,31 +93,41 @@ still counts toward the speed, but its cashier may have gone. So the screen name
 "Lane 2 is idle, so check its cashier", while all of these hold:
 
 - At least one open lane isn't idle.
-- No sale that began in the last ten minutes shows an empty line.
+- No sale that began in the last ten minutes shows an empty line, and there's been no head count of
+  0 in that time.
 - Without the idle lanes, the projected wait would pass the target. Cashiers on their way count.
 
 STEADY then becomes UNSURE and no closing is advised. Advice to call is unchanged.
 
 ### A shut store
-The store is shut while no lane is open or has a cashier on the way, and the door has counted nobody
-for 15 minutes, or never has. `enter 0` counts nobody, and a closing lane isn't open. The screen
-then says SHUT, shows no line or wait, and advises nothing. Doubts and bad lines still show.
+The store is shut while no lane is open or has a cashier on the way, and neither the door nor a head
+count has found anyone for 15 minutes. `enter 0` counts nobody, and a closing lane isn't open. The
+screen then says SHUT, shows no line or wait, and advises nothing. Doubts and bad lines still show.
 
-Nothing is forgotten, and the usual screen is back once someone comes in, or a lane is opened or
-called. So **staff who use the counted door at night bring the warning back for 15 minutes.** It
-can also say SHUT while people are still shopping, or while the door counter is broken.
+Nothing is forgotten, and the usual screen is back once someone comes in or is counted waiting, or a
+lane is opened or called. So **staff who use the counted door at night bring the warning back for 15
+minutes.** **SHUT doesn't wait for those who are still shopping,** and it can also show while the
+door counter is broken.
 
 ## What's proved
 These are about the projection and what goes into it, and not about what shoppers will really do.
 
 - **One shopper each.** The parts that a person is spread into add up to exactly the share of people
   who pay, which is from 40% to 100%. The estimated line and all the arrivals still to come from
-  counted people never add up to more than came in. The allowance for people who are still outside,
-  and a margin for chance in the line, are added on top of that.
+  counted people never add up to more than came in, and any whom a head count added. The allowance
+  for people who are still outside, and a margin for chance in the line, are added on top of that.
 - **Nobody is lost.** Each count and sale is added once, to its own minute, and stays there for four
-  hours. Every paying shopper of those hours is either still to come or was due earlier. The line
-  holds at least those who were due and hadn't paid, from the last minute that had no line to the
-  start of this one. Only a reported sale makes a minute count as having had no line.
+  hours. Every paying shopper of those hours is still to come, was due earlier, or was taken into
+  the line by a head count. The line holds at least those who were due and hadn't paid, from the last
+  minute that had no line to the start of this one. If there's been a head count since, that runs
+  from the head count, and includes those it found. Only a reported sale makes a minute count as
+  having had no line, and not if a head count of one or more falls in the pause on record for it.
+- **Head counts.** Each is kept in its own minute for four hours. One that's followed by another
+  within 60 seconds never stands, and a minute has none that stands only if all of its own were so
+  followed. One that stands is the report's line until its minute ends, and the waits are projected
+  from that number at that moment, plus the margin. It takes from those still shopping exactly as
+  many as the line and those dropped in the last 30 minutes can't explain, and adds people only
+  when those run out too. Whoever it takes is no longer shopping.
 - **Walking time.** Every call that a key makes has the store's `--walk`, and is saved with a time
   no earlier than the key. The store gives each order to its own lane, and times the walk from it. A
   called lane has no speed or capacity until its walk is over, and until then the projected line is
@@ -108,10 +142,10 @@ These are about the projection and what goes into it, and not about what shopper
   only if every lane has a cashier or one on the way.
 - **Idle lanes.** If some open lanes are idle and others aren't, and the wait would pass the target
   without the idle ones, then there's a doubt and no closing is advised, unless a sale that began in
-  the last ten minutes is on record as showing an empty line.
-- **Shut.** It says SHUT exactly when no lane is open or called, and no count that it has taken from
-  the log has anyone coming in less than 15 minutes ago. That's in none of the calm or warning
-  colors, and there's then no call to accept.
+  the last ten minutes is on record as showing an empty line, or a head count of 0 stands in them.
+- **Shut.** It says SHUT exactly when no lane is open or called, no count that it has taken from the
+  log has anyone coming in less than 15 minutes ago, and no head count that stands has anyone waiting
+  in that time. That's in none of the calm or warning colors, and there's then no call to accept.
 - **What's shown.** The report that the screen draws is worked out again after every change to the
   store. Its speeds are those of the store's own lanes, and its waits are their longest in each
   minute, to the second for waits of up to an hour.
@@ -119,19 +153,19 @@ These are about the projection and what goes into it, and not about what shopper
   60 seconds, and isn't the first since the lane opened, the lane's average takes in the pause as
   well as the sale. That sale is never read as a sign of an empty line, and nor is the first since
   the lane opened. A sale without a length leaves the lane's speed alone.
-- **Restarts.** In a real store, an order is confirmed only after it has been added to the log, and
-  nothing else is ever saved. Its line reads back as the same order, which stands until that lane's
-  next. A restart gives the store each whole, valid line once and in order. Each later read carries
-  on from where the last one stopped, or else starts again with an empty store, even if it fails
-  partway. The store never holds more people than those lines count, and each lane is as its orders
-  left it.
+- **Restarts.** In a real store, an order or a head count is confirmed only after it has been added
+  to the log, and nothing else is ever saved. Its line reads back the same, and an order stands until
+  that lane's next. A restart gives the store each whole, valid line once and in order. Each later
+  read carries on from where the last one stopped, or else starts again with an empty store, even if
+  it fails partway. The store's door counts never hold more people than those lines do, and each lane
+  is as its orders left it.
 
 ### Where the proofs stop
 - A claim is about calls that return. Indexes and overflow are checked as the program runs.
 - The proofs about the log suppose that the file doesn't change during one read, and that an order
-  was added on a line of its own. They say nothing of a crash or a power cut.
-- A line that's more than a minute ahead of the clock is skipped, even if it's an order. That order
-  counts once the clock reaches it.
+  or a head count was added on a line of its own. They say nothing of a crash or a power cut.
+- A line that's more than a minute ahead of the clock is skipped, even if it's an order or a head
+  count. Those count once the clock reaches them.
 - People are forgotten four hours after they came in, even if they were still in the line.
 - A minute that's judged to have had no line may really have had one. Most of the estimated line is
   dropped then, and the waits and the advice are worked out from what's left.
@@ -144,7 +178,11 @@ These are about the projection and what goes into it, and not about what shopper
   least nine waits in ten within the target. With eight lanes and pauses that average 15 seconds, it
   does so over several days, though not on every one.
 - Which sales count by their length alone, and that a long pause does show an empty line.
-- That the margin is kept while no sale is reported.
+- That the margin is kept while no sale is reported, and starts again at a head count.
+- For head counts: which door counts, sales and signs came before one, who was dropped and when, that
+  the oldest come back first, that the same share is taken from each minute, where a pause starts and
+  ends, which of two with the same time stands, and that neither a slip nor a place in the log makes
+  a difference. The line and those shopping are compared with a slow model of these rules.
 - That a late sale brings back a line that was dropped, that late sales count toward the share who
   pay, and that skipped counts come back once a clock is put right.
 - Which doubt is shown, which idle lane it names, that none is raised needlessly, and that a doubt
@@ -154,6 +192,6 @@ These are about the projection and what goes into it, and not about what shopper
   that can go.
 - What the door's and the registers' lines mean, and noticing that the log was replaced or written
   over.
-- That a confirmed order outlasts a power cut, a failing disk or a clock that was behind, and that
-  several screens agree.
+- That a confirmed order or head count outlasts a power cut, a failing disk or a clock that was
+  behind, that a head count shows right after Enter, and that several screens agree.
 - Which key does what, that an allowed order isn't refused, and how the screen is drawn.
