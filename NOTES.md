@@ -7,10 +7,10 @@
   waiting for five hours and a count every quarter of an hour, five minutes after one it shows 19
   shopping and 13 in line, where the truth is 42 and 20. With no counts it shows 42 and 0. Mending
   that means remembering something for over four hours, which the ticket rules out.
-- **Should learning skip a pause that a head count fell in?** It doesn't. Such a pause shows no empty
-  line to the estimate, the margin or the idle-lane doubt, but learning goes by the door and the
-  sales alone. I took "nothing is learned" strictly, since a minute is learned from only once, and a
-  head count's place in the log would otherwise matter.
+- **Should learning skip a pause that a head count fell in?** It doesn't. Such a pause shows no
+  empty line to the estimate, the margin or the idle-lane doubt, but learning goes by the door and
+  the sales alone. I took "nothing is learned" strictly, since a minute is learned from only once,
+  and a head count's place in the log would otherwise matter.
 
 ## Rules that must always hold
 1. Nobody who comes through the door is counted as more than one shopper, however their trip to the

@@ -40,8 +40,8 @@ both in seconds. Each line is an RFC 3339 time, and then one of these:
 | `28 waiting` | A head count from 0 to 999, which the monitor adds for `n` |
 
 Report each sale as it ends, though one that comes late still counts. Only a reported sale can show
-that the line was empty, by the pause or gap before it. Until one does, or you give a head count, the
-line and its margin are kept, however many lanes are silent. So **people who buy nothing, or
+that the line was empty, by the pause or gap before it. Until one does, or you give a head count,
+the line and its margin are kept, however many lanes are silent. So **people who buy nothing, or
 registers that report in batches or stop reporting, can cause a needless call.**
 
 The file is all that's stored. A restart reads it again, at about three seconds for each year, and
@@ -57,7 +57,8 @@ For 30 minutes the screen shows the latest, as "Counted 28 at 13:20", unless it 
   arrivals, sales and signs of an empty line change it. The margin starts again from nothing.
 - If it's below the estimate, the missing people are dropped from the line.
 - If it's above, the extra people are first those who were dropped in the last 30 minutes, oldest
-  first, and then those still shopping. If those are too few, the door missed some, and they're added.
+  first, and then those still shopping. If those are too few, the door missed some, and they're
+  added.
 - To put a slip right, count again within 60 seconds. The first then has no effect at all.
 - Head counts go by their times, wherever they are in the log. Nothing is learned from them.
 
@@ -118,10 +119,10 @@ These are about the projection and what goes into it, and not about what shopper
   for people who are still outside, and a margin for chance in the line, are added on top of that.
 - **Nobody is lost.** Each count and sale is added once, to its own minute, and stays there for four
   hours. Every paying shopper of those hours is still to come, was due earlier, or was taken into
-  the line by a head count. The line holds at least those who were due and hadn't paid, from the last
-  minute that had no line to the start of this one. If there's been a head count since, that runs
-  from the head count, and includes those it found. Only a reported sale makes a minute count as
-  having had no line, and not if a head count of one or more falls in the pause on record for it.
+  the line by a head count. The line holds at least those who were due and hadn't paid, from the
+  last minute that had no line to the start of this one. If there's been a head count since, that
+  runs from the head count, and includes those it found. Only a reported sale makes a minute count
+  as having had no line, and not if a head count of one or more falls in the pause on record for it.
 - **Head counts.** Each is kept in its own minute for four hours. One that's followed by another
   within 60 seconds never stands, and a minute has none that stands only if all of its own were so
   followed. One that stands is the report's line until its minute ends, and the waits are projected
@@ -144,8 +145,9 @@ These are about the projection and what goes into it, and not about what shopper
   without the idle ones, then there's a doubt and no closing is advised, unless a sale that began in
   the last ten minutes is on record as showing an empty line, or a head count of 0 stands in them.
 - **Shut.** It says SHUT exactly when no lane is open or called, no count that it has taken from the
-  log has anyone coming in less than 15 minutes ago, and no head count that stands has anyone waiting
-  in that time. That's in none of the calm or warning colors, and there's then no call to accept.
+  log has anyone coming in less than 15 minutes ago, and no head count that stands has anyone
+  waiting in that time. That's in none of the calm or warning colors, and there's then no call to
+  accept.
 - **What's shown.** The report that the screen draws is worked out again after every change to the
   store. Its speeds are those of the store's own lanes, and its waits are their longest in each
   minute, to the second for waits of up to an hour.
@@ -154,11 +156,11 @@ These are about the projection and what goes into it, and not about what shopper
   well as the sale. That sale is never read as a sign of an empty line, and nor is the first since
   the lane opened. A sale without a length leaves the lane's speed alone.
 - **Restarts.** In a real store, an order or a head count is confirmed only after it has been added
-  to the log, and nothing else is ever saved. Its line reads back the same, and an order stands until
-  that lane's next. A restart gives the store each whole, valid line once and in order. Each later
-  read carries on from where the last one stopped, or else starts again with an empty store, even if
-  it fails partway. The store's door counts never hold more people than those lines do, and each lane
-  is as its orders left it.
+  to the log, and nothing else is ever saved. Its line reads back the same, and an order stands
+  until that lane's next. A restart gives the store each whole, valid line once and in order. Each
+  later read carries on from where the last one stopped, or else starts again with an empty store,
+  even if it fails partway. The store's door counts never hold more people than those lines do, and
+  each lane is as its orders left it.
 
 ### Where the proofs stop
 - A claim is about calls that return. Indexes and overflow are checked as the program runs.
@@ -179,10 +181,11 @@ These are about the projection and what goes into it, and not about what shopper
   does so over several days, though not on every one.
 - Which sales count by their length alone, and that a long pause does show an empty line.
 - That the margin is kept while no sale is reported, and starts again at a head count.
-- For head counts: which door counts, sales and signs came before one, who was dropped and when, that
-  the oldest come back first, that the same share is taken from each minute, where a pause starts and
-  ends, which of two with the same time stands, and that neither a slip nor a place in the log makes
-  a difference. The line and those shopping are compared with a slow model of these rules.
+- For head counts: which door counts, sales and signs came before one, who was dropped and when,
+  that the oldest come back first, that the same share is taken from each minute, where a pause
+  starts and ends, which of two with the same time stands, and that neither a slip nor a place in
+  the log makes a difference. The line and those shopping are compared with a slow model of these
+  rules.
 - That a late sale brings back a line that was dropped, that late sales count toward the share who
   pay, and that skipped counts come back once a clock is put right.
 - Which doubt is shown, which idle lane it names, that none is raised needlessly, and that a doubt
