@@ -22,6 +22,8 @@ for second in range(start, now, 5):
         paid = second + int(random.gammavariate(4, 8 * 60)) + 60
         if random.random() < 0.8 and paid < now:
             events.append((paid, f"lane {random.randint(1, 8)} sale 60s"))
+# The largest head counts, as often as they can stand, teach it nothing.
+events += [(second, "999 waiting") for second in range(start, now, 61)]
 events.sort()
 with open("store.log", "w") as log:
     for second, action in events:
@@ -52,5 +54,7 @@ finally:
 
 learned = re.search(rb"(\d+) min a trip, (\d+)% pay \(learned\)", screen)
 assert learned and 28 <= int(learned[1]) <= 36 and 76 <= int(learned[2]) <= 84, screen
+# A space may be drawn by moving the cursor.
+assert b"Counted 999 at" in re.sub(rb"\x1b\[\d+;\d+H", b" ", screen), screen
 assert b"skipped" not in screen, screen
 print(learned[0].decode())
