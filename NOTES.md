@@ -1,16 +1,16 @@
 # Notes
 
 ## Open questions
-- **Should a head count take from those still shopping, once the people before it are forgotten?**
-  It does. After four hours, a count's own shoppers are forgotten before it is, so it seems to find
-  extra people. Each later count passes that shortfall on, until the line is next empty. With 20
-  waiting for five hours and a count every quarter of an hour, five minutes after one it shows 19
-  shopping and 13 in line, where the truth is 42 and 20. With no counts it shows 42 and 0. Mending
-  that means remembering something for over four hours, which the ticket rules out.
-- **Should learning skip a pause that a head count fell in?** It doesn't. Such a pause shows no
-  empty line to the estimate, the margin or the idle-lane doubt, but learning goes by the door and
-  the sales alone. I took "nothing is learned" strictly, since a minute is learned from only once,
-  and a head count's place in the log would otherwise matter.
+- **Should advice be held when that would break rule 3, 4 or 7?** It isn't, since those outrank the
+  hold. So STEADY, UNSURE and "can close" go at once when the wait would pass the target, and "can
+  close" goes when another lane turns idle while its own is selling. Near the target, they can still
+  be up for only a few seconds.
+- **Should HOLD ON or a countdown be held when that would make a call late?** They aren't, which is
+  how I read rule 4. HOLD ON gives way to a call that's due before its 60 seconds are over. A
+  countdown gives way to another lane's that ends sooner, and to HOLD ON, whose wait comes before
+  any cashier could.
+- **Should "can close" be held through a doubt?** It isn't, and turns to UNSURE at once. The doubts
+  stay up to date, and each of them says "no closing advice".
 
 ## Rules that must always hold
 1. Nobody who comes through the door is counted as more than one shopper, however their trip to the
@@ -29,6 +29,8 @@
     and advice start from it.
 11. Nobody is both in the counted line and still shopping. A head count adds people only when it's
     more than the line, those dropped in the last 30 minutes and those still shopping together.
+12. `a` only ever calls the lane that the screen names.
+13. Advice that the forecast no longer gives is gone within 60 seconds of first appearing.
 
 ## Other rules
 - The door counters and the registers add lines to one text file, which the program follows. The
@@ -44,6 +46,15 @@
   it. The chart shows the longest in each minute.
 - Projected waits include a margin for chance, which grows with the sales since the last head count
   or minute that had no line.
+- New advice is held for 60 seconds by the screen's clock, and any order or head count starts them
+  again with the forecast's advice. Rule 13 counts from then. A key that's refused starts nothing.
+- While the forecast gives the call that's shown, its countdown and the number to follow are the
+  forecast's latest. Once it's dropped they stay as they last were, and the countdown can run on to
+  CALL NOW.
+- Advice that comes after SHUT, or in place of some that couldn't be held, is new.
+- A clock that's set back by more than a minute ends the hold. So does a log that's replaced by one
+  with a different number of orders and head counts, or whose lanes don't fit the advice.
+- The rules below say what the forecast advises, which the screen may then hold.
 - One call is advised at a time, for the lowest closed lane.
 - While any lane shows "idle", only an idle lane is advised to close: the highest one that can go.
   If none can, no closing is advised. With no idle lane, it's the highest open lane that can go, and
@@ -59,6 +70,7 @@
 - Learning starts 90 minutes after the door counter starts or comes back. Until it has seen 100
   sales, trips are assumed to take 20 minutes, and everyone to pay. It finds an average from 3 to 60
   minutes and a share from 40% to 100%, and goes mostly by the last thousand sales.
+- Learning ignores head counts, even for a pause that one fell in.
 - A sale that's reported over three minutes late still counts toward the share who pay. It's learned
   from as if it were three minutes old, so many such sales make trips seem longer than they are.
 - A pause counts toward a lane's speed even if the lane is closing or closed, or the sale before it
