@@ -1,5 +1,6 @@
 // The state of the screen, and what the supervisor can do.
 import ./advice { Policy }
+import ./board { Board }
 import ./demo { Demo }
 import ./history { Waiting }
 import ./lane { Lane, Order, allows }
@@ -18,6 +19,7 @@ pub type App {
   pub readonly store: Store,
   pub readonly policy: Policy,
   pub readonly report: Report,
+  pub readonly board: Board,
   // Why the log couldn't be read, if the last try failed.
   pub readonly read_failure: Text? = none,
   // The position of the lane that the keys act on.
@@ -45,7 +47,7 @@ pub fn App.new(take source: Source, take store: Store, policy: Policy) -> App {
     and is_about(result.report, result.store, policy, result.read_failure)
 
   report = Report.new(store, policy, is_log_readable: true)
-  App { source, store, policy, report }
+  App { source, store, policy, report, board: Board.new(report, store) }
 }
 
 // How often to call `update`.
@@ -66,16 +68,17 @@ fn App.refresh(edit self) {
   }
 
   @report = Report.new(@store, @policy, is_log_readable: @read_failure is none)
+  @board.update(@report, @store)
 }
 
-// Makes the call that's advised, even if its countdown is still running.
+// Makes the call that's on the screen, even if its countdown is still running.
 pub fn App.accept_call(edit self) {
-  claim App.give.calls.size == if (old @report).advice is :call(_, _, _) { 1 } else { 0 }
+  claim App.give.calls.size == if (old @board).advice is :call(_, _, _) { 1 } else { 0 }
   claim before App.give(app, order) {
-    (old @report).advice is :call(at, _, _) and app.selected == at and order is :call(_)
+    (old @board).advice is :call(at, _, _) and app.selected == at and order is :call(_)
   }
 
-  :call(at, _, _) = @report.advice else {
+  :call(at, _, _) = @board.advice else {
     @notice = "No call is advised. To call anyway, choose a lane and press c."
     return
   }

@@ -2,7 +2,7 @@
 import zone { Zone }
 import extra/term_ui as ui
 import extra/tui { Color, Frame, Style }
-import ./advice { Policy }
+import ./advice { Advice, Policy }
 import ./projection { Point }
 import ./report { Report }
 import ./units { short_time, time_left }
@@ -13,8 +13,9 @@ const badge_width = 17
 type Badge = word(Text) | countdown(Text)
 data Banner { badge: Badge, color: Color, headline: Text, reason: Text }
 
-pub fn show(report: Report, policy: Policy, now: Moment, local: Zone) {
-  banner = compose(report, policy, now, local)
+// The advice may be held from an earlier report. All else comes from this one.
+pub fn show(advice: Advice, report: Report, policy: Policy, now: Moment, local: Zone) {
+  banner = compose(advice, report, policy, now, local)
   ui.row(height: :fixed(3), gap: 2, () => {
     ui.canvas(width: :fixed(badge_width), (edit frame) => draw_badge(edit frame, banner))
     ui.column(width: :fill, () => {
@@ -27,25 +28,25 @@ pub fn show(report: Report, policy: Policy, now: Moment, local: Zone) {
   })
 }
 
-fn compose(report: Report, policy: Policy, now: Moment, local: Zone) -> Banner {
+fn compose(advice: Advice, report: Report, policy: Policy, now: Moment, local: Zone) -> Banner {
   // Only the advice that all is well gets a calm word or color.
   claim if result.color is :green | :cyan
       or result.badge == :word("STEADY")
       or result.badge == :word("QUIET") {
-    report.advice is :steady | :close(_)
+    advice is :steady | :close(_)
   }
 
-  claim (result.badge == :word("SHUT")) == (report.advice is :shut)
-  claim if report.advice is :shut { result.color is not :red | :yellow }
-  claim if report.advice is :close(at) { result.headline == "Lane {at + 1} can close" }
-  claim if report.advice is :call(_, deadline, _) {
+  claim (result.badge == :word("SHUT")) == (advice is :shut)
+  claim if advice is :shut { result.color is not :red | :yellow }
+  claim if advice is :close(at) { result.headline == "Lane {at + 1} can close" }
+  claim if advice is :call(_, deadline, _) {
     result.badge
       == if deadline > now { :countdown(time_left(now, deadline)) } else { :word("CALL NOW") }
   }
 
   target = short_time(policy.target)
   reason = describe_waits(report, policy, local)
-  match report.advice {
+  match advice {
     :steady => Banner {
       badge: :word(if report.doubt is none { "STEADY" } else { "UNSURE" }),
       color: if report.doubt is none { :green } else { :yellow },

@@ -38,13 +38,20 @@ fn screen_reading(after_noon: Duration, log: [(Duration, Text)]) -> Text {
   text_on(start_reading(after_noon, log))
 }
 
-fn start_reading(after_noon: Duration, log: [(Duration, Text)]) -> HostProcess {
-  noon = time.parse("2027-03-01T12:00:00Z") else panic("it's a time")
-  lines = log.map(((at, action)) => "{time.format(noon + at)} {action}\n")
-  write_file("store.log", lines.join(""))
-  wait(noon + after_noon - Clock.now() + 1ms)  // A wait is rounded down to whole milliseconds.
-  start_screen("store.log --lanes 4")
+fn start_reading(after_noon: Duration, log: [(Duration, Text)], options: Str = "") -> HostProcess {
+  write_file("store.log", log.map(((at, action)) => line_at(at, action)).join(""))
+  wait_until(after_noon)
+  start_screen("store.log --lanes 4 {options}")
 }
+
+fn noon() -> Moment { time.parse("2027-03-01T12:00:00Z") else panic("it's a time") }
+
+fn line_at(after_noon: Duration, action: Str) -> Text {
+  "{time.format(noon() + after_noon)} {action}\n"
+}
+
+// A wait is rounded down to whole milliseconds.
+fn wait_until(after_noon: Duration) { wait(noon() + after_noon - Clock.now() + 1ms) }
 
 // Returns the log until 13:20, with an hour in which three lanes made 80-second sales.
 fn busy_hour(entering: Int, seconds_apart: Int) -> List<(Duration, Text)> {
@@ -496,6 +503,109 @@ test "people who are counted waiting bring the warning back for 15 minutes" with
     expect screen.contains(if is_shut { "SHUT" } else { "CALL NOW" })
     expect screen.contains("Call a cashier to lane 1 now") != is_shut
     expect screen.contains("Counted") != is_shut
+  })
+}
+
+// A screen, and the lines that are still to reach its log, each at its own time.
+type Live { screen: HostProcess, to_come: List<(Duration, Text)> }
+
+fn Live.start(after_noon: Duration, log: [(Duration, Text)], options: Str = "") -> Live {
+  lines = log.sorted_by(line => line.0)
+  screen = start_reading(after_noon, lines.filter(line => line.0 <= after_noon), options)
+  Live { screen, to_come: lines.filter(line => line.0 > after_noon) }
+}
+
+// Returns the first screen whose clock shows this second.
+fn Live.at(edit self, after_noon: Duration) -> Text {
+  while @to_come.first() is some((at, action)) and at <= after_noon {
+    wait_until(at)
+    write_file(
+      "store.log",
+      ((read_file("store.log") else panic("it's there")).bytes) + line_at(at, action),
+    )
+    _ = @to_come.remove(0)
+  }
+
+  wait_until(after_noon)
+  clock = "{time.format(noon() + after_noon)}"[11..19]
+  wait(500ms)
+  expect text_on(@screen).contains(clock)
+  text_on(@screen)
+}
+
+// Three lanes just keep up, until a short sale at 13:20:30 shows that the line was empty.
+fn near_the_target() -> List<(Duration, Text)> {
+  var log = open_until(82, entering: 2)
+    + sales([1, 2], took: 80, seconds_apart: 80, until: 82m)
+    + sales([3], took: 80, seconds_apart: 80, until: 79m)
+
+  log.push((80m + 30s, "lane 3 sale 20s"))
+  log.push((81m + 50s, "lane 3 sale 80s"))
+  log
+}
+
+fn calls_lane_4(screen: Str) -> Bool {
+  screen.contains("CALL NOW") and screen.contains("Call a cashier to lane 4 now")
+}
+
+// Returns a screen at 13:20:40 that's holding a call, ten seconds after the forecast dropped it.
+fn holding_a_call() -> Live {
+  var live = Live.start(80m + 10s, near_the_target())
+  expect calls_lane_4(text_on(live.screen))
+  screen = live.at(80m + 40s)
+  expect calls_lane_4(screen) and screen.contains("within the 3m target")
+  live
+}
+
+test "a call stays up for 60 seconds, above the latest waits" with scenarios {
+  scenarios.run(main.main, autostart: false, () => {
+    var live = holding_a_call()
+    screen = live.at(81m + 9s)
+    expect calls_lane_4(screen) and screen.contains("within the 3m target")
+    expect live.at(81m + 10s).contains("STEADY")
+  })
+}
+
+test "a call that's held can be accepted" with scenarios {
+  scenarios.run(main.main, autostart: false, () => {
+    live = holding_a_call()
+    live.screen.type_text("a")
+    expect shows(live.screen, "Lane 4 is called") and text_on(live.screen).contains("STEADY")
+    expect (read_file("store.log") else "").ends_with(" lane 4 call 180s\n")
+  })
+}
+
+test "a head count or an order from any screen ends the hold" with scenarios {
+  scenarios.run(main.main, autostart: false, () => {
+    live = holding_a_call()
+    screens = [live.screen, start_screen("store.log --lanes 4")]
+    screens[each(0, 1)].type_text(each("n0\r", "4c"))
+    expect shows(live.screen, "STEADY")
+  })
+}
+
+test "a head count that's canceled or an order that's refused doesn't" with scenarios {
+  scenarios.run(main.main, autostart: false, () => {
+    var live = holding_a_call()
+    live.screen.type_text(each("n0\x1b", "1o"))
+    expect calls_lane_4(live.at(81m + 9s)) and live.at(81m + 10s).contains("STEADY")
+  })
+}
+
+test "a restart holds nothing from before it" with scenarios {
+  scenarios.run(main.main, autostart: false, () => {
+    live = holding_a_call()
+    live.screen.type_text("q")
+    expect live.screen.wait_for_exit(2s) == 0
+    expect text_on(start_screen("store.log --lanes 4")).contains("STEADY")
+  })
+}
+
+test "a call that has had its 60 seconds goes at once" with scenarios {
+  scenarios.run(main.main, autostart: false, () => {
+    var live = Live.start(79m + 10s, near_the_target())
+    expect calls_lane_4(text_on(live.screen)) and calls_lane_4(live.at(80m + 29s))
+    expect live.at(80m + 30s).contains("STEADY")
   })
 }
 

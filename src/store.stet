@@ -37,6 +37,8 @@ pub type Store {
   pub readonly lanes: List<Lane>,
   pub readonly past: History,
   pub readonly learner: Learner = Learner.new(),
+  // How many orders and head counts it has had.
+  pub readonly interventions: Int = 0,
   // When the door counter began to report, or began again after a silence.
   counting_since: Moment? = none,
   last_count: Moment? = none,
@@ -254,6 +256,7 @@ pub fn Store.record(edit self, event: Event) {
   time = event.time
   @advance(time)
   @events = proof_only(@events + [event])
+  if event.action is :order(_, _) | :head_count(_) { @interventions += 1 }
   match event.action {
     :enter(people) => {
       @past.add_entries(time, people)

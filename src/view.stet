@@ -40,7 +40,7 @@ pub fn show(edit app: App, local: Zone) {
 
   ui.column(padding: (1, 0), () => {
     header(app, local)
-    banner.show(app.report, app.policy, app.store.now, local)
+    banner.show(app.board.advice, app.report, app.policy, app.store.now, local)
     estimates(app)
     latest_head_count(app, local)
     if app.report.advice is :shut { ui.spacer() } else { charts(app, local) }
