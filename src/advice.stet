@@ -139,6 +139,15 @@ fn lane_to_close(outlook: Outlook, lanes: [Lane], target: Seconds, now: Moment) 
   none
 }
 
+// Whether advice to close this lane is still safe, though it may no longer be the one to choose.
+pub fn can_spare(outlook: Outlook, lanes: [Lane], at: Size, target: Seconds, now: Moment) -> Bool {
+  remaining = after_order(lanes, at, :close, now)
+  lanes[at].status(now) is :open
+    and remaining.any(lane => lane.status(now) is :open)
+    and (lanes[at].seems_idle(now) or not lanes.any(lane => lane.seems_idle(now)))
+    and first_miss(outlook, remaining, target, now) is none
+}
+
 // A lane that's still closing is the last choice, since its cashier has just been let go.
 fn next_to_call(lanes: [Lane], now: Moment) -> Size? {
   lanes.find_where(lane => lane.status(now) is :closed)

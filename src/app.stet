@@ -68,7 +68,7 @@ fn App.refresh(edit self) {
   }
 
   @report = Report.new(@store, @policy, is_log_readable: @read_failure is none)
-  @board.update(@report, @store)
+  @board.update(@report, @store, @policy)
 }
 
 // Makes the call that's on the screen, even if its countdown is still running.

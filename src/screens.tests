@@ -609,6 +609,53 @@ test "a call that has had its 60 seconds goes at once" with scenarios {
   })
 }
 
+test "STEADY and UNSURE are held as one, and follow the doubts" with scenarios {
+  scenarios.run(main.main, autostart: false, () => {
+    var live = Live.start(29m + 30s, open_until(31, entering: 0))
+    expect text_on(live.screen).contains("UNSURE")
+    for time in [30m, 30m + 29s] {
+      screen = live.at(time)
+      expect screen.contains("STEADY") and doubt_on(screen) == ""
+    }
+
+    expect live.at(30m + 30s).contains("Lane 3 can close")
+  })
+}
+
+test "HOLD ON stays up for 60 seconds" with scenarios {
+  scenarios.run(main.main, autostart: false, () => {
+    var live = Live.start(80m + 10s, near_the_target(), "--target 300")
+    expect text_on(live.screen).contains("HOLD ON")
+    for second in 11..70 { expect live.at(80m + 1s * second).contains("HOLD ON") }
+    expect live.at(81m + 10s).contains("STEADY")
+  })
+}
+
+test "calm advice goes at once when a crowd comes in" with scenarios {
+  scenarios.run(main.main, autostart: false, () => {
+    (start, calm) = each((20m, "UNSURE"), (40m, "Lane 3 can close"))
+    var log = open_until(41, entering: 0)
+    log.push((start + 10s, "enter 200"))
+    var live = Live.start(start, log)
+    expect live.at(start + 9s).contains(calm)
+    expect live.at(start + 10s).contains("Call a cashier to lane 4")
+  })
+}
+
+test "a calls the lane that's named, though the forecast has moved to another" with scenarios {
+  scenarios.run(main.main, autostart: false, () => {
+    // Lane 3 is the lowest closed lane from 12:45.
+    var log = open_until(46, entering: 5)
+    log.push((40m, "lane 3 close"))
+    var live = Live.start(44m + 50s, log)
+    (time, lane) = each((45m + 49s, 4), (45m + 50s, 3))
+    expect live.at(time).contains("Call a cashier to lane {lane} now")
+    live.screen.type_text("a")
+    expect shows(live.screen, "Lane {lane} is called")
+    expect (read_file("store.log") else "").ends_with(" lane {lane} call 180s\n")
+  })
+}
+
 test "an accepted call outlasts a power cut, and counts only after its walk" with scenarios {
   scenarios.run(main.main, autostart: false, () => {
     write_log(["lane 1 open", "enter 60"])
