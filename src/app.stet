@@ -1,6 +1,6 @@
 // The state of the screen, and what the supervisor can do.
 import ./advice { Policy }
-import ./board { Board }
+import ./board { Board, is_safe }
 import ./demo { Demo }
 import ./history { Waiting }
 import ./lane { Lane, Order, allows }
@@ -36,15 +36,31 @@ pub type App {
       is_about(@report, @store, @policy, @read_failure)
     }
   }
+  claim every pub method {
+    if is_fit_to_show(old @board, old @report, old @store, @policy) {
+      is_fit_to_show(@board, @report, @store, @policy)
+    }
+  }
 
 // Whether the report is up to date.
 spec fn is_about(report: Report, store: Store, policy: Policy, read_failure: Text?) -> Bool {
   report == Report.new(store, policy, is_log_readable: read_failure is none)
 }
 
+// Whether the advice is safe, and is either the forecast's or has been held for under 60 seconds,
+// with no order or head count since.
+spec fn is_fit_to_show(board: Board, report: Report, store: Store, policy: Policy) -> Bool {
+  is_safe(board.advice, report, store, policy)
+    and board.interventions == store.interventions
+    and (board.advice == report.advice
+      or (board.held_since is some(since) and 0s <= store.now - since < 60s))
+}
+
 pub fn App.new(take source: Source, take store: Store, policy: Policy) -> App {
   claim result.policy == policy
     and is_about(result.report, result.store, policy, result.read_failure)
+  claim is_fit_to_show(result.board, result.report, result.store, policy)
+  claim result.board.advice == result.report.advice and result.board.held_since == result.store.now
 
   report = Report.new(store, policy, is_log_readable: true)
   App { source, store, policy, report, board: Board.new(report, store) }

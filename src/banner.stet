@@ -39,6 +39,10 @@ fn compose(advice: Advice, report: Report, policy: Policy, now: Moment, local: Z
   claim (result.badge == :word("SHUT")) == (advice is :shut)
   claim if advice is :shut { result.color is not :red | :yellow }
   claim if advice is :close(at) { result.headline == "Lane {at + 1} can close" }
+  claim if advice is :call(at, _, _) {
+    result.headline.starts_with("Call a cashier to lane {at + 1} ")
+  }
+
   claim if advice is :call(_, deadline, _) {
     result.badge
       == if deadline > now { :countdown(time_left(now, deadline)) } else { :word("CALL NOW") }

@@ -1,7 +1,8 @@
 // The advice that's on the screen. The forecast's can flicker, so each piece is held for a minute.
-import ./advice { Advice, Policy, can_spare }
+import ./advice { Advice, Policy, after_order, can_spare }
 import ./report { Report }
 import ./store { Store }
+import ./waits { meets_target }
 
 const hold_time = 60s
 
@@ -13,13 +14,87 @@ pub type Board {
   pub readonly interventions: Int,
 }
 
+// What has to be true of any advice that's shown beside this report, however old the advice is.
+pub spec fn is_safe(advice: Advice, report: Report, store: Store, policy: Policy) -> Bool {
+  (lanes, now) = (store.lanes, store.now)
+  is_within_target = report.peaks.all(peak => not peak.is_over(policy.target))
+  (advice is :shut) == (report.advice is :shut) and match advice {
+    :steady => is_within_target
+    :close(at) => is_within_target
+      and report.doubt is none
+      and at < lanes.size
+      and lanes[at].status(now) is :open
+      and (any other, lane in lanes { other != at and lane.status(now) is :open })
+      and (lanes[at].seems_idle(now) or every lane in lanes { not lane.seems_idle(now) })
+      and meets_target(
+        report.forecast.outlook(),
+        after_order(lanes, at, :close, now),
+        policy.target,
+        now,
+      )
+    :call(at, deadline, _) => at < lanes.size
+      and lanes[at].duty is not :staffed(_)
+      and every minute, peak in report.peaks {
+        if deadline > now and peak.is_over(policy.target) {
+          deadline <= store.past.start + 1m * minute - Duration.from_seconds(policy.walk)
+        }
+      }
+    :no_lane_left => every lane in lanes { lane.duty is :staffed(_) }
+    :clearing | :shut => true
+  }
+}
+
+// Whether they're the same, but for a call's countdown and the number to follow.
+spec fn is_alike(advice: Advice, other: Advice) -> Bool {
+  advice == other or (advice is :call(at, _, _) and other is :call(same, _, _) and at == same)
+}
+
 // Shows the forecast's advice, as new.
 pub fn Board.new(report: Report, store: Store) -> Board {
+  claim result.advice == report.advice
+    and result.held_since == store.now
+    and result.interventions == store.interventions
+
   Board { advice: report.advice, held_since: store.now, interventions: store.interventions }
 }
 
 // Takes each new report, and the store that it's about.
 pub fn Board.update(edit self, report: Report, store: Store, policy: Policy) {
+  // Holding advice never makes it unsafe, or hides a call that's due.
+  claim if is_safe(report.advice, report, store, policy) { is_safe(@advice, report, store, policy) }
+  claim if report.advice is :call(_, due, _)
+      and due <= store.now
+      and is_safe(report.advice, report, store, policy) {
+    @advice is :call(_, deadline, _) and deadline <= store.now
+  }
+
+  // Advice that the forecast no longer gives was already there, and appeared under 60 seconds ago.
+  claim if @advice != report.advice {
+    @advice == old @advice
+      and not is_alike(@advice, report.advice)
+      and @held_since == old @held_since
+      and @held_since is some(since)
+      and 0s <= store.now - since < 60s
+  }
+
+  // The 60 seconds start for new advice and after an order or a head count, and at no other time.
+  claim if store.interventions != old @interventions or not is_alike(@advice, old @advice) {
+    self == Board.new(report, store)
+  } else {
+    @held_since == old @held_since or @held_since is none
+  }
+
+  claim @interventions == store.interventions
+
+  // While the wait meets the target, the hold is kept in full for any advice that's still safe.
+  claim if (old @held_since) is some(since)
+      and 0s <= store.now - since < 60s
+      and store.interventions == old @interventions
+      and report.advice is :steady | :close(_)
+      and is_safe(old @advice, report, store, policy) {
+    @advice == old @advice and @held_since == since
+  }
+
   // The clock may have been set back.
   if @held_since is some(since) and not 0s <= store.now - since < hold_time { @held_since = none }
 
@@ -29,9 +104,7 @@ pub fn Board.update(edit self, report: Report, store: Store, policy: Policy) {
       return
     }
 
-    if @held_since is some(since) and can_stay(@advice, since + hold_time, report, store, policy) {
-      return
-    }
+    if @held_since is some(since) and can_stay(@advice, since, report, store, policy) { return }
   }
 
   self = Board.new(report, store)
@@ -45,9 +118,9 @@ fn is_same_piece(shown: Advice, latest: Advice) -> Bool {
   }
 }
 
-// Whether advice that the forecast no longer gives can do no harm until then. The lanes are checked
-// because a log that's replaced can change them without a new order.
-fn can_stay(held: Advice, until: Moment, report: Report, store: Store, policy: Policy) -> Bool {
+// Whether advice that the forecast no longer gives can do no harm. The lanes are checked because a
+// log that's replaced can change them without a new order.
+fn can_stay(held: Advice, since: Moment, report: Report, store: Store, policy: Policy) -> Bool {
   latest = report.advice
   if latest is :shut { return false }
   is_all_well = latest is :steady | :close(_)
@@ -60,7 +133,7 @@ fn can_stay(held: Advice, until: Moment, report: Report, store: Store, policy: P
     :call(at, deadline, _) => store.lanes[at].duty is not :staffed(_)
       and (is_all_well or deadline <= store.now or (latest is :call(_, due, _) and deadline <= due))
     // It mustn't hide a call until that's late.
-    :clearing => not (latest is :call(_, due, _) and due < until)
+    :clearing => not (latest is :call(_, due, _) and due - since < hold_time)
     :no_lane_left => store.lanes.all(lane => lane.duty is :staffed(_))
     :shut => false
   }

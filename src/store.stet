@@ -51,6 +51,7 @@ pub type Store {
   // It never holds more people than came in, and each lane is just as its orders left it.
   claim @past.entered() <= people_in(@events)
   claim every at, lane in @lanes { lane.duty == duty_after(@events, at) }
+  claim @interventions == @events.count(event => event.action is :order(_, _) | :head_count(_))
   claim minute_of(@past.start) == minute_of(@now)
   claim every time: Moment {
     nobody_came_lately(@events, time) == not (@last_entry is some(last) and time - last < 15m)
