@@ -1,5 +1,5 @@
 // A store that's fed by a made-up crowd.
-import ./advice { Policy }
+import ./advice { Advice, Policy }
 import ./crowd { Crowd, Habits }
 import ./report { Report }
 import ./store { Event, LaneCount, Store }
@@ -7,7 +7,7 @@ import ./units { Seconds }
 
 const usual_habits = Habits { shopping_minutes: 24.0, buyers: 0.85, sale_seconds: 80.0 }
 
-// How often the stand-in supervisor looks at the screen.
+// How often the stand-in supervisor looks at the forecast.
 const glance_seconds = 15
 
 // The demo's day is a Friday, and it starts as the evening rush is building.
@@ -52,16 +52,20 @@ fn run(edit crowd: Crowd, edit store: Store, seconds: Int) {
   store.advance(crowd.now)
 }
 
-// Runs the store with a supervisor who does just what the screen says.
+// Runs the store with a supervisor who does just what the forecast advises.
 fn run_supervised(edit crowd: Crowd, edit store: Store, policy: Policy, until: Moment) {
   while crowd.now < until {
     run(edit crowd, edit store, glance_seconds)
-    time = store.now
-    match Report.new(store, policy, is_log_readable: true).advice {
-      :call(at, deadline, _) if deadline <= time + 1s * glance_seconds =>
-        store.record(Event { time, action: :order(at, :call(policy.walk)) })
-      :close(at) => store.record(Event { time, action: :order(at, :close) })
-      else => {}
-    }
+    follow(Report.new(store, policy, is_log_readable: true).advice, edit store, policy)
+  }
+}
+
+fn follow(advice: Advice, edit store: Store, policy: Policy) {
+  time = store.now
+  match advice {
+    :call(at, deadline, _) if deadline <= time + 1s * glance_seconds =>
+      store.record(Event { time, action: :order(at, :call(policy.walk)) })
+    :close(at) => store.record(Event { time, action: :order(at, :close) })
+    else => {}
   }
 }

@@ -1,4 +1,5 @@
 // These run whole days of a made-up crowd through the monitor, and compare it with the truth.
+import ./board { Board }
 import ./learner
 
 const midnight = Moment.from_seconds(1_799_971_200)
@@ -79,6 +80,22 @@ test "a supervisor who follows the advice keeps nine waits in ten within the tar
 
   // It doesn't get there by leaving every lane open: cashiers are serving 70% of the time.
   expect waits.size * 80 * 100 > lane_minutes * 60 * 70
+}
+
+test "so does one who follows the advice as it's held on the screen" {
+  set_time_limit(120s)
+  var (crowd, store) = running_store(usual_habits, hour: 6)
+  var board = Board.new(Report.new(store, usual, is_log_readable: true), store), times_held = 0
+  for _ in 0..15 * 3600 / glance_seconds {
+    run(edit crowd, edit store, glance_seconds)
+    report = Report.new(store, usual, is_log_readable: true)
+    board.update(report, store, usual)
+    if board.advice != report.advice { times_held += 1 }
+    follow(board.advice, edit store, usual)
+  }
+
+  waits = crowd.take_waits()
+  expect times_held > 0 and waits.count(wait => wait > usual.target) * 10 < waits.size
 }
 
 // Six lanes can't serve the evening rush with these pauses, so this has the demo's eight. Days

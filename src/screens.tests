@@ -622,6 +622,23 @@ test "STEADY and UNSURE are held as one, and follow the doubts" with scenarios {
   })
 }
 
+test "a countdown that's dropped runs on to CALL NOW, and can be accepted" with scenarios {
+  scenarios.run(main.main, autostart: false, () => {
+    var log = open_until(0, entering: 0)
+    log.push((0s, "enter 80"))
+    var live = Live.start(40s, log, "--walk 900")
+    expect text_on(live.screen).contains("Call a cashier to lane 4 by 12:01")
+
+    // The door count is taken out of the log, which is then read again.
+    write_file("store.log", (read_file("store.log") else "").replace("enter 80", "enter 0"))
+    screen = live.at(59s)
+    expect screen.contains("lane 4 by 12:01") and screen.contains("within the 3m target")
+    expect calls_lane_4(live.at(1m))
+    live.screen.type_text("a")
+    expect shows(live.screen, "Lane 4 is called")
+  })
+}
+
 test "HOLD ON stays up for 60 seconds" with scenarios {
   scenarios.run(main.main, autostart: false, () => {
     var live = Live.start(80m + 10s, near_the_target(), "--target 300")

@@ -79,6 +79,34 @@ test "the demo can be paused, and sent a coach" {
   expect screen.app.report.forecast.counted.sum() > before.counted.sum() + 20_000
 }
 
+test "the demo holds advice by its own clock, even while it's paused" {
+  var screen = Screen.of_demo()
+  _ = screen.press("4o5o6o7o8o")
+
+  // It runs until the forecast drops some advice that's still being held.
+  var (shown, appeared) = (screen.app.board.advice, screen.app.store.now)
+  while screen.app.board.advice == screen.app.report.advice {
+    screen.session.advance(demo.tick)
+    _ = screen.text()
+    if screen.app.board.advice != shown {
+      (shown, appeared) = (screen.app.board.advice, screen.app.store.now)
+    }
+  }
+
+  paused = screen.press(" ").lines()[..4].join("\n")
+  screen.session.advance(2m)
+  expect screen.text().starts_with(paused) and screen.app.board.advice == shown
+
+  _ = screen.press(" ")
+  while screen.app.store.now - appeared < 60s {
+    expect screen.app.board.advice == shown
+    screen.session.advance(demo.tick)
+    _ = screen.text()
+  }
+
+  expect screen.app.board.advice == screen.app.report.advice
+}
+
 test "the screen shows what was learned, both charts, and what closing a lane would do" {
   var screen = Screen.of_demo()
   text = screen.text()
