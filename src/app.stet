@@ -78,6 +78,9 @@ pub fn App.update(edit self) {
 
 // Takes in what has been added to the log, and works out the report again.
 fn App.refresh(edit self) {
+  claim is_about(@report, @store, @policy, @read_failure)
+  claim is_fit_to_show(@board, @report, @store, @policy)
+
   if edit @source is :log(log) {
     @read_failure = none
     log.catch_up(edit @store, Clock.now()) catch e { @read_failure = "{e}" }

@@ -18,7 +18,8 @@ pub type Board {
 pub spec fn is_safe(advice: Advice, report: Report, store: Store, policy: Policy) -> Bool {
   (lanes, now) = (store.lanes, store.now)
   is_within_target = report.peaks.all(peak => not peak.is_over(policy.target))
-  (advice is :shut) == (report.advice is :shut) and match advice {
+  hides_a_call = says_call_now(report.advice, now) and not says_call_now(advice, now)
+  (advice is :shut) == (report.advice is :shut) and not hides_a_call and match advice {
     :steady => is_within_target
     :close(at) => is_within_target
       and report.doubt is none
@@ -44,6 +45,10 @@ pub spec fn is_safe(advice: Advice, report: Report, store: Store, policy: Policy
   }
 }
 
+spec fn says_call_now(advice: Advice, now: Moment) -> Bool {
+  advice is :call(_, deadline, _) and deadline <= now
+}
+
 // Whether they're the same, but for a call's countdown and the number to follow.
 spec fn is_alike(advice: Advice, other: Advice) -> Bool {
   advice == other or (advice is :call(at, _, _) and other is :call(same, _, _) and at == same)
@@ -60,13 +65,8 @@ pub fn Board.new(report: Report, store: Store) -> Board {
 
 // Takes each new report, and the store that it's about.
 pub fn Board.update(edit self, report: Report, store: Store, policy: Policy) {
-  // Holding advice never makes it unsafe, or hides a call that's due.
+  // Holding advice never makes it unsafe.
   claim if is_safe(report.advice, report, store, policy) { is_safe(@advice, report, store, policy) }
-  claim if report.advice is :call(_, due, _)
-      and due <= store.now
-      and is_safe(report.advice, report, store, policy) {
-    @advice is :call(_, deadline, _) and deadline <= store.now
-  }
 
   // Advice that the forecast no longer gives was already there, and appeared under 60 seconds ago.
   claim if @advice != report.advice {
