@@ -10,7 +10,7 @@ The demo is a made-up store just before its evening rush. Press `b` to send in a
 
 | Key | What it does |
 |-|-|
-| `a` | Accepts the advised call, even before its countdown ends |
+| `a` | Accepts the call on the screen, even before its countdown ends |
 | `1`-`9`, arrows | Chooses a lane |
 | `c` | Calls a cashier to that lane, who counts once the walk is over |
 | `o` | Marks it open, if its cashier is there already |
@@ -21,6 +21,24 @@ The demo is a made-up store just before its evening rush. Press `b` to send in a
 
 The screen needs 80 columns and 24 rows. That shows eight lanes at a time, and the arrows scroll to
 any others.
+
+## How long advice stays up
+New advice is held for 60 seconds by the screen's clock, so that there's time to act on it. After
+that the screen shows what the forecast then advises. The sentence about waits, the doubts, the
+numbers and the charts are never held, so **CALL NOW can stand above waits that meet the target.**
+
+- A call for one lane is one piece of advice. If the forecast drops it, its countdown runs on, and
+  `a` still accepts it. STEADY and UNSURE are one piece too, and follow the doubts.
+- After an order or a head count, from any screen, the forecast's advice shows at once and the 60
+  seconds start again. They start at a restart too. SHUT comes and goes at once.
+
+Advice goes early where holding it could do harm:
+
+- STEADY, UNSURE and "can close" go as soon as the projected wait passes the target.
+- "Can close" also goes if the wait would pass it without that lane, if that lane is selling and
+  another is idle, or if there's a doubt.
+- HOLD ON gives way to a call that's due before its 60 seconds are over.
+- A countdown gives way to HOLD ON, or to another lane's that ends sooner. CALL NOW doesn't.
 
 ## In a real store
 The door counters and registers add whole lines to a text file, and the monitor follows it.
@@ -68,7 +86,8 @@ The estimate has two limits that make it worth counting:
   fell in that silence. So a cashier who comes back can cut the line to a quarter.
 - **People are forgotten four hours after they came in,** even if they're still in the line, and so
   are head counts. A line that hasn't been empty in four hours is underestimated. A head count then
-  puts the line right, but can leave too few shopping, so the waits ahead still seem too short.
+  puts the line right, but can leave too few shopping, so the waits ahead still seem too short. Each
+  later count passes that shortfall on, until the line is next empty.
 
 ### Pauses between sales
 A register times a sale from the first scan to payment, which leaves out packing up and stepping
@@ -136,11 +155,20 @@ These are about the projection and what goes into it, and not about what shopper
 - **Closing.** It's advised only if, without that lane, the wait meets the target right now and at
   every moment of the next half hour, and another lane stays open. While any open lane shows "idle",
   only an idle lane is advised to close.
-- **Warning.** Unless the store is shut, the advice is "steady" or "close" exactly when the wait
-  meets the target at every such moment. No other advice gets a calm word or color. A countdown ends
-  at least a walk before the first minute that misses the target. It says "hold on" only if the wait
-  meets the target from the moment that a cashier called now would arrive, and "no lane is left"
-  only if every lane has a cashier or one on the way.
+- **Warning.** Unless the store is shut, the forecast advises "steady" or "close" exactly when the
+  wait meets the target at every such moment, and the screen shows them only then. No other advice
+  gets a calm word or color. A countdown ends at least a walk before the first minute that misses
+  the target. The forecast advises "hold on" only if the wait meets the target from the moment that
+  a cashier called now would arrive. The screen says "no lane is left" only if every lane has a
+  cashier or one on the way.
+- **Held advice.** What's proved here of closing, countdowns, idle lanes and SHUT holds for advice
+  that's being held too, against the latest forecast. Whenever the forecast says to call now, so
+  does the screen, though it may name another closed or closing lane. Advice that the forecast no
+  longer gives is shown only if its 60 seconds are still running by the screen's clock, and the
+  number of orders and head counts hasn't changed since they began. Only new advice or such a change
+  starts them. While the wait meets the target, advice that's still safe stays for all of them.
+- **Accepting.** `a` orders a call only if the advice that's shown is one, and only for the lane
+  that its headline names.
 - **Idle lanes.** If some open lanes are idle and others aren't, and the wait would pass the target
   without the idle ones, then there's a doubt and no closing is advised, unless a sale that began in
   the last ten minutes is on record as showing an empty line, or a head count of 0 stands in them.
@@ -171,7 +199,8 @@ These are about the projection and what goes into it, and not about what shopper
 - People are forgotten four hours after they came in, even if they were still in the line.
 - A minute that's judged to have had no line may really have had one. Most of the estimated line is
   dropped then, and the waits and the advice are worked out from what's left.
-- They end at the report and at the banner's word, color and countdown, before anything is drawn.
+- They end at the report and at the banner's word, color, lane and countdown, before anything is
+  drawn.
 
 ## What's only tested
 - Learning the shopping time, the share who pay and each lane's speed, the allowance, the margin,
@@ -193,6 +222,8 @@ These are about the projection and what goes into it, and not about what shopper
 - How many cashiers are asked for, that calling them all at the countdown's end is enough, that the
   countdown is no shorter than it need be, and that closing is advised at all, for the highest lane
   that can go.
+- That the screen draws the held advice and keeps its hold from one report to the next, which advice
+  is held while the wait is over the target, and that HOLD ON gives way to a countdown in time.
 - What the door's and the registers' lines mean, and noticing that the log was replaced or written
   over.
 - That a confirmed order or head count outlasts a power cut, a failing disk or a clock that was
