@@ -130,77 +130,74 @@ minutes.** **SHUT doesn't wait for those who are still shopping,** and it can al
 door counter is broken.
 
 ## What's proved
-These are about the projection and what goes into it, and not about what shoppers will really do.
+These are about the forecast, and not about what shoppers will really do. They share some limits,
+which are listed after them.
 
-- **One shopper each.** The parts that a person is spread into add up to exactly the share of people
-  who pay, which is from 40% to 100%. The estimated line and all the arrivals still to come from
-  counted people never add up to more than came in, and any whom a head count added. The allowance
-  for people who are still outside, and a margin for chance in the line, are added on top of that.
-- **Nobody is lost.** Each count and sale is added once, to its own minute, and stays there for four
-  hours. Every paying shopper of those hours is still to come, was due earlier, or was taken into
-  the line by a head count. The line holds at least those who were due and hadn't paid, from the
-  last minute that had no line to the start of this one. If there's been a head count since, that
-  runs from the head count, and includes those it found. Only a reported sale makes a minute count
-  as having had no line, and not if a head count of one or more falls in the pause on record for it.
-- **Head counts.** Each is kept in its own minute for four hours. One that's followed by another
-  within 60 seconds never stands, and a minute has none that stands only if all of its own were so
-  followed. One that stands is the report's line until its minute ends, and the waits are projected
-  from that number at that moment, plus the margin. It takes from those still shopping exactly as
-  many as the line and those dropped in the last 30 minutes can't explain, and adds people only
-  when those run out too. Whoever it takes is no longer shopping.
-- **Walking time.** Every call that a key makes has the store's `--walk`, and is saved with a time
-  no earlier than the key. The store gives each order to its own lane, and times the walk from it. A
-  called lane has no speed or capacity until its walk is over, and until then the projected line is
-  what it would be without the call. No sale or order shortens a walk, short of canceling the call.
-- **Closing.** It's advised only if, without that lane, the wait meets the target right now and at
-  every moment of the next half hour, and another lane stays open. While any open lane shows "idle",
-  only an idle lane is advised to close.
-- **Warning.** Unless the store is shut, the forecast advises "steady" or "close" exactly when the
-  wait meets the target at every such moment, and the screen shows them only then. No other advice
-  gets a calm word or color. A countdown ends at least a walk before the first minute that misses
-  the target. The forecast advises "hold on" only if the wait meets the target from the moment that
-  a cashier called now would arrive. The screen says "no lane is left" only if every lane has a
-  cashier or one on the way.
-- **Held advice.** What's proved here of closing, countdowns, idle lanes and SHUT holds for advice
-  that's being held too, against the latest forecast. Whenever the forecast says to call now, so
-  does the screen, though it may name another closed or closing lane. Advice that the forecast no
-  longer gives is shown only if its 60 seconds are still running by the screen's clock, and the
-  number of orders and head counts hasn't changed since they began. Only new advice or such a change
-  starts them. While the wait meets the target, advice that's still safe stays for all of them.
-- **Accepting.** `a` orders a call only if the advice that's shown is one, and only for the lane
-  that its headline names.
+- **One shopper each.** However a person's trip is spread over time, it adds up to exactly the share
+  of people who pay, which is from 40% to 100%. Those in line and those still shopping never
+  outnumber those who came in, plus any whom a head count added. The allowance for people who are
+  still outside, and a margin for chance, come on top of that.
+- **Nobody is lost.** Each door count, sale and head count is kept once, in its own minute. Every
+  paying shopper is either still shopping or has reached the registers. Those who reached them
+  before this minute stay in the line until sales, a head count or a sign of an empty line take them
+  out. Only a reported sale can be such a sign, and not if people were counted waiting in the pause
+  before it.
+- **Head counts.** A head count stands unless another follows within 60 seconds. It's then the line
+  until its minute ends, and the waits start from it, plus the margin. If it's above the estimate,
+  the extra people are first those dropped in the last 30 minutes, then those still shopping, and
+  only then new. Whoever it moves to the line is no longer shopping.
+- **Walking time.** A call that you make is timed from no earlier than your key, and lasts the whole
+  `--walk`. Until that's over, the lane adds nothing, and the projected line is what it would be
+  without the call. No sale or order shortens a walk, short of canceling the call.
+- **Closing.** A lane "can close" only if another stays open, and the wait without it meets the
+  target from now through the next half hour. While any open lane shows "idle", only an idle lane is
+  advised to close.
+- **Warning.** The screen says STEADY, UNSURE or "can close" only if the wait meets the target from
+  now through the next half hour. If the wait does meet it, the forecast advises one of those, or
+  SHUT. No other advice gets a calm word or color. A countdown ends at least a walk before the first
+  minute that misses the target. "No lane is left" means that each has a cashier or one on the way.
+- **Holding on.** The forecast advises HOLD ON only if the wait meets the target from when a cashier
+  called now would arrive. That may stop being true while HOLD ON is held on the screen.
+- **Held advice.** What's proved of closing, warning, idle lanes and SHUT holds for held advice too,
+  against the latest forecast. Whenever the forecast says to call now, so does the screen, though it
+  may name another lane that has no cashier. Advice that the forecast has dropped is gone within 60
+  seconds of appearing, or as soon as the number of orders and head counts changes. While the wait
+  meets the target, advice otherwise stays for its full 60 seconds, unless it would break a rule
+  here, or it's "can close" and there's a doubt.
+- **Accepting.** `a` calls only the lane that the advice names when the key is handled, and none if
+  no call is advised. **It isn't proved that you've seen that advice:** a second `a` before the
+  screen is redrawn can call the next lane.
 - **Idle lanes.** If some open lanes are idle and others aren't, and the wait would pass the target
-  without the idle ones, then there's a doubt and no closing is advised, unless a sale that began in
-  the last ten minutes is on record as showing an empty line, or a head count of 0 stands in them.
-- **Shut.** It says SHUT exactly when no lane is open or called, no count that it has taken from the
-  log has anyone coming in less than 15 minutes ago, and no head count that stands has anyone
-  waiting in that time. That's in none of the calm or warning colors, and there's then no call to
-  accept.
-- **What's shown.** The report that the screen draws is worked out again after every change to the
-  store. Its speeds are those of the store's own lanes, and its waits are their longest in each
-  minute, to the second for waits of up to an hour.
-- **Pauses.** The store gives each sale to its own lane. When a timed sale follows a pause of up to
-  60 seconds, and isn't the first since the lane opened, the lane's average takes in the pause as
-  well as the sale. That sale is never read as a sign of an empty line, and nor is the first since
-  the lane opened. A sale without a length leaves the lane's speed alone.
-- **Restarts.** In a real store, an order or a head count is confirmed only after it has been added
-  to the log, and nothing else is ever saved. Its line reads back the same, and an order stands
-  until that lane's next. A restart gives the store each whole, valid line once and in order. Each
-  later read carries on from where the last one stopped, or else starts again with an empty store,
-  even if it fails partway. The store's door counts never hold more people than those lines do, and
-  each lane is as its orders left it.
+  without the idle ones, there's a doubt and no closing is advised. The exception is when a sale or
+  a head count of 0 has shown an empty line in the last ten minutes.
+- **Shut.** It says SHUT exactly when no lane is open or called, and neither the door nor a head
+  count that stands has found anyone for 15 minutes. SHUT has no calm or warning color, and no call
+  to accept.
+- **What's shown.** The forecast is worked out again whenever the monitor takes in something new.
+  Its speeds are those of the open lanes. Its wait for each minute is the longest in that minute,
+  right to the second for waits of up to an hour.
+- **Pauses.** A pause of up to 60 seconds before a timed sale counts toward that lane's speed,
+  unless it's the first sale since the lane opened. Neither such a pause nor such a first sale is
+  ever a sign of an empty line. A sale without a length leaves the speed alone.
+- **Restarts.** An order or a head count is confirmed only once it's in the log, and reads back the
+  same. Nothing else is ever saved. A restart takes each whole, valid line once and in order, and
+  each lane is as its orders left it. Later reads carry on from there or start afresh, even if one
+  fails partway, so no line counts twice.
 
 ### Where the proofs stop
-- A claim is about calls that return. Indexes and overflow are checked as the program runs.
-- The proofs about the log suppose that the file doesn't change during one read, and that an order
-  or a head count was added on a line of its own. They say nothing of a crash or a power cut.
-- A line that's more than a minute ahead of the clock is skipped, even if it's an order or a head
-  count. Those count once the clock reaches them.
-- People are forgotten four hours after they came in, even if they were still in the line.
-- A minute that's judged to have had no line may really have had one. Most of the estimated line is
-  dropped then, and the waits and the advice are worked out from what's left.
-- They end at the report and at the banner's word, color, lane and countdown, before anything is
-  drawn.
+- **One long pause is taken for an empty line, even if there was a line.** Three quarters of the
+  estimated line are dropped then, and the waits and the advice go by what's left.
+- **Every open lane counts as serving, even an idle one.** So "can close" may rely on a cashier who
+  has gone, when every open lane is idle or the line was lately empty.
+- Counts and sales are forgotten after four hours, even if those people are still in the line.
+- Walks and holds go by the clock, so putting it forward shortens them. A line that's more than a
+  minute ahead of the clock is skipped, though an order or a head count counts once its time comes.
+- Orders go by their place in the log, and not by their times.
+- The proofs suppose that the log doesn't change during one read, and that an order or a head count
+  was added on a line of its own. They don't cover edits to lines that were already read, a crash or
+  a power cut.
+- They end before anything is drawn, and don't rule out a panic. Indexes and overflow are checked as
+  the program runs.
 
 ## What's only tested
 - Learning the shopping time, the share who pay and each lane's speed, the allowance, the margin,
@@ -208,6 +205,7 @@ These are about the projection and what goes into it, and not about what shopper
   use made-up crowds, and no real store's data. With the demo's crowd, following the advice keeps at
   least nine waits in ten within the target. With eight lanes and pauses that average 15 seconds, it
   does so over several days, though not on every one.
+- How a trip is spread over the minutes, and so when each shopper is due at the registers.
 - Which sales count by their length alone, and that a long pause does show an empty line.
 - That the margin is kept while no sale is reported, and starts again at a head count.
 - For head counts: which door counts, sales and signs came before one, who was dropped and when,
@@ -215,17 +213,20 @@ These are about the projection and what goes into it, and not about what shopper
   starts and ends, which of two with the same time stands, and that neither a slip nor a place in
   the log makes a difference. The line and those shopping are compared with a slow model of these
   rules.
-- That a late sale brings back a line that was dropped, that late sales count toward the share who
-  pay, and that skipped counts come back once a clock is put right.
+- That a late sale brings back a line that was dropped, and that skipped counts come back once a
+  clock is put right.
+- That late sales count toward the share who pay. **If every register is three minutes late, nothing
+  is learned,** though the screen says "learned".
 - Which doubt is shown, which idle lane it names, that none is raised needlessly, and that a doubt
   turns STEADY into UNSURE.
 - How many cashiers are asked for, that calling them all at the countdown's end is enough, that the
   countdown is no shorter than it need be, and that closing is advised at all, for the highest lane
   that can go.
-- That the screen draws the held advice and keeps its hold from one report to the next, which advice
-  is held while the wait is over the target, and that HOLD ON gives way to a countdown in time.
+- That the screen keeps up with the log and the clock, draws the held advice, and keeps its hold
+  from one forecast to the next. Also which advice is held while the wait is over the target, and
+  that HOLD ON gives way to a countdown in time.
 - What the door's and the registers' lines mean, and noticing that the log was replaced or written
-  over.
+  over. **An edit that keeps the log's length can be missed,** so restart after one.
 - That a confirmed order or head count outlasts a power cut, a failing disk or a clock that was
   behind, that a head count shows right after Enter, and that several screens agree.
 - Which key does what, that an allowed order isn't refused, and how the screen is drawn.
