@@ -67,3 +67,61 @@ These follow README.md or NOTES.md, and some were settled before. I saw each, an
   and lost a call. It also says SHUT beside "25 shopping", 16 minutes after 40 came in to no lane.
 - **After four hours without an empty line,** a true head count of 62 cut those shopping from 42 to
   19. This is already planned for a later ticket.
+
+## 2027-01-07, second review, at a463599
+The code is the same as above. I read it all, and ran the build on a terminal, where the first
+review didn't go: clocks that disagree, what a restart or Ctrl-Z changes, and sensors that are wrong
+without being silent. I also tried help, the head count prompt, 12 lanes, resizing down to one cell,
+time zones, dates from year 0 to 9999, and logs that were doubled, reversed or sorted by source.
+Nothing panicked or was slow. Learning was close to the known answer in made-up stores of 2 to 40
+lanes, with trips of 4 to 58 minutes, and with or without sale lengths.
+
+All three bugs need a line that's ahead of the screen's clock. The cases use `--lanes 4`, with lanes
+1 to 3 open. In the **calm store**, the door has reported `enter 3` each minute for 12 hours or so.
+From minute 20 the lanes take turns to end a `sale 50s` every 40 seconds, so half of the people pay.
+
+### Bugs
+**1. A restart loses a head count, if another screen's clock is a little fast.**
+- Input: the calm store. At 09:07:53 the log gains `2 waiting`, dated 09:08:23, as from a screen
+  that's 30 seconds fast. Ten seconds later I put it right with `n`, `28`, Enter. A minute after
+  that, I quit and start again.
+- Right answer: still 28. The screen said "Your head count of 28 is in", and rule 5 says that a
+  restart loses no head count that it accepted. Clocks may be a minute ahead.
+- Until I quit, it showed "Counted 28 at 09:08", 28 in line and CALL NOW. After the restart it
+  showed "Counted 2 at 09:08", 3 in line and "Lane 3 can close", with no warning.
+
+**2. Ctrl-Z for a minute can turn CALL NOW into STEADY, if the registers' clock is a little fast.**
+- Input: for an hour the door has reported `enter 2` each minute. From minute 20 each lane ends a
+  `sale 60s` every 90 seconds, and dates it 45 seconds ahead. I start it two minutes after a head
+  count of 20. After 90 seconds, just before the next three sales, I press Ctrl-Z. I type `fg` 60
+  seconds later.
+- Right answer: still CALL NOW. Every pause is 30 seconds, in life and in the log, and README.md
+  says that a pause of up to 60 is no sign of an empty line. A screen that was left running, and one
+  started afresh, both showed 16 in line, waits of nearly nine minutes and CALL NOW.
+- A minute after `fg`, it showed 3 in line and STEADY, with no doubt.
+
+**3. One line with a wrong time makes a restart lose all that was learned since.**
+- Input: the calm store. After its first hour, one extra `lane 1 sale 50s` is dated 12 hours ahead.
+  All other lines are right, and in order. Restart once the clock has passed that line's time.
+- Right answer: what the running screen showed, give or take one sale. It had skipped that line, and
+  said "50% pay (learned)", about 30 shopping and "Lane 3 can close". So does a restart without it.
+- The restart said "100% pay (assumed)", 57 shopping and UNSURE. It also said "Counting began under
+  half an hour ago", though the door had never missed a minute. Where the line's time was 40 minutes
+  past, it said 63 shopping and STEADY, with no doubt and no bad line.
+- An order that was dated hours ahead gave the same false doubt on a running screen, when it fell
+  due.
+
+### For the owner to decide
+No rule forbids these. I saw each, and each could hurt.
+
+- **A door that's stuck at `enter 0` raises no doubt.** After 45 minutes of that, with sales going
+  on as before, STEADY had become "Lane 3 can close" and a trip had gone from 20 minutes to 53. In
+  another store, two hours after an eight-hour fault was over, it showed 45 shopping instead of 84.
+  Should sales with nobody coming in be a doubt?
+- **People who pay early are still expected.** After `enter 60` into an empty store, all 60 paid
+  within 19 minutes. Six minutes later it showed 19 shopping, 11 in line and CALL NOW, with no
+  doubt. Should sales beyond the line be taken from those still shopping?
+- **Typing a lane above 9 acts on another.** With 12 lanes open, `1`, `2`, `x` closes lane 2. It
+  does say so, and the arrows reach lane 12.
+- **A very quiet shop learns that everyone pays.** With two people and one sale every 20 minutes for
+  five days, it said "100% pay (learned)". Every 15 minutes gave 72%, and every 10 gave 49%.
