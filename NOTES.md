@@ -1,16 +1,7 @@
 # Notes
 
 ## Open questions
-- **Should advice be held when that would break rule 3, 4 or 7?** It isn't, since those outrank the
-  hold. So STEADY, UNSURE and "can close" go at once when the wait would pass the target, and "can
-  close" goes when another lane turns idle while its own is selling. Near the target, they can still
-  be up for only a few seconds.
-- **Should HOLD ON or a countdown be held when that would make a call late?** They aren't, which is
-  how I read rule 4. HOLD ON gives way to a call that's due before its 60 seconds are over. A
-  countdown gives way to another lane's that ends sooner, and to HOLD ON, whose wait comes before
-  any cashier could.
-- **Should "can close" be held through a doubt?** It isn't, and turns to UNSURE at once. The doubts
-  stay up to date, and each of them says "no closing advice".
+None.
 
 ## Rules that must always hold
 1. Nobody who comes through the door is counted as more than one shopper, however their trip to the
@@ -48,6 +39,8 @@
   or minute that had no line.
 - New advice is held for 60 seconds by the screen's clock, and any order or head count starts them
   again with the forecast's advice. Rule 13 counts from then. A key that's refused starts nothing.
+- Rules 3, 4 and 7 outrank the hold, no hold makes a call late, and a doubt ends "can close" at
+  once. So near the target, calm advice can be up for only a few seconds.
 - While the forecast gives the call that's shown, its countdown and the number to follow are the
   forecast's latest. Once it's dropped they stay as they last were, and the countdown can run on to
   CALL NOW.
