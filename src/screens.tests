@@ -50,6 +50,11 @@ fn line_at(after_noon: Duration, action: Str) -> Text {
   "{time.format(noon() + after_noon)} {action}\n"
 }
 
+fn add_line(after_noon: Duration, action: Str) {
+  log = read_file("store.log") else panic("it's there")
+  write_file("store.log", log + line_at(after_noon, action))
+}
+
 // A wait is rounded down to whole milliseconds.
 fn wait_until(after_noon: Duration) { wait(noon() + after_noon - Clock.now() + 1ms) }
 
@@ -519,10 +524,7 @@ fn Live.start(after_noon: Duration, log: [(Duration, Text)], options: Str = "") 
 fn Live.at(edit self, after_noon: Duration) -> Text {
   while @to_come.first() is some((at, action)) and at <= after_noon {
     wait_until(at)
-    write_file(
-      "store.log",
-      ((read_file("store.log") else panic("it's there")).bytes) + line_at(at, action),
-    )
+    add_line(at, action)
     _ = @to_come.remove(0)
   }
 
@@ -670,6 +672,61 @@ test "a calls the lane that's named, though the forecast has moved to another" w
     live.screen.type_text("a")
     expect shows(live.screen, "Lane {lane} is called")
     expect (read_file("store.log") else "").ends_with(" lane {lane} call 180s\n")
+  })
+}
+
+// Lanes 1 to 3 open at midnight, and take turns to end a sale every 40 seconds from 00:20.
+fn calm_lanes(until: Duration) -> List<(Duration, Text)> {
+  var log = List<(Duration, Text)>()
+  for lane in 1..=3 { log.push((-12h, "lane {lane} open")) }
+  for sale in 0..=(until + 12h - 20m).seconds() / 40 {
+    log.push((-12h + 20m + 40s * sale, "lane {sale % 3 + 1} sale 50s"))
+  }
+
+  log
+}
+
+// The door's reports on each of these minutes after noon.
+fn door(first_minute: Int, last_minute: Int, entering: Int) -> List<(Duration, Text)> {
+  List.filled_by(
+    last_minute - first_minute + 1,
+    at => (1m * (first_minute + at), "enter {entering}"),
+  )
+}
+
+// Half of those who come in pay, and nobody waits.
+fn calm_store(last_minute: Int) -> List<(Duration, Text)> {
+  calm_lanes(1m * last_minute) + door(-12 * 60, last_minute, entering: 3)
+}
+
+// Returns the number that comes just before this text.
+fn number_before(screen: Str, text: Str) -> Int {
+  word = screen.cut_text(text).0.words().last() else ""
+  word.to_int() else panic("no number comes before {text} in {screen}")
+}
+
+fn is_calling_for_28(screen: Str) -> Bool {
+  screen.contains("Counted 28")
+    and screen.contains("CALL NOW")
+    and 27 <= number_before(screen, " in line") <= 29
+}
+
+test "a head count replaces one from a fast clock, on every screen and after a restart"
+    with scenarios {
+  scenarios.run(main.main, autostart: false, () => {
+    var live = Live.start(0s, calm_store(2))
+    other = start_screen("store.log --lanes 4")
+    expect live.at(3s).contains("Lane 3 can close")
+    add_line(33s, "2 waiting")
+    expect live.at(12s).contains("Counted 2 at")
+
+    wait_until(13s)
+    live.screen.type_text("n28\r")
+    expect is_calling_for_28(live.at(14s)) and is_calling_for_28(text_on(other))
+    for restart in [15s, 75s] {
+      _ = live.at(restart)
+      expect is_calling_for_28(text_on(start_screen("store.log --lanes 4")))
+    }
   })
 }
 
