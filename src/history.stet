@@ -165,6 +165,9 @@ pub fn History.add_sale(edit self, time: Moment) {
 pub fn History.add_head_count(edit self, count: HeadCount) {
   claim @entered() == (old self).entered()
 
+  // No head count that came before it can take its place, however that one is dated.
+  claim if @position(count.time) is some(at) { @head_count(at) == count }
+
   if @position(count.time) is some(at) { @minutes[at].head_counts.push(count) }
 }
 

@@ -251,3 +251,31 @@ test "a line that's longer than one read is skipped once, and those around it co
   expect follower.read() == 3
   expect follower.log.skipped == Skipped { count: 1, last_line: 2, problem: :bad_time }
 }
+
+// How far a screen's clock is ahead of the slowest.
+type Lead = Int where 0 <= it <= 60
+type Screen = Int where 0 <= it < 3
+
+// A head count, the screen that it's given on, and the half seconds until the next.
+type Counts = List<(Waiting, Screen, u8)> where it.size <= 8
+
+test "the head count that was given last is the latest on every screen, and after any restart" (
+  leads: [Lead; 3],
+  counts: Counts,
+) {
+  var text = "", now = noon, screens = List.filled(3, Follower.new())
+  for (waiting, giver, gap) in counts {
+    text.add(log_line.format(Event { time: now + 1s * leads[giver], action: :head_count(waiting) }))
+    Fs.write_file("log", text)
+    for later in [0, gap / 4, gap / 2] {
+      for at, edit screen in screens {
+        clock = now + 1s * (leads[at] + later)
+        _ = screen.read(clock)
+        expect screen.store.past.head_counts().last()?.waiting == waiting
+        expect open("log", 4, 60, clock).1.past.head_counts().last()?.waiting == waiting
+      }
+    }
+
+    now += 1s * (gap / 2)
+  }
+}
