@@ -22,6 +22,7 @@ None.
     more than the line, those dropped in the last 30 minutes and those still shopping together.
 12. `a` only ever calls the lane that the screen names.
 13. Advice that the forecast no longer gives is gone within 60 seconds of first appearing.
+14. A restart never puts an earlier head count in place of one that I gave.
 
 ## Other rules
 - The door counters and the registers add lines to one text file, which the program follows. The
@@ -80,7 +81,8 @@ None.
   minute. A head count can bring them back for 30 minutes from then, or exactly 30.
 - Those still shopping at a head count are the people who had come in by then. For the rest of that
   minute, the first bar of the arrivals chart has only those who are due after it.
-- In a run of head counts that are each within 60 seconds of the next, only the last stands.
+- Of two head counts that are dated within 60 seconds of each other, the one that's later in the log
+  stands, whoever wrote them. So in a run of those, only the last does.
 - A later head count that isn't within 60 seconds doesn't cut short an earlier one's hold on SHUT,
   or the ten minutes for which a 0 shows an empty line.
 - While it asks for a head count, a fourth digit is ignored, and so is Enter with nothing typed. The

@@ -78,7 +78,10 @@ For 30 minutes the screen shows the latest, as "Counted 28 at 13:20", unless it 
   first, and then those still shopping. If those are too few, the door missed some, and they're
   added.
 - To put a slip right, count again within 60 seconds. The first then has no effect at all.
-- Head counts go by their times, wherever they are in the log. Nothing is learned from them.
+- A head count also replaces any that's already in the log and dated up to a minute ahead of it, as
+  from a screen whose clock is fast. **One that's further ahead counts once its time comes.**
+- Otherwise head counts go by their times, wherever they are in the log. Nothing is learned from
+  them.
 
 The estimate has two limits that make it worth counting:
 
@@ -142,10 +145,11 @@ which are listed after them.
   before this minute stay in the line until sales, a head count or a sign of an empty line take them
   out. Only a reported sale can be such a sign, and not if people were counted waiting in the pause
   before it.
-- **Head counts.** A head count stands unless another follows within 60 seconds. It's then the line
-  until its minute ends, and the waits start from it, plus the margin. If it's above the estimate,
-  the extra people are first those dropped in the last 30 minutes, then those still shopping, and
-  only then new. Whoever it moves to the line is no longer shopping.
+- **Head counts.** A head count stands when it's read, and replaces any that was read before it and
+  is dated up to a minute ahead. It stays until one that's read later is dated within 60 seconds of
+  it. It's the line until its minute ends, and the waits start from it, plus the margin. If it's
+  above the estimate, the extra people are first those dropped in the last 30 minutes, then those
+  still shopping, and only then new. Whoever it moves to the line is no longer shopping.
 - **Walking time.** A call that you make is timed from no earlier than your key, and lasts the whole
   `--walk`. Until that's over, the lane adds nothing, and the projected line is what it would be
   without the call. No sale or order shortens a walk, short of canceling the call.
@@ -210,9 +214,9 @@ which are listed after them.
 - That the margin is kept while no sale is reported, and starts again at a head count.
 - For head counts: which door counts, sales and signs came before one, who was dropped and when,
   that the oldest come back first, that the same share is taken from each minute, where a pause
-  starts and ends, which of two with the same time stands, and that neither a slip nor a place in
-  the log makes a difference. The line and those shopping are compared with a slow model of these
-  rules.
+  starts and ends, and that a slip makes no difference, nor does the place in the log of one that
+  stands. The line and those shopping are compared with a slow model of these rules. Also that
+  screens whose clocks are up to a minute apart agree on the latest.
 - That a late sale brings back a line that was dropped, and that skipped counts come back once a
   clock is put right.
 - That late sales count toward the share who pay. **If every register is three minutes late, nothing

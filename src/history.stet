@@ -41,7 +41,7 @@ pub data Minute {
   readings: List<Reading> = [],
   // The lulls that ended in this minute, when a sale began.
   lulls: List<Lull> = [],
-  // These are in the log's order, and include slips.
+  // These are in the log's order, and include slips that are dated before what put them right.
   head_counts: List<HeadCount> = [],
   // Whether the learner has had its sales.
   is_studied: Bool = false,
@@ -57,6 +57,11 @@ fn Minute.last_head_count(self) -> HeadCount? {
   claim (result is none) == @head_counts.is_empty()
   claim if result is some(last) {
     @head_counts.has(last) and every count in @head_counts { count.time <= last.time }
+  }
+
+  claim if @head_counts.last() is some(newest)
+      and every count in @head_counts { count.time <= newest.time } {
+    result == newest
   }
 
   var last: HeadCount? = none
@@ -168,7 +173,16 @@ pub fn History.add_head_count(edit self, count: HeadCount) {
   // No head count that came before it can take its place, however that one is dated.
   claim if @position(count.time) is some(at) { @head_count(at) == count }
 
-  if @position(count.time) is some(at) { @minutes[at].head_counts.push(count) }
+  at = @position(count.time) else return
+
+  // One that came first but is dated a little later is from a screen whose clock is ahead.
+  @minutes[at].drop_counts_just_after(count.time)
+  if at < current { @minutes[at + 1].drop_counts_just_after(count.time) }
+  @minutes[at].head_counts.push(count)
+}
+
+fn Minute.drop_counts_just_after(edit self, time: Moment) {
+  @head_counts.retain(count => not 0s < count.time - time <= slip_time)
 }
 
 spec fn History.is_followed(self, count: HeadCount) -> Bool {

@@ -69,9 +69,16 @@ fn standing(counts: [(Duration, Waiting)]) -> List<Int> {
 test "a head count that's followed by another within 60 seconds was a slip" {
   expect standing([(10s, 51), (70s, 15)]) == [15]
   expect standing([(10s, 51), (70s + 1us, 15)]) == [51, 15]
-  expect standing([(70s, 15), (10s, 51)]) == [15]
-  expect standing([(10s, 1), (10s, 2), (9s, 3)]) == [2]
-  expect standing([(110s, 3), (10s, 1), (65s, 2)]) == [3]
+  expect standing([(10s, 1), (10s, 2)]) == [2]
+  expect standing([(10s, 1), (65s, 2), (110s, 3)]) == [3]
+}
+
+test "a head count replaces any that's already there and dated up to a minute ahead of it" {
+  expect standing([(70s, 15), (10s, 51)]) == [51]
+  expect standing([(70s + 1us, 15), (10s, 51)]) == [51, 15]
+  expect standing([(10s, 1), (10s, 2), (9s, 3)]) == [3]
+  expect standing([(110s, 3), (10s, 1), (65s, 2)]) == [2]
+  expect standing([(10m + 59s, 1), (10m, 2)]) == [2]
 }
 
 test "a head count is forgotten after four hours" {

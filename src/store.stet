@@ -202,12 +202,17 @@ pub fn Store.record(edit self, event: Event) {
     }
   }
 
-  // So is a head count.
+  // So is a head count, which takes the place of any that's dated up to a minute ahead of it.
   claim every number: Int {
     (counts, before) = (@past.minute(number).head_counts, (old @past).minute(number).head_counts)
     if @past.keeps(number) {
-      if number == minute_of(event.time) and event.action is :head_count(waiting) {
-        counts == before + [HeadCount { time: event.time, waiting }]
+      if event.action is :head_count(waiting) and @past.keeps(minute_of(event.time)) {
+        others = before.filter(other => not 0s < other.time - event.time <= 60s)
+        if number == minute_of(event.time) {
+          counts == others + [HeadCount { time: event.time, waiting }]
+        } else {
+          counts == others
+        }
       } else {
         counts == before
       }
