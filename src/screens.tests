@@ -730,6 +730,56 @@ test "a head count replaces one from a fast clock, on every screen and after a r
   })
 }
 
+// Returns what a screen shows when it's started on the lines that had reached the log by then.
+fn glance_at(after_noon: Duration, log: [(Duration, Text)]) -> Text {
+  live = Live.start(after_noon, log)
+  text = text_on(live.screen)
+  live.screen.type_text("q")
+  expect live.screen.wait_for_exit(2s) == 0
+  text
+}
+
+// The trip in minutes, and the percentage who pay.
+fn habits_on(screen: Str) -> (Int, Int) {
+  (number_before(screen, " min a trip"), number_before(screen, "% pay"))
+}
+
+const stuck_doubt = "The door counter may be stuck: no closing advice."
+
+// The calm store's door counts nobody from 12:01 until this minute, when it's back.
+fn door_stuck_until(minute: Int) -> List<(Duration, Text)> {
+  door(-12 * 60, 0, entering: 3) + door(1, minute - 1, entering: 0) + door(minute, 90, entering: 3)
+}
+
+test "a door that counts nobody while sales go on is a doubt, and teaches nothing" with scenarios {
+  scenarios.run(main.main, autostart: false, () => {
+    log = calm_lanes(90m) + door_stuck_until(46)
+    expect doubt_on(glance_at(19m, log)) == ""
+
+    screens = [glance_at(21m, log), glance_at(45m, log)]
+    for screen in screens {
+      expect screen.contains("UNSURE") and doubt_on(screen) == stuck_doubt
+    }
+
+    expect habits_on(screens[0]) == habits_on(screens[1]) and habits_on(screens[0]).0 <= 25
+
+    expect doubt_on(glance_at(75m, log))
+      == "Counting began under half an hour ago: no closing advice."
+    expect doubt_on(glance_at(77m, log)) == ""
+  })
+}
+
+test "a door that counts someone after the sales have stopped isn't coming back" with scenarios {
+  scenarios.run(main.main, autostart: false, () => {
+    log = calm_lanes(30m) + door_stuck_until(60)
+    expect doubt_on(glance_at(30m, log)) == stuck_doubt
+    for time in [45m, 61m] {
+      screen = glance_at(time, log)
+      expect not screen.contains("stuck") and not screen.contains("Counting began")
+    }
+  })
+}
+
 test "an accepted call outlasts a power cut, and counts only after its walk" with scenarios {
   scenarios.run(main.main, autostart: false, () => {
     write_log(["lane 1 open", "enter 60"])
