@@ -1,7 +1,9 @@
 # Notes
 
 ## Open questions
-None.
+- **Does "nothing is learned" while the door seems stuck cover the lanes' speeds?** I took it to
+  mean the trip and the share who pay, as for a silent door. Speeds don't depend on the door, and
+  rule 6 needs them to follow the sales.
 
 ## Rules that must always hold
 1. Nobody who comes through the door is counted as more than one shopper, however their trip to the
@@ -23,6 +25,7 @@ None.
 12. `a` only ever calls the lane that the screen names.
 13. Advice that the forecast no longer gives is gone within 60 seconds of first appearing.
 14. A restart never puts an earlier head count in place of one that I gave.
+15. I'm never told STEADY, or that a lane can close, while the door seems stuck.
 
 ## Other rules
 - The door counters and the registers add lines to one text file, which the program follows. The
@@ -59,8 +62,10 @@ None.
 - Closing isn't advised while the log can't be read, after ten minutes without a word from the door,
   or after ten minutes without a sale when at least five shoppers were due. Nor is it for the first
   half hour after the door counter starts or comes back.
-- One doubt is shown at a time, in this order: the log, the door, the registers, an idle lane, and
-  counting having just begun.
+- A stuck door's 20 minutes run from when it last counted someone, or from when it started or came
+  back if that's later. A sale that ended exactly ten minutes ago is one of the five.
+- One doubt is shown at a time, in this order: the log, the door (silent or stuck), the registers,
+  an idle lane, and counting having just begun.
 - Learning starts 90 minutes after the door counter starts or comes back. Until it has seen 100
   sales, trips are assumed to take 20 minutes, and everyone to pay. It finds an average from 3 to 60
   minutes and a share from 40% to 100%, and goes mostly by the last thousand sales.

@@ -122,6 +122,21 @@ still counts toward the speed, but its cashier may have gone. So the screen name
 
 STEADY then becomes UNSURE and no closing is advised. Advice to call is unchanged.
 
+### A stuck door
+The screen says "The door counter may be stuck" while all of these hold:
+
+- The door isn't silent, so it has reported in the last ten minutes.
+- It has reported for at least 20 minutes without counting anyone.
+- At least five sales ended in the last ten minutes.
+
+STEADY then becomes UNSURE, no closing is advised, and the trip and the share who pay aren't
+learned. If the door counts someone in that time, it has come back, as after a silence: there's no
+closing advice for half an hour, and no learning for 90 minutes.
+
+**The log can't tell a stuck door from closing time,** so the doubt also shows when the last
+shoppers are paying behind a locked door. **It misses a stuck door for the first 20 minutes, and
+whenever sales are slower than that,** and it misses one that counts only some people.
+
 ### A shut store
 The store is shut while no lane is open or has a cashier on the way, and neither the door nor a head
 count has found anyone for 15 minutes. `enter 0` counts nobody, and a closing lane isn't open. The
@@ -174,6 +189,8 @@ which are listed after them.
 - **Idle lanes.** If some open lanes are idle and others aren't, and the wait would pass the target
   without the idle ones, there's a doubt and no closing is advised. The exception is when a sale or
   a head count of 0 has shown an empty line in the last ten minutes.
+- **A stuck door.** While the door has been found to seem stuck, there's a doubt, and the screen
+  says neither STEADY nor "can close". Finding that is only tested.
 - **Shut.** It says SHUT exactly when no lane is open or called, and neither the door nor a head
   count that stands has found anyone for 15 minutes. SHUT has no calm or warning color, and no call
   to accept.
@@ -221,8 +238,9 @@ which are listed after them.
   clock is put right.
 - That late sales count toward the share who pay. **If every register is three minutes late, nothing
   is learned,** though the screen says "learned".
-- Which doubt is shown, which idle lane it names, that none is raised needlessly, and that a doubt
-  turns STEADY into UNSURE.
+- Which doubt is shown, which idle lane it names, and that none is raised needlessly.
+- When the door seems stuck or has come back, and that nothing is learned while it's stuck. These
+  are compared with a slow model.
 - How many cashiers are asked for, that calling them all at the countdown's end is enough, that the
   countdown is no shorter than it need be, and that closing is advised at all, for the highest lane
   that can go.

@@ -112,6 +112,7 @@ test "a closing is held without its margin, but not if the wait would pass the t
 
 test "a selling lane isn't held as the one to close once another is idle" {
   var store = quiet_store()
+  store.happen(:enter(1))  // Otherwise the fifth sale would make the door seem stuck.
   store.advance(noon + 170s)
   for at in 1..3 { store.happen(:sale(at, none)) }
   var board = Board.new(forecast_of(store), store)

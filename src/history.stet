@@ -282,6 +282,13 @@ pub fn History.had_no_line_since(self, time: Moment) -> Bool {
   )
 }
 
+// The sales that ended at this time or later.
+pub fn History.sales_since(self, time: Moment) -> Size {
+  @minutes[(@position(time) else 0)..].sum(minute => {
+    minute.readings.sum(reading => if reading.time >= time { reading.sales } else { 0 })
+  })
+}
+
 pub fn History.mark_studied(edit self, at: Size) {
   claim @entered() == (old self).entered()
 

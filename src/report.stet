@@ -17,12 +17,19 @@ const missing_sales = 5
 const quiet_time = 10m
 
 // A reason to think that the projected waits are too short.
-pub type Doubt = log_unreadable | door_silent | registers_silent | idle_lane(at: Size) | warming_up
+pub type Doubt =
+  | log_unreadable
+  | door_silent
+  | door_stuck
+  | registers_silent
+  | idle_lane(at: Size)
+  | warming_up
 
 pub fn Doubt.message(self) -> Text {
   match self {
     :log_unreadable => "The log can't be read"
     :door_silent => "The door counter is silent"
+    :door_stuck => "The door counter may be stuck"
     :registers_silent => "The registers are silent"
     :idle_lane(at) => "Lane {at + 1} is idle, so check its cashier"
     :warming_up => "Counting began under half an hour ago"
@@ -70,6 +77,9 @@ pub fn Report.new(store: Store, policy: Policy, is_log_readable: Bool) -> Report
     store.lanes[at].status(store.now) is :open
       and any other, lane in store.lanes { other != at and lane.status(store.now) is :open }
   }
+
+  // No rush could be seen through a door that's stuck.
+  claim if store.is_door_stuck() { result.doubt is not none }
 
   // While some lanes sell, it doesn't rely on idle ones without a doubt, unless a recent sale or
   // head count shows that their cashiers may just have had nobody to serve.
@@ -167,6 +177,7 @@ pub fn Report.new(store: Store, policy: Policy, is_log_readable: Bool) -> Report
 
 fn find_doubt(store: Store, outlook: Outlook, target: Seconds) -> Doubt? {
   if store.is_door_silent() { return :door_silent }
+  if store.is_door_stuck() { return :door_stuck }
   if store.are_registers_silent() and recent_arrivals(store) >= missing_sales * one_shopper {
     return :registers_silent
   }

@@ -47,6 +47,20 @@ test "a dead door counter isn't taken for an empty store" {
   expect verdict(store) == (:steady, :door_silent)
 }
 
+test "a stuck door is shown after the log and before an idle lane, until it falls silent" {
+  var store = open_store()
+  trade(edit store, 60, entering: 1, is_selling: true)
+  trade(edit store, 18, entering: 0, is_selling: true)
+  store.record(Event { time: store.now, action: :head_count(6) })
+  store.advance(store.now + 1m - 1us)
+  expect verdict(store).1 == :idle_lane(1)
+  store.advance(store.now + 1us)
+  expect verdict(store).1 == :door_stuck
+  expect Report.new(store, usual, is_log_readable: false).doubt == :log_unreadable
+  trade(edit store, 10, entering: none, is_selling: true)
+  expect verdict(store).1 == :door_silent
+}
+
 test "silent registers are only suspect if shoppers should have reached them" {
   var store = open_store()
   trade(edit store, 60, entering: 1, is_selling: true)

@@ -8,6 +8,11 @@ import ./units { Seconds }
 // The door counter or the registers may be broken after this many minutes without a word.
 pub const silent_minutes = 10
 
+// The door counter may be stuck once it has counted nobody for this long, if so many sales have
+// ended in the last ten minutes.
+const time_until_stuck = 20m
+const sales_when_stuck = 5
+
 // Sales to people who were never counted would teach that shopping takes no time at all, so
 // learning waits until those have gone.
 const counting_before_learning = 90m
@@ -39,7 +44,7 @@ pub type Store {
   pub readonly learner: Learner = Learner.new(),
   // How many orders and head counts it has had.
   pub readonly interventions: Int = 0,
-  // When the door counter began to report, or began again after a silence.
+  // When the door counter began to report, or came back from a silence or from being stuck.
   counting_since: Moment? = none,
   last_count: Moment? = none,
   // The time of the latest count that wasn't zero.
@@ -114,6 +119,18 @@ pub fn Store.is_shut(self) -> Bool {
 
 pub fn Store.is_door_silent(self) -> Bool { is_silent(@last_count, @now) }
 
+// A store whose door has been locked while people are still paying looks just the same.
+pub fn Store.is_door_stuck(self) -> Bool {
+  @has_counted_for(time_until_stuck)
+    and not (@last_entry is some(last) and @now - last < time_until_stuck)
+    and @past.sales_since(@now - 10m) >= sales_when_stuck
+}
+
+// Takes a count that's about to be recorded.
+fn Store.is_door_coming_back(self, people: People) -> Bool {
+  @is_door_silent() or (people > 0 and @is_door_stuck())
+}
+
 pub fn Store.are_registers_silent(self) -> Bool { is_silent(@last_sale, @now) }
 
 fn is_silent(last_heard: Moment?, now: Moment) -> Bool {
@@ -121,7 +138,7 @@ fn is_silent(last_heard: Moment?, now: Moment) -> Bool {
   now - time > 1m * silent_minutes
 }
 
-// Whether the door counter has been reporting for this long, without falling silent.
+// Whether the door counter is reporting, and began or came back at least this long ago.
 pub fn Store.has_counted_for(self, time: Duration) -> Bool {
   not @is_door_silent() and @counting_since is some(since) and @now - since >= time
 }
@@ -175,7 +192,8 @@ fn Store.end_minute(edit self) {
 
   @past.roll()
   @now = @past.start
-  if not @has_counted_for(counting_before_learning) or @are_registers_silent() { return }
+  if not @has_counted_for(counting_before_learning) or @is_door_stuck() { return }
+  if @are_registers_silent() { return }
 
   average_pace = @lanes.sum(lane => lane.pace) / @lanes.size
   @learner.study(@past, sale_minutes: (average_pace + 30_000) / 60_000)
@@ -261,13 +279,13 @@ pub fn Store.record(edit self, event: Event) {
 
   time = event.time
   @advance(time)
+  if event.action is :enter(people) and @is_door_coming_back(people) { @counting_since = @now }
   @events = proof_only(@events + [event])
   if event.action is :order(_, _) | :head_count(_) { @interventions += 1 }
   match event.action {
     :enter(people) => {
       @past.add_entries(time, people)
       if people > 0 { @last_entry = max(@last_entry else time, time) }
-      if @is_door_silent() { @counting_since = @now }
       @last_count = max(@last_count else time, time)
     }
     :sale(at, took) => {
