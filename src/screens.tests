@@ -780,6 +780,20 @@ test "a door that counts someone after the sales have stopped isn't coming back"
   })
 }
 
+test "sales that are up to five minutes late are learned from" with scenarios {
+  scenarios.run(main.main, autostart: false, () => {
+    delay = each(2m, 4m, 5m, 8m)
+    log = (calm_lanes(-delay) + door(-12 * 60, 0, entering: 3)).sorted_by(
+      ((at, action)) => if action.contains("sale") { at + delay } else { at }
+    )
+
+    screen = screen_reading(0s, log)
+    (trip, share) = habits_on(screen)
+    expect (screen.contains("(learned)") and 18 <= trip <= 22 and 45 <= share <= 55)
+      or (delay > 5m and screen.contains("(assumed)"))
+  })
+}
+
 test "an accepted call outlasts a power cut, and counts only after its walk" with scenarios {
   scenarios.run(main.main, autostart: false, () => {
     write_log(["lane 1 open", "enter 60"])
