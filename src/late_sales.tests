@@ -1,0 +1,99 @@
+// These tests send the same day's sales to the monitor promptly and late, and compare what it
+// learns.
+import random
+import ./crowd { Crowd }
+import ./learner { Habits }
+import ./store { Event, Store }
+
+const opening = Moment.from_seconds(1_799_992_800)
+const lanes = 8
+
+// Returns what the sensors report in twelve hours of a crowd that's drawn at random.
+fn drawn_day(seed: Int) -> List<Event> {
+  var rng = random.new(seed)
+  habits = crowd.Habits {
+    shopping_minutes: F64(8 + rng.below(33)),
+    buyers: F64(5 + rng.below(6)) / 10.0,
+    sale_seconds: F64(30 + rng.below(91)),
+  }
+
+  var shoppers = Crowd.new(habits, seed, opening), events = List<Event>()
+  open_lanes = open_store().lanes
+  for _ in 0..12 * 3600 { events.append(shoppers.step(open_lanes)) }
+  events
+}
+
+fn open_store() -> Store {
+  var store = Store.new(lanes, 90, opening)
+  for at in 0..lanes {
+    store.record(Event { time: opening, action: :order(at, :open) })
+  }
+
+  store
+}
+
+// Takes how many seconds late each register is. A screen that's running sees the time at which a
+// line arrives, and one that's restarted sees only the order of the lines.
+fn learned(day: [Event], delays: [Int], is_running: Bool) -> Habits {
+  reports = day.map(event => {
+    delay = if event.action is :sale(at, _) { delays[at] } else { 0 }
+    (event.time + 1s * delay, event)
+  })
+
+  var store = open_store()
+  for (arrival, event) in reports.sorted_by(report => report.0) {
+    if arrival > opening + 12h { break }
+    if is_running { store.advance(arrival) }
+    store.record(event)
+  }
+
+  store.advance(opening + 12h)
+  store.learner.habits()
+}
+
+fn is_about(found: Habits, wanted: Habits) -> Bool {
+  found.is_learned == wanted.is_learned
+    and (found.minutes - wanted.minutes).abs() * 10 <= wanted.minutes + 10
+    and (found.buyers - wanted.buyers).abs() <= 50
+}
+
+type Delay = Int where 0 <= it <= 300
+
+test "sales that are up to five minutes late teach about what prompt ones do" (
+  seed: Int,
+  delays: [Delay; lanes],
+  is_running: Bool,
+) {
+  set_time_limit(120s)
+  day = drawn_day(seed)
+  prompt = learned(day, [0; lanes], is_running)
+  expect prompt.is_learned
+  expect is_about(learned(day, delays.map(delay => Int(delay)), is_running), prompt)
+  expect is_about(learned(day, [300; lanes], is_running), prompt)
+}
+
+type LongDelay = Int where 300 < it <= 900
+
+test "later ones teach the same, or else it says that its figures are assumed" (
+  seed: Int,
+  delay: LongDelay,
+  is_running: Bool,
+) {
+  set_time_limit(120s)
+  day = drawn_day(seed)
+  late = learned(day, [delay; lanes], is_running)
+  expect not late.is_learned or is_about(late, learned(day, [0; lanes], is_running))
+}
+
+test "nothing is said to be learned without both a door count and a minute that had no line" {
+  // The door counts nobody, and sales are too slow for it to seem stuck. Or the lane never rests.
+  (people, seconds_apart) = each((0, 180), (2, 60))
+  var store = open_store()
+  for second in 0..12 * 3600 by seconds_apart {
+    time = opening + 1s * second
+    store.record(Event { time, action: :enter(people) })
+    store.record(Event { time, action: :sale(0, 50) })
+  }
+
+  expect not store.learner.habits().is_learned
+}
