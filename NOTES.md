@@ -66,12 +66,14 @@
   back if that's later. A sale that ended exactly ten minutes ago is one of the five.
 - One doubt is shown at a time, in this order: the log, the door (silent or stuck), the registers,
   an idle lane, and counting having just begun.
-- Learning starts 90 minutes after the door counter starts or comes back. Until it has seen 100
-  sales, trips are assumed to take 20 minutes, and everyone to pay. It finds an average from 3 to 60
-  minutes and a share from 40% to 100%, and goes mostly by the last thousand sales.
+- Learning starts 90 minutes after the door counter starts or comes back. Until 100 sales have been
+  followed by a minute that had no line, and the door has counted someone, trips are assumed to take
+  20 minutes, and everyone to pay. It finds an average from 3 to 60 minutes and a share from 40% to
+  100%, and goes mostly by the last thousand sales. While there's always a line, the figures stay.
 - Learning ignores head counts, even for a pause that one fell in.
-- A sale that's reported over three minutes late still counts toward the share who pay. It's learned
-  from as if it were three minutes old, so many such sales make trips seem longer than they are.
+- A minute is learned from once a sale from eight minutes later has been reported, unless it's an
+  hour old by then. A sale that's reported after that still counts toward the share who pay, with
+  the next minute.
 - A pause counts toward a lane's speed even if the lane is closing or closed, or the sale before it
   had no length.
 - A minute is taken to have had no line if an open lane began a timed sale in it more than 60

@@ -110,6 +110,16 @@ So **a store whose busy lanes often pause for over a minute will be warned too l
 default. A lane uses it until it has timed its own sales. A store whose sales carry no length must
 set it, and not too low, or its lanes will seem faster than they are.
 
+### Late sales
+The trip and the share who pay are learned by comparing door counts with sales, in minutes that had
+no line. The screen says "assumed" until 100 sales have been compared, so it always does in a store
+whose sales never show an empty line.
+
+Sales that are up to five minutes late teach about what prompt ones do. So do later ones, if all the
+registers are equally late, until at about 50 minutes the figures turn rough and then stop being
+learned. **A register that's over five minutes behind another makes trips seem longer.** Late sales
+also leave their shoppers in the estimated line until they're reported.
+
 ### Idle lanes
 An open lane shows "idle" once it has sold nothing for over three times its time for a shopper. It
 still counts toward the speed, but its cashier may have gone. So the screen names the lowest, as in
@@ -236,8 +246,8 @@ which are listed after them.
   screens whose clocks are up to a minute apart agree on the latest.
 - That a late sale brings back a line that was dropped, and that skipped counts come back once a
   clock is put right.
-- That late sales count toward the share who pay. **If every register is three minutes late, nothing
-  is learned,** though the screen says "learned".
+- That sales which are up to five minutes late teach about what prompt ones do, that later ones
+  count toward the share who pay, and when the screen says "assumed".
 - Which doubt is shown, which idle lane it names, and that none is raised needlessly.
 - When the door seems stuck or has come back, and that nothing is learned while it's stuck. These
   are compared with a slow model.

@@ -82,7 +82,38 @@ test "later ones teach the same, or else it says that its figures are assumed" (
   set_time_limit(120s)
   day = drawn_day(seed)
   late = learned(day, [delay; lanes], is_running)
-  expect not late.is_learned or is_about(late, learned(day, [0; lanes], is_running))
+  reported =
+    day.filter(event => event.action is :enter(_) or event.time + 1s * delay <= opening + 12h)
+  expect not late.is_learned or is_about(late, learned(reported, [0; lanes], is_running))
+}
+
+test "a running screen learns that half pay in a calm store, unless its sales are an hour late" {
+  var day = List.filled_by(721, minute => Event { time: opening + 1m * minute, action: :enter(3) })
+  for sale in 0..=700 * 60 / 40 {
+    day.push(Event { time: opening + 20m + 40s * sale, action: :sale(sale % 3, 50) })
+  }
+
+  minutes = each(2, 4, 5, 8, 60)
+  found = learned(day, [60 * minutes; lanes], is_running: true)
+  expect found.is_learned == (minutes < 60)
+  if found.is_learned {
+    expect 18 <= found.minutes <= 22 and 450 <= found.buyers <= 550
+  }
+}
+
+test "what was learned stays as it was while no minute is without a line" {
+  day = drawn_day(2)
+  var store = open_store()
+  for event in day { store.record(event) }
+  var habits = List<Habits>()
+  for minute in 0..5 * 24 * 60 {
+    time = opening + 12h + 1m * minute
+    store.record(Event { time, action: :enter(1) })
+    store.record(Event { time, action: :sale(0, 50) })
+    if minute >= 60 and minute % 60 == 0 { habits.push_unique(store.learner.habits()) }
+  }
+
+  expect habits.size == 1 and habits[0].is_learned and habits[0].minutes < 15
 }
 
 test "nothing is said to be learned without both a door count and a minute that had no line" {

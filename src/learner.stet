@@ -4,7 +4,7 @@
 // predicts arrivals from the door counts, and the best is the one whose arrivals follow the sales
 // most closely. Time in a line would look like shopping time, so they're only compared in minutes
 // when there was no line.
-import ./history { History, current }
+import ./history { History }
 import ./spread { Share, ShoppingMinutes, Spread }
 import ./units { one_shopper }
 
@@ -22,9 +22,6 @@ const surprise_weight = 300.0
 // A lower share more likely means that some sales aren't being reported.
 const fewest_buyers = 400
 const lowest_share = F64(fewest_buyers) / F64(one_shopper)
-
-// The position of the minute that's studied. It's three minutes old, so most late counts are in it.
-pub const settled = current - 3
 
 // Arrivals and sales are compared as running totals, which lose this much each minute.
 const total_fading = 0.05
@@ -49,10 +46,14 @@ fn Candidate.error(self) -> F64 {
 
 pub data Habits { minutes: ShoppingMinutes, buyers: Share, is_learned: Bool }
 
+const assumed = Habits { minutes: assumed_minutes, buyers: one_shopper, is_learned: false }
+
 pub type Learner {
   candidates: List<Candidate> = List.filled(spreads.size, Candidate {}),
   sales: F64 = 0.0,
-  sales_studied: Int = 0,
+  // The sales up to the last minute that had no line, and those since, which have taught nothing.
+  sales_compared: Int = 0,
+  sales_to_compare: Int = 0,
   late_sales: Size = 0,
 }
 
@@ -62,12 +63,10 @@ pub fn Learner.habits(self) -> Habits {
   // Whatever it has learned, it never expects that hardly anyone will pay.
   claim result.buyers >= 400
 
-  if @sales_studied < sales_needed {
-    return Habits { minutes: assumed_minutes, buyers: one_shopper, is_learned: false }
-  }
-
+  if @sales_compared < sales_needed { return assumed }
   scores = List.filled_by(@candidates.size, at => @candidates[at].error() + surprise(shortest + at))
   best = scores.find_min_by(score => score) else panic("there are candidates")
+  if @candidates[best].arrivals_squared <= 0.0 { return assumed }  // The door has counted nobody.
   buyers = (@candidates[best].share() * F64(one_shopper)).round()
     .to_int_clamped(fewest_buyers, one_shopper)
   Habits { minutes: shortest + best, buyers, is_learned: true }
@@ -82,17 +81,22 @@ fn surprise(minutes: Int) -> F64 {
 // would seem not to have paid.
 pub fn Learner.add_late_sale(edit self) { @late_sales += 1 }
 
-// Call this once a minute. A sale ends `sale_minutes` after its shopper reached the register.
-pub fn Learner.study(edit self, past: History, sale_minutes: Size) {
-  sold = past.minutes[settled].sales + replace(edit @late_sales, 0)
-  is_comparable = past.minutes[settled].had_no_line()
+// Takes the position of each minute in turn. A sale ends `sale_minutes` after its shopper reached
+// the register.
+pub fn Learner.study(edit self, past: History, at: Size, sale_minutes: Size) {
+  sold = past.minutes[at].sales + replace(edit @late_sales, 0)
+  is_comparable = past.minutes[at].had_no_line()
   total_kept = if is_comparable { 1.0 - total_fading } else { 1.0 }
-  evidence_kept = (1.0 - evidence_fading).pow(F64(sold))
   @sales = @sales * total_kept + F64(sold)
-  @sales_studied += sold
+  @sales_to_compare += sold
+
+  // Evidence fades only when there's more to take its place.
+  compared = if is_comparable { replace(edit @sales_to_compare, 0) } else { 0 }
+  evidence_kept = (1.0 - evidence_fading).pow(F64(compared))
+  @sales_compared += compared
 
   for which, edit candidate in @candidates {
-    arriving = arrivals_in(past, settled - sale_minutes, spreads[which])
+    arriving = arrivals_in(past, at - sale_minutes, spreads[which])
     candidate.arrivals = candidate.arrivals * total_kept + arriving
     candidate.arrivals_squared *= evidence_kept
     candidate.arrivals_by_sales *= evidence_kept

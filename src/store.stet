@@ -1,7 +1,7 @@
 // All that's known about the store, which follows from its events and the time.
-import ./history { HeadCount, History, Lull, Pause, Waiting, kept_minutes, minute_of }
+import ./history { HeadCount, History, Lull, Pause, Waiting, current, kept_minutes, minute_of }
 import ./lane { Duty, Lane, Order }
-import ./learner { Learner, settled }
+import ./learner { Learner }
 import ./spread { Spread }
 import ./units { Seconds }
 
@@ -16,6 +16,13 @@ const sales_when_stuck = 5
 // Sales to people who were never counted would teach that shopping takes no time at all, so
 // learning waits until those have gone.
 const counting_before_learning = 90m
+
+// A minute is studied once a sale has been reported from this many minutes later. That allows for
+// another register that's five minutes behind, and for the sales that began in the minute to end.
+const study_delay = 8
+
+// The position of the oldest minute whose shoppers all came in during those that are kept.
+const oldest_to_study = kept_minutes - 60
 
 // A store with no cashier is shut once the door and head counts have found nobody for this long.
 const time_until_shut = 15m
@@ -50,6 +57,8 @@ pub type Store {
   // The time of the latest count that wasn't zero.
   last_entry: Moment? = none,
   last_sale: Moment? = none,
+  // The position of the first minute that the learner may yet study.
+  next_to_study: Size = current,
   // All that has been recorded, in order.
   pub readonly events: ProofOnly<List<Event>> = proof_only([]),
 }
@@ -192,12 +201,27 @@ fn Store.end_minute(edit self) {
 
   @past.roll()
   @now = @past.start
-  if not @has_counted_for(counting_before_learning) or @is_door_stuck() { return }
-  if @are_registers_silent() { return }
+  if @has_counted_for(counting_before_learning) and not @is_door_stuck() {
+    @next_to_study = max(@next_to_study - 1, oldest_to_study)
+    @study_reported_minutes()
+  } else {
+    @next_to_study = current
+  }
+}
 
-  average_pace = @lanes.sum(lane => lane.pace) / @lanes.size
-  @learner.study(@past, sale_minutes: (average_pace + 30_000) / 60_000)
-  @past.mark_studied(settled)
+// This goes by the sales and not by the clock, so registers that report late teach just the same.
+fn Store.study_reported_minutes(edit self) {
+  latest = @past.minutes.find_last_where(minute => minute.sales > 0) else return
+  sale_minutes = (@lanes.sum(lane => lane.pace) / @lanes.size + 30_000) / 60_000
+  while @next_to_study + study_delay <= latest {
+    at = @next_to_study
+    @next_to_study += 1
+
+    // Silent registers teach nothing. The sale that ends a silence began a minute or two earlier.
+    if @past.up_to(at + 2, silent_minutes).all(minute => minute.sales == 0) { continue }
+    @learner.study(@past, at, sale_minutes)
+    @past.mark_studied(at)
+  }
 }
 
 // Events may come a little out of order, since the door and the registers report separately.
