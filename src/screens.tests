@@ -794,6 +794,37 @@ test "sales that are up to five minutes late are learned from" with scenarios {
   })
 }
 
+// Two people come in each minute from noon, and three lanes take turns to serve as many from 12:31.
+fn busy_store(last_minute: Int) -> List<(Duration, Text)> {
+  var log = open_until(last_minute, entering: 2)
+  for sale in 0..=(1m * last_minute - 31m - 30s).seconds() / 30 {
+    log.push((31m + 30s + 30s * sale, "lane {sale % 3 + 1} sale 90s"))
+  }
+
+  log
+}
+
+fn twenty_waiting(last_minute: Int) -> List<(Duration, Text)> {
+  List.filled_by((last_minute - 55) / 15 + 1, count => (55m + 15m * count, Text("20 waiting")))
+}
+
+test "a line is remembered for as long as sales go on" with scenarios {
+  scenarios.run(main.main, autostart: false, () => {
+    (counts, line) = each((twenty_waiting(660), 21), ([], 23))
+    for time in [3h, 5h, 11h] {
+      screen = glance_at(time, busy_store(660) + counts)
+      expect screen.contains("→ 42 shopping → {line} in line") and screen.contains("CALL NOW")
+    }
+  })
+}
+
+test "last night's line isn't there in the morning" with scenarios {
+  scenarios.run(main.main, autostart: false, () => {
+    log = busy_store(300) + twenty_waiting(300) + door(301, 600, entering: 0)
+    expect glance_at(10h, log).contains("→ 0 shopping → 0 in line")
+  })
+}
+
 test "an accepted call outlasts a power cut, and counts only after its walk" with scenarios {
   scenarios.run(main.main, autostart: false, () => {
     write_log(["lane 1 open", "enter 60"])
