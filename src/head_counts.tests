@@ -11,7 +11,8 @@ const trips = Spread.new(20, 1000)
 // These make for ties, and for times on either side of each limit.
 const gaps = [0, 0, 1, 10, 29, 60, 61, 150, 300, 450]
 
-type Step = enter(People) | timed_sale | untimed_sale | count(Waiting)
+// A stray sale is at a closed lane, so it never shows an empty line.
+type Step = enter(People) | timed_sale | untimed_sale | stray_sale | count(Waiting)
 
 // Each step has its second after noon.
 type Log = List<(Int, Step)>
@@ -34,15 +35,31 @@ fn drawn_log(seed: Int) -> Log {
   })
 }
 
-// The only lane takes a minute for each shopper, and its timed sales take 20 seconds.
+// It lasts half a day or so. Signs of an empty line and head counts are rare in some, so that a
+// line can last for hours, and a few have four hours without a sale.
+fn drawn_long_log(seed: Int) -> Log {
+  var rng = random.new(seed), second = 0
+  (counts, sales) = (rng.below(4), 1 + rng.below(4))
+  List.filled_by(50, _ => {
+    second += [0, 29, 61, 450, 900, 1800, 3000][rng.below(7)]
+    people = rng.below(41)
+    steps = List.filled(4, Step.enter(people))
+      + List.filled(counts, Step.count(people))
+      + List.filled(sales, Step.stray_sale)
+    (second, if rng.below(15) == 0 { Step.timed_sale } else { steps[rng.below(steps.size)] })
+  })
+}
+
+// The only open lane takes a minute for each shopper, and its timed sales take 20 seconds.
 fn store_after(log: Log, now: Int) -> Store {
-  var store = Store.new(1, 60, noon)
+  var store = Store.new(2, 60, noon)
   store.record(Event { time: noon, action: :order(0, :open) })
   for (second, step) in log {
     action: Action = match step {
       :enter(people) => :enter(people)
       :timed_sale => :sale(0, 20)
       :untimed_sale => :sale(0, none)
+      :stray_sale => :sale(1, none)
       :count(waiting) => :head_count(waiting)
     }
 
@@ -65,6 +82,21 @@ fn is_slip(log: Log, at: Size) -> Bool {
 
 fn without_slips(log: Log) -> Log {
   List.filled_by(log.size, at => at).filter(at => not is_slip(log, at)).map(at => log[at])
+}
+
+fn is_sale(step: Step) -> Bool { step is :timed_sale | :untimed_sale | :stray_sale }
+
+// Leaves out the door counts and head counts that were four hours old at the start of any minute
+// that followed four hours without a sale.
+fn without_forgotten(log: Log, now: Int) -> Log {
+  var first_kept = 0
+  for start in 0..=now by 60 {
+    if not log.any(((second, step)) => is_sale(step) and 0 < start - second < 4 * 3600) {
+      first_kept = start + 60 - 4 * 3600
+    }
+  }
+
+  log.filter(((second, step)) => is_sale(step) or second >= first_kept)
 }
 
 // Returns the millisecond at which each sale began that shows an empty line. The log has no slips.
@@ -92,7 +124,7 @@ fn signs(log: Log) -> List<Int> {
 // `due` has those who are still to reach the registers in each second after noon.
 data Model {
   line: F64 = 0.0,
-  due: List<F64> = List.filled(5 * 3600, 0.0),
+  due: List<F64>,
   dropped: List<(Int, F64)> = [],
   missed: F64 = 0.0,
   // What has happened since the line was last worked out.
@@ -135,7 +167,7 @@ fn Model.count(edit self, second: Int, waiting: F64) {
 // Returns those in line, those still shopping, and those whom the door missed.
 fn modeled(log: Log, now: Int) -> [F64; 3] {
   lulls = signs(log)
-  var model = Model {}, shown_at = 0
+  var model = Model { due: List.filled(now + 3600, 0.0) }, shown_at = 0
   for second in 0..=now {
     // A sign between two whole seconds is in the earlier one's minute.
     if lulls.any(ms => (second - 1) * 1000 < ms < second * 1000) { model.was_empty = true }
@@ -147,7 +179,7 @@ fn modeled(log: Log, now: Int) -> [F64; 3] {
     if lulls.has(second * 1000) { model.was_empty = true }
     for (time, step) in log {
       if time == second and step is :enter(people) { model.enter(second, people) }
-      if time == second and step is :timed_sale | :untimed_sale { model.change -= 1.0 }
+      if time == second and is_sale(step) { model.change -= 1.0 }
     }
 
     for (time, step) in log {
@@ -171,6 +203,19 @@ test "the line and those still shopping are the model's" (seed: Int, later: u8) 
 
   // The code rounds to thousandths, a few times for each step.
   for at, amount in [found.line, found.counted.sum() + found.later, found.missed] {
+    expect (F64(amount) / 1000.0 - wanted[at]).abs() < 0.03
+  }
+}
+
+test "so they are over many hours, in which only four without a sale make it forget anyone" (
+  seed: Int,
+) {
+  set_time_limit(120s)
+  log = drawn_long_log(seed)
+  now = log.last()?.0 else 0
+  found = forecast_after(log, now)
+  wanted = modeled(without_forgotten(without_slips(log), now), now)
+  for at, amount in [found.line, found.counted.sum() + found.later] {
     expect (F64(amount) / 1000.0 - wanted[at]).abs() < 0.03
   }
 }
