@@ -16,7 +16,8 @@
 6. A busy lane that times its sales is never taken to be faster because up to a minute of each
    shopper's time fell between two sales.
 7. I'm never told to close a lane that is selling while another open lane shows "idle".
-8. Nobody is dropped from the estimated line just because lanes have reported nothing.
+8. Nobody is dropped from the estimated line just because lanes have reported nothing, until four
+   hours have passed without a sale.
 9. It never says SHUT while a lane is open or called, or within 15 minutes of someone coming in.
 10. Right after I give a head count, the screen shows that line unless it says SHUT, and its waits
     and advice start from it.
@@ -40,7 +41,9 @@
 - Waits are judged at every moment from now on, with each minute's arrivals coming evenly through
   it. The chart shows the longest in each minute.
 - Projected waits include a margin for chance, which grows with the sales since the last head count
-  or minute that had no line.
+  or minute that had no line, going back four hours at most.
+- What's learned applies to all who came in during the last four hours. Those from before then keep
+  the trip and the share that held when they were carried over.
 - New advice is held for 60 seconds by the screen's clock, and any order or head count starts them
   again with the forecast's advice. Rule 13 counts from then. A key that's refused starts nothing.
 - Rules 3, 4 and 7 outrank the hold, no hold makes a call late, and a doubt ends "can close" at

@@ -83,14 +83,14 @@ For 30 minutes the screen shows the latest, as "Counted 28 at 13:20", unless it 
 - Otherwise head counts go by their times, wherever they are in the log. Nothing is learned from
   them.
 
-The estimate has two limits that make it worth counting:
+The line is remembered for as long as sales go on. **After four hours without a sale, people are
+forgotten four hours after they came in,** and so are head counts. The estimate has two limits that
+make it worth counting:
 
 - **The first sale after a long silence shows an empty line,** unless a head count of one or more
   fell in that silence. So a cashier who comes back can cut the line to a quarter.
-- **People are forgotten four hours after they came in,** even if they're still in the line, and so
-  are head counts. A line that hasn't been empty in four hours is underestimated. A head count then
-  puts the line right, but can leave too few shopping, so the waits ahead still seem too short. Each
-  later count passes that shortfall on, until the line is next empty.
+- **While no sale shows an empty line, errors add up.** If fewer people pay than it expects, the
+  estimated line goes on growing until a head count puts it right.
 
 ### Pauses between sales
 A register times a sale from the first scan to payment, which leaves out packing up and stepping
@@ -169,7 +169,8 @@ which are listed after them.
   paying shopper is either still shopping or has reached the registers. Those who reached them
   before this minute stay in the line until sales, a head count or a sign of an empty line take them
   out. Only a reported sale can be such a sign, and not if people were counted waiting in the pause
-  before it.
+  before it. When a minute is four hours old, those who are left from it are carried over, as long
+  as there's been a sale in the last four hours.
 - **Head counts.** A head count stands when it's read, and replaces any that was read before it and
   is dated up to a minute ahead. It stays until one that's read later is dated within 60 seconds of
   it. It's the line until its minute ends, and the waits start from it, plus the margin. If it's
@@ -220,7 +221,7 @@ which are listed after them.
   estimated line are dropped then, and the waits and the advice go by what's left.
 - **Every open lane counts as serving, even an idle one.** So "can close" may rely on a cashier who
   has gone, when every open lane is idle or the line was lately empty.
-- Counts and sales are forgotten after four hours, even if those people are still in the line.
+- After four hours without a sale, people are forgotten even if they're still in the line.
 - Walks and holds go by the clock, so putting it forward shortens them. A line that's more than a
   minute ahead of the clock is skipped, though an order or a head count counts once its time comes.
 - Orders go by their place in the log, and not by their times.
@@ -244,6 +245,8 @@ which are listed after them.
   starts and ends, and that a slip makes no difference, nor does the place in the log of one that
   stands. The line and those shopping are compared with a slow model of these rules. Also that
   screens whose clocks are up to a minute apart agree on the latest.
+- That what's carried over from one minute to the next adds up to the right line after many hours,
+  which is compared with the same slow model.
 - That a late sale brings back a line that was dropped, and that skipped counts come back once a
   clock is put right.
 - That sales which are up to five minutes late teach about what prompt ones do, that later ones

@@ -40,10 +40,10 @@ pub spec fn Forecast.accounts_for(self, past: History, spread: Spread) -> Bool {
   arrivals = tally.arrivals
   @start == past.start
     and tally.early + arrivals[..current].sum() + @counted.sum() + @later
-      == past.entered() * spread.buyers
+      == past.backlog.people() + past.entered() * spread.buyers
     and @counted == arrivals[current..current + forecast_minutes]
     and (@head_count is not none
-      or holds_the_unserved(@line, past.splits()[..current], arrivals[..current]))
+      or holds_the_unserved(@line, past.backlog, past.splits()[..current], arrivals[..current]))
 }
 
 // Arrivals of those who have come through the door, for each minute from the oldest that's kept.
@@ -67,7 +67,7 @@ pub fn Forecast.new(past: History, spread: Spread, now: Moment) -> Forecast {
 
   // Between the line and all the minutes to come, nobody is counted more than once.
   claim result.line + result.counted.sum() + result.later
-    <= past.entered() * one_shopper + result.missed
+    <= past.backlog.people() + past.entered() * one_shopper + result.missed
   claim result.missed <= past.splits().sum(minute => found_in(minute))
   claim result.accounts_for(past, spread)
 

@@ -101,9 +101,33 @@ fn Minute.split(self, head_count: HeadCount?, all_counts: [HeadCount]) -> Split 
   Split { before, head_count, rest }
 }
 
+// Thousandths of a shopper who were taken out of the line, by a head count or a sign of no line.
+pub data Dropped { time: Moment, people: Size }
+
+// What's left over from the minutes that are no longer kept. Amounts are in thousandths of a
+// shopper, and as they were at the start of the oldest minute.
+pub data Backlog {
+  line: Size = 0,
+  // Those still shopping who reach the registers in each minute from the oldest.
+  arrivals: List<Size> = [],
+  // From the oldest.
+  dropped: List<Dropped> = [],
+  // All whom head counts have added, since the door must have missed them.
+  missed: Size = 0,
+  // The last head count of one or more, which may have fallen in a pause that ended later.
+  head_count: HeadCount? = none,
+}
+
+pub spec fn Backlog.people(self) -> Int {
+  @line + @arrivals.sum() + @dropped.sum(group => group.people)
+}
+
 // The last of `minutes` is the one that's under way, which began at `start`.
-pub type History { pub readonly start: Moment, pub readonly minutes: List<Minute> }
-  where minutes.size == kept_minutes
+pub type History {
+  pub readonly start: Moment,
+  pub readonly minutes: List<Minute>,
+  pub readonly backlog: Backlog = Backlog {},
+} where minutes.size == kept_minutes
   claim @start.micros() % 1m.micros() == 0
   claim every at, minute in @minutes {
     every count in minute.head_counts { minute_of(count.time) == minute_of(@start) + at - current }
@@ -126,6 +150,7 @@ pub spec fn History.minute(self, number: Int) -> Minute {
 pub fn History.new(now: Moment) -> History {
   claim result.entered() == 0 and minute_of(result.start) == minute_of(now)
   claim every number: Int { result.minute(number) == Minute {} }
+  claim result.backlog == Backlog {}
 
   start = Moment.from_seconds(now.seconds().floor_div(60) * 60)
   History { start, minutes: List.filled(kept_minutes, Minute {}) }
@@ -133,11 +158,11 @@ pub fn History.new(now: Moment) -> History {
 
 pub spec fn History.entered(self) -> Int { @minutes.sum(minute => minute.entered) }
 
-// Ends the current minute, and forgets the oldest.
-pub fn History.roll(edit self) {
+// Ends the current minute, and forgets all of the oldest but this backlog.
+pub fn History.roll(edit self, take backlog: Backlog = Backlog {}) {
   proved require @start + 1m - @start == 1m  // Time hasn't run out.
   claim @entered() == (old self).entered() - (old @minutes)[0].entered
-  claim minute_of(@start) == minute_of(old @start) + 1
+  claim minute_of(@start) == minute_of(old @start) + 1 and @backlog == backlog
   claim every number: Int {
     if @keeps(number) { @minute(number) == (old self).minute(number) }
   }
@@ -145,6 +170,7 @@ pub fn History.roll(edit self) {
   @minutes.remove(0)
   @minutes.push(Minute {})
   @start += 1m
+  @backlog = backlog
 }
 
 // A count that's reported late still goes in its own minute, unless that has been forgotten.
@@ -226,6 +252,17 @@ pub fn History.head_counts(self) -> List<HeadCount> {
   List.filled_by(kept_minutes, at => @head_count(at)).filter_map(count => count)
 }
 
+// Those that may have fallen in a pause.
+fn History.known_head_counts(self) -> List<HeadCount> {
+  var counts = @head_counts()
+  if @backlog.head_count is some(count) { counts.push(count) }
+  counts
+}
+
+pub fn History.oldest_split(self) -> Split {
+  @minutes[0].split(@head_count(0), @known_head_counts())
+}
+
 pub fn History.splits(self) -> List<Split> {
   claim result.size == kept_minutes
 
@@ -248,7 +285,7 @@ pub fn History.splits(self) -> List<Split> {
     }
   }
 
-  all_counts = @head_counts()
+  all_counts = @known_head_counts()
   List.filled_by(kept_minutes, at => @minutes[at].split(@head_count(at), all_counts))
 }
 
@@ -275,7 +312,7 @@ fn Lull.overlaps(self, lane: Size, began: Moment, ended: Moment) -> Bool {
 
 // Whether a head count, or a sale that began, at this time or later showed an empty line.
 pub fn History.had_no_line_since(self, time: Moment) -> Bool {
-  counts = @head_counts()
+  counts = @known_head_counts()
   if counts.any(count => count.waiting == 0 and count.time >= time) { return true }
   @minutes.any(
     minute => minute.lulls.any(lull => lull.until >= time and lull.shows_no_line(counts))

@@ -1,9 +1,12 @@
 // All that's known about the store, which follows from its events and the time.
-import ./history { HeadCount, History, Lull, Pause, Waiting, current, kept_minutes, minute_of }
+import ./history {
+  Backlog, HeadCount, History, Lull, Pause, Waiting, current, kept_minutes, minute_of,
+}
 import ./lane { Duty, Lane, Order }
 import ./learner { Learner }
 import ./spread { Spread }
-import ./units { Seconds }
+import ./tally { next_backlog }
+import ./units { Seconds, one_shopper }
 
 // The door counter or the registers may be broken after this many minutes without a word.
 pub const silent_minutes = 10
@@ -26,6 +29,10 @@ const oldest_to_study = kept_minutes - 60
 
 // A store with no cashier is shut once the door and head counts have found nobody for this long.
 const time_until_shut = 15m
+
+// People are remembered until this long passes without a sale, so that last night's line is gone by
+// the morning.
+const time_until_forgotten = 4h
 
 const max_lanes = 999
 pub type LaneCount = Int where 1 <= it <= max_lanes
@@ -64,6 +71,8 @@ pub type Store {
 }
   // It never holds more people than came in, and each lane is just as its orders left it.
   claim @past.entered() <= people_in(@events)
+  claim @past.backlog.people() + @past.entered() * one_shopper
+    <= people_in(@events) * one_shopper + @past.backlog.missed
   claim every at, lane in @lanes { lane.duty == duty_after(@events, at) }
   claim @interventions == @events.count(event => event.action is :order(_, _) | :head_count(_))
   claim minute_of(@past.start) == minute_of(@now)
@@ -199,7 +208,15 @@ fn Store.end_minute(edit self) {
   claim keeps_counts(@past, old @past) and minute_of(@past.start) == minute_of(old @past.start) + 1
   claim every number: Int { not is_newly_marked(@past, old @past, number) }
 
-  @past.roll()
+  // For as long as sales go on, whoever is left from the oldest minute is carried over.
+  claim if @last_sale is some(last) and @now - last < 4h {
+    @past.backlog == next_backlog(old @past, (old self).spread())
+  } else {
+    @past.backlog == Backlog {}
+  }
+
+  is_selling = @last_sale is some(last) and @past.start + 1m - last < time_until_forgotten
+  @past.roll(if is_selling { next_backlog(@past, @spread()) } else { Backlog {} })
   @now = @past.start
   if @has_counted_for(counting_before_learning) and not @is_door_stuck() {
     @next_to_study = max(@next_to_study - 1, oldest_to_study)

@@ -224,6 +224,26 @@ test "a late sale can show that a head count came before a pause" {
   expect shows_empty_line(store) == is_before
 }
 
+test "a head count that's no longer kept still explains the pause that it fell in" {
+  var store = Store.new(2, 60, noon)
+  store.record(Event { time: noon, action: :order(0, :open) })
+  store.record(Event { time: noon + 1m, action: :sale(0, 60) })
+  store.record(Event { time: noon + 2m, action: :head_count(9) })
+  store.record(Event { time: noon + 7m, action: :sale(0, 60) })
+  store.advance(noon + 4h + 3m)
+  expect store.past.head_counts().is_empty() and not shows_empty_line(store)
+}
+
+test "a line is carried over until four hours have passed without a sale" {
+  var store = Store.new(1, 60, noon)
+  store.record(Event { time: noon, action: :head_count(9) })
+  store.record(Event { time: noon + 3h, action: :sale(0, 60) })
+  store.advance(noon + 7h - 1us)
+  expect store.past.backlog.line == 9000
+  store.advance(noon + each(7h, 30h))
+  expect store.past.backlog == Backlog {}
+}
+
 type Lag = Int where 1 <= it <= 60
 
 // How a register's sales reach the log. A lag is in minutes.

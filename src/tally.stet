@@ -1,12 +1,10 @@
 // Follows the line through the minutes that are kept, and puts it right at each head count.
-import ./history { HeadCount, History, Split, Stretch, current, kept_minutes }
+import ./history { Backlog, Dropped, HeadCount, History, Split, Stretch, current, kept_minutes }
 import ./spread { Spread, apportion }
 import ./units { one_shopper }
 
 // For this long, a head count can bring back those who were dropped from the line.
 const return_time = 30m
-
-data Dropped { time: Moment, people: Size }
 
 // Amounts are in thousandths of a shopper.
 pub type Tally {
@@ -14,7 +12,7 @@ pub type Tally {
   pub readonly line: Size = 0,
   // Those who reach the registers in each minute from the oldest, after any head count in it.
   pub readonly arrivals: List<Size>,
-  // The other shoppers who came through the door, who had reached them by a head count.
+  // The other shoppers, who had reached them by a head count or before the oldest minute.
   pub readonly early: Size = 0,
   // Those whom head counts added, since the door must have missed them.
   pub readonly missed: Size = 0,
@@ -24,14 +22,23 @@ pub type Tally {
 
 // Over any run of minutes up to now in which no lane was seen to have no line, those who arrived
 // and didn't pay are all still in this line. The run goes back no further than a head count, and
-// starts with those whom that found.
-pub spec fn holds_the_unserved(line: Int, minutes: [Split], arrivals: [Size]) -> Bool {
+// starts with those whom that found. From the oldest minute, it starts with the backlog's line.
+pub spec fn holds_the_unserved(
+  line: Int,
+  backlog: Backlog,
+  minutes: [Split],
+  arrivals: [Size],
+) -> Bool {
   every first in 0..min(minutes.size, arrivals.size) {
     if every at in first..minutes.size {
       not minutes[at].rest.had_no_line and (at == first or minutes[at].head_count is none)
     } {
       line
-        >= found_in(minutes[first])
+        >= (if first == 0 and minutes[0].head_count is none {
+          backlog.line
+        } else {
+          found_in(minutes[first])
+        })
           + arrivals[first..].sum()
           - minutes[first..].sum(minute => minute.rest.sales) * one_shopper
     }
@@ -50,30 +57,39 @@ pub fn Tally.new(past: History, spread: Spread, minutes_ahead: Size) -> Tally {
   claim result.arrivals.size >= kept_minutes + minutes_ahead
 
   // Everyone who will pay arrives once, and the line has nobody else but those the door missed.
-  claim result.early + result.arrivals.sum() == past.entered() * spread.buyers
+  claim result.early + result.arrivals.sum()
+    == past.backlog.people() + past.entered() * spread.buyers
   claim result.line <= result.early + result.arrivals[..current].sum() + result.missed
   claim result.missed <= past.splits().sum(minute => found_in(minute))
 
   claim if past.head_count(current) is some(count) {
     result.line == count.waiting * one_shopper
   } else {
-    holds_the_unserved(result.line, past.splits()[..current], result.arrivals[..current])
+    holds_the_unserved(
+      result.line,
+      past.backlog,
+      past.splits()[..current],
+      result.arrivals[..current],
+    )
   }
 
   // Without a head count, they arrive just as the spread says.
   claim if every minute in past.splits() { minute.head_count is none } {
     every at, arriving in result.arrivals {
-      arriving == spread.arriving_in(past.minutes.map(minute => minute.entered), at)
+      arriving
+        == (past.backlog.arrivals.get(at) else 0)
+          + spread.arriving_in(past.minutes.map(minute => minute.entered), at)
     }
   }
 
   minutes = past.splits()
   spec entered = past.minutes.map(minute => minute.entered)
-  size = kept_minutes + minutes_ahead + spread.parts.size
-  var tally = Tally { arrivals: List.filled(size, Size(0)) }
+  var tally = Tally.starting_with(past.backlog, kept_minutes + minutes_ahead + spread.parts.size)
+  spec size = tally.arrivals.size
   for at, minute in minutes {
     invariant tally.arrivals.size == size
-    invariant tally.early + tally.arrivals.sum() == entered[..at].sum() * spread.buyers
+    invariant tally.early + tally.arrivals.sum()
+      == past.backlog.people() + entered[..at].sum() * spread.buyers
     invariant tally.unpaid()
       <= tally.early + tally.arrivals[..min(at, current)].sum() + tally.missed
     invariant tally.missed <= minutes[..at].sum(each => found_in(each))
@@ -82,6 +98,7 @@ pub fn Tally.new(past: History, spread: Spread, minutes_ahead: Size) -> Tally {
     } else {
       holds_the_unserved(
         tally.line,
+        past.backlog,
         minutes[..min(at, current)],
         tally.arrivals[..min(at, current)],
       )
@@ -89,23 +106,72 @@ pub fn Tally.new(past: History, spread: Spread, minutes_ahead: Size) -> Tally {
 
     invariant if every each in minutes[..at] { each.head_count is none } {
       every later, arriving in tally.arrivals {
-        arriving == spread.arriving_in(entered[..at], later)
+        arriving
+          == (past.backlog.arrivals.get(later) else 0) + spread.arriving_in(entered[..at], later)
       }
     }
 
-    if minute.head_count is some(count) {
-      spread.add_arrivals(edit tally.arrivals, at, minute.before.entered)
-      tally.reach(count, at, minute.before)
-      tally.correct(count, at)
-    }
-
-    spread.add_arrivals(edit tally.arrivals, at, minute.rest.entered)
+    tally.take_in(minute, at, spread)
     if at < current {
       tally.pass(tally.arrivals[at], minute.rest, end: past.start + 1m * (at + 1 - current))
     }
   }
 
   tally
+}
+
+// Returns what the backlog will be once the oldest minute is no longer kept.
+pub fn next_backlog(past: History, spread: Spread) -> Backlog {
+  spec before = past.backlog
+  spec oldest = past.oldest_split()
+  spec buyers = past.minutes[0].entered * spread.buyers
+
+  // Nobody joins it but those who came in during that minute, and any whom its head count added.
+  claim result.people() - result.missed <= before.people() - before.missed + buyers
+  claim before.missed <= result.missed <= before.missed + found_in(oldest)
+
+  // Nobody leaves the line or the aisles but by a sale, a head count or a sign of an empty line.
+  claim if oldest.head_count is none and not oldest.rest.had_no_line {
+    result.line + result.arrivals.sum()
+        >= before.line + before.arrivals.sum() + buyers - past.minutes[0].sales * one_shopper
+      and result.line >= before.line - past.minutes[0].sales * one_shopper
+  }
+
+  minute = past.oldest_split()
+  end = past.start + 1m * (1 - current)
+  var tally = Tally.starting_with(past.backlog, 1 + spread.parts.size)
+  tally.take_in(minute, 0, spread)
+  tally.pass(tally.arrivals[0], minute.rest, end)
+  Backlog {
+    line: tally.line,
+    arrivals: copy tally.arrivals[1..],
+    dropped: tally.dropped.filter(group => end - group.time <= return_time),
+    missed: past.backlog.missed + tally.missed,
+    head_count: if minute.head_count is some(count) and count.waiting > 0 {
+      count
+    } else {
+      past.backlog.head_count
+    },
+  }
+}
+
+// Its arrivals go on for at least so many minutes.
+fn Tally.starting_with(backlog: Backlog, minutes: Size) -> Tally {
+  var arrivals = backlog.arrivals
+  arrivals.grow_to(minutes, 0)
+  early = backlog.line + backlog.dropped.sum(group => group.people)
+  Tally { line: backlog.line, arrivals, early, dropped: backlog.dropped }
+}
+
+// Takes the door counts and any head count of the minute at this position.
+fn Tally.take_in(edit self, minute: Split, at: Size, spread: Spread) {
+  if minute.head_count is some(count) {
+    spread.add_arrivals(edit @arrivals, at, minute.before.entered)
+    @reach(count, at, minute.before)
+    @correct(count, at)
+  }
+
+  spread.add_arrivals(edit @arrivals, at, minute.rest.entered)
 }
 
 // The line is found from those who should have arrived and those who have paid. An idle cashier is
