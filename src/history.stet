@@ -252,15 +252,17 @@ pub fn History.head_counts(self) -> List<HeadCount> {
   List.filled_by(kept_minutes, at => @head_count(at)).filter_map(count => count)
 }
 
-// Those that may have fallen in a pause.
-fn History.known_head_counts(self) -> List<HeadCount> {
-  var counts = @head_counts()
+// Those that may have fallen in a pause that ended by the minute at this position.
+fn History.known_head_counts(self, last: Size = current) -> List<HeadCount> {
+  var counts = List.filled_by(last + 1, at => @head_count(at)).filter_map(count => count)
   if @backlog.head_count is some(count) { counts.push(count) }
   counts
 }
 
 pub fn History.oldest_split(self) -> Split {
-  @minutes[0].split(@head_count(0), @known_head_counts())
+  // This is needed for every minute of the log, so it looks no further than that minute's pauses.
+  last = @minutes[0].lulls.filter_map(lull => @position(lull.pause.end)).max() else 0
+  @minutes[0].split(@head_count(0), @known_head_counts(last))
 }
 
 pub fn History.splits(self) -> List<Split> {

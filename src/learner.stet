@@ -64,7 +64,7 @@ pub fn Learner.habits(self) -> Habits {
   claim result.buyers >= 400
 
   if @sales_compared < sales_needed { return assumed }
-  scores = List.filled_by(@candidates.size, at => @candidates[at].error() + surprise(shortest + at))
+  scores = List.filled_by(@candidates.size, at => @candidates[at].error() + surprises[at])
   best = scores.find_min_by(score => score) else panic("there are candidates")
   if @candidates[best].arrivals_squared <= 0.0 { return assumed }  // The door has counted nobody.
   buyers = (@candidates[best].share() * F64(one_shopper)).round()
@@ -73,9 +73,10 @@ pub fn Learner.habits(self) -> Habits {
 }
 
 // While the door is steady, any shopping time fits. This keeps chance from choosing an odd one.
-fn surprise(minutes: Int) -> F64 {
-  surprise_weight * (F64(minutes) / F64(assumed_minutes)).ln().powi(2)
-}
+const surprises = List.filled_by(
+  spreads.size,
+  at => surprise_weight * (F64(shortest + at) / F64(assumed_minutes)).ln().powi(2),
+)
 
 // Takes a sale whose minute has been studied without it. It goes in with the next, or its shopper
 // would seem not to have paid.
@@ -95,8 +96,9 @@ pub fn Learner.study(edit self, past: History, at: Size, sale_minutes: Size) {
   evidence_kept = (1.0 - evidence_fading).pow(F64(compared))
   @sales_compared += compared
 
+  arrivals = arrivals_in(past, at - sale_minutes)
   for which, edit candidate in @candidates {
-    arriving = arrivals_in(past, at - sale_minutes, spreads[which])
+    arriving = arrivals[which] / F64(one_shopper)
     candidate.arrivals = candidate.arrivals * total_kept + arriving
     candidate.arrivals_squared *= evidence_kept
     candidate.arrivals_by_sales *= evidence_kept
@@ -107,12 +109,22 @@ pub fn Learner.study(edit self, past: History, at: Size, sale_minutes: Size) {
   }
 }
 
-// The shoppers who reach the registers in the minute at position `at`.
-fn arrivals_in(past: History, at: Size, spread: Spread) -> F64 {
-  var arriving = 0
-  for earlier, part in spread.parts.first_items(at + 1) {
-    arriving += past.minutes[at - earlier].entered * part
+// For each number of minutes after coming in, the part of a shopper who arrives by each spread that
+// lasts so long. A restart adds these up for every minute of the log, which is quickest this way.
+const parts_after = List.filled_by(
+  3 * longest,
+  minutes => spreads.filter_map(spread => spread.parts.get(minutes)).map(part => F64(part)),
+)
+
+// The thousandths of a shopper who reach the registers in the minute at this position, by each
+// spread.
+fn arrivals_in(past: History, at: Size) -> List<F64> {
+  var arrivals = List.filled(spreads.size, 0.0)
+  for earlier, parts in parts_after.first_items(at + 1) {
+    entered = F64(past.minutes[at - earlier].entered)
+    edit lasting = arrivals[spreads.size - parts.size..]
+    for which, part in parts { lasting[which] += entered * part }
   }
 
-  F64(arriving) / F64(one_shopper)
+  arrivals
 }
