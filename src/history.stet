@@ -254,12 +254,23 @@ pub fn History.head_counts(self) -> List<HeadCount> {
 
 // Those that may have fallen in a pause that ended by the minute at this position.
 fn History.known_head_counts(self, last: Size = current) -> List<HeadCount> {
+  claim if last == current {
+    every count in @head_counts() { result.has(count) }
+  }
+
   var counts = List.filled_by(last + 1, at => @head_count(at)).filter_map(count => count)
   if @backlog.head_count is some(count) { counts.push(count) }
   counts
 }
 
 pub fn History.oldest_split(self) -> Split {
+  claim result.head_count == @head_count(0)
+    and result.before.entered + result.rest.entered == @minutes[0].entered
+    and result.before.sales + result.rest.sales == @minutes[0].sales
+    and (result.head_count is not none or result.before == Stretch {})
+
+  claim if result.before.had_no_line or result.rest.had_no_line { @minutes[0].had_no_line() }
+
   // This is needed for every minute of the log, so it looks no further than that minute's pauses.
   last = @minutes[0].lulls.filter_map(lull => @position(lull.pause.end)).max() else 0
   @minutes[0].split(@head_count(0), @known_head_counts(last))
@@ -314,8 +325,8 @@ fn Lull.overlaps(self, lane: Size, began: Moment, ended: Moment) -> Bool {
 
 // Whether a head count, or a sale that began, at this time or later showed an empty line.
 pub fn History.had_no_line_since(self, time: Moment) -> Bool {
+  if @head_counts().any(count => count.waiting == 0 and count.time >= time) { return true }
   counts = @known_head_counts()
-  if counts.any(count => count.waiting == 0 and count.time >= time) { return true }
   @minutes.any(
     minute => minute.lulls.any(lull => lull.until >= time and lull.shows_no_line(counts))
   )

@@ -93,6 +93,7 @@ pub fn Tally.new(past: History, spread: Spread, minutes_ahead: Size) -> Tally {
     invariant tally.unpaid()
       <= tally.early + tally.arrivals[..min(at, current)].sum() + tally.missed
     invariant tally.missed <= minutes[..at].sum(each => found_in(each))
+    invariant if at == 0 { tally.line == past.backlog.line }
     invariant if at > current and minutes[current].head_count is not none {
       tally.line == found_in(minutes[current])
     } else {
@@ -142,10 +143,11 @@ pub fn next_backlog(past: History, spread: Spread) -> Backlog {
   var tally = Tally.starting_with(past.backlog, 1 + spread.parts.size)
   tally.take_in(minute, 0, spread)
   tally.pass(tally.arrivals[0], minute.rest, end)
+  dropped = still_returning(tally.dropped, end)
   Backlog {
     line: tally.line,
     arrivals: copy tally.arrivals[1..],
-    dropped: tally.dropped.filter(group => end - group.time <= return_time),
+    dropped,
     missed: past.backlog.missed + tally.missed,
     head_count: if minute.head_count is some(count) and count.waiting > 0 {
       count
@@ -155,8 +157,20 @@ pub fn next_backlog(past: History, spread: Spread) -> Backlog {
   }
 }
 
+// Those whom a head count could still bring back at this time.
+fn still_returning(dropped: [Dropped], time: Moment) -> List<Dropped> {
+  claim result.sum(group => group.people) <= dropped.sum(group => group.people)
+
+  dropped.filter(group => time - group.time <= return_time)
+}
+
 // Its arrivals go on for at least so many minutes.
 fn Tally.starting_with(backlog: Backlog, minutes: Size) -> Tally {
+  claim result.line == backlog.line and result.missed == 0 and result.unpaid() == result.early
+  claim result.early + result.arrivals.sum() == backlog.people()
+  claim result.arrivals.size >= minutes and result.arrivals.sum() == backlog.arrivals.sum()
+  claim every at, arriving in result.arrivals { arriving == (backlog.arrivals.get(at) else 0) }
+
   var arrivals = backlog.arrivals
   arrivals.grow_to(minutes, 0)
   early = backlog.line + backlog.dropped.sum(group => group.people)
@@ -165,6 +179,20 @@ fn Tally.starting_with(backlog: Backlog, minutes: Size) -> Tally {
 
 // Takes the door counts and any head count of the minute at this position.
 fn Tally.take_in(edit self, minute: Split, at: Size, spread: Spread) {
+  require at < @arrivals.size
+  spec entered = minute.rest.entered
+    + if minute.head_count is none { 0 } else { minute.before.entered }
+  claim @early + @arrivals.sum() == old @early + (old @arrivals).sum() + entered * spread.buyers
+  claim @unpaid() - @early - @missed <= (old self).unpaid() - old @early - old @missed
+  claim old @missed <= @missed <= old @missed + found_in(minute)
+  claim @arrivals.size == (old @arrivals).size and @arrivals[..at] == (old @arrivals)[..at]
+  claim @line == if minute.head_count is none { old @line } else { found_in(minute) }
+  claim if minute.head_count is none {
+    @early == old @early and every later, arriving in @arrivals {
+      arriving == (old @arrivals)[later] + entered * (spread.parts.get(later - at) else 0)
+    }
+  }
+
   if minute.head_count is some(count) {
     spread.add_arrivals(edit @arrivals, at, minute.before.entered)
     @reach(count, at, minute.before)
@@ -217,7 +245,7 @@ fn Tally.correct(edit self, count: HeadCount, at: Size) {
   waiting = count.waiting * one_shopper
   if waiting <= @line { return @drop_to(waiting, count.time) }
 
-  @dropped.retain(group => count.time - group.time <= return_time)
+  @dropped = still_returning(@dropped, count.time)
   extra = waiting - @line
   returned = take_oldest(edit @dropped, extra)
   hurried = take_evenly(edit @arrivals[at..], extra - returned)
