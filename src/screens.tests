@@ -2,8 +2,8 @@
 import time
 import extra/tui
 import server/scenarios {
-  HostProcess, becomes_true, power_loss, read_file, remove_file, run_command, start_command, wait,
-  write_file,
+  HostProcess, becomes_true, power_loss, read_file, remove_file, run_command, set_disk_fault,
+  start_command, wait, write_file,
 }
 import ./main
 
@@ -822,6 +822,44 @@ test "last night's line isn't there in the morning" with scenarios {
   scenarios.run(main.main, autostart: false, () => {
     log = busy_store(300) + twenty_waiting(300) + door(301, 600, entering: 0)
     expect glance_at(10h, log).contains("→ 0 shopping → 0 in line")
+  })
+}
+
+// Starts a screen for eight lanes in a rush, which names lane 2.
+fn naming_lane_2() -> HostProcess {
+  write_file("store.log", line_at(0s, "enter 200") + line_at(0s, "lane 1 open"))
+  wait_until(10m)
+  screen = start_screen()
+  expect shows(screen, "Call a cashier to lane 2 ")
+  screen
+}
+
+// What has been added to that screen's log, without the times.
+fn added_actions() -> List<Text> {
+  log = read_file("store.log") else panic("it's there")
+  log.lines()[2..].map(line => Text(line.cut(' ').1 else ""))
+}
+
+test "a second a calls nobody until the screen names the next lane" with scenarios {
+  scenarios.run(main.main, autostart: false, () => {
+    screen = naming_lane_2()
+    if each(false, true) {
+      screen.type_text("aa")
+    } else {
+      set_disk_fault(:slow(1500ms))
+      screen.type_text("a")
+      wait(1s)
+      expect text_on(screen).contains("Call a cashier to lane 2 ")
+      screen.type_text("a")
+      set_disk_fault(:ok)
+    }
+
+    expect shows(screen, "Call a cashier to lane 3 ")
+    wait(2s)
+    expect added_actions() == ["lane 2 call 180s"]
+    screen.type_text("a")
+    expect shows(screen, "Lane 3 is called")
+    expect added_actions() == ["lane 2 call 180s", "lane 3 call 180s"]
   })
 }
 

@@ -17,6 +17,15 @@ fn wait_for(terminal: net.Conn, edit screen: tui.Pane, text: Str) {
   }
 }
 
+// The screen is frozen from the first key until the lock is released.
+fn accept_twice_while_locked(terminal: net.Conn) {
+  _lock = io.lock("store.log")
+  for pause in [1s, 500ms] {
+    terminal.add("a".bytes)
+    _ = tasks.sleep(pause)
+  }
+}
+
 fn main() {
   program = settings.program("PROGRAM") else panic("PROGRAM isn't set")
   io.save("store.log", "{time.format(Clock.now())} lane 1 open\n")
@@ -32,12 +41,21 @@ fn main() {
   terminal = Exec.stream(child, :input) else panic("it has no terminal")
   var screen = tui.Pane.new(80, 24, 0)
   wait_for(terminal, edit screen, "1 of 8 lanes open")
-  io.append_lines("store.log", "{time.format(Clock.now())} enter 60\n")
+  io.append_lines("store.log", "{time.format(Clock.now() - 10m)} enter 200\n")
   wait_for(terminal, edit screen, "Call a cashier to lane 2")
-  terminal.add("a".bytes)
+  accept_twice_while_locked(terminal)
   wait_for(terminal, edit screen, "walking")
-  terminal.add("n12\r".bytes)
-  wait_for(terminal, edit screen, "Counted 12 at")
+  terminal.add("n120\r".bytes)
+  wait_for(terminal, edit screen, "Counted 120 at")
+  if io.read_text("store.log").count(" call ") != 1 { panic("the second a called a lane") }
+
+  // An `a` works as soon as its lane is named.
+  for lane in 3..=8 {
+    wait_for(terminal, edit screen, "Call a cashier to lane {lane}")
+    terminal.add("a".bytes)
+  }
+
+  wait_for(terminal, edit screen, "Lane 8 is called")
   terminal.add("q".bytes)
 
   // Read to the end, since it can't end while the terminal's buffer is full.
