@@ -863,6 +863,51 @@ test "a second a calls nobody until the screen names the next lane" with scenari
   })
 }
 
+// Each of these can change which lane is named, and only `a` calls one.
+table Keys   | text: Str {
+  accept     | "a"
+  open_next  | "2o"
+  cancel     | "2x"
+  count_none | "n0\r"
+  count_many | "n99\r"
+}
+
+// Keys that arrive together, whether another screen has just opened lane 3, and the tenths of a
+// second until the next.
+data Burst { keys: List<Keys>, is_lane_opened: Bool, tenths: Tenths } where keys.size <= 4
+type Tenths = Int where 1 <= it <= 20
+type Bursts = List<Burst> where it.size <= 5
+
+test "whatever is typed and however slow the disk, a calls only a lane that was named then" (
+  bursts: Bursts,
+  is_slow: Bool,
+) with scenarios {
+  set_time_limit(120s)
+  scenarios.run(main.main, autostart: false, () => {
+    screen = naming_lane_2()
+    if is_slow { set_disk_fault(:slow(1500ms), optional: true) }
+    var allowed = List<Text>()
+    for burst in bursts {
+      if text_on(screen).cut_text("Call a cashier to lane ").1 is some(rest) {
+        for _ in 0..burst.keys.count(keys => keys is :accept) {
+          allowed.push("lane {rest.cut(' ').0} call 180s")
+        }
+      }
+
+      if burst.is_lane_opened and not is_slow { add_line(10m, "lane 3 open") }
+      screen.type_text(burst.keys.map(keys => keys.text).join(""))
+      wait(100ms * burst.tenths)
+    }
+
+    // Each call is for a later press than the one before it.
+    wait(1m)
+    for call in added_actions().filter(action => action.contains("call")) {
+      expect allowed.has(call)
+      allowed.remove_range(0, (allowed.find(call) else panic("it's there")) + 1)
+    }
+  })
+}
+
 test "an accepted call outlasts a power cut, and counts only after its walk" with scenarios {
   scenarios.run(main.main, autostart: false, () => {
     write_log(["lane 1 open", "enter 60"])
