@@ -23,7 +23,7 @@
     and advice start from it.
 11. Nobody is both in the counted line and still shopping. A head count adds people only when it's
     more than the line, those dropped in the last 30 minutes and those still shopping together.
-12. `a` only ever calls the lane that the screen names.
+12. `a` only ever calls the lane that was named on the screen when I pressed it.
 13. Advice that the forecast no longer gives is gone within 60 seconds of first appearing.
 14. A restart never puts an earlier head count in place of one that I gave.
 15. I'm never told STEADY, or that a lane can close, while the door seems stuck.
@@ -51,6 +51,8 @@
 - While the forecast gives the call that's shown, its countdown and the number to follow are the
   forecast's latest. Once it's dropped they stay as they last were, and the countdown can run on to
   CALL NOW.
+- If the advice moves to another lane between the press of `a` and its handling, for any reason,
+  nobody is called.
 - Advice that comes after SHUT, or in place of some that couldn't be held, is new.
 - A clock that's set back by more than a minute ends the hold. So does a log that's replaced by one
   with a different number of orders and head counts, or whose lanes don't fit the advice.

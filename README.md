@@ -19,6 +19,9 @@ The demo is a made-up store just before its evening rush. Press `b` to send in a
 | `?`, `q` | Shows help, quits |
 | `b`, `+`, `-`, Space | In the demo: a coachload, faster, slower, pause |
 
+An `a` that's pressed before the screen names the next lane calls nobody, and says so. That goes by
+what has been sent to the terminal, so **over a slow connection, wait to see each call go in.**
+
 The screen needs 80 columns and 24 rows. That shows eight lanes at a time, and the arrows scroll to
 any others.
 
@@ -194,9 +197,8 @@ which are listed after them.
   seconds of appearing, or as soon as the number of orders and head counts changes. While the wait
   meets the target, advice otherwise stays for its full 60 seconds, unless it would break a rule
   here, or it's "can close" and there's a doubt.
-- **Accepting.** `a` calls only the lane that the advice names when the key is handled, and none if
-  no call is advised. **It isn't proved that you've seen that advice:** a second `a` before the
-  screen is redrawn can call the next lane.
+- **Accepting.** `a` calls a lane only if the advice names it, and it's the one that was found to be
+  on the screen when the key was pressed. Finding that is only tested.
 - **Idle lanes.** If some open lanes are idle and others aren't, and the wait would pass the target
   without the idle ones, there's a doubt and no closing is advised. The exception is when a sale or
   a head count of 0 has shown an empty line in the last ten minutes.
@@ -264,4 +266,5 @@ which are listed after them.
   over. **An edit that keeps the log's length can be missed,** so restart after one.
 - That a confirmed order or head count outlasts a power cut, a failing disk or a clock that was
   behind, that a head count shows right after Enter, and that several screens agree.
+- Which lane was on the screen when `a` was pressed, in a burst of keys or while it was frozen.
 - Which key does what, that an allowed order isn't refused, and how the screen is drawn.

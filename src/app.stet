@@ -90,15 +90,25 @@ fn App.refresh(edit self) {
   @board.update(@report, @store, @policy)
 }
 
-// Makes the call that's on the screen, even if its countdown is still running.
-pub fn App.accept_call(edit self) {
-  claim App.give.calls.size == if (old @board).advice is :call(_, _, _) { 1 } else { 0 }
+// Calls the lane that the screen named when the key was pressed, if that's still the advice. Its
+// countdown may still be running.
+pub fn App.accept_call(edit self, named: Size?) {
+  claim App.give.calls.size
+    == if (old @board).advice is :call(at, _, _) and named == at { 1 } else { 0 }
   claim before App.give(app, order) {
-    (old @board).advice is :call(at, _, _) and app.selected == at and order is :call(_)
+    (old @board).advice is :call(at, _, _)
+      and app.selected == at
+      and named == at
+      and order is :call(_)
   }
 
   :call(at, _, _) = @board.advice else {
     @notice = "No call is advised. To call anyway, choose a lane and press c."
+    return
+  }
+
+  if named != at {
+    @notice = "Lane {at + 1} wasn't called, since it wasn't named yet when you pressed a."
     return
   }
 

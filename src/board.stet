@@ -63,6 +63,10 @@ pub fn Board.new(report: Report, store: Store) -> Board {
   Board { advice: report.advice, held_since: store.now, interventions: store.interventions }
 }
 
+pub fn Board.lane_to_call(self) -> Size? {
+  if @advice is :call(at, _, _) { at } else { none }
+}
+
 // Takes each new report, and the store that it's about.
 pub fn Board.update(edit self, report: Report, store: Store, policy: Policy) {
   // Holding advice never makes it unsafe.

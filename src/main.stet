@@ -13,6 +13,7 @@ import ./advice { Policy }
 import ./app { App }
 import ./demo
 import ./log_file { LogFile }
+import ./named_lane { Frames, NamedLane, Watcher }
 import ./store { LaneCount }
 import ./units { Seconds }
 import ./view
@@ -58,10 +59,13 @@ fn start(options: Options) -> (App, Zone) {
 
 // Takes over the terminal, runs the view until it ends, and then puts the terminal back.
 fn run_on_screen(edit app: App, local: Zone) -> ui.Ending {
-  (ending, received) = terminal.full_screen(time_to_stop, screen => with ScreenIo = screen.io() {
-    ui.run(edit app, (edit draft, edit provider) => with ui.View = edit provider {
-      view.show(edit draft, local)
-    })
+  (ending, received) = terminal.full_screen(time_to_stop, screen => {
+    with NamedLane = Frames.new(), ScreenIo = screen.io(), ScreenIo = Watcher {} {
+      ui.run(edit app, (edit draft, edit provider) => with ui.View = edit provider {
+        view.show(edit draft, local, named: NamedLane.at_key())
+        NamedLane.name_next(draft.board.lane_to_call())
+      })
+    }
   })
 
   // If a signal stopped the program, it exits by that signal once main has returned.

@@ -863,6 +863,18 @@ test "a second a calls nobody until the screen names the next lane" with scenari
   })
 }
 
+test "other keys that are pressed while the screen is frozen still act" with scenarios {
+  scenarios.run(main.main, autostart: false, () => {
+    screen = naming_lane_2()
+    set_disk_fault(:slow(1500ms))
+    screen.type_text("a")
+    wait(1s)
+    screen.type_text("a5cn40\r")
+    wait(20s)
+    expect added_actions() == ["lane 2 call 180s", "lane 5 call 180s", "40 waiting"]
+  })
+}
+
 // Each of these can change which lane is named, and only `a` calls one.
 table Keys   | text: Str {
   accept     | "a"

@@ -33,8 +33,9 @@ const demo_key_guide = """
   Space     Pause it
   """
 
-// This runs again after every key or timer, so the state changes only inside a handler.
-pub fn show(edit app: App, local: Zone) {
+// This runs again after every key or timer, so the state changes only inside a handler. `named` is
+// the lane that the screen said to call when the key was pressed.
+pub fn show(edit app: App, local: Zone, named: Size?) {
   if ui.every("update", app.tick()) { app.update() }
   ui.intercept_keys(event => answer(edit app, event))
 
@@ -50,7 +51,7 @@ pub fn show(edit app: App, local: Zone) {
     footer(edit app)
   })
 
-  if ui.is_pressed(:char('a'), help: "accept call") { app.accept_call() }
+  if ui.is_pressed(:char('a'), help: "accept call") { app.accept_call(named) }
   if ui.is_pressed(:char('c'), help: "call") { app.give(:call(app.policy.walk)) }
   if ui.is_pressed(:char('o'), help: "open") { app.give(:open) }
   if ui.is_pressed(:char('x'), help: "closing") { app.give(:close) }

@@ -12,8 +12,9 @@ fn Screen.of_demo(lanes: Int = 8) -> Screen {
 }
 
 fn Screen.text(edit self) -> Text {
+  named = @app.board.lane_to_call()
   frame = @session.render((edit provider) => with ui.View = edit provider {
-    show(edit @app, Zone.new_utc())
+    show(edit @app, Zone.new_utc(), named)
   })
 
   frame.text()
