@@ -23,7 +23,7 @@ An `a` that's pressed before the screen names the next lane calls nobody, and sa
 what has been sent to the terminal, so **over a slow connection, wait to see each call go in.**
 
 The screen needs 80 columns and 24 rows. That shows eight lanes at a time, and the arrows scroll to
-any others.
+any others. **Only the arrows reach a lane above 9:** typing `1` and `2` chooses lane 2.
 
 ## How long advice stays up
 New advice is held for 60 seconds by the screen's clock, so that there's time to act on it. After
@@ -80,7 +80,9 @@ For 30 minutes the screen shows the latest, as "Counted 28 at 13:20", unless it 
 - If it's above, the extra people are first those who were dropped in the last 30 minutes, oldest
   first, and then those still shopping. If those are too few, the door missed some, and they're
   added.
-- To put a slip right, count again within 60 seconds. The first then has no effect at all.
+- To put a slip right, count again within 60 seconds. The first then has no effect at all. **A
+  count that was too high and is put right any later can hide a rush,** since those whom it took
+  from the shoppers don't go back.
 - A head count also replaces any that's already in the log and dated up to a minute ahead of it, as
   from a screen whose clock is fast. **One that's further ahead counts once its time comes.**
 - Otherwise head counts go by their times, wherever they are in the log. Nothing is learned from
@@ -160,6 +162,18 @@ lane is opened or called. So **staff who use the counted door at night bring the
 minutes.** **SHUT doesn't wait for those who are still shopping,** and it can also show while the
 door counter is broken.
 
+### Other limits
+- **A door that reports only every ten minutes gets the wrong pace,** with no doubt, and the
+  forecast may then allow for no newcomers. Have it report at least every five.
+- **People who pay sooner than expected are still expected,** which can cause a needless call.
+- **A very quiet shop seems to have more people pay than it does.** With a sale every 20 minutes,
+  it learns that everyone does.
+- **Keep the registers' clocks right.** If they're fast, a screen that was stopped by Ctrl-Z can
+  see pauses that never were, drop the line and say STEADY. Restart it instead.
+- **Take out any line that's dated far ahead.** Once its time has passed, a restart learns nothing
+  from the hours before it, and may say that counting has just begun. An order that's dated hours
+  ahead does the same to a running screen.
+
 ## What's proved
 These are about the forecast, and not about what shoppers will really do. They share some limits,
 which are listed after them.
@@ -219,8 +233,9 @@ which are listed after them.
   fails partway, so no line counts twice.
 
 ### Where the proofs stop
-- **One long pause is taken for an empty line, even if there was a line.** Three quarters of the
-  estimated line are dropped then, and the waits and the advice go by what's left.
+- **One long pause is taken for an empty line, even if there was a line** or it was counted just
+  before. So is one long sale that has no length. Three quarters of the estimated line are dropped
+  then, and the waits and the advice go by what's left.
 - **Every open lane counts as serving, even an idle one.** So "can close" may rely on a cashier who
   has gone, when every open lane is idle or the line was lately empty.
 - After four hours without a sale, people are forgotten even if they're still in the line.
