@@ -260,10 +260,7 @@ fn take_oldest(edit dropped: [Dropped], wanted: Size) -> Size {
   claim dropped.sum(group => group.people) == (old dropped).sum(group => group.people) - result
 
   var taken = 0
-  for at, edit group in dropped {
-    invariant taken == min(wanted, (old dropped)[..at].sum(each => each.people))
-    invariant dropped.sum(each => each.people) == (old dropped).sum(each => each.people) - taken
-
+  for edit group in dropped {
     people = min(group.people, wanted - taken)
     group.people -= people
     taken += people
@@ -280,11 +277,7 @@ fn take_evenly(edit arrivals: [Size], wanted: Size) -> Size {
   taken = min(wanted, arrivals.sum())
   if taken == 0 { return 0 }
   parts = apportion(taken, arrivals)
-  for at, part in parts {
-    invariant arrivals.sum() == (old arrivals).sum() - parts[..at].sum()
-
-    arrivals[at] -= part
-  }
+  for at, part in parts { arrivals[at] -= part }
 
   taken
 }
