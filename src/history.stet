@@ -199,6 +199,18 @@ pub fn History.add_head_count(edit self, count: HeadCount) {
   // No head count that came before it can take its place, however that one is dated.
   claim if @position(count.time) is some(at) { @head_count(at) == count }
 
+  // It replaces only those that are dated up to a minute ahead of it.
+  claim every number: Int {
+    before = (old self).minute(number).head_counts
+    if @keeps(minute_of(count.time)) {
+      others = before.filter(other => not 0s < other.time - count.time <= 60s)
+      @minute(number).head_counts
+        == if number == minute_of(count.time) { others + [count] } else { others }
+    } else {
+      @minute(number).head_counts == before
+    }
+  }
+
   at = @position(count.time) else return
 
   // One that came first but is dated a little later is from a screen whose clock is ahead.
