@@ -1,6 +1,10 @@
 # Notes
 
 ## Open questions
+- **Should my head count also replace one that's dated over a minute ahead of it?** It doesn't,
+  since the ticket stops at a minute. That one still counts once its time comes, on a running screen
+  and after a restart, where it can show up to a minute sooner. So rule 14 needs the screens' clocks
+  to be within a minute of each other.
 - **Does "nothing is learned" while the door seems stuck cover the lanes' speeds?** I took it to
   mean the trip and the share who pay, as for a silent door. Speeds don't depend on the door, and
   rule 6 needs them to follow the sales.

@@ -263,7 +263,7 @@ which are listed after them.
   stands. The line and those shopping are compared with a slow model of these rules. Also that
   screens whose clocks are up to a minute apart agree on the latest.
 - That what's carried over from one minute to the next adds up to the right line after many hours,
-  which is compared with the same slow model.
+  and when the four hours without a sale begin and end. These are compared with the same slow model.
 - That a late sale brings back a line that was dropped, and that skipped counts come back once a
   clock is put right.
 - That sales which are up to five minutes late teach about what prompt ones do, that later ones

@@ -207,7 +207,7 @@ test "the line and those still shopping are the model's" (seed: Int, later: u8) 
   }
 }
 
-test "so they are over many hours, in which only four without a sale make it forget anyone" (
+test "they're still the model's after half a day, with or without a long gap in the sales" (
   seed: Int,
 ) {
   set_time_limit(120s)
