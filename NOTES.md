@@ -1,14 +1,5 @@
 # Notes
 
-## Open questions
-- **Should my head count also replace one that's dated over a minute ahead of it?** It doesn't,
-  since the ticket stops at a minute. That one still counts once its time comes, on a running screen
-  and after a restart, where it can show up to a minute sooner. So rule 14 needs the screens' clocks
-  to be within a minute of each other.
-- **Does "nothing is learned" while the door seems stuck cover the lanes' speeds?** I took it to
-  mean the trip and the share who pay, as for a silent door. Speeds don't depend on the door, and
-  rule 6 needs them to follow the sales.
-
 ## Rules that must always hold
 1. Nobody who comes through the door is counted as more than one shopper, however their trip to the
    registers is spread over time.
@@ -29,7 +20,8 @@
     more than the line, those dropped in the last 30 minutes and those still shopping together.
 12. `a` only ever calls the lane that was named on the screen when I pressed it.
 13. Advice that the forecast no longer gives is gone within 60 seconds of first appearing.
-14. A restart never puts an earlier head count in place of one that I gave.
+14. A restart never puts an earlier head count in place of one that I gave, as long as the screens'
+    clocks are within a minute of each other.
 15. I'm never told STEADY, or that a lane can close, while the door seems stuck.
 
 ## Other rules
@@ -79,6 +71,9 @@
   followed by a minute that had no line, and the door has counted someone, trips are assumed to take
   20 minutes, and everyone to pay. It finds an average from 3 to 60 minutes and a share from 40% to
   100%, and goes mostly by the last thousand sales. While there's always a line, the figures stay.
+- Lane speeds follow the sales even while the door is silent or seems stuck.
+- A head count that's dated over a minute ahead counts once its time comes, even if I've given
+  another since. A restart can show it up to a minute sooner.
 - Learning ignores head counts, even for a pause that one fell in.
 - A minute is learned from once a sale from eight minutes later has been reported, unless it's an
   hour old by then. A sale that's reported after that still counts toward the share who pay, with
