@@ -1,6 +1,6 @@
 import ./projection { project }
+import ./helpers/stores { noon }
 
-const noon = Moment.from_seconds(1_800_014_400)
 const usual = Policy { target: 180, walk: 120 }
 
 // Takes a letter for each lane: o is open, w has a cashier two minutes away, x is closing and - is

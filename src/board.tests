@@ -1,12 +1,11 @@
 import ./store { Action, Event }
+import ./helpers/stores { noon, open_store }
 
-const noon = Moment.from_seconds(1_800_014_400)
 const usual = Policy { target: 180, walk: 120 }
 
 // At noon, three of its five lanes are open and have just sold, and nobody is shopping.
 fn quiet_store() -> Store {
-  var store = Store.new(5, 60, noon - 40m)
-  for at in 0..3 { store.happen(:order(at, :open)) }
+  var store = open_store(lanes: 5, open: 3, now: noon - 40m)
   for minute in reverse 0..40 {
     store.record(Event { time: noon - 1m * minute, action: :enter(0) })
   }

@@ -1,4 +1,6 @@
-const midnight = Moment.from_seconds(1_799_971_200)
+import ./helpers/stores { noon }
+
+const midnight = noon - 12h
 const habits = Habits { shopping_minutes: 20.0, buyers: 0.75, sale_seconds: 60.0 }
 
 // Returns the people who came in and the sales that were made.

@@ -1,17 +1,16 @@
 // These run whole days of a made-up crowd through the monitor, and compare it with the truth.
 import ./board { Board }
 import ./learner
+import ./helpers/stores { noon, open_store }
 
-const midnight = Moment.from_seconds(1_799_971_200)
+const midnight = noon - 12h
 const usual = Policy { target: 180, walk: 180 }
 
 // Every lane is open, and the monitor starts at this hour with no knowledge of those inside.
 fn running_store(habits: Habits, hour: Int, lanes: LaneCount = 6, seed: Int = 1) -> (Crowd, Store) {
-  var crowd = Crowd.new(habits, seed, midnight), store = Store.new(lanes, 90, midnight + 1h * hour)
-  for at in 0..lanes {
-    store.record(Event { time: midnight, action: :order(at, :open) })
-  }
-
+  var crowd = Crowd.new(habits, seed, midnight)
+  var store = open_store(lanes, open: lanes, sale_time: 90, now: midnight)
+  store.advance(midnight + 1h * hour)
   while crowd.now < store.now { _ = crowd.step(store.lanes) }
   (crowd, store)
 }

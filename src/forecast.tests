@@ -1,6 +1,4 @@
-import ./lulls { lull_until }
-
-const noon = Moment.from_seconds(1_800_014_400)
+import ./helpers/stores { lull_until, noon }
 
 // Adds so many minutes, which each have these counts.
 fn pass_minutes(edit past: History, count: Int, entered: Size, sales: Int, is_idle: Bool) {

@@ -4,8 +4,8 @@ import ./forecast { Forecast }
 import ./history { Waiting }
 import ./spread { Spread }
 import ./store { Action, Event, People, Store }
+import ./helpers/stores { noon, open_store }
 
-const noon = Moment.from_seconds(1_800_014_400)
 const trips = Spread.new(20, 1000)
 
 // These make for ties, and for times on either side of each limit.
@@ -52,8 +52,7 @@ fn drawn_long_log(seed: Int) -> Log {
 
 // The only open lane takes a minute for each shopper, and its timed sales take 20 seconds.
 fn store_after(log: Log, now: Int) -> Store {
-  var store = Store.new(2, 60, noon)
-  store.record(Event { time: noon, action: :order(0, :open) })
+  var store = open_store(lanes: 2, open: 1)
   for (second, step) in log {
     action: Action = match step {
       :enter(people) => :enter(people)

@@ -1,6 +1,4 @@
-import ./lulls { lull_until }
-
-const noon = Moment.from_seconds(1_800_014_400)
+import ./helpers/stores { lull_until, noon }
 
 fn after_door_counts(counts: [Size]) -> History {
   var history = History.new(noon)

@@ -1,4 +1,4 @@
-const noon = Moment.from_seconds(1_800_014_400)
+import ./helpers/stores { noon }
 
 test "a called cashier counts only once the walk is over" {
   called = Lane.new(60).after(:call(150), noon)

@@ -4,8 +4,9 @@ import random
 import ./crowd { Crowd }
 import ./learner { Habits }
 import ./store { Event, Store }
+import ./helpers/stores { noon, open_store }
 
-const opening = Moment.from_seconds(1_799_992_800)
+const opening = noon - 6h
 const lanes = 8
 
 // Returns what the sensors report in twelve hours of a crowd that's drawn at random.
@@ -18,19 +19,12 @@ fn drawn_day(seed: Int) -> List<Event> {
   }
 
   var shoppers = Crowd.new(habits, seed, opening), events = List<Event>()
-  open_lanes = open_store().lanes
+  open_lanes = all_open().lanes
   for _ in 0..12 * 3600 { events.append(shoppers.step(open_lanes)) }
   events
 }
 
-fn open_store() -> Store {
-  var store = Store.new(lanes, 90, opening)
-  for at in 0..lanes {
-    store.record(Event { time: opening, action: :order(at, :open) })
-  }
-
-  store
-}
+fn all_open() -> Store { open_store(lanes, open: lanes, sale_time: 90, now: opening) }
 
 // Takes how many seconds late each register is. A screen that's running sees the time at which a
 // line arrives, and one that's restarted sees only the order of the lines.
@@ -40,7 +34,7 @@ fn learned(day: [Event], delays: [Int], is_running: Bool) -> Habits {
     (event.time + 1s * delay, event)
   })
 
-  var store = open_store()
+  var store = all_open()
   for (arrival, event) in reports.sorted_by(report => report.0) {
     if arrival > opening + 12h { break }
     if is_running { store.advance(arrival) }
@@ -103,7 +97,7 @@ test "a running screen learns that half pay in a calm store, unless its sales ar
 
 test "what was learned stays as it was while no minute is without a line" {
   day = drawn_day(2)
-  var store = open_store()
+  var store = all_open()
   for event in day { store.record(event) }
   var habits = List<Habits>()
   for minute in 0..5 * 24 * 60 {
@@ -119,7 +113,7 @@ test "what was learned stays as it was while no minute is without a line" {
 test "nothing is said to be learned without both a door count and a minute that had no line" {
   // The door counts nobody, and sales are too slow for it to seem stuck. Or the lane never rests.
   (people, seconds_apart) = each((0, 180), (2, 60))
-  var store = open_store()
+  var store = all_open()
   for second in 0..12 * 3600 by seconds_apart {
     time = opening + 1s * second
     store.record(Event { time, action: :enter(people) })

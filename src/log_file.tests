@@ -3,10 +3,9 @@ import system { FakeDisk }
 import ./history { HeadCount, Waiting }
 import ./lane { Order }
 import ./store { People }
+import ./helpers/stores { noon }
 
 with Fs, Disk, FileInfo, FileControl = FakeDisk.new()
-
-const noon = Moment.from_seconds(1_800_014_400)
 
 type Follower { log: LogFile, store: Store }
 
@@ -21,7 +20,7 @@ fn Follower.read(edit self, now: Moment = noon) -> Int {
   @store.past.minutes.sum(minute => minute.entered)
 }
 
-fn entry(people: Int) -> Text { "2027-01-15T11:59:00Z enter {people}\n" }
+fn entry(people: Int) -> Text { "2027-03-01T11:59:00Z enter {people}\n" }
 
 test "each line counts once, wherever the writer pauses" {
   whole = entry(1) + entry(20) + entry(300)
@@ -59,7 +58,7 @@ test "bad lines are skipped and reported, and the rest still count" {
 }
 
 test "a sensor whose clock is a little fast doesn't hurry a cashier's walk" {
-  Fs.write_file("log", "2027-01-15T11:59:30Z lane 1 call 60s\n2027-01-15T12:00:59Z enter\n")
+  Fs.write_file("log", "2027-03-01T11:59:30Z lane 1 call 60s\n2027-03-01T12:00:59Z enter\n")
   var follower = Follower.new()
   expect follower.read() == 1 and follower.store.lanes[0].status(follower.store.now) is :walking
 }
@@ -74,7 +73,7 @@ test "the store's clock follows one that's set back" {
 test "a restart while the clock is behind loses no order, once the clock is put right" {
   Fs.write_file(
     "log",
-    entry(1) + "2027-01-15T11:50:00Z lane 1 open\n2027-01-15T11:59:30Z lane 2 call 60s\n",
+    entry(1) + "2027-03-01T11:50:00Z lane 1 open\n2027-03-01T11:59:30Z lane 2 call 60s\n",
   )
   var follower = Follower.new()
   expect follower.read(noon - 1h) == 0 and follower.store.open_lanes() == 0
@@ -88,14 +87,14 @@ test "a restart while the clock is behind loses no order, once the clock is put 
 }
 
 test "a restart while the clock is behind loses no shopper, once the clock is put right" {
-  Fs.write_file("log", "2027-01-15T11:50:00Z enter 1\n" + entry(60))
+  Fs.write_file("log", "2027-03-01T11:50:00Z enter 1\n" + entry(60))
   var follower = Follower.new()
   expect follower.read(noon - 5m) == 1
   expect follower.read(noon) == 61 and follower.log.skipped is none
 }
 
 test "a head count that's ahead of the clock is held until the clock reaches it" {
-  Fs.write_file("log", "2027-01-15T12:05:00Z 28 waiting\n")
+  Fs.write_file("log", "2027-03-01T12:05:00Z 28 waiting\n")
   var follower = Follower.new()
   for minute in 0..5 {
     _ = follower.read(noon + 1m * minute)
@@ -108,7 +107,7 @@ test "a head count that's ahead of the clock is held until the clock reaches it"
 }
 
 test "a sensor whose clock is far ahead doesn't have the log read again" {
-  Fs.write_file("log", "2027-01-15T12:05:00Z enter\n")
+  Fs.write_file("log", "2027-03-01T12:05:00Z enter\n")
   var follower = Follower.new()
   for minute in 0..=10 { expect follower.read(noon + 1m * minute) == 0 }
 }
@@ -131,7 +130,7 @@ test "time goes on while the log is missing" {
 }
 
 test "an order that's added survives a power cut, even after half a line" {
-  io.save("log", "2027-01-15T11:59:00Z lane 1 call 18")
+  io.save("log", "2027-03-01T11:59:00Z lane 1 call 18")
   Follower.new().log.add(Event { time: noon, action: :order(2, :call(180)) })
   Disk.restart(each(0..9))
 

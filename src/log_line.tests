@@ -1,8 +1,7 @@
 import ./lane { Order }
+import ./helpers/stores { noon }
 
-const noon = Moment.from_seconds(1_800_014_400)
-
-fn action_of(words: Str) -> Action? { parse("2027-01-15T12:00:00Z {words}", 8)?.action }
+fn action_of(words: Str) -> Action? { parse("2027-03-01T12:00:00Z {words}", 8)?.action }
 
 test action_of {
   "enter"               => :enter(1)
@@ -18,7 +17,7 @@ test action_of {
 }
 
 test "a time may have an offset" {
-  expect parse("2027-01-15T13:00:00+01:00 enter", 8)?.time == noon
+  expect parse("2027-03-01T13:00:00+01:00 enter", 8)?.time == noon
 }
 
 test "blank lines and comments are ignored" {

@@ -1,4 +1,4 @@
-const noon = Moment.from_seconds(1_800_014_400)
+import ./helpers/stores { noon }
 
 // It serves one shopper a minute.
 fn open_lane() -> Lane { Lane.new(60).after(:open, noon) }

@@ -1,18 +1,11 @@
 import ./lane { Order }
 import ./store { Event }
+import ./helpers/stores { noon, open_store }
 
-const noon = Moment.from_seconds(1_800_014_400)
 const usual = Policy { target: 180, walk: 120 }
 
 // Three of its eight lanes are open, and each can serve one shopper a minute.
-fn open_store() -> Store {
-  var store = Store.new(8, 60, noon)
-  for at in 0..3 {
-    store.record(Event { time: noon, action: :order(at, :open) })
-  }
-
-  store
-}
+fn three_lanes() -> Store { open_store(lanes: 8, open: 3) }
 
 // If `entering` is none, the door counter says nothing.
 fn trade(edit store: Store, minutes: Int, entering: store.People?, is_selling: Bool) {
@@ -30,7 +23,7 @@ fn verdict(store: Store) -> (Advice, Doubt?) {
 }
 
 test "a quiet store may close a lane, but not until its shoppers have been counted" {
-  var store = open_store()
+  var store = three_lanes()
   trade(edit store, 22, entering: 1, is_selling: true)
   trade(edit store, 2, entering: 1, is_selling: false)  // This gap shows that it's quiet.
   trade(edit store, 5, entering: 1, is_selling: true)
@@ -41,14 +34,14 @@ test "a quiet store may close a lane, but not until its shoppers have been count
 }
 
 test "a dead door counter isn't taken for an empty store" {
-  var store = open_store()
+  var store = three_lanes()
   trade(edit store, 60, entering: 1, is_selling: true)
   trade(edit store, 10, entering: none, is_selling: true)
   expect verdict(store) == (:steady, :door_silent)
 }
 
 test "a stuck door is shown after the log and before an idle lane, until it falls silent" {
-  var store = open_store()
+  var store = three_lanes()
   trade(edit store, 60, entering: 1, is_selling: true)
   trade(edit store, 18, entering: 0, is_selling: true)
   store.record(Event { time: store.now, action: :head_count(6) })
@@ -62,7 +55,7 @@ test "a stuck door is shown after the log and before an idle lane, until it fall
 }
 
 test "silent registers are only suspect if shoppers should have reached them" {
-  var store = open_store()
+  var store = three_lanes()
   trade(edit store, 60, entering: 1, is_selling: true)
   trade(edit store, 10, entering: 1, is_selling: false)
   expect verdict(store) == (:call(3, store.now, 2), :registers_silent)
@@ -73,7 +66,7 @@ test "silent registers are only suspect if shoppers should have reached them" {
 }
 
 test "once everyone has paid, the margin keeps the lanes open until a sale shows an empty line" {
-  var store = open_store()
+  var store = three_lanes()
   trade(edit store, 60, entering: 1, is_selling: true)
   trade(edit store, 60, entering: 0, is_selling: true)
   trade(edit store, 30, entering: 0, is_selling: false)
@@ -84,7 +77,7 @@ test "once everyone has paid, the margin keeps the lanes open until a sale shows
 }
 
 test "a crowd at the door starts a countdown while the lanes are still quiet" {
-  var store = open_store()
+  var store = three_lanes()
   trade(edit store, each(5, 60), entering: 1, is_selling: true)
   store.record(Event { time: store.now, action: :enter(150) })
   report = Report.new(store, usual, is_log_readable: true)
@@ -94,7 +87,7 @@ test "a crowd at the door starts a countdown while the lanes are still quiet" {
 
 // Lane 1 just keeps up from 12:20, and lanes 2 and 3 sell nothing.
 fn with_idle_lanes(until_minute: Int) -> Store {
-  var store = open_store()
+  var store = three_lanes()
   trade(edit store, 20, entering: 1, is_selling: false)
   trade(edit store, until_minute - 20, entering: 1, is_selling: true)
   store
@@ -123,7 +116,7 @@ test "nor are they doubted until ten minutes after a head count of 0" {
 }
 
 test "a cashier on the way counts against the doubt, but only from the end of the walk" {
-  var store = open_store()
+  var store = three_lanes()
   trade(edit store, 40, entering: 1, is_selling: true)
   store.record(Event { time: store.now, action: :enter(15) })
   patient = Policy { target: 480, walk: 120 }
@@ -173,7 +166,7 @@ test "while no sale is reported, all who are due join the line, and its margin s
   sold: Sold,
   silence: Silence,
 ) {
-  var store = open_store()
+  var store = three_lanes()
   store.record(Event { time: noon, action: :enter(40) })
   for (gap, at, took) in sold {
     store.record(Event { time: store.now + 1s * gap, action: :sale(at, took.map(t => Seconds(t))) })

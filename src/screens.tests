@@ -6,6 +6,7 @@ import server/scenarios {
   start_command, wait, write_file,
 }
 import ./main
+import ./helpers/stores { noon }
 
 fn start_screen(arguments: Str = "store.log") -> HostProcess {
   screen = start_command(arguments, has_terminal: true)
@@ -44,10 +45,8 @@ fn start_reading(after_noon: Duration, log: [(Duration, Text)], options: Str = "
   start_screen("store.log --lanes 4 {options}")
 }
 
-fn noon() -> Moment { time.parse("2027-03-01T12:00:00Z") else panic("it's a time") }
-
 fn line_at(after_noon: Duration, action: Str) -> Text {
-  "{time.format(noon() + after_noon)} {action}\n"
+  "{time.format(noon + after_noon)} {action}\n"
 }
 
 fn add_line(after_noon: Duration, action: Str) {
@@ -56,7 +55,7 @@ fn add_line(after_noon: Duration, action: Str) {
 }
 
 // A wait is rounded down to whole milliseconds.
-fn wait_until(after_noon: Duration) { wait(noon() + after_noon - Clock.now() + 1ms) }
+fn wait_until(after_noon: Duration) { wait(noon + after_noon - Clock.now() + 1ms) }
 
 // Returns the log until 13:20, with an hour in which three lanes made 80-second sales.
 fn busy_hour(entering: Int, seconds_apart: Int) -> List<(Duration, Text)> {
@@ -529,7 +528,7 @@ fn Live.at(edit self, after_noon: Duration) -> Text {
   }
 
   wait_until(after_noon)
-  clock = "{time.format(noon() + after_noon)}"[11..19]
+  clock = "{time.format(noon + after_noon)}"[11..19]
   wait(500ms)
   expect text_on(@screen).contains(clock)
   text_on(@screen)

@@ -1,11 +1,7 @@
-const noon = Moment.from_seconds(1_800_014_400)
+import ./helpers/stores { noon, open_store }
 
 test "a minute had no line if a long pause ended in it, but not if its lanes were only silent" {
-  var store = Store.new(2, 60, noon)
-  for at in 0..2 {
-    store.record(Event { time: noon, action: :order(at, :open) })
-  }
-
+  var store = open_store(lanes: 2, open: 2)
   for seconds in [60, 181, 241, 301] {
     store.record(Event { time: noon + 1s * seconds, action: :sale(0, 60) })
   }
@@ -83,8 +79,7 @@ type Shoppers = List<Shopper> where it.size <= 30
 
 // Returns a store whose only lane has served these shoppers, one straight after another.
 fn after_serving(shoppers: [Shopper], sale_time: Seconds, order: Order) -> Store {
-  var store = Store.new(1, sale_time, noon)
-  store.record(Event { time: noon, action: :order(0, :open) })
+  var store = open_store(lanes: 1, open: 1, sale_time)
   store.record(Event { time: noon + 1s, action: :sale(0, none) })
   store.record(Event { time: noon + 1s, action: :order(0, order) })
   for shopper in shoppers {
@@ -132,10 +127,9 @@ type Shifts = List<Shift> where 1 <= it.size <= 3
 test "lanes that never rested had a line throughout, however long or late their sales" (
   shifts: Shifts,
 ) {
-  var store = Store.new(shifts.size, 60, noon), reports = List<(Moment, Event)>()
+  var store = open_store(shifts.size, open: shifts.size), reports = List<(Moment, Event)>()
   var first_rest = noon + 3h
   for at, shift in shifts {
-    store.record(Event { time: noon, action: :order(at, :open) })
     var time = noon
     for sale in shift {
       took = 45 + 60 * sale.minutes
@@ -164,9 +158,8 @@ fn minutes_without_line(store: Store) -> List<Int> {
 }
 
 test "a late sale takes back only its own lane's lulls, and only those that it falls in" {
-  var store = Store.new(2, 60, noon)
+  var store = open_store(lanes: 2, open: 2)
   for at in 0..2 {
-    store.record(Event { time: noon, action: :order(at, :open) })
     store.record(Event { time: noon + 1m, action: :sale(at, 60) })
     store.record(Event { time: noon + 7m, action: :sale(at, 60) })
   }
@@ -185,8 +178,7 @@ test "a late sale takes back only its own lane's lulls, and only those that it f
 
 // Its only lane ends one sale at 12:01 and the next at 12:07.
 fn after_long_pause(took: Seconds?) -> Store {
-  var store = Store.new(1, 60, noon)
-  store.record(Event { time: noon, action: :order(0, :open) })
+  var store = open_store(lanes: 1, open: 1)
   store.record(Event { time: noon + 1m, action: :sale(0, 60) })
   store.record(Event { time: noon + 7m, action: :sale(0, took) })
   store
@@ -225,8 +217,7 @@ test "a late sale can show that a head count came before a pause" {
 }
 
 test "a head count that's no longer kept still explains the pause that it fell in" {
-  var store = Store.new(2, 60, noon)
-  store.record(Event { time: noon, action: :order(0, :open) })
+  var store = open_store(lanes: 2, open: 1)
   store.record(Event { time: noon + 1m, action: :sale(0, 60) })
   store.record(Event { time: noon + 2m, action: :head_count(9) })
   store.record(Event { time: noon + 7m, action: :sale(0, 60) })
@@ -259,14 +250,13 @@ fn Feed.reports_at(self, time: Moment) -> Moment {
 
 // Two people a minute come in, and four lanes make three sales in two minutes.
 fn share_learned(feeds: [Feed; 4]) -> Int {
-  var store = Store.new(4, 60, noon), reports = List<(Moment, Event)>()
+  var store = open_store(lanes: 4, open: 4), reports = List<(Moment, Event)>()
   for minute in 0..23 * 60 {
     time = noon + 1m * minute
     reports.push((time, Event { time, action: :enter(2) }))
   }
 
   for at, feed in feeds {
-    store.record(Event { time: noon, action: :order(at, :open) })
     for second in 40 * at..23 * 3600 by 160 {
       time = noon + 1s * second
       reports.push((feed.reports_at(time), Event { time, action: :sale(at, 30) }))

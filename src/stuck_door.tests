@@ -2,9 +2,9 @@
 import random
 import ./advice { Policy }
 import ./report { Report }
-import ./store { Action, Event, Store }
+import ./store { Action, Event }
+import ./helpers/stores { noon, open_store }
 
-const noon = Moment.from_seconds(1_800_014_400)
 const usual = Policy { target: 180, walk: 180 }
 
 // Each line has its second after noon.
@@ -59,11 +59,7 @@ test "the door is doubted just while it seems stuck or is lately back, and nothi
 ) {
   set_time_limit(120s)
   log = drawn_log(seed)
-  var store = Store.new(3, 20, noon), read = 0, back = 0
-  for at in 0..3 {
-    store.record(Event { time: noon, action: :order(at, :open) })
-  }
-
+  var store = open_store(lanes: 3, open: 3, sale_time: 20), read = 0, back = 0
   for now in 0..=(log.last()?.0 else 0) by 60 {
     while log.get(read) is some((second, action)) and second < now {
       if is_door_coming_back(log, read) { back = second }

@@ -1,7 +1,5 @@
 import ./history { Waiting }
-import ./lulls { lull_until }
-
-const noon = Moment.from_seconds(1_800_014_400)
+import ./helpers/stores { lull_until, noon }
 
 // It's 15:00. Forty people came in at noon, and had all reached the registers by 13:00.
 fn forty_waiting() -> History {

@@ -1,4 +1,4 @@
-const noon = Moment.from_seconds(1_800_014_400)
+import ./helpers/stores { noon }
 
 // It serves one shopper a minute, from so many seconds after noon.
 fn lane_from(seconds: Int) -> Lane { Lane.new(60).after(:open, noon + 1s * seconds) }
