@@ -7,6 +7,9 @@ import server/scenarios {
 }
 import ./main
 import ./helpers/stores { noon }
+import ./helpers/logs {
+  Log, busy_hour, calm_lanes, calm_store, door, lanes_open, open_until, sales, sales_in_turn,
+}
 
 fn start_screen(arguments: Str = "store.log") -> HostProcess {
   screen = start_command(arguments, has_terminal: true)
@@ -30,16 +33,16 @@ fn write_log(actions: [Str]) {
 }
 
 // Starts a screen for four lanes, so long after noon. The log's times are given from noon too.
-fn screen_at(after_noon: Duration, log: [(Duration, Text)]) -> Text {
+fn screen_at(after_noon: Duration, log: Log) -> Text {
   screen_reading(after_noon, log.sorted_by(line => line.0))
 }
 
 // The same, with the lines in the order given.
-fn screen_reading(after_noon: Duration, log: [(Duration, Text)]) -> Text {
+fn screen_reading(after_noon: Duration, log: Log) -> Text {
   text_on(start_reading(after_noon, log))
 }
 
-fn start_reading(after_noon: Duration, log: [(Duration, Text)], options: Str = "") -> HostProcess {
+fn start_reading(after_noon: Duration, log: Log, options: Str = "") -> HostProcess {
   write_file("store.log", log.map(((at, action)) => line_at(at, action)).join(""))
   wait_until(after_noon)
   start_screen("store.log --lanes 4 {options}")
@@ -57,20 +60,6 @@ fn add_line(after_noon: Duration, action: Str) {
 // A wait is rounded down to whole milliseconds.
 fn wait_until(after_noon: Duration) { wait(noon + after_noon - Clock.now() + 1ms) }
 
-// Returns the log until 13:20, with an hour in which three lanes made 80-second sales.
-fn busy_hour(entering: Int, seconds_apart: Int) -> List<(Duration, Text)> {
-  var log = List<(Duration, Text)>()
-  for minute in 0..80 { log.push((1m * minute, "enter {entering}")) }
-  for lane in 1..=3 {
-    log.push((0s, "lane {lane} open"))
-    for sale in 0..=3600 / seconds_apart {
-      log.push((20m + 1s * seconds_apart * sale, "lane {lane} sale 80s"))
-    }
-  }
-
-  log
-}
-
 fn after_busy_hour(entering: Int, seconds_apart: Int) -> Text {
   screen_at(80m, busy_hour(entering, seconds_apart))
 }
@@ -78,34 +67,9 @@ fn after_busy_hour(entering: Int, seconds_apart: Int) -> Text {
 // Returns the screen at 13:00, after a slow hour in which only some of the open lanes sold
 // anything.
 fn after_quiet_hour(open: Int, selling: [Int]) -> Text {
-  var log = List<(Duration, Text)>()
-  for lane in 1..=open { log.push((0s, "lane {lane} open")) }
+  var log = lanes_open(open) + sales(selling, took: 60, seconds_apart: 300, until: 59m, from: 19m)
   for minute in 0..=55 by 5 { log.push((1m * minute, "enter")) }
-  for lane in selling {
-    for minute in 19..=59 by 5 { log.push((1m * minute, "lane {lane} sale 60s")) }
-  }
-
   screen_at(60m, log)
-}
-
-// Lanes 1 to 3 open at noon, and the door reports on each minute up to this one.
-fn open_until(last_minute: Int, entering: Int) -> List<(Duration, Text)> {
-  var log = List<(Duration, Text)>()
-  for lane in 1..=3 { log.push((0s, "lane {lane} open")) }
-  for minute in 0..=last_minute { log.push((1m * minute, "enter {entering}")) }
-  log
-}
-
-// The sales of lanes that each report their first at 12:20.
-fn sales(lanes: [Int], took: Int, seconds_apart: Int, until: Duration) -> List<(Duration, Text)> {
-  var log = List<(Duration, Text)>()
-  for sale in 0..=(until - 20m).seconds() / seconds_apart {
-    for lane in lanes {
-      log.push((20m + 1s * seconds_apart * sale, "lane {lane} sale {took}s"))
-    }
-  }
-
-  log
 }
 
 // What each open lane shows below its status.
@@ -126,7 +90,7 @@ test "lanes that pause between sales are slower, and their line is seen" with sc
 test "a cashier who is over a minute late doesn't make the line vanish" with scenarios {
   scenarios.run(main.main, autostart: false, () => {
     // The cashier is due at 13:17, and begins the first sale at 13:18:05.
-    help: List<(Duration, Text)> = [(74m, "lane 4 call 180s"), (79m + 25s, "lane 4 sale 80s")]
+    help: Log = [(74m, "lane 4 call 180s"), (79m + 25s, "lane 4 sale 80s")]
     screen = screen_at(80m, busy_hour(entering: 2, seconds_apart: 105) + help)
     expect [11, 12, 13, 14].any(line => screen.contains("→ {line} in line"))
     expect screen.contains("Waits are over the 3m target")
@@ -264,13 +228,12 @@ test "a wait that's over the target until a cashier arrives is shown, and isn't 
 }
 
 // Returns the log up to this minute of a store whose 30 shoppers had all paid by 12:50.
-fn closing_up(last_minute: Int) -> List<(Duration, Text)> {
-  var log: List<(Duration, Text)> = [(0s, "lane 1 open"), (55m, "lane 1 close")]
-  for minute in 0..=last_minute {
-    log.push((1m * minute, if minute < 30 { "enter 1" } else { "enter 0" }))
-  }
-
-  for minute in 21..=50 { log.push((1m * minute, "lane 1 sale 60s")) }
+fn closing_up(last_minute: Int) -> Log {
+  orders: Log = [(0s, "lane 1 open"), (55m, "lane 1 close")]
+  log = orders
+    + door(0, 29, entering: 1)
+    + door(30, last_minute, entering: 0)
+    + sales([1], took: 60, seconds_apart: 60, until: 50m, from: 21m)
   log.sorted_by(line => line.0)
 }
 
@@ -322,10 +285,8 @@ test "someone who comes in brings the warning back for 15 minutes" with scenario
 }
 
 // Lane 1 is open and sells nothing, and 20 people come in at noon.
-fn twenty_shoppers(last_minute: Int) -> List<(Duration, Text)> {
-  var log: List<(Duration, Text)> = [(0s, "lane 1 open"), (0s, "enter 20")]
-  for minute in 1..=last_minute { log.push((1m * minute, "enter 0")) }
-  log
+fn twenty_shoppers(last_minute: Int) -> Log {
+  lanes_open(1) + door(0, 0, entering: 20) + door(1, last_minute, entering: 0)
 }
 
 test "a head count that's typed is saved, and outlasts a power cut" with scenarios {
@@ -405,14 +366,14 @@ test "a head count takes people from those still shopping, unless it was a slip"
   scenarios.run(main.main, autostart: false, () => {
     (second, shopping) = each((10, 5), (11, 0))
     now = 11m + 1s * second
-    counts: List<(Duration, Text)> = [(10m + 10s, "51 waiting"), (now, "15 waiting")]
+    counts: Log = [(10m + 10s, "51 waiting"), (now, "15 waiting")]
     expect screen_at(now, twenty_shoppers(11) + counts)
       .contains("→ {shopping} shopping → 15 in line")
   })
 }
 
 // Returns the log until `now` of a store whose three lanes never pause, and just keep up.
-fn keeping_up(now: Duration) -> List<(Duration, Text)> {
+fn keeping_up(now: Duration) -> Log {
   log = open_until(now.seconds() / 60, entering: 2)
     + sales([1, 2, 3], took: 80, seconds_apart: 80, until: now)
   log.sorted_by(line => line.0)
@@ -438,25 +399,19 @@ test "a head count goes by its time, wherever it is in the log" with scenarios {
     log.push((70m + 10s, "12 waiting"))
     screen = if each(false, true) { screen_at(80m, log) } else { screen_reading(80m, log) }
 
-    // Worked out in fractions, these are 35.56 and 5.46. The ticket has 6, give or take one.
+    // Worked out in fractions, these are 35.56 and 5.46.
     expect screen.contains("→ 36 shopping → 5 in line")
   })
 }
 
 // Returns the log until `now` of a store whose second and third cashiers were away from 12:59, and
 // sold again at 13:21:20 and 13:22:20.
-fn cashiers_back(now: Duration) -> List<(Duration, Text)> {
-  var log = open_until(now.seconds() / 60, entering: 2)
+fn cashiers_back(now: Duration) -> Log {
+  open_until(now.seconds() / 60, entering: 2)
     + sales([1], took: 80, seconds_apart: 90, until: now)
     + sales([2, 3], took: 80, seconds_apart: 90, until: 59m)
-
-  for (lane, back) in [(2, 81m + 20s), (3, 82m + 20s)] {
-    for sale in 0..=(now - back).seconds() / 90 {
-      log.push((back + 90s * sale, "lane {lane} sale 80s"))
-    }
-  }
-
-  log
+    + sales([2], took: 80, seconds_apart: 90, until: now, from: 81m + 20s)
+    + sales([3], took: 80, seconds_apart: 90, until: now, from: 82m + 20s)
 }
 
 test "a cashier who returns after a head count doesn't make the line vanish" with scenarios {
@@ -511,9 +466,9 @@ test "people who are counted waiting bring the warning back for 15 minutes" with
 }
 
 // A screen, and the lines that are still to reach its log, each at its own time.
-type Live { screen: HostProcess, to_come: List<(Duration, Text)> }
+type Live { screen: HostProcess, to_come: Log }
 
-fn Live.start(after_noon: Duration, log: [(Duration, Text)], options: Str = "") -> Live {
+fn Live.start(after_noon: Duration, log: Log, options: Str = "") -> Live {
   lines = log.sorted_by(line => line.0)
   screen = start_reading(after_noon, lines.filter(line => line.0 <= after_noon), options)
   Live { screen, to_come: lines.filter(line => line.0 > after_noon) }
@@ -535,7 +490,7 @@ fn Live.at(edit self, after_noon: Duration) -> Text {
 }
 
 // Three lanes just keep up, until a short sale at 13:20:30 shows that the line was empty.
-fn near_the_target() -> List<(Duration, Text)> {
+fn near_the_target() -> Log {
   var log = open_until(82, entering: 2)
     + sales([1, 2], took: 80, seconds_apart: 80, until: 82m)
     + sales([3], took: 80, seconds_apart: 80, until: 79m)
@@ -674,30 +629,6 @@ test "a calls the lane that's named, though the forecast has moved to another" w
   })
 }
 
-// Lanes 1 to 3 open at midnight, and take turns to end a sale every 40 seconds from 00:20.
-fn calm_lanes(until: Duration) -> List<(Duration, Text)> {
-  var log = List<(Duration, Text)>()
-  for lane in 1..=3 { log.push((-12h, "lane {lane} open")) }
-  for sale in 0..=(until + 12h - 20m).seconds() / 40 {
-    log.push((-12h + 20m + 40s * sale, "lane {sale % 3 + 1} sale 50s"))
-  }
-
-  log
-}
-
-// The door's reports on each of these minutes after noon.
-fn door(first_minute: Int, last_minute: Int, entering: Int) -> List<(Duration, Text)> {
-  List.filled_by(
-    last_minute - first_minute + 1,
-    at => (1m * (first_minute + at), "enter {entering}"),
-  )
-}
-
-// Half of those who come in pay, and nobody waits.
-fn calm_store(last_minute: Int) -> List<(Duration, Text)> {
-  calm_lanes(1m * last_minute) + door(-12 * 60, last_minute, entering: 3)
-}
-
 // Returns the number that comes just before this text.
 fn number_before(screen: Str, text: Str) -> Int {
   word = screen.cut_text(text).0.words().last() else ""
@@ -730,7 +661,7 @@ test "a head count replaces one from a fast clock, on every screen and after a r
 }
 
 // Returns what a screen shows when it's started on the lines that had reached the log by then.
-fn glance_at(after_noon: Duration, log: [(Duration, Text)]) -> Text {
+fn glance_at(after_noon: Duration, log: Log) -> Text {
   live = Live.start(after_noon, log)
   text = text_on(live.screen)
   live.screen.type_text("q")
@@ -746,7 +677,7 @@ fn habits_on(screen: Str) -> (Int, Int) {
 const stuck_doubt = "The door counter may be stuck: no closing advice."
 
 // The calm store's door counts nobody from 12:01 until this minute, when it's back.
-fn door_stuck_until(minute: Int) -> List<(Duration, Text)> {
+fn door_stuck_until(minute: Int) -> Log {
   door(-12 * 60, 0, entering: 3) + door(1, minute - 1, entering: 0) + door(minute, 90, entering: 3)
 }
 
@@ -794,16 +725,12 @@ test "sales that are up to five minutes late are learned from" with scenarios {
 }
 
 // Two people come in each minute from noon, and three lanes take turns to serve as many from 12:31.
-fn busy_store(last_minute: Int) -> List<(Duration, Text)> {
-  var log = open_until(last_minute, entering: 2)
-  for sale in 0..=(1m * last_minute - 31m - 30s).seconds() / 30 {
-    log.push((31m + 30s + 30s * sale, "lane {sale % 3 + 1} sale 90s"))
-  }
-
-  log
+fn busy_store(last_minute: Int) -> Log {
+  open_until(last_minute, entering: 2)
+    + sales_in_turn(took: 90, seconds_apart: 30, from: 31m + 30s, until: 1m * last_minute)
 }
 
-fn twenty_waiting(last_minute: Int) -> List<(Duration, Text)> {
+fn twenty_waiting(last_minute: Int) -> Log {
   List.filled_by((last_minute - 55) / 15 + 1, count => (55m + 15m * count, Text("20 waiting")))
 }
 
