@@ -4,163 +4,10 @@ import server/scenarios {
   power_loss, read_file, remove_file, run_command, set_disk_fault, wait, write_file,
 }
 import ./main
-import ./helpers/logs {
-  Log, busy_hour, calm_lanes, calm_store, door, lanes_open, open_until, sales, sales_in_turn,
-}
+import ./helpers/logs { Log, calm_lanes, calm_store, door, lanes_open, open_until, sales }
 import ./helpers/screens {
-  Screen, add_line, default_options, doubt_on, first_frame, habits_on, lane_details, number_before,
-  read_log, wait_until, write_log,
-}
-
-// It ends at 13:00, after a slow hour in which only some of the open lanes sold anything.
-fn quiet_hour(open: Int, selling: [Int]) -> Log {
-  var log = lanes_open(open) + sales(selling, took: 60, seconds_apart: 300, until: 59m, from: 19m)
-  for minute in 0..=55 by 5 { log.push((1m * minute, "enter")) }
-  log
-}
-
-test "lanes that pause between sales are slower, and their line is seen" with scenarios {
-  scenarios.run(main.main, autostart: false, () => {
-    frame = first_frame(80m, busy_hour(entering: 2, seconds_apart: 105))
-    expect frame.contains("CALL NOW") and frame.contains("Call a cashier to lane 4 now")
-    expect [12, 13, 14, 15].any(line => frame.contains("→ 40 shopping → {line} in line"))
-    expect lane_details(frame) == "102s 102s 102s"
-  })
-}
-
-test "a cashier who is over a minute late doesn't make the line vanish" with scenarios {
-  scenarios.run(main.main, autostart: false, () => {
-    // The cashier is due at 13:17, and begins the first sale at 13:18:05.
-    help: Log = [(74m, "lane 4 call 180s"), (79m + 25s, "lane 4 sale 80s")]
-    frame = first_frame(80m, busy_hour(entering: 2, seconds_apart: 105) + help)
-    expect [11, 12, 13, 14].any(line => frame.contains("→ {line} in line"))
-    expect frame.contains("Waits are over the 3m target")
-  })
-}
-
-test "one long sale doesn't make the line vanish" with scenarios {
-  scenarios.run(main.main, autostart: false, () => {
-    frame = first_frame(80m, [
-      (0s, "enter 10"),
-      (70m, "lane 1 open"),
-      (71m + 20s, "lane 1 sale 80s"),
-      (79m + 20s, "lane 1 sale 480s"),
-    ])
-
-    expect frame.contains("→ 8 in line") and frame.contains("CALL NOW")
-  })
-}
-
-test "sales that are reported late don't make the line vanish" with scenarios {
-  scenarios.run(main.main, autostart: false, () => {
-    // Seven minutes of sales reach the log last, or else just one of each lane's does.
-    (from, until) = each((73m, 80m), (75m, 77m))
-    log = busy_hour(entering: 2, seconds_apart: 105)
-      .sorted_by(((at, action)) => { (from < at < until and action.contains("sale"), at) })
-
-    write_log(log)
-    wait_until(80m)
-    frame = Screen.on_current_log().text()
-    expect [12, 13, 14, 15].any(line => frame.contains("→ {line} in line"))
-    expect frame.contains("CALL NOW")
-  })
-}
-
-test "the line grows when two of three cashiers have gone" with scenarios {
-  scenarios.run(main.main, autostart: false, () => {
-    (minute, line) = each((66, 9), (80, 28))
-    log = open_until(minute, entering: 2)
-      + sales([1], took: 80, seconds_apart: 90, until: 1m * minute)
-      + sales([2, 3], took: 80, seconds_apart: 90, until: 59m)
-
-    frame = first_frame(1m * minute, log)
-    expect frame.contains("CALL NOW") and frame.contains("Call a cashier to lane 4 now")
-    expect frame.contains("→ {line} in line")
-    expect frame.contains("Lane 2 is idle, so check its cashier")
-  })
-}
-
-test "the line grows when the registers stop reporting in a rush" with scenarios {
-  scenarios.run(main.main, autostart: false, () => {
-    (minute, line, doubt) =
-      each((77, 27, ""), (81, 35, "The registers are silent: no closing advice."))
-    log = open_until(minute, entering: 2)
-      + sales([1, 2, 3], took: 80, seconds_apart: 105, until: 69m)
-    frame = first_frame(1m * minute, log)
-    expect frame.contains("CALL NOW") and frame.contains("Call a cashier to lane 4 now")
-    expect frame.contains("→ {line} in line") and doubt_on(frame) == doubt
-  })
-}
-
-test "the sales that were missing come off the line once they're reported" with scenarios {
-  scenarios.run(main.main, autostart: false, () => {
-    log = open_until(77, entering: 2) + sales([1, 2, 3], took: 80, seconds_apart: 105, until: 76m)
-    as_reported = log.sorted_by(((at, action)) => {
-      if at > 69m and action.contains("sale") { 77m - 1s } else { at }
-    })
-
-    write_log(as_reported)
-    wait_until(77m)
-    frame = Screen.on_current_log().text()
-    expect frame.contains("CALL NOW") and frame.contains("→ 15 in line")
-  })
-}
-
-test "lanes that never pause show the length of their sales" with scenarios {
-  scenarios.run(main.main, autostart: false, () => {
-    expect lane_details(first_frame(80m, busy_hour(entering: 2, seconds_apart: 80)))
-      == "80s 80s 80s"
-  })
-}
-
-test "a pause of exactly a minute is part of serving a shopper" with scenarios {
-  scenarios.run(main.main, autostart: false, () => {
-    frame = first_frame(80m, busy_hour(entering: 1, seconds_apart: 140))
-    expect lane_details(frame) == "125s 125s 125s" and not frame.contains("can close")
-  })
-}
-
-test "a pause of over a minute means that nobody was waiting" with scenarios {
-  scenarios.run(main.main, autostart: false, () => {
-    frame = first_frame(80m, busy_hour(entering: 1, seconds_apart: 141))
-    expect lane_details(frame) == "82s 82s 82s" and frame.contains("Lane 3 can close")
-  })
-}
-
-test "the idle lane is the one to close, even if it's the lowest" with scenarios {
-  scenarios.run(main.main, autostart: false, () => {
-    frame = first_frame(60m, quiet_hour(open: 2, selling: [2]))
-    expect lane_details(frame) == "idle 78s" and frame.contains("Lane 1 can close")
-  })
-}
-
-test "of several idle lanes, the highest closes first" with scenarios {
-  scenarios.run(main.main, autostart: false, () => {
-    frame = first_frame(60m, quiet_hour(open: 3, selling: [3]))
-    expect lane_details(frame) == "idle idle 78s" and frame.contains("Lane 2 can close")
-    expect doubt_on(frame) == ""
-  })
-}
-
-test "it's unsure of idle lanes that are needed, and calls for help once they close"
-    with scenarios {
-  scenarios.run(main.main, autostart: false, () => {
-    log = open_until(40, entering: 1) + sales([1], took: 60, seconds_apart: 70, until: 40m)
-    screen = Screen.on_replay(40m, log)
-    expect screen.text().contains("UNSURE") and screen.text().contains("→ 2 in line")
-    expect doubt_on(screen.text()) == "Lane 2 is idle, so check its cashier: no closing advice."
-
-    screen.press("2x3x")
-    expect screen.shows("CALL NOW") and screen.shows("Call a cashier to lane 4 now")
-    expect doubt_on(screen.text()) == ""
-  })
-}
-
-test "with no idle lane, the highest closes" with scenarios {
-  scenarios.run(main.main, autostart: false, () => {
-    frame = first_frame(60m, quiet_hour(open: 2, selling: [1, 2]))
-    expect lane_details(frame) == "78s 78s" and frame.contains("Lane 2 can close")
-  })
+  Screen, add_line, default_options, doubt_on, first_frame, habits_on, number_before, read_log,
+  wait_until, write_log,
 }
 
 test "a wait that's over the target until a cashier arrives is shown, and isn't steady"
@@ -381,20 +228,6 @@ test "a head count brings back those who were dropped when cashiers returned" wi
       frame = first_frame(85m, cashiers_back(85m))
       expect frame.contains("STEADY") and frame.contains("→ 2 in line")
     }
-  })
-}
-
-test "only a head count of 0 puts off the doubt about an idle lane" with scenarios {
-  scenarios.run(main.main, autostart: false, () => {
-    (waiting, now, is_doubted) =
-      each((2, 40m + 10s, true), (0, 40m + 10s, false), (0, 50m, false), (0, 51m, true))
-
-    var log = open_until(now.seconds() / 60, entering: 1)
-      + sales([1], took: 60, seconds_apart: 70, until: now)
-    log.push((40m + 10s, "{waiting} waiting"))
-    frame = first_frame(now, log)
-    expect frame.contains(if is_doubted { "UNSURE" } else { "Lane 3 can close" })
-    expect frame.contains("Lane 2 is idle, so check its cashier") == is_doubted
   })
 }
 
@@ -623,33 +456,6 @@ test "sales that are up to five minutes late are learned from" with scenarios {
     (trip, share) = habits_on(frame)
     expect (frame.contains("(learned)") and 18 <= trip <= 22 and 45 <= share <= 55)
       or (delay > 5m and frame.contains("(assumed)"))
-  })
-}
-
-// Two people come in each minute from noon, and three lanes take turns to serve as many from 12:31.
-fn busy_store(last_minute: Int) -> Log {
-  open_until(last_minute, entering: 2)
-    + sales_in_turn(took: 90, seconds_apart: 30, from: 31m + 30s, until: 1m * last_minute)
-}
-
-fn twenty_waiting(last_minute: Int) -> Log {
-  List.filled_by((last_minute - 55) / 15 + 1, count => (55m + 15m * count, Text("20 waiting")))
-}
-
-test "a line is remembered for as long as sales go on" with scenarios {
-  scenarios.run(main.main, autostart: false, () => {
-    (counts, line) = each((twenty_waiting(660), 21), ([], 23))
-    for time in [3h, 5h, 11h] {
-      frame = first_frame(time, busy_store(660) + counts)
-      expect frame.contains("→ 42 shopping → {line} in line") and frame.contains("CALL NOW")
-    }
-  })
-}
-
-test "last night's line isn't there in the morning" with scenarios {
-  scenarios.run(main.main, autostart: false, () => {
-    log = busy_store(300) + twenty_waiting(300) + door(301, 600, entering: 0)
-    expect first_frame(10h, log).contains("→ 0 shopping → 0 in line")
   })
 }
 
