@@ -1,10 +1,14 @@
 // These tests send the same day's sales to the monitor promptly and late, and compare what it
 // learns.
 import random
+import server/scenarios
+import ./main
 import ./crowd { Crowd }
 import ./learner { Habits }
 import ./store { Event, Store }
 import ./helpers/stores { noon, open_store }
+import ./helpers/logs { calm_lanes, door }
+import ./helpers/screens { Screen, habits_on, wait_until, write_log }
 
 const opening = noon - 6h
 const lanes = 8
@@ -121,4 +125,20 @@ test "nothing is said to be learned without both a door count and a minute that 
   }
 
   expect not store.learner.habits().is_learned
+}
+
+test "sales that are up to five minutes late are learned from" with scenarios {
+  scenarios.run(main.main, autostart: false, () => {
+    delay = each(2m, 4m, 5m, 8m)
+    log = (calm_lanes(-delay) + door(-12 * 60, 0, entering: 3)).sorted_by(
+      ((at, action)) => if action.contains("sale") { at + delay } else { at }
+    )
+
+    write_log(log)
+    wait_until(0s)
+    frame = Screen.on_current_log().text()
+    (trip, share) = habits_on(frame)
+    expect (frame.contains("(learned)") and 18 <= trip <= 22 and 45 <= share <= 55)
+      or (delay > 5m and frame.contains("(assumed)"))
+  })
 }
