@@ -1,6 +1,5 @@
-import ./helpers/stores { noon }
+import ./helpers/stores { midnight }
 
-const midnight = noon - 12h
 const habits = Habits { shopping_minutes: 20.0, buyers: 0.75, sale_seconds: 60.0 }
 
 // Returns the people who came in and the sales that were made.

@@ -5,7 +5,7 @@ import ./report { Report }
 import ./store { Event, LaneCount, Store }
 import ./units { Seconds }
 
-const usual_habits = Habits { shopping_minutes: 24.0, buyers: 0.85, sale_seconds: 80.0 }
+pub const usual_habits = Habits { shopping_minutes: 24.0, buyers: 0.85, sale_seconds: 80.0 }
 
 // How often the stand-in supervisor looks at the forecast.
 const glance_seconds = 15
@@ -44,7 +44,8 @@ pub fn Demo.speed_up(edit self) { @speed_at = min(@speed_at + 1, speeds.size - 1
 
 pub fn Demo.slow_down(edit self) { @speed_at = max(@speed_at - 1, 0) }
 
-fn run(edit crowd: Crowd, edit store: Store, seconds: Int) {
+// Lets the crowd come and go, with the lanes left as they are.
+pub fn run(edit crowd: Crowd, edit store: Store, seconds: Int) {
   for _ in 0..seconds {
     for event in crowd.step(store.lanes) { store.record(event) }
   }

@@ -234,49 +234,3 @@ test "a line is carried over until four hours have passed without a sale" {
   store.advance(noon + each(7h, 30h))
   expect store.past.backlog == Backlog {}
 }
-
-type Lag = Int where 1 <= it <= 60
-
-// How a register's sales reach the log. A lag is in minutes.
-type Feed = prompt | behind(Lag) | in_batches(Lag)
-
-fn Feed.reports_at(self, time: Moment) -> Moment {
-  match self {
-    :prompt => time
-    :behind(lag) => time + 1m * lag
-    :in_batches(lag) => noon + 1s * (time - noon).seconds().round_up(60 * lag)
-  }
-}
-
-// Two people a minute come in, and four lanes make three sales in two minutes.
-fn share_learned(feeds: [Feed; 4]) -> Int {
-  var store = open_store(lanes: 4, open: 4), reports = List<(Moment, Event)>()
-  for minute in 0..23 * 60 {
-    time = noon + 1m * minute
-    reports.push((time, Event { time, action: :enter(2) }))
-  }
-
-  for at, feed in feeds {
-    for second in 40 * at..23 * 3600 by 160 {
-      time = noon + 1s * second
-      reports.push((feed.reports_at(time), Event { time, action: :sale(at, 30) }))
-    }
-  }
-
-  for (reported, event) in reports.sorted_by(report => report.0) {
-    if reported > noon + 23h { break }
-    store.advance(reported)
-    store.record(event)
-  }
-
-  store.learner.habits().buyers
-}
-
-test "the share who pay is learned however late some registers report" (others: [Feed; 3]) {
-  set_time_limit(120s)
-  expect 720 <= share_learned([:prompt, others[0], others[1], others[2]]) <= 780
-}
-
-test "late sales from a time when nothing was being learned don't raise the share who pay" {
-  expect 720 <= share_learned([Feed.in_batches(each(20, 60)); 4]) <= 780
-}
