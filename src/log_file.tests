@@ -2,7 +2,7 @@ import sim
 import system { FakeDisk }
 import ./history { HeadCount, Waiting }
 import ./lane { Order }
-import ./store { People }
+import ./store { Action, People }
 import ./helpers/stores { noon }
 
 with Fs, Disk, FileInfo, FileControl = FakeDisk.new()
@@ -174,25 +174,30 @@ type Step =
 
 type Steps = List<Step> where it.size <= 40
 
+// What the step adds to the log at this time.
+fn Step.text(self, time: Moment) -> Text {
+  action: Action = match self {
+    :enter(people) => :enter(people)
+    :sale(at, took) => :sale(at, took)
+    :order(at, order) => :order(at, order)
+    :head_count(waiting) => :head_count(waiting)
+    :comment => return "# enter 5\n\n"
+    :junk => return "enter 5\n"
+    :wait(_) | :read => return ""
+  }
+
+  log_line.format(Event { time, action })
+}
+
 test "a restart finds the lanes and counts that a screen has been following" (steps: Steps) {
   var text = "", now = noon, people = 0, follower = Follower.new()
   for step in steps + [:read] {
-    match step {
-      :enter(count) => {
-        text.add(log_line.format(Event { time: now, action: :enter(count) }))
-        people += count
-      }
-      :sale(at, took) => text.add(log_line.format(Event { time: now, action: :sale(at, took) }))
-      :order(at, order) => text.add(log_line.format(Event { time: now, action: :order(at, order) }))
-      :head_count(count) =>
-        text.add(log_line.format(Event { time: now, action: :head_count(count) }))
-      :comment => text.add("# enter 5\n\n")
-      :junk => text.add("enter 5\n")
-      :wait(seconds) => now += 1s * seconds
-      :read => {
-        Fs.write_file("log", text)
-        expect follower.read(now) == people
-      }
+    text.add(step.text(now))
+    if step is :enter(entering) { people += entering }
+    if step is :wait(seconds) { now += 1s * seconds }
+    if step is :read {
+      Fs.write_file("log", text)
+      expect follower.read(now) == people
     }
   }
 
@@ -218,18 +223,11 @@ test "once a clock that was behind is put right, nothing in the log is missing" 
 ) {
   var text = "", now = noon, follower = Follower.new()
   for step in steps + [:read] {
-    match step {
-      :enter(count) => text.add(log_line.format(Event { time: now, action: :enter(count) }))
-      :sale(at, took) => text.add(log_line.format(Event { time: now, action: :sale(at, took) }))
-      :order(at, order) => text.add(log_line.format(Event { time: now, action: :order(at, order) }))
-      :head_count(count) =>
-        text.add(log_line.format(Event { time: now, action: :head_count(count) }))
-      :comment | :junk => {}
-      :wait(seconds) => now += 1s * seconds
-      :read => {
-        Fs.write_file("log", text)
-        _ = follower.read(now - 1s * lag)
-      }
+    if step is not :comment | :junk { text.add(step.text(now)) }
+    if step is :wait(seconds) { now += 1s * seconds }
+    if step is :read {
+      Fs.write_file("log", text)
+      _ = follower.read(now - 1s * lag)
     }
   }
 
