@@ -80,6 +80,13 @@ test "the demo can be paused, and sent a coach" {
   expect screen.app.report.forecast.counted.sum() > before.counted.sum() + 20_000
 }
 
+test "the demo's speed goes in steps, and stops at each end" {
+  var screen = Screen.of_demo()
+  expect screen.text().contains("demo ×15,")
+  for speed in [5, 5] { expect screen.press("-").contains("demo ×{speed},") }
+  for speed in [15, 30, 60, 120, 120] { expect screen.press("+").contains("demo ×{speed},") }
+}
+
 test "the demo holds advice by its own clock, even while it's paused" {
   var screen = Screen.of_demo()
   _ = screen.press("4o5o6o7o8o")

@@ -47,6 +47,12 @@ pub fn open_until(last_minute: Int, entering: Int) -> Log {
   lanes_open(3) + door(0, last_minute, entering)
 }
 
+// One lane opens at noon, and nobody has come in.
+pub fn quiet_log() -> Log { [(0s, "lane 1 open"), (0s, "enter 0")] }
+
+// One lane opens ten minutes before noon, as 200 people come in.
+pub fn rush_log() -> Log { [(-10m, "enter 200"), (-10m, "lane 1 open")] }
+
 // It ends at 13:20, after an hour in which three lanes made 80-second sales.
 pub fn busy_hour(entering: Int, seconds_apart: Int) -> Log {
   open_until(79, entering) + sales([1, 2, 3], took: 80, seconds_apart, until: 80m)

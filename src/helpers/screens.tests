@@ -90,6 +90,11 @@ fn line_at(after_noon: Duration, action: Str) -> Text {
 
 pub fn read_log() -> Text { read_file("store.log") else panic("there's a log") }
 
+// The lines that the log has gained since it held just these, without their times.
+pub fn added_actions(before: Log) -> List<Text> {
+  read_log().lines()[before.size..].map(line => Text(line.cut(' ').1 else ""))
+}
+
 // What each open lane shows below its status.
 pub fn lane_details(frame: Str) -> Text { frame.lines()[22].words().list().join(" ") }
 

@@ -1,19 +1,14 @@
 // Which lane `a` calls, and when it calls nobody.
 import server/scenarios { set_disk_fault, wait }
 import ../main
-import ../helpers/logs { open_until }
-import ../helpers/screens { Screen, add_line, default_options, read_log }
+import ../helpers/logs { open_until, rush_log }
+import ../helpers/screens { Screen, add_line, added_actions, default_options, read_log }
 
 // Starts a screen for eight lanes in a rush, which names lane 2.
 fn naming_lane_2() -> Screen {
-  screen = Screen.on_replay(10m, [(0s, "enter 200"), (0s, "lane 1 open")], default_options)
+  screen = Screen.on_replay(0s, rush_log(), default_options)
   expect screen.shows("Call a cashier to lane 2 ")
   screen
-}
-
-// What has been added to that screen's log, without the times.
-fn added_actions() -> List<Text> {
-  read_log().lines()[2..].map(line => Text(line.cut(' ').1 else ""))
 }
 
 // Each of these can change which lane is named, and only `a` calls one.
@@ -61,10 +56,10 @@ test "a second a calls nobody until the screen names the next lane" with scenari
 
     expect screen.shows("Call a cashier to lane 3 ")
     wait(2s)
-    expect added_actions() == ["lane 2 call 180s"]
+    expect added_actions(rush_log()) == ["lane 2 call 180s"]
     screen.press("a")
     expect screen.shows("Lane 3 is called")
-    expect added_actions() == ["lane 2 call 180s", "lane 3 call 180s"]
+    expect added_actions(rush_log()) == ["lane 2 call 180s", "lane 3 call 180s"]
   })
 }
 
@@ -76,7 +71,7 @@ test "other keys that are pressed while the screen is frozen still act" with sce
     wait(1s)
     screen.press("a5cn40\r")
     wait(20s)
-    expect added_actions() == ["lane 2 call 180s", "lane 5 call 180s", "40 waiting"]
+    expect added_actions(rush_log()) == ["lane 2 call 180s", "lane 5 call 180s", "40 waiting"]
   })
 }
 
@@ -96,16 +91,25 @@ test "whatever is typed and however slow the disk, a calls only a lane that was 
         }
       }
 
-      if burst.is_lane_opened and not is_slow { add_line(10m, "lane 3 open") }
+      if burst.is_lane_opened and not is_slow { add_line(0s, "lane 3 open") }
       screen.press(burst.keys.map(keys => keys.text).join(""))
       wait(100ms * burst.tenths)
     }
 
     // Each call is for a later press than the one before it.
     wait(1m)
-    for call in added_actions().filter(action => action.contains("call")) {
+    for call in added_actions(rush_log()).filter(action => action.contains("call")) {
       expect allowed.has(call)
       allowed.remove_range(0, (allowed.find(call) else panic("it's there")) + 1)
     }
+  })
+}
+
+test "an a that comes before its lane is named says so" with scenarios {
+  scenarios.run(main.main, autostart: false, () => {
+    screen = naming_lane_2()
+    screen.press("aa")
+    expect screen.shows("Lane 3 wasn't called, since it wasn't named yet when you pressed a.")
+    expect added_actions(rush_log()) == ["lane 2 call 180s"]
   })
 }

@@ -1,7 +1,10 @@
 // Calling, opening and closing lanes, and how that's saved.
 import server/scenarios { power_loss, read_file, remove_file, wait }
 import ../main
-import ../helpers/screens { Screen, default_options, first_frame, wait_until, write_log }
+import ../helpers/logs { quiet_log }
+import ../helpers/screens {
+  Screen, added_actions, default_options, first_frame, wait_until, write_log,
+}
 
 test "an accepted call outlasts a power cut, and counts only after its walk" with scenarios {
   scenarios.run(main.main, autostart: false, () => {
@@ -62,5 +65,37 @@ test "trouble with the log is shown, and no order is taken while it's missing" w
     expect screen.shows("1 of 8 lanes open")
     wait(5s)  // The answer to the key stays up this long.
     expect not screen.text().contains("read")
+  })
+}
+
+test "the arrows bring a lane above 9 into view, and c calls it" with scenarios {
+  scenarios.run(main.main, autostart: false, () => {
+    screen = Screen.on_replay(0s, quiet_log(), "--lanes 12")
+    expect not screen.text().contains("Lane 12")
+    screen.press("\x1b[C".repeat(11) + "c")
+    expect screen.shows("Lane 12 is called, and counts in 3m.")
+    expect screen.text().lines()[20].contains("Lane 12")
+    expect added_actions(quiet_log()) == ["lane 12 call 180s"]
+  })
+}
+
+test "an order that would change nothing is refused, and isn't saved" with scenarios {
+  scenarios.run(main.main, autostart: false, () => {
+    screen = Screen.on_replay(0s, quiet_log(), default_options)
+    answers = [
+      ("o", "Lane 1 is already open."),
+      ("c", "Lane 1 is already open."),
+      ("x", "Lane 1 is closing."),
+      ("x", "Lane 1 is already closing."),
+    ]
+
+    for (key, answer) in answers {
+      expect not screen.text().contains("Lane 1 is")
+      screen.press(key)
+      expect screen.shows(answer)
+      wait(6s)  // The answer goes, so that it can't be taken for the next.
+    }
+
+    expect added_actions(quiet_log()) == ["lane 1 close"]
   })
 }
