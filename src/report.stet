@@ -3,7 +3,8 @@ import ./advice { Advice, Policy, advise, after_order }
 import ./forecast { Forecast, forecast_minutes }
 import ./history { current }
 import ./projection { Outlook, Point, project }
-import ./store { Store, nobody_came_lately, nobody_waited_lately, silent_minutes }
+import ./silence { silent_minutes }
+import ./store { Store, nobody_came_lately, nobody_waited_lately }
 import ./units { Seconds, one_shopper }
 import ./waits { first_miss, meets_target, misses_target }
 
@@ -176,14 +177,14 @@ pub fn Report.new(store: Store, policy: Policy, is_log_readable: Bool) -> Report
 }
 
 fn find_doubt(store: Store, outlook: Outlook, target: Seconds) -> Doubt? {
-  if store.is_door_silent() { return :door_silent }
+  if store.door.is_silent(store.now) { return :door_silent }
   if store.is_door_stuck() { return :door_stuck }
   if store.are_registers_silent() and recent_arrivals(store) >= missing_sales * one_shopper {
     return :registers_silent
   }
 
   if lane_to_check(store, outlook, target) is some(at) { return :idle_lane(at) }
-  if not store.has_counted_for(warm_up_time) { return :warming_up }
+  if not store.door.has_reported_for(warm_up_time, store.now) { return :warming_up }
   none
 }
 

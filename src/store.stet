@@ -1,20 +1,14 @@
 // All that's known about the store, which follows from its events and the time.
+import ./door { Door }
 import ./history {
   Backlog, HeadCount, History, Lull, Pause, Waiting, current, kept_minutes, minute_of,
 }
 import ./lane { Duty, Lane, Order }
 import ./learner { Learner }
+import ./silence { is_silent, silent_minutes }
 import ./spread { Spread }
 import ./tally { next_backlog }
 import ./units { Seconds, one_shopper }
-
-// The door counter or the registers may be broken after this many minutes without a word.
-pub const silent_minutes = 10
-
-// The door counter may be stuck once it has counted nobody for this long, if so many sales have
-// ended in the last ten minutes.
-const time_until_stuck = 20m
-const sales_when_stuck = 5
 
 // Sales to people who were never counted would teach that shopping takes no time at all, so
 // learning waits until those have gone.
@@ -55,14 +49,10 @@ pub type Store {
   pub readonly now: Moment,
   pub readonly lanes: List<Lane>,
   pub readonly past: History,
+  pub readonly door: Door = Door.new(),
   pub readonly learner: Learner = Learner.new(),
   // How many orders and head counts it has had.
   pub readonly interventions: Int = 0,
-  // When the door counter began to report, or came back from a silence or from being stuck.
-  counting_since: Moment? = none,
-  last_count: Moment? = none,
-  // The time of the latest count that wasn't zero.
-  last_entry: Moment? = none,
   last_sale: Moment? = none,
   // The position of the first minute that the learner may yet study.
   next_to_study: Size = current,
@@ -77,7 +67,7 @@ pub type Store {
   claim @interventions == @events.count(event => event.action is :order(_, _) | :head_count(_))
   claim minute_of(@past.start) == minute_of(@now)
   claim every time: Moment {
-    nobody_came_lately(@events, time) == not (@last_entry is some(last) and time - last < 15m)
+    nobody_came_lately(@events, time) == not (@door.last_entry is some(last) and time - last < 15m)
   }
 
 pub spec fn people_in(events: [Event]) -> Int {
@@ -130,36 +120,14 @@ pub fn Store.is_shut(self) -> Bool {
       and nobody_came_lately(@events, @now)
       and nobody_waited_lately(@past, @now))
 
-  if @last_entry is some(last) and @now - last < time_until_shut { return false }
+  if @door.has_had_entry_within(time_until_shut, @now) { return false }
   @lanes.all(lane => lane.status(@now) is :closed | :closing)
     and @past.head_counts().all(count => count.waiting == 0 or @now - count.time >= time_until_shut)
 }
 
-pub fn Store.is_door_silent(self) -> Bool { is_silent(@last_count, @now) }
-
-// A store whose door has been locked while people are still paying looks just the same.
-pub fn Store.is_door_stuck(self) -> Bool {
-  @has_counted_for(time_until_stuck)
-    and not (@last_entry is some(last) and @now - last < time_until_stuck)
-    and @past.sales_since(@now - 10m) >= sales_when_stuck
-}
-
-// Takes a count that's about to be recorded.
-fn Store.is_door_coming_back(self, people: People) -> Bool {
-  @is_door_silent() or (people > 0 and @is_door_stuck())
-}
+pub fn Store.is_door_stuck(self) -> Bool { @door.is_stuck(@past, @now) }
 
 pub fn Store.are_registers_silent(self) -> Bool { is_silent(@last_sale, @now) }
-
-fn is_silent(last_heard: Moment?, now: Moment) -> Bool {
-  time = last_heard else return true
-  now - time > 1m * silent_minutes
-}
-
-// Whether the door counter is reporting, and began or came back at least this long ago.
-pub fn Store.has_counted_for(self, time: Duration) -> Bool {
-  not @is_door_silent() and @counting_since is some(since) and @now - since >= time
-}
 
 // Whether each minute that's still kept has the counts that it had before.
 spec fn keeps_counts(past: History, before: History) -> Bool {
@@ -218,7 +186,7 @@ fn Store.end_minute(edit self) {
   is_selling = @last_sale is some(last) and @past.start + 1m - last < time_until_forgotten
   @past.roll(if is_selling { next_backlog(@past, @spread()) } else { Backlog {} })
   @now = @past.start
-  if @has_counted_for(counting_before_learning) and not @is_door_stuck() {
+  if @door.has_reported_for(counting_before_learning, @now) and not @is_door_stuck() {
     @next_to_study = max(@next_to_study - 1, oldest_to_study)
     @study_reported_minutes()
   } else {
@@ -320,14 +288,12 @@ pub fn Store.record(edit self, event: Event) {
 
   time = event.time
   @advance(time)
-  if event.action is :enter(people) and @is_door_coming_back(people) { @counting_since = @now }
   @events = proof_only(@events + [event])
   if event.action is :order(_, _) | :head_count(_) { @interventions += 1 }
   match event.action {
     :enter(people) => {
       @past.add_entries(time, people)
-      if people > 0 { @last_entry = max(@last_entry else time, time) }
-      @last_count = max(@last_count else time, time)
+      @door.record(time, people, @past, @now)
     }
     :sale(at, took) => {
       @past.add_sale(time)

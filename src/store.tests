@@ -17,9 +17,10 @@ test "counting starts over when the door counter comes back from a silence" {
     store.record(Event { time: noon + 1m * minute, action: :enter(0) })
   }
 
-  expect store.has_counted_for(20m)
+  expect store.door.has_reported_for(20m, store.now)
   store.record(Event { time: noon + 31m, action: :enter(1) })
-  expect store.has_counted_for(0m) and not store.has_counted_for(1m)
+  expect store.door.has_reported_for(0m, store.now)
+    and not store.door.has_reported_for(1m, store.now)
 }
 
 test "a sale sets its own lane's pace, and doesn't end a cashier's walk" {
@@ -35,7 +36,7 @@ test "a late count doesn't turn the clock back" {
   var store = Store.new(1, 60, noon)
   store.record(Event { time: noon + 5m, action: :enter(1) })
   store.record(Event { time: noon + 3m, action: :enter(2) })
-  expect store.now == noon + 5m and store.last_count == noon + 5m
+  expect store.now == noon + 5m and store.door.last_report == noon + 5m
   expect store.past.up_to(history.current, 3).map(minute => minute.entered) == [2, 0, 1]
 }
 
