@@ -43,8 +43,6 @@ pub data Minute {
   lulls: List<Lull> = [],
   // These are in the log's order, and include slips that are dated before what put them right.
   head_counts: List<HeadCount> = [],
-  // Whether the learner has had its sales.
-  is_studied: Bool = false,
 }
 
 // A lull counts only once a sale has ended it. A lane that's still silent may have lost its
@@ -351,17 +349,8 @@ pub fn History.sales_since(self, time: Moment) -> Size {
   })
 }
 
-pub fn History.mark_studied(edit self, at: Size) {
-  claim @entered() == (old self).entered()
-
-  @minutes[at].is_studied = true
-}
-
-pub fn History.is_studied(self, time: Moment) -> Bool {
-  @position(time) is some(at) and @minutes[at].is_studied
-}
-
-fn History.position(self, time: Moment) -> Size? {
+// Where the minute of this time is in `minutes`, if it's kept.
+pub fn History.position(self, time: Moment) -> Size? {
   claim (result is not none) == @keeps(minute_of(time))
   claim if result is some(at) { at == current + minute_of(time) - minute_of(@start) }
 

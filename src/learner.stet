@@ -54,7 +54,6 @@ pub type Learner {
   // The sales up to the last minute that had no line, and those since, which have taught nothing.
   sales_compared: Int = 0,
   sales_to_compare: Int = 0,
-  late_sales: Size = 0,
 }
 
 pub fn Learner.new() -> Learner { Learner {} }
@@ -78,14 +77,9 @@ const surprises = List.filled_by(
   at => surprise_weight * (F64(shortest + at) / F64(assumed_minutes)).ln().powi(2),
 )
 
-// Takes a sale whose minute has been studied without it. It goes in with the next, or its shopper
-// would seem not to have paid.
-pub fn Learner.add_late_sale(edit self) { @late_sales += 1 }
-
-// Takes the position of each minute in turn. A sale ends `sale_minutes` after its shopper reached
-// the register.
-pub fn Learner.study(edit self, past: History, at: Size, sale_minutes: Size) {
-  sold = past.minutes[at].sales + replace(edit @late_sales, 0)
+// Takes the position of each minute in turn, and the sales to count in it. A sale ends
+// `sale_minutes` after its shopper reached the register.
+pub fn Learner.study(edit self, past: History, at: Size, sold: Size, sale_minutes: Size) {
   is_comparable = past.minutes[at].had_no_line()
   total_kept = if is_comparable { 1.0 - total_fading } else { 1.0 }
   @sales = @sales * total_kept + F64(sold)

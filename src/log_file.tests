@@ -203,6 +203,7 @@ test "a restart finds the lanes and counts that a screen has been following" (st
 
   (log, restarted) = open("log", 4, 60, now)
   expect restarted.lanes == follower.store.lanes and restarted.past == follower.store.past
+  expect restarted.study_plan == follower.store.study_plan
   expect log.skipped == follower.log.skipped
   expect (log.skipped?.count else 0) == steps.count(step => step is :junk)
 }

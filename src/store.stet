@@ -1,25 +1,13 @@
 // All that's known about the store, which follows from its events and the time.
 import ./door { Door }
-import ./history {
-  Backlog, HeadCount, History, Lull, Pause, Waiting, current, kept_minutes, minute_of,
-}
+import ./history { Backlog, HeadCount, History, Lull, Pause, Waiting, kept_minutes, minute_of }
 import ./lane { Duty, Lane, Order }
 import ./learner { Learner }
-import ./silence { is_silent, silent_minutes }
+import ./silence { is_silent }
 import ./spread { Spread }
+import ./study_plan { StudyPlan }
 import ./tally { next_backlog }
 import ./units { Seconds, one_shopper }
-
-// Sales to people who were never counted would teach that shopping takes no time at all, so
-// learning waits until those have gone.
-const counting_before_learning = 90m
-
-// A minute is studied once a sale has been reported from this many minutes later. That allows for
-// another register that's five minutes behind, and for the sales that began in the minute to end.
-const study_delay = 8
-
-// The position of the oldest minute whose shoppers all came in during those that are kept.
-const oldest_to_study = kept_minutes - 60
 
 // A store with no cashier is shut once the door and head counts have found nobody for this long.
 const time_until_shut = 15m
@@ -51,11 +39,10 @@ pub type Store {
   pub readonly past: History,
   pub readonly door: Door = Door.new(),
   pub readonly learner: Learner = Learner.new(),
+  pub readonly study_plan: StudyPlan = StudyPlan.new(),
   // How many orders and head counts it has had.
   pub readonly interventions: Int = 0,
   last_sale: Moment? = none,
-  // The position of the first minute that the learner may yet study.
-  next_to_study: Size = current,
   // All that has been recorded, in order.
   pub readonly events: ProofOnly<List<Event>> = proof_only([]),
 }
@@ -186,27 +173,7 @@ fn Store.end_minute(edit self) {
   is_selling = @last_sale is some(last) and @past.start + 1m - last < time_until_forgotten
   @past.roll(if is_selling { next_backlog(@past, @spread()) } else { Backlog {} })
   @now = @past.start
-  if @door.has_reported_for(counting_before_learning, @now) and not @is_door_stuck() {
-    @next_to_study = max(@next_to_study - 1, oldest_to_study)
-    @study_reported_minutes()
-  } else {
-    @next_to_study = current
-  }
-}
-
-// This goes by the sales and not by the clock, so registers that report late teach just the same.
-fn Store.study_reported_minutes(edit self) {
-  latest = @past.minutes.find_last_where(minute => minute.sales > 0) else return
-  sale_minutes = (@lanes.sum(lane => lane.pace) / @lanes.size + 30_000) / 60_000
-  while @next_to_study + study_delay <= latest {
-    at = @next_to_study
-    @next_to_study += 1
-
-    // Silent registers teach nothing. The sale that ends a silence began a minute or two earlier.
-    if @past.up_to(at + 2, silent_minutes).all(minute => minute.sales == 0) { continue }
-    @learner.study(@past, at, sale_minutes)
-    @past.mark_studied(at)
-  }
+  @study_plan.start_minute(edit @learner, @past, @door, @lanes)
 }
 
 // Events may come a little out of order, since the door and the registers report separately.
@@ -297,7 +264,7 @@ pub fn Store.record(edit self, event: Event) {
     }
     :sale(at, took) => {
       @past.add_sale(time)
-      if @past.is_studied(time) { @learner.add_late_sale() }
+      @study_plan.note_sale(@past, time)
       @last_sale = max(@last_sale else time, time)
       lane = @lanes[at]
       @past.drop_lulls(at, began: time - lane.sale_length(took), ended: time)

@@ -100,6 +100,7 @@ test "it makes no difference how much of a busy lane's time falls between its sa
   found = after_serving(shoppers, sale_time, order)
   wanted = after_serving(timed_whole, sale_time, order)
   expect found.lanes == wanted.lanes and found.past == wanted.past
+  expect found.study_plan == wanted.study_plan
 }
 
 test "no pause of up to a minute is taken for an empty line, however quick the sales are" (
