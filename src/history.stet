@@ -1,20 +1,15 @@
 // The counts for each minute of the last few hours.
+import ./lull { Lull }
 import ./units { PartOfMinute, one_shopper }
 
 // This covers the longest shopping trip that a Spread allows, with an hour to spare.
 pub const kept_minutes = 240
 
-// A stretch in which the lane at this position seems to have waited for a shopper, until a sale
-// began. Another sale that's reported late may yet show that it was serving.
-pub data Lull { lane: Size, from: Moment, until: Moment, pause: Pause }
-
-// The whole pause that a lull is the end of. For a sale without a length, it's the gap between
-// sales.
-pub data Pause { start: Moment, end: Moment }
-
 // A lane that paused while people were seen to be waiting wasn't short of shoppers.
-fn Lull.shows_no_line(self, head_counts: [HeadCount]) -> Bool {
-  not head_counts.any(count => count.waiting > 0 and @pause.start <= count.time < @pause.end)
+fn shows_no_line(lull: Lull, head_counts: [HeadCount]) -> Bool {
+  not head_counts.any(
+    count => count.waiting > 0 and lull.pause.start <= count.time < lull.pause.end
+  )
 }
 
 // A head count that's followed by another within this time was a slip.
@@ -45,9 +40,7 @@ pub data Minute {
   head_counts: List<HeadCount> = [],
 }
 
-// A lull counts only once a sale has ended it. A lane that's still silent may have lost its
-// cashier, or its register may have stopped reporting. This goes by the sales alone, as learning
-// does, and a Split goes by the head counts too.
+// This goes by the sales alone, as learning does, and a Split goes by the head counts too.
 pub fn Minute.had_no_line(self) -> Bool { @lulls.size > 0 }
 
 // Of two with the same time, this is the later in the log.
@@ -78,7 +71,7 @@ pub data Split { before: Stretch = Stretch {}, head_count: HeadCount? = none, re
 
 // Whatever has the very same time as the head count came before it.
 fn Minute.split(self, head_count: HeadCount?, all_counts: [HeadCount]) -> Split {
-  lulls = @lulls.filter(lull => lull.shows_no_line(all_counts))
+  lulls = @lulls.filter(lull => shows_no_line(lull, all_counts))
   count = head_count else return Split {
     rest: Stretch { entered: @entered, sales: @sales, had_no_line: lulls.size > 0 },
   }
@@ -329,16 +322,12 @@ pub fn History.drop_lulls(edit self, lane: Size, began: Moment, ended: Moment) {
   }
 }
 
-fn Lull.overlaps(self, lane: Size, began: Moment, ended: Moment) -> Bool {
-  @lane == lane and began < @until and @from <= ended
-}
-
 // Whether a head count, or a sale that began, at this time or later showed an empty line.
 pub fn History.had_no_line_since(self, time: Moment) -> Bool {
   if @head_counts().any(count => count.waiting == 0 and count.time >= time) { return true }
   counts = @known_head_counts()
   @minutes.any(
-    minute => minute.lulls.any(lull => lull.until >= time and lull.shows_no_line(counts))
+    minute => minute.lulls.any(lull => lull.until >= time and shows_no_line(lull, counts))
   )
 }
 

@@ -1,8 +1,9 @@
 // All that's known about the store, which follows from its events and the time.
 import ./door { Door }
-import ./history { Backlog, HeadCount, History, Lull, Pause, Waiting, kept_minutes, minute_of }
+import ./history { Backlog, HeadCount, History, Waiting, kept_minutes, minute_of }
 import ./lane { Duty, Lane, Order }
 import ./learner { Learner }
+import ./lull { Lull }
 import ./silence { is_silent }
 import ./spread { Spread }
 import ./study_plan { StudyPlan }
@@ -268,11 +269,7 @@ pub fn Store.record(edit self, event: Event) {
       @last_sale = max(@last_sale else time, time)
       lane = @lanes[at]
       @past.drop_lulls(at, began: time - lane.sale_length(took), ended: time)
-      if lane.idle_until(time, took) is some(until) and lane.last_sale is some(last) {
-        pause = Pause { start: last, end: if took is none { time } else { until } }
-        @past.add_lull(Lull { lane: at, from: time - lane.longest_gap(took), until, pause })
-      }
-
+      if Lull.before_sale(lane, at, time, took) is some(lull) { @past.add_lull(lull) }
       @lanes[at].finish_sale(time, took)
     }
     :order(at, order) => @lanes[at].obey(order, time)

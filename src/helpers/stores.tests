@@ -1,6 +1,6 @@
 // The time, and the small pieces of a store, that tests start from.
 import ../crowd { Crowd, Habits }
-import ../history { Lull, Pause }
+import ../lull { Lull, Pause }
 import ../store { Event, LaneCount, Store }
 import ../units { Seconds }
 
