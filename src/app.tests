@@ -2,6 +2,7 @@ import io
 import sim
 import system { FakeDisk }
 import time
+import ./log_line
 
 with Fs, Disk, FileInfo, FileControl = FakeDisk.new()
 
@@ -53,6 +54,12 @@ test "whatever fails, a head count is either refused or shown, and then outlasts
   })
 
   Disk.restart(Sim.below(9))
-  kept = started().store.past.minutes.flat_map(minute => minute.head_counts)
-  expect accepted.all(waiting => kept.any(count => count.waiting == waiting))
+  events = io.read_text("log").lines().filter_map(line => log_line.event_on(line, 3))
+  saved = events.filter_map(event => if event.action is :head_count(n) { Int(n) } else { none })
+  expect accepted.all(waiting => saved.has(waiting))
+
+  // A restart takes in every one, though each may have been replaced by the next.
+  store = started().store
+  expect store.interventions == events.size
+    and store.past.head_counts().last()?.waiting == saved.last()
 }

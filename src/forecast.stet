@@ -72,14 +72,14 @@ pub fn Forecast.new(past: History, spread: Spread, now: Moment) -> Forecast {
   claim result.accounts_for(past, spread)
 
   // A head count is the line for the rest of its minute.
-  claim result.head_count == past.head_count(current)
+  claim result.head_count == past.minutes[current].head_count
   claim if result.head_count is some(count) { result.line == count.waiting * one_shopper }
 
   tally = Tally.new(past, spread, forecast_minutes)
   arrivals = tally.arrivals
   Forecast {
     start: past.start,
-    head_count: past.head_count(current),
+    head_count: past.minutes[current].head_count,
     line: tally.line,
     line_margin: (past.unbroken_sales() * one_shopper * one_shopper).isqrt() * margin_percent / 100,
     counted: copy arrivals[current..current + forecast_minutes],

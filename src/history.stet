@@ -12,7 +12,7 @@ fn shows_no_line(lull: Lull, head_counts: [HeadCount]) -> Bool {
   )
 }
 
-// A head count that's followed by another within this time was a slip.
+// Two head counts that are dated within this time are taken to be a slip and what put it right.
 const slip_time = 60s
 
 pub type Waiting = Int where 0 <= it <= 999
@@ -36,32 +36,12 @@ pub data Minute {
   readings: List<Reading> = [],
   // The lulls that ended in this minute, when a sale began.
   lulls: List<Lull> = [],
-  // These are in the log's order, and include slips that are dated before what put them right.
-  head_counts: List<HeadCount> = [],
+  // The one that stands. There can't be two, since they'd be within 60 seconds of each other.
+  head_count: HeadCount? = none,
 }
 
 // This goes by the sales alone, as learning does, and a Split goes by the head counts too.
 pub fn Minute.had_no_line(self) -> Bool { @lulls.size > 0 }
-
-// Of two with the same time, this is the later in the log.
-fn Minute.last_head_count(self) -> HeadCount? {
-  claim (result is none) == @head_counts.is_empty()
-  claim if result is some(last) {
-    @head_counts.has(last) and every count in @head_counts { count.time <= last.time }
-  }
-
-  claim if @head_counts.last() is some(newest)
-      and every count in @head_counts { count.time <= newest.time } {
-    result == newest
-  }
-
-  var last: HeadCount? = none
-  for count in @head_counts {
-    if count.time >= (last?.time else count.time) { last = count }
-  }
-
-  last
-}
 
 // What the door and the registers showed in a minute, or in part of one.
 pub data Stretch { entered: Size = 0, sales: Size = 0, had_no_line: Bool = false }
@@ -70,9 +50,9 @@ pub data Stretch { entered: Size = 0, sales: Size = 0, had_no_line: Bool = false
 pub data Split { before: Stretch = Stretch {}, head_count: HeadCount? = none, rest: Stretch }
 
 // Whatever has the very same time as the head count came before it.
-fn Minute.split(self, head_count: HeadCount?, all_counts: [HeadCount]) -> Split {
+fn Minute.split(self, all_counts: [HeadCount]) -> Split {
   lulls = @lulls.filter(lull => shows_no_line(lull, all_counts))
-  count = head_count else return Split {
+  count = @head_count else return Split {
     rest: Stretch { entered: @entered, sales: @sales, had_no_line: lulls.size > 0 },
   }
 
@@ -89,7 +69,7 @@ fn Minute.split(self, head_count: HeadCount?, all_counts: [HeadCount]) -> Split 
     had_no_line: lulls.any(lull => lull.until <= count.time),
   }
 
-  Split { before, head_count, rest }
+  Split { before, head_count: count, rest }
 }
 
 // Thousandths of a shopper who were taken out of the line, by a head count or a sign of no line.
@@ -121,7 +101,15 @@ pub type History {
 } where minutes.size == kept_minutes
   claim @start.micros() % 1m.micros() == 0
   claim every at, minute in @minutes {
-    every count in minute.head_counts { minute_of(count.time) == minute_of(@start) + at - current }
+    if minute.head_count is some(count) {
+      minute_of(count.time) == minute_of(@start) + at - current
+    }
+  }
+  // No head count that stands has another within 60 seconds.
+  claim every at in 0..current {
+    if @minutes[at].head_count is some(count) and @minutes[at + 1].head_count is some(next) {
+      next.time - count.time > 60s
+    }
   }
 
 pub const current = kept_minutes - 1
@@ -184,75 +172,59 @@ pub fn History.add_sale(edit self, time: Moment) {
   }
 }
 
+// This is the whole rule for which head counts stand. They're added in the log's order, and each
+// replaces any that's dated within 60 seconds of it. One that's dated before it was a slip, and one
+// that's dated after it is from a screen whose clock is ahead.
 pub fn History.add_head_count(edit self, count: HeadCount) {
   claim @entered() == (old self).entered()
 
   // No head count that came before it can take its place, however that one is dated.
-  claim if @position(count.time) is some(at) { @head_count(at) == count }
+  claim if @position(count.time) is some(at) { @minutes[at].head_count == count }
+  claim @follows_head_count(old self, count)
 
-  // It replaces only those that are dated up to a minute ahead of it.
-  claim every number: Int {
-    before = (old self).minute(number).head_counts
-    if @keeps(minute_of(count.time)) {
-      others = before.filter(other => not 0s < other.time - count.time <= 60s)
-      @minute(number).head_counts
-        == if number == minute_of(count.time) { others + [count] } else { others }
-    } else {
-      @minute(number).head_counts == before
+  at = @position(count.time) else return
+  for near in max(at - 1, 0)..min(at + 2, kept_minutes) {
+    if @minutes[near].head_count is some(other)
+        and -slip_time <= other.time - count.time <= slip_time {
+      @minutes[near].head_count = none
     }
   }
 
-  at = @position(count.time) else return
-
-  // One that came first but is dated a little later is from a screen whose clock is ahead.
-  @minutes[at].drop_counts_just_after(count.time)
-  if at < current { @minutes[at + 1].drop_counts_just_after(count.time) }
-  @minutes[at].head_counts.push(count)
+  @minutes[at].head_count = count
 }
 
-fn Minute.drop_counts_just_after(edit self, time: Moment) {
-  @head_counts.retain(count => not 0s < count.time - time <= slip_time)
-}
+// Whether each minute that's kept has the head count that it should, if this one was added to those
+// of `before`. One that's too old to keep replaces nothing.
+pub spec fn History.follows_head_count(self, before: History, count: HeadCount) -> Bool {
+  every number: Int {
+    (found, earlier) = (@minute(number).head_count, before.minute(number).head_count)
+    is_replaced = @keeps(minute_of(count.time))
+      and earlier is some(other)
+      and -60s <= other.time - count.time <= 60s
 
-spec fn History.is_followed(self, count: HeadCount) -> Bool {
-  any minute in @minutes {
-    any other in minute.head_counts { 0s < other.time - count.time <= 60s }
+    if @keeps(number) {
+      if number == minute_of(count.time) {
+        found == count
+      } else if is_replaced {
+        found is none
+      } else {
+        found == earlier
+      }
+    }
   }
-}
-
-// Returns the head count that stands in the minute at this position. Any before its last were
-// slips.
-pub fn History.head_count(self, at: Size) -> HeadCount? {
-  // It's one of that minute's, and no other anywhere follows it within 60 seconds.
-  claim if result is some(count) {
-    @minutes[at].head_counts.has(count)
-      and minute_of(count.time) == minute_of(@start) + at - current
-      and not @is_followed(count)
-  }
-
-  // A minute has none only if all of its own were slips.
-  claim if result is none {
-    every count in @minutes[at].head_counts { @is_followed(count) }
-  }
-
-  last = try @minutes[at].last_head_count()
-  is_slip =
-    at < current and @minutes[at + 1].head_counts.any(next => next.time - last.time <= slip_time)
-
-  if is_slip { none } else { last }
 }
 
 // The head counts that stand, from the oldest.
 pub fn History.head_counts(self) -> List<HeadCount> {
   claim every count in result {
-    any at in 0..kept_minutes { @head_count(at) == count }
+    any at in 0..kept_minutes { @minutes[at].head_count == count }
   }
 
   claim every at in 0..kept_minutes {
-    if @head_count(at) is some(count) { result.has(count) }
+    if @minutes[at].head_count is some(count) { result.has(count) }
   }
 
-  List.filled_by(kept_minutes, at => @head_count(at)).filter_map(count => count)
+  @minutes.filter_map(minute => minute.head_count)
 }
 
 // Those that may have fallen in a pause that ended by the minute at this position.
@@ -261,13 +233,13 @@ fn History.known_head_counts(self, last: Size = current) -> List<HeadCount> {
     every count in @head_counts() { result.has(count) }
   }
 
-  var counts = List.filled_by(last + 1, at => @head_count(at)).filter_map(count => count)
+  var counts = @minutes[..last + 1].filter_map(minute => minute.head_count)
   if @backlog.head_count is some(count) { counts.push(count) }
   counts
 }
 
 pub fn History.oldest_split(self) -> Split {
-  claim result.head_count == @head_count(0)
+  claim result.head_count == @minutes[0].head_count
     and result.before.entered + result.rest.entered == @minutes[0].entered
     and result.before.sales + result.rest.sales == @minutes[0].sales
     and (result.head_count is not none or result.before == Stretch {})
@@ -276,7 +248,7 @@ pub fn History.oldest_split(self) -> Split {
 
   // This is needed for every minute of the log, so it looks no further than that minute's pauses.
   last = @minutes[0].lulls.filter_map(lull => @position(lull.pause.end)).max() else 0
-  @minutes[0].split(@head_count(0), @known_head_counts(last))
+  @minutes[0].split(@known_head_counts(last))
 }
 
 pub fn History.splits(self) -> List<Split> {
@@ -284,7 +256,7 @@ pub fn History.splits(self) -> List<Split> {
 
   // Each count and sale is on just one side of a head count.
   claim every at, split in result {
-    split.head_count == @head_count(at)
+    split.head_count == @minutes[at].head_count
       and split.before.entered + split.rest.entered == @minutes[at].entered
       and split.before.sales + split.rest.sales == @minutes[at].sales
       and (split.head_count is not none or split.before == Stretch {})
@@ -302,7 +274,7 @@ pub fn History.splits(self) -> List<Split> {
   }
 
   all_counts = @known_head_counts()
-  List.filled_by(kept_minutes, at => @minutes[at].split(@head_count(at), all_counts))
+  @minutes.map(minute => minute.split(all_counts))
 }
 
 pub fn History.add_lull(edit self, lull: Lull) {

@@ -53,7 +53,7 @@ pub fn Report.new(store: Store, policy: Policy, is_log_readable: Bool) -> Report
   claim result.forecast.accounts_for(store.past, store.spread())
 
   // A head count is the line for the rest of its minute, and the waits start from it at its moment.
-  claim if store.past.head_count(current) is some(count) {
+  claim if store.past.minutes[current].head_count is some(count) {
     result.forecast.line == count.waiting * one_shopper
       and result.forecast.outlook().start_of(0) == count.time
   }

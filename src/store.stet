@@ -123,7 +123,7 @@ spec fn keeps_counts(past: History, before: History) -> Bool {
     if past.keeps(number) {
       past.minute(number).entered == before.minute(number).entered
         and past.minute(number).sales == before.minute(number).sales
-        and past.minute(number).head_counts == before.minute(number).head_counts
+        and past.minute(number).head_count == before.minute(number).head_count
     }
   }
 }
@@ -197,19 +197,13 @@ pub fn Store.record(edit self, event: Event) {
     }
   }
 
-  // So is a head count, which takes the place of any that's dated up to a minute ahead of it.
-  claim every number: Int {
-    (counts, before) = (@past.minute(number).head_counts, (old @past).minute(number).head_counts)
-    if @past.keeps(number) {
-      if event.action is :head_count(waiting) and @past.keeps(minute_of(event.time)) {
-        others = before.filter(other => not 0s < other.time - event.time <= 60s)
-        if number == minute_of(event.time) {
-          counts == others + [HeadCount { time: event.time, waiting }]
-        } else {
-          counts == others
-        }
-      } else {
-        counts == before
+  // So is a head count, which takes the place of any that's dated within 60 seconds of it.
+  claim if event.action is :head_count(waiting) {
+    @past.follows_head_count(old @past, HeadCount { time: event.time, waiting })
+  } else {
+    every number: Int {
+      if @past.keeps(number) {
+        @past.minute(number).head_count == (old @past).minute(number).head_count
       }
     }
   }

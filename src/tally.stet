@@ -62,7 +62,7 @@ pub fn Tally.new(past: History, spread: Spread, minutes_ahead: Size) -> Tally {
   claim result.line <= result.early + result.arrivals[..current].sum() + result.missed
   claim result.missed <= past.splits().sum(minute => found_in(minute))
 
-  claim if past.head_count(current) is some(count) {
+  claim if past.minutes[current].head_count is some(count) {
     result.line == count.waiting * one_shopper
   } else {
     holds_the_unserved(
