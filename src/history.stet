@@ -1,16 +1,9 @@
 // The counts for each minute of the last few hours.
-import ./lull { Lull }
+import ./lull { Lull, Pause }
 import ./units { PartOfMinute, one_shopper }
 
 // This covers the longest shopping trip that a Spread allows, with an hour to spare.
 pub const kept_minutes = 240
-
-// A lane that paused while people were seen to be waiting wasn't short of shoppers.
-fn shows_no_line(lull: Lull, head_counts: [HeadCount]) -> Bool {
-  not head_counts.any(
-    count => count.waiting > 0 and lull.pause.start <= count.time < lull.pause.end
-  )
-}
 
 // Two head counts that are dated within this time are taken to be a slip and what put it right.
 const slip_time = 60s
@@ -40,37 +33,15 @@ pub data Minute {
   head_count: HeadCount? = none,
 }
 
-// This goes by the sales alone, as learning does, and a Split goes by the head counts too.
-pub fn Minute.had_no_line(self) -> Bool { @lulls.size > 0 }
+// This goes by the sales alone, as learning does. A head count may show that there was a line all
+// the same, which a Stretch's `had_no_line` allows for.
+pub fn Minute.has_lull(self) -> Bool { @lulls.size > 0 }
 
 // What the door and the registers showed in a minute, or in part of one.
 pub data Stretch { entered: Size = 0, sales: Size = 0, had_no_line: Bool = false }
 
 // A minute that's cut at its head count. If none stands in it, all of it is in `rest`.
 pub data Split { before: Stretch = Stretch {}, head_count: HeadCount? = none, rest: Stretch }
-
-// Whatever has the very same time as the head count came before it.
-fn Minute.split(self, all_counts: [HeadCount]) -> Split {
-  lulls = @lulls.filter(lull => shows_no_line(lull, all_counts))
-  count = @head_count else return Split {
-    rest: Stretch { entered: @entered, sales: @sales, had_no_line: lulls.size > 0 },
-  }
-
-  later = @readings.filter(reading => reading.time > count.time)
-  rest = Stretch {
-    entered: later.sum(reading => reading.entered),
-    sales: later.sum(reading => reading.sales),
-    had_no_line: lulls.any(lull => lull.until > count.time),
-  }
-
-  before = Stretch {
-    entered: @entered - rest.entered,
-    sales: @sales - rest.sales,
-    had_no_line: lulls.any(lull => lull.until <= count.time),
-  }
-
-  Split { before, head_count: count, rest }
-}
 
 // Thousandths of a shopper who were taken out of the line, by a head count or a sign of no line.
 pub data Dropped { time: Moment, people: Size }
@@ -227,15 +198,46 @@ pub fn History.head_counts(self) -> List<HeadCount> {
   @minutes.filter_map(minute => minute.head_count)
 }
 
-// Those that may have fallen in a pause that ended by the minute at this position.
-fn History.known_head_counts(self, last: Size = current) -> List<HeadCount> {
-  claim if last == current {
-    every count in @head_counts() { result.has(count) }
+// A lane that paused while people were counted waiting wasn't short of shoppers.
+fn History.shows_no_line(self, lull: Lull) -> Bool {
+  claim if result {
+    every count in @head_counts() {
+      count.waiting == 0 or not lull.pause.start <= count.time < lull.pause.end
+    }
   }
 
-  var counts = @minutes[..last + 1].filter_map(minute => minute.head_count)
-  if @backlog.head_count is some(count) { counts.push(count) }
-  counts
+  pause = lull.pause
+  minutes = @minutes[(@position(pause.start) else 0)..(@position(pause.end) else current) + 1]
+  not found_line_in(pause, @backlog.head_count)
+    and not minutes.any(minute => found_line_in(pause, minute.head_count))
+}
+
+fn found_line_in(pause: Pause, head_count: HeadCount?) -> Bool {
+  head_count is some(count) and count.waiting > 0 and pause.start <= count.time < pause.end
+}
+
+// Whatever has the very same time as the head count came before it.
+fn History.split(self, at: Size) -> Split {
+  minute = @minutes[at]
+  lulls = minute.lulls.filter(lull => @shows_no_line(lull))
+  count = minute.head_count else return Split {
+    rest: Stretch { entered: minute.entered, sales: minute.sales, had_no_line: lulls.size > 0 },
+  }
+
+  later = minute.readings.filter(reading => reading.time > count.time)
+  rest = Stretch {
+    entered: later.sum(reading => reading.entered),
+    sales: later.sum(reading => reading.sales),
+    had_no_line: lulls.any(lull => lull.until > count.time),
+  }
+
+  before = Stretch {
+    entered: minute.entered - rest.entered,
+    sales: minute.sales - rest.sales,
+    had_no_line: lulls.any(lull => lull.until <= count.time),
+  }
+
+  Split { before, head_count: count, rest }
 }
 
 pub fn History.oldest_split(self) -> Split {
@@ -244,11 +246,9 @@ pub fn History.oldest_split(self) -> Split {
     and result.before.sales + result.rest.sales == @minutes[0].sales
     and (result.head_count is not none or result.before == Stretch {})
 
-  claim if result.before.had_no_line or result.rest.had_no_line { @minutes[0].had_no_line() }
+  claim if result.before.had_no_line or result.rest.had_no_line { @minutes[0].has_lull() }
 
-  // This is needed for every minute of the log, so it looks no further than that minute's pauses.
-  last = @minutes[0].lulls.filter_map(lull => @position(lull.pause.end)).max() else 0
-  @minutes[0].split(@known_head_counts(last))
+  @split(0)
 }
 
 pub fn History.splits(self) -> List<Split> {
@@ -273,8 +273,7 @@ pub fn History.splits(self) -> List<Split> {
     }
   }
 
-  all_counts = @known_head_counts()
-  @minutes.map(minute => minute.split(all_counts))
+  List.filled_by(kept_minutes, at => @split(at))
 }
 
 pub fn History.add_lull(edit self, lull: Lull) {
@@ -297,10 +296,7 @@ pub fn History.drop_lulls(edit self, lane: Size, began: Moment, ended: Moment) {
 // Whether a head count, or a sale that began, at this time or later showed an empty line.
 pub fn History.had_no_line_since(self, time: Moment) -> Bool {
   if @head_counts().any(count => count.waiting == 0 and count.time >= time) { return true }
-  counts = @known_head_counts()
-  @minutes.any(
-    minute => minute.lulls.any(lull => lull.until >= time and shows_no_line(lull, counts))
-  )
+  @minutes.any(minute => minute.lulls.any(lull => lull.until >= time and @shows_no_line(lull)))
 }
 
 // The sales that ended at this time or later.

@@ -3,7 +3,7 @@
 // No sale can be matched to the person who came in, so this tries every average shopping time. Each
 // predicts arrivals from the door counts, and the best is the one whose arrivals follow the sales
 // most closely. Time in a line would look like shopping time, so they're only compared in minutes
-// when there was no line.
+// when there was no line. That goes by the lulls in the sales, and never by a head count.
 import ./history { History }
 import ./spread { Share, ShoppingMinutes, Spread }
 import ./units { one_shopper }
@@ -80,7 +80,7 @@ const surprises = List.filled_by(
 // Takes the position of each minute in turn, and the sales to count in it. A sale ends
 // `sale_minutes` after its shopper reached the register.
 pub fn Learner.study(edit self, past: History, at: Size, sold: Size, sale_minutes: Size) {
-  is_comparable = past.minutes[at].had_no_line()
+  is_comparable = past.minutes[at].has_lull()
   total_kept = if is_comparable { 1.0 - total_fading } else { 1.0 }
   @sales = @sales * total_kept + F64(sold)
   @sales_to_compare += sold

@@ -128,8 +128,8 @@ spec fn keeps_counts(past: History, before: History) -> Bool {
   }
 }
 
-spec fn is_newly_marked(past: History, before: History, number: Int) -> Bool {
-  past.minute(number).had_no_line() and not before.minute(number).had_no_line()
+spec fn has_gained_lull(past: History, before: History, number: Int) -> Bool {
+  past.minute(number).has_lull() and not before.minute(number).has_lull()
 }
 
 // Moves the store's clock on. It never goes back.
@@ -139,7 +139,7 @@ pub fn Store.advance(edit self, now: Moment) {
   claim keeps_counts(@past, old @past)
 
   // However long the lanes are silent, that's no sign of an empty line.
-  claim every number: Int { not is_newly_marked(@past, old @past, number) }
+  claim every number: Int { not has_gained_lull(@past, old @past, number) }
 
   latest = max(@now, now)
   var rolled = 0
@@ -162,7 +162,7 @@ pub fn Store.advance(edit self, now: Moment) {
 fn Store.end_minute(edit self) {
   proved require @past.start + 1m - @past.start == 1m
   claim keeps_counts(@past, old @past) and minute_of(@past.start) == minute_of(old @past.start) + 1
-  claim every number: Int { not is_newly_marked(@past, old @past, number) }
+  claim every number: Int { not has_gained_lull(@past, old @past, number) }
 
   // For as long as sales go on, whoever is left from the oldest minute is carried over.
   claim if @last_sale is some(last) and @now - last < 4h {
@@ -239,9 +239,9 @@ pub fn Store.record(edit self, event: Event) {
     }
   }
 
-  // A minute comes to count as having had no line only if this is a sale that ended a lull in it.
+  // A minute comes to have a lull only if this is the sale that ended it.
   claim every number: Int {
-    if is_newly_marked(@past, old @past, number) {
+    if has_gained_lull(@past, old @past, number) {
       event.action is :sale(at, took)
         and (old @lanes)[at].idle_until(event.time, took) is some(began)
         and minute_of(began) == number

@@ -7,7 +7,7 @@ test "a minute had no line if a long pause ended in it, but not if its lanes wer
   }
 
   store.advance(noon + 10m)
-  expect store.past.up_to(history.current - 1, 10).map(minute => minute.had_no_line())
+  expect store.past.up_to(history.current - 1, 10).map(minute => minute.has_lull())
     == [false, false, true, false, false, false, false, false, false, false]
 }
 
@@ -108,14 +108,14 @@ test "no pause of up to a minute is taken for an empty line, however quick the s
 ) {
   took = each(1, 5, 20, 80)
   store = after_serving(pauses.map(pause => Shopper { pause, took }), took, :open)
-  expect store.past.minutes.count(minute => minute.had_no_line()) == 0
+  expect store.past.minutes.count(minute => minute.has_lull()) == 0
 }
 
 test "a very quick lane that stops selling had no line only once it sells again" {
   var store = after_serving([], 5, :open)
   store.advance(noon + 2m)
   store.record(Event { time: noon + 2m + 5s, action: :sale(0, 5) })
-  expect store.past.up_to(history.current, 3).map(minute => minute.had_no_line())
+  expect store.past.up_to(history.current, 3).map(minute => minute.has_lull())
     == [false, false, true]
 }
 
@@ -149,14 +149,14 @@ test "lanes that never rested had a line throughout, however long or late their 
 
   for at, minute in store.past.minutes {
     end = store.past.start + 1m * (at + 1 - history.current)
-    expect end > first_rest or not minute.had_no_line()
+    expect end > first_rest or not minute.has_lull()
   }
 }
 
 // The minutes of the first quarter of an hour that had no line.
 fn minutes_without_line(store: Store) -> List<Int> {
   first = history.current - (store.past.start - noon).seconds() / 60
-  List.filled_by(15, at => at).filter(at => store.past.minutes[first + at].had_no_line())
+  List.filled_by(15, at => at).filter(at => store.past.minutes[first + at].has_lull())
 }
 
 test "a late sale takes back only its own lane's lulls, and only those that it falls in" {
