@@ -28,7 +28,7 @@ pub data Forecast {
   allowance: List<Size>,
   // Counted shoppers who won't reach the registers until after the last minute.
   later: Size,
-  // Those whom head counts added, since the door must have missed them.
+  // Those whom head counts in the kept minutes added, since the door must have missed them.
   missed: Size,
 } where counted.size == forecast_minutes and allowance.size == forecast_minutes
 

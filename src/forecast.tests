@@ -1,3 +1,4 @@
+import ./history { Backlog }
 import ./helpers/stores { lull_until, noon }
 
 // Adds so many minutes, which each have these counts.
@@ -7,7 +8,7 @@ fn pass_minutes(edit past: History, count: Int, entered: Size, sales: Int, is_id
     for _ in 0..sales { past.add_sale(past.start) }
     if is_idle { past.add_lull(lull_until(past.start)) }
 
-    past.roll()
+    past.roll(Backlog {})
   }
 }
 

@@ -1,4 +1,7 @@
-// The counts for each minute of the last few hours.
+// What happened in each minute of the last four hours: the people who came in, the sales, the lulls
+// and the head count that stands. A backlog holds what's left of the shoppers from before then.
+//
+// For the forecast, each minute is split at its head count, and says whether it had no line.
 import ./lull { Lull, Pause }
 import ./units { PartOfMinute, one_shopper }
 
@@ -54,8 +57,9 @@ pub data Backlog {
   arrivals: List<Size> = [],
   // From the oldest.
   dropped: List<Dropped> = [],
-  // All whom head counts have added, since the door must have missed them.
-  missed: Size = 0,
+  // All whom head counts added before the oldest minute, since the door must have missed them. Only
+  // claims read this. Those who were added in the kept minutes are a Forecast's `missed`.
+  missed_earlier: Size = 0,
   // The last head count of one or more, which may have fallen in a pause that ended later.
   head_count: HeadCount? = none,
 }
@@ -109,7 +113,7 @@ pub fn History.new(now: Moment) -> History {
 pub spec fn History.entered(self) -> Int { @minutes.sum(minute => minute.entered) }
 
 // Ends the current minute, and forgets all of the oldest but this backlog.
-pub fn History.roll(edit self, take backlog: Backlog = Backlog {}) {
+pub fn History.roll(edit self, take backlog: Backlog) {
   proved require @start + 1m - @start == 1m  // Time hasn't run out.
   claim @entered() == (old self).entered() - (old @minutes)[0].entered
   claim minute_of(@start) == minute_of(old @start) + 1 and @backlog == backlog

@@ -4,7 +4,7 @@ fn after_door_counts(counts: [Size]) -> History {
   var history = History.new(noon)
   for people in counts {
     history.add_entries(history.start, people)
-    history.roll()
+    history.roll(Backlog {})
   }
 
   history
@@ -13,7 +13,7 @@ fn after_door_counts(counts: [Size]) -> History {
 test "a count goes in the minute when it happened" {
   var history = History.new(noon + 30s)
   history.add_entries(noon + 59s, 1)
-  history.roll()
+  history.roll(Backlog {})
   history.add_entries(noon + 1m, 10)
   history.add_entries(noon, 2)
   history.add_sale(noon - 1ms)
@@ -46,7 +46,7 @@ test "sales are counted back to the last minute that had no line" {
   var history = History.new(noon)
   for _ in 0..5 {
     history.add_sale(history.start)
-    history.roll()
+    history.roll(Backlog {})
   }
 
   expect history.unbroken_sales() == 5
@@ -82,9 +82,9 @@ test "a head count replaces any that's already there and dated up to a minute ah
 test "a head count is forgotten after four hours" {
   var history = History.new(noon)
   history.add_head_count(HeadCount { time: noon, waiting: 5 })
-  for _ in 0..239 { history.roll() }
+  for _ in 0..239 { history.roll(Backlog {}) }
   expect history.head_counts().size == 1
-  history.roll()
+  history.roll(Backlog {})
   history.add_head_count(HeadCount { time: noon + 59s, waiting: 6 })
   expect history.head_counts().is_empty()
 }

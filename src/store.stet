@@ -50,7 +50,7 @@ pub type Store {
   // It never holds more people than came in, and each lane is just as its orders left it.
   claim @past.entered() <= people_in(@events)
   claim @past.backlog.people() + @past.entered() * one_shopper
-    <= people_in(@events) * one_shopper + @past.backlog.missed
+    <= people_in(@events) * one_shopper + @past.backlog.missed_earlier
   claim every at, lane in @lanes { lane.duty == duty_after(@events, at) }
   claim @interventions == @events.count(event => event.action is :order(_, _) | :head_count(_))
   claim minute_of(@past.start) == minute_of(@now)

@@ -14,7 +14,7 @@ pub type Tally {
   pub readonly arrivals: List<Size>,
   // The other shoppers, who had reached them by a head count or before the oldest minute.
   pub readonly early: Size = 0,
-  // Those whom head counts added, since the door must have missed them.
+  // Those whom head counts in the kept minutes added, since the door must have missed them.
   pub readonly missed: Size = 0,
   // From the oldest.
   dropped: List<Dropped> = [],
@@ -128,8 +128,8 @@ pub fn next_backlog(past: History, spread: Spread) -> Backlog {
   spec buyers = past.minutes[0].entered * spread.buyers
 
   // Nobody joins it but those who came in during that minute, and any whom its head count added.
-  claim result.people() - result.missed <= before.people() - before.missed + buyers
-  claim before.missed <= result.missed <= before.missed + found_in(oldest)
+  claim result.people() - result.missed_earlier <= before.people() - before.missed_earlier + buyers
+  claim before.missed_earlier <= result.missed_earlier <= before.missed_earlier + found_in(oldest)
 
   // Nobody leaves the line or the aisles but by a sale, a head count or a sign of an empty line.
   claim if oldest.head_count is none and not oldest.rest.had_no_line {
@@ -148,7 +148,7 @@ pub fn next_backlog(past: History, spread: Spread) -> Backlog {
     line: tally.line,
     arrivals: copy tally.arrivals[1..],
     dropped,
-    missed: past.backlog.missed + tally.missed,
+    missed_earlier: past.backlog.missed_earlier + tally.missed,
     head_count: if minute.head_count is some(count) and count.waiting > 0 {
       count
     } else {

@@ -53,7 +53,7 @@ test "a head count is the line until its minute ends, and then later sales come 
   past.count(3h + 10s, 12)
   for second in [5, 10, 11, 59] { past.add_sale(noon + 3h + 1s * second) }
   expect tally_of(past).line == 12_000
-  past.roll()
+  past.roll(Backlog {})
   expect tally_of(past).line == 10_000
 }
 
