@@ -46,22 +46,6 @@ pub spec fn Forecast.accounts_for(self, past: History, spread: Spread) -> Bool {
       or holds_the_unserved(@line, past.backlog, past.splits()[..current], arrivals[..current]))
 }
 
-// Arrivals of those who have come through the door, for each minute from the oldest that's kept.
-pub fn counted_arrivals(past: History, spread: Spread) -> List<Size> {
-  claim result.size >= current + forecast_minutes
-  claim every minute, arriving in result {
-    arriving == spread.arriving_in(
-      past.minutes.map(each => each.entered) + List.filled(forecast_minutes, Size(0)),
-      minute,
-    )
-  }
-
-  claim result.sum() == past.entered() * spread.buyers
-
-  entered = past.minutes.map(minute => minute.entered) + List.filled(forecast_minutes, Size(0))
-  spread.arrivals(entered)
-}
-
 pub fn Forecast.new(past: History, spread: Spread, now: Moment) -> Forecast {
   require past.start <= now < past.start + 1m
 

@@ -179,7 +179,7 @@ pub fn Report.new(store: Store, policy: Policy, is_log_readable: Bool) -> Report
 fn find_doubt(store: Store, outlook: Outlook, target: Seconds) -> Doubt? {
   if store.door.is_silent(store.now) { return :door_silent }
   if store.is_door_stuck() { return :door_stuck }
-  if store.are_registers_silent() and recent_arrivals(store) >= missing_sales * one_shopper {
+  if store.are_registers_silent() and due_by_door_alone(store) >= missing_sales * one_shopper {
     return :registers_silent
   }
 
@@ -199,6 +199,15 @@ fn lane_to_check(store: Store, outlook: Outlook, target: Seconds) -> Size? {
   if first_miss(outlook, others, target, now) is none { none } else { lowest }
 }
 
-fn recent_arrivals(store: Store) -> Int {
-  forecast.counted_arrivals(store.past, store.spread())[current - silent_minutes..current].sum()
+// The thousandths of a shopper who were due at the registers in the last ten minutes, by the door's
+// reports alone. This mustn't come from the forecast's Tally, in which a head count moves shoppers
+// out of those minutes, since giving one would then end the doubt while the registers stayed
+// silent.
+fn due_by_door_alone(store: Store) -> Int {
+  claim result == range_list(current - 10, current).sum(minute => {
+    store.spread().arriving_in(store.past.minutes.map(each => each.entered), minute)
+  })
+
+  entered = store.past.minutes.map(minute => minute.entered)
+  store.spread().arrivals(entered)[current - silent_minutes..current].sum()
 }

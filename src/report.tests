@@ -65,6 +65,18 @@ test "silent registers are only suspect if shoppers should have reached them" {
   expect verdict(store) == (:call(3, store.now, 5), none)
 }
 
+test "a head count neither ends the doubt about silent registers nor raises it" {
+  (people, doubt) = each<(store.People, Doubt?)>((40, :registers_silent), (0, none))
+  var store = three_lanes()
+  trade(edit store, 30, entering: 0, is_selling: false)
+  trade(edit store, 1, entering: people, is_selling: false)
+
+  // This takes everyone who was still shopping into the line, so the forecast has nobody due.
+  store.record(Event { time: store.now, action: :head_count(50) })
+  trade(edit store, 20, entering: 0, is_selling: false)
+  expect verdict(store).1 == doubt
+}
+
 test "once everyone has paid, the margin keeps the lanes open until a sale shows an empty line" {
   var store = three_lanes()
   trade(edit store, 60, entering: 1, is_selling: true)
