@@ -173,10 +173,10 @@ pub fn App.give_head_count(edit self, waiting: Waiting) {
 
   // It's saved once at most, and confirmed only after that.
   claim LogFile.add.calls.size <= 1
-  claim before count_confirmation(_, _) { (old @source) is :demo(_) or LogFile.add returned _ }
+  claim before head_count_confirmation(_, _) { (old @source) is :demo(_) or LogFile.add returned _ }
 
   if not @prepare_to_save() or not @save(:head_count(waiting)) { return }
-  @notice = count_confirmation(waiting, is_log_readable: @read_failure is none)
+  @notice = head_count_confirmation(waiting, is_log_readable: @read_failure is none)
 }
 
 // Brings the store up to this moment. Returns false, and says why, if the log can't be read.
@@ -201,7 +201,7 @@ fn App.save(edit self, action: Action) -> Bool {
   true
 }
 
-fn count_confirmation(waiting: Waiting, is_log_readable: Bool) -> Text {
+fn head_count_confirmation(waiting: Waiting, is_log_readable: Bool) -> Text {
   if is_log_readable { "Your head count of {waiting} is in." } else { saved_but_unread }
 }
 

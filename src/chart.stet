@@ -18,7 +18,7 @@ data Chart { bars: List<Bar>, top: Int, top_label: Text, limit_label: Text, colo
 
 pub fn show_arrivals(report: Report, height: ui.Length) {
   bars = List.filled_by(forecast_minutes, minute => Bar {
-    solid: report.forecast.counted[minute],
+    solid: report.forecast.in_store[minute],
     faint: report.forecast.allowance[minute],
     limit: report.speeds[minute],
   })

@@ -23,25 +23,25 @@ pub data Forecast {
   // How much longer than that the line may be, by chance.
   line_margin: Size,
   // Arrivals of people who have come through the door.
-  counted: List<Size>,
+  in_store: List<Size>,
   // Arrivals of other people, who will come in if the door keeps its pace.
   allowance: List<Size>,
-  // Counted shoppers who won't reach the registers until after the last minute.
+  // Those in the store who won't reach the registers until after the last minute.
   later: Size,
   // Those whom head counts in the kept minutes added, since the door must have missed them.
   missed: Size,
-} where counted.size == forecast_minutes and allowance.size == forecast_minutes
+} where in_store.size == forecast_minutes and allowance.size == forecast_minutes
 
-// Whether nobody is lost. Each counted shopper who will pay is either still to come, in the minute
+// Whether nobody is lost. Everyone who came in and will pay is either still to come, in the minute
 // that the spread gives, or was due earlier or found by a head count, and is then in the line
 // unless they've left it.
 pub spec fn Forecast.accounts_for(self, past: History, spread: Spread) -> Bool {
   tally = Tally.new(past, spread, forecast_minutes)
   arrivals = tally.arrivals
   @start == past.start
-    and tally.early + arrivals[..current].sum() + @counted.sum() + @later
+    and tally.early + arrivals[..current].sum() + @in_store.sum() + @later
       == past.backlog.people() + past.entered() * spread.buyers
-    and @counted == arrivals[current..current + forecast_minutes]
+    and @in_store == arrivals[current..current + forecast_minutes]
     and (@head_count is not none
       or holds_the_unserved(@line, past.backlog, past.splits()[..current], arrivals[..current]))
 }
@@ -50,7 +50,7 @@ pub fn Forecast.new(past: History, spread: Spread, now: Moment) -> Forecast {
   require past.start <= now < past.start + 1m
 
   // Between the line and all the minutes to come, nobody is counted more than once.
-  claim result.line + result.counted.sum() + result.later
+  claim result.line + result.in_store.sum() + result.later
     <= past.backlog.people() + past.entered() * one_shopper + result.missed
   claim result.missed <= past.splits().sum(minute => found_in(minute))
   claim result.accounts_for(past, spread)
@@ -66,7 +66,7 @@ pub fn Forecast.new(past: History, spread: Spread, now: Moment) -> Forecast {
     head_count: past.minutes[current].head_count,
     line: tally.line,
     line_margin: (past.unbroken_sales() * one_shopper * one_shopper).isqrt() * margin_percent / 100,
-    counted: copy arrivals[current..current + forecast_minutes],
+    in_store: copy arrivals[current..current + forecast_minutes],
     allowance: newcomers(past.door_pace(), spread, past.start + 1m - now),
     later: arrivals[current + forecast_minutes..].sum(),
     missed: tally.missed,
@@ -85,7 +85,7 @@ pub fn Forecast.outlook(self) -> Outlook {
   claim result.first_length == if @head_count is some(count) { count.rest_of_minute() } else { 1m }
   claim result.arrivals.size == forecast_minutes
   claim every minute, arriving in result.arrivals {
-    arriving == @counted[minute] + @allowance[minute]
+    arriving == @in_store[minute] + @allowance[minute]
   }
 
   Outlook {
@@ -93,7 +93,7 @@ pub fn Forecast.outlook(self) -> Outlook {
     line: @line + @line_margin,
     arrivals: List.filled_by(
       forecast_minutes,
-      minute => Size(@counted[minute] + @allowance[minute]),
+      minute => Size(@in_store[minute] + @allowance[minute]),
     ),
     first_length: @head_count?.rest_of_minute() else 1m,
   }

@@ -19,7 +19,7 @@ test "a coachload is counted exactly once, however long ago it came" {
   past.add_entries(noon, 40)
   pass_minutes(edit past, each(0, 1, 5, 14, 20, 45, 100), entered: 0, sales: 0, is_idle: false)
   found = forecast_of(past)
-  expect found.line + found.counted.sum() + found.later == 40 * one_shopper
+  expect found.line + found.in_store.sum() + found.later == 40 * one_shopper
   expect found.allowance.sum() == 0
 }
 
@@ -36,7 +36,7 @@ test "with a steady door, arrivals stay steady for the whole half hour" {
   pass_minutes(edit past, 90, entered: 3, sales: 3, is_idle: true)
   found = forecast_of(past)
   expect found.outlook().arrivals.all(arriving => arriving == 3000)
-  expect found.allowance[0] == 0 and found.counted[30] < found.allowance[30]
+  expect found.allowance[0] == 0 and found.in_store[30] < found.allowance[30]
 }
 
 test "the allowance gives way to real counts as the minute passes" {

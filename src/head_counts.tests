@@ -201,7 +201,7 @@ test "the line and those still shopping are the model's" (seed: Int, later: u8) 
   wanted = modeled(without_slips(log), now)
 
   // The code rounds to thousandths, a few times for each step.
-  for at, amount in [found.line, found.counted.sum() + found.later, found.missed] {
+  for at, amount in [found.line, found.in_store.sum() + found.later, found.missed] {
     expect (F64(amount) / 1000.0 - wanted[at]).abs() < 0.03
   }
 }
@@ -214,7 +214,7 @@ test "they're still the model's after half a day, with or without a long gap in 
   now = log.last()?.0 else 0
   found = forecast_after(log, now)
   wanted = modeled(without_forgotten(without_slips(log), now), now)
-  for at, amount in [found.line, found.counted.sum() + found.later] {
+  for at, amount in [found.line, found.in_store.sum() + found.later] {
     expect (F64(amount) / 1000.0 - wanted[at]).abs() < 0.03
   }
 }

@@ -22,7 +22,7 @@ pub fn HeadCount.rest_of_minute(self) -> PartOfMinute {
   1m - 1us * @time.micros().floor_mod(1m.micros())
 }
 
-// One door count or sale.
+// One door report or sale.
 pub data Reading { time: Moment, entered: Size = 0, sales: Size = 0 }
 
 pub data Minute {
@@ -127,7 +127,7 @@ pub fn History.roll(edit self, take backlog: Backlog) {
   @backlog = backlog
 }
 
-// A count that's reported late still goes in its own minute, unless that has been forgotten.
+// A door report that comes late still goes in its own minute, unless that has been forgotten.
 pub fn History.add_entries(edit self, time: Moment, people: Size) {
   claim @entered()
     == (old self).entered() + if (old self).position(time) is none { 0 } else { people }
@@ -258,7 +258,7 @@ pub fn History.oldest_split(self) -> Split {
 pub fn History.splits(self) -> List<Split> {
   claim result.size == kept_minutes
 
-  // Each count and sale is on just one side of a head count.
+  // Each entry and sale is on just one side of a head count.
   claim every at, split in result {
     split.head_count == @minutes[at].head_count
       and split.before.entered + split.rest.entered == @minutes[at].entered
@@ -319,17 +319,17 @@ pub fn History.position(self, time: Moment) -> Size? {
   if 0 <= at <= current { at } else { none }
 }
 
-// Returns up to `count` minutes, of which the last is at position `last`.
-pub fn History.up_to(self, last: Size, count: Size) -> [Minute] {
-  @minutes[..last + 1].last_items(count)
+// Returns up to `length` minutes, of which the last is at position `last`.
+pub fn History.up_to(self, last: Size, length: Size) -> [Minute] {
+  @minutes[..last + 1].last_items(length)
 }
 
 // The sales that the lanes have made since they last had no line, or it was counted.
 pub fn History.unbroken_sales(self) -> Size {
   splits = @splits()
   last_break = splits.find_last_where(split => split.rest.had_no_line) else -1
-  last_count = splits.find_last_where(split => split.head_count is not none) else 0
-  splits[max(last_break + 1, last_count)..].sum(split => split.rest.sales)
+  last_head_count = splits.find_last_where(split => split.head_count is not none) else 0
+  splits[max(last_break + 1, last_head_count)..].sum(split => split.rest.sales)
 }
 
 // Thousandths of a person a minute. It's the median of the last three spans of five minutes, so

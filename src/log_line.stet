@@ -34,7 +34,7 @@ pub fn parse(line: [u8], lanes: LaneCount) -> Event? {
   happened = time.parse(stamp) else fail Problem.bad_time
   action: Action = match words[1..] {
     ["enter"] => :enter(1)
-    ["enter", count] => :enter(people(count))
+    ["enter", number] => :enter(people(number))
     ["lane", lane, "sale"] => :sale(position(lane, lanes), none)
     ["lane", lane, "sale", took] => :sale(position(lane, lanes), seconds(took))
     ["lane", lane, "call", walk] => :order(position(lane, lanes), :call(seconds(walk)))
@@ -78,7 +78,7 @@ fn position(word: Str, lanes: LaneCount) -> LaneAt {
 
 pub fn format(event: Event) -> Text {
   action = match event.action {
-    :enter(count) => "enter {count}"
+    :enter(number) => "enter {number}"
     :sale(at, none) => "lane {at + 1} sale"
     :sale(at, some(took)) => "lane {at + 1} sale {took}s"
     :order(at, :call(walk)) => "lane {at + 1} call {walk}s"

@@ -48,7 +48,7 @@ pub data Report {
 }
 
 pub fn Report.new(store: Store, policy: Policy, is_log_readable: Bool) -> Report {
-  claim result.forecast.line + result.forecast.counted.sum() + result.forecast.later
+  claim result.forecast.line + result.forecast.in_store.sum() + result.forecast.later
     <= store.past.backlog.people() + store.past.entered() * one_shopper + result.forecast.missed
   claim result.forecast.accounts_for(store.past, store.spread())
 

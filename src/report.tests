@@ -187,7 +187,7 @@ test "while no sale is reported, all who are due join the line, and its margin s
   // What the last sale showed is taken in at the end of its minute.
   store.advance(store.past.start + 1m)
   before = Report.new(store, usual, is_log_readable: true).forecast
-  var inside = before.line + before.counted.sum() + before.later
+  var inside = before.line + before.in_store.sum() + before.later
   for (gap, unsold) in silence {
     time = store.now + 1s * gap
     match unsold {
@@ -200,6 +200,6 @@ test "while no sale is reported, all who are due join the line, and its margin s
 
     after = Report.new(store, usual, is_log_readable: true).forecast
     expect after.line >= before.line and after.line_margin == before.line_margin
-    expect after.line + after.counted.sum() + after.later == inside
+    expect after.line + after.in_store.sum() + after.later == inside
   }
 }

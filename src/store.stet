@@ -23,7 +23,7 @@ pub type LaneCount = Int where 1 <= it <= max_lanes
 // A lane's position in the store's list.
 pub type LaneAt = Int where 0 <= it < max_lanes
 
-// No door lets in more at once, so a larger count comes from a fault.
+// No door lets in more at once, so a larger number comes from a fault.
 pub type People = Int where 0 <= it <= 10_000
 
 pub type Action =
@@ -117,8 +117,8 @@ pub fn Store.is_door_stuck(self) -> Bool { @door.is_stuck(@past, @now) }
 
 pub fn Store.are_registers_silent(self) -> Bool { is_silent(@last_sale, @now) }
 
-// Whether each minute that's still kept has the counts that it had before.
-spec fn keeps_counts(past: History, before: History) -> Bool {
+// Whether each minute that's still kept has the entries, sales and head count that it had before.
+spec fn keeps_minutes(past: History, before: History) -> Bool {
   every number: Int {
     if past.keeps(number) {
       past.minute(number).entered == before.minute(number).entered
@@ -136,7 +136,7 @@ spec fn has_gained_lull(past: History, before: History, number: Int) -> Bool {
 pub fn Store.advance(edit self, now: Moment) {
   claim @past.entered() <= (old @past).entered()
   claim @events == old @events and @lanes == old @lanes and @now == max(old @now, now)
-  claim keeps_counts(@past, old @past)
+  claim keeps_minutes(@past, old @past)
 
   // However long the lanes are silent, that's no sign of an empty line.
   claim every number: Int { not has_gained_lull(@past, old @past, number) }
@@ -146,7 +146,7 @@ pub fn Store.advance(edit self, now: Moment) {
   while now - @past.start >= 1m {
     invariant minute_of(@past.start) == minute_of(old @past.start) + rolled
 
-    // By now every count has been forgotten, so the rest of a long gap can be skipped.
+    // By now every minute has been forgotten, so the rest of a long gap can be skipped.
     if rolled == kept_minutes {
       @past = History.new(now)
       break
@@ -161,7 +161,7 @@ pub fn Store.advance(edit self, now: Moment) {
 
 fn Store.end_minute(edit self) {
   proved require @past.start + 1m - @past.start == 1m
-  claim keeps_counts(@past, old @past) and minute_of(@past.start) == minute_of(old @past.start) + 1
+  claim keeps_minutes(@past, old @past) and minute_of(@past.start) == minute_of(old @past.start) + 1
   claim every number: Int { not has_gained_lull(@past, old @past, number) }
 
   // For as long as sales go on, whoever is left from the oldest minute is carried over.
@@ -183,7 +183,7 @@ pub fn Store.record(edit self, event: Event) {
   claim @past.entered()
     <= (old @past).entered() + if event.action is :enter(people) { people } else { 0 }
 
-  // A count or a sale is added once, to its own minute, and the other minutes keep theirs.
+  // A door report or a sale is added once, to its own minute, and the other minutes keep theirs.
   claim @now == max(old @now, event.time)
   claim every number: Int {
     (minute, before) = (@past.minute(number), (old @past).minute(number))

@@ -177,7 +177,7 @@ fn Tally.starting_with(backlog: Backlog, minutes: Size) -> Tally {
   Tally { line: backlog.line, arrivals, early, dropped: backlog.dropped }
 }
 
-// Takes the door counts and any head count of the minute at this position.
+// Takes the door reports and any head count of the minute at this position.
 fn Tally.take_in(edit self, minute: Split, at: Size, spread: Spread) {
   require at < @arrivals.size
   spec entered = minute.rest.entered

@@ -139,7 +139,7 @@ fn log_trouble(app: App) {
 fn estimates(app: App) {
   forecast = app.report.forecast
   habits = app.store.learner.habits()
-  shopping = whole_people(forecast.counted.sum() + forecast.later)
+  shopping = whole_people(forecast.in_store.sum() + forecast.later)
   line = if app.report.advice is :shut { "" } else { " → {whole_people(forecast.line)} in line" }
   source = if habits.is_learned { "learned" } else { "assumed" }
   ui.row(gap: 2, () => {

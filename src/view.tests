@@ -77,7 +77,7 @@ test "the demo can be paused, and sent a coach" {
   before = screen.app.report.forecast
   screen.session.advance(1s)
   expect screen.press("b").contains("Fri 16:20:00")
-  expect screen.app.report.forecast.counted.sum() > before.counted.sum() + 20_000
+  expect screen.app.report.forecast.in_store.sum() > before.in_store.sum() + 20_000
 }
 
 test "the demo's speed goes in steps, and stops at each end" {
