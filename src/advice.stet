@@ -26,23 +26,29 @@ pub type Advice =
   // The store is shut, so there's nothing to advise. A Report says this in place of any other.
   | shut
 
-pub fn advise(outlook: Outlook, lanes: [Lane], policy: Policy, now: Moment) -> Advice {
-  claim if result is :close(at) {
-    at < lanes.size
-      and lanes[at].status(now) is :open
-      and meets_target(outlook, after_order(lanes, at, :close, now), policy.target, now)
-  }
+// What has to be true whenever the screen says that this lane can close.
+pub spec fn is_safe_to_close(
+  outlook: Outlook,
+  lanes: [Lane],
+  at: Size,
+  target: Seconds,
+  now: Moment,
+) -> Bool {
+  if at >= lanes.size or lanes[at].status(now) is not :open { return false }
 
   // However quiet it is, the store is never left without an open lane.
-  claim if result is :close(at) {
-    any other, lane in lanes { other != at and lane.status(now) is :open }
-  }
+  leaves_one_open = any other, lane in lanes { other != at and lane.status(now) is :open }
 
   // An idle lane may have lost its cashier, so one that's selling is never closed ahead of it.
-  claim if result is :close(at) and (any lane in lanes { lane.seems_idle(now) }) {
-    lanes[at].seems_idle(now)
-  }
+  puts_idle_first = lanes[at].seems_idle(now) or every lane in lanes { not lane.seems_idle(now) }
 
+  leaves_one_open
+    and puts_idle_first
+    and meets_target(outlook, after_order(lanes, at, :close, now), target, now)
+}
+
+pub fn advise(outlook: Outlook, lanes: [Lane], policy: Policy, now: Moment) -> Advice {
+  claim if result is :close(at) { is_safe_to_close(outlook, lanes, at, policy.target, now) }
   claim result is not :shut
   claim (result is :steady | :close(_)) == meets_target(outlook, lanes, policy.target, now)
   claim if result is :call(at, _, _) {
@@ -100,20 +106,44 @@ pub fn after_order(lanes: [Lane], at: Size, order: Order, now: Moment) -> List<L
   changed
 }
 
-// Lanes are called from the lowest number up, so they're closed from the highest down. While any is
-// idle, only those are considered. Otherwise the lowest stays open.
-fn lane_to_close(outlook: Outlook, lanes: [Lane], target: Seconds, now: Moment) -> Size? {
-  claim if result is some(at) {
-    at < lanes.size
-      and lanes[at].status(now) is :open
-      and meets_target(outlook, after_order(lanes, at, :close, now), target, now)
-      and any other, lane in lanes { other != at and lane.status(now) is :open }
-  }
+// Which lanes may close, as long as the others can cope.
+type Closable = no_lane | idle_lanes | open_lanes
 
-  if lanes.any(lane => lane.status(now) is :walking) { return none }
+fn closable(lanes: [Lane], now: Moment) -> Closable {
+  lowest = lanes.find_where(lane => lane.status(now) is :open)
+  if lanes.find_last_where(lane => lane.status(now) is :open) == lowest { return :no_lane }
+  if lanes.any(lane => lane.seems_idle(now)) { :idle_lanes } else { :open_lanes }
+}
+
+fn Closable.includes(self, lane: Lane, now: Moment) -> Bool {
+  match self {
+    :no_lane => false
+    :idle_lanes => lane.seems_idle(now)
+    :open_lanes => lane.status(now) is :open
+  }
+}
+
+fn copes_without(outlook: Outlook, lanes: [Lane], at: Size, target: Seconds, now: Moment) -> Bool {
+  first_miss(outlook, after_order(lanes, at, :close, now), target, now) is none
+}
+
+// Whether advice to close this lane is still safe, though it may no longer be the one to choose.
+pub fn can_spare(outlook: Outlook, lanes: [Lane], at: Size, target: Seconds, now: Moment) -> Bool {
+  closable(lanes, now).includes(lanes[at], now) and copes_without(outlook, lanes, at, target, now)
+}
+
+// Chooses the highest lane that can be spared, since lanes are called from the lowest up. New
+// advice asks three things more than `can_spare`, so that it isn't soon taken back:
+// - No cashier is on the way.
+// - The lowest open lane stays open, unless it's idle.
+// - The others could cope with more arrivals than are expected.
+fn lane_to_close(outlook: Outlook, lanes: [Lane], target: Seconds, now: Moment) -> Size? {
+  claim if result is some(at) { is_safe_to_close(outlook, lanes, at, target, now) }
+
+  choice = closable(lanes, now)
+  if choice is :no_lane or lanes.any(lane => lane.status(now) is :walking) { return none }
   lowest = try lanes.find_where(lane => lane.status(now) is :open)
-  if lanes.find_last_where(lane => lane.status(now) is :open) == lowest { return none }
-  is_any_idle = lanes.any(lane => lane.seems_idle(now))
+  first = if choice is :idle_lanes { lowest } else { lowest + 1 }
   busier = Outlook {
     ..outlook,
     arrivals: outlook.arrivals.map(
@@ -121,11 +151,9 @@ fn lane_to_close(outlook: Outlook, lanes: [Lane], target: Seconds, now: Moment) 
     ),
   }
 
-  for at in reverse lowest..lanes.size {
-    may_close = if is_any_idle { lanes[at].seems_idle(now) } else { at != lowest }
-    if lanes[at].status(now) is not :open or not may_close { continue }
-    remaining = after_order(lanes, at, :close, now)
-    if first_miss(busier, remaining, target, now) is none {
+  for at in reverse first..lanes.size {
+    if choice.includes(lanes[at], now) and copes_without(busier, lanes, at, target, now) {
+      spec remaining = after_order(lanes, at, :close, now)
       prove every minute in 0..outlook.arrivals.size {
         not misses_target(outlook, remaining, target, now, minute)
       } by {
@@ -137,15 +165,6 @@ fn lane_to_close(outlook: Outlook, lanes: [Lane], target: Seconds, now: Moment) 
   }
 
   none
-}
-
-// Whether advice to close this lane is still safe, though it may no longer be the one to choose.
-pub fn can_spare(outlook: Outlook, lanes: [Lane], at: Size, target: Seconds, now: Moment) -> Bool {
-  remaining = after_order(lanes, at, :close, now)
-  lanes[at].status(now) is :open
-    and remaining.any(lane => lane.status(now) is :open)
-    and (lanes[at].seems_idle(now) or not lanes.any(lane => lane.seems_idle(now)))
-    and first_miss(outlook, remaining, target, now) is none
 }
 
 // A lane that's still closing is the last choice, since its cashier has just been let go.

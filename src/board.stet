@@ -1,8 +1,7 @@
 // The advice that's on the screen. The forecast's can flicker, so each piece is held for a minute.
-import ./advice { Advice, Policy, after_order, can_spare }
+import ./advice { Advice, Policy, can_spare, is_safe_to_close }
 import ./report { Report }
 import ./store { Store }
-import ./waits { meets_target }
 
 const hold_time = 60s
 
@@ -23,16 +22,7 @@ pub spec fn is_safe(advice: Advice, report: Report, store: Store, policy: Policy
     :steady => is_within_target
     :close(at) => is_within_target
       and report.doubt is none
-      and at < lanes.size
-      and lanes[at].status(now) is :open
-      and (any other, lane in lanes { other != at and lane.status(now) is :open })
-      and (lanes[at].seems_idle(now) or every lane in lanes { not lane.seems_idle(now) })
-      and meets_target(
-        report.forecast.outlook(),
-        after_order(lanes, at, :close, now),
-        policy.target,
-        now,
-      )
+      and is_safe_to_close(report.forecast.outlook(), lanes, at, policy.target, now)
     :call(at, deadline, _) => at < lanes.size
       and lanes[at].duty is not :staffed(_)
       and every minute, peak in report.peaks {

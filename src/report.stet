@@ -1,5 +1,5 @@
 // What the screen has to say at one moment: the forecast, the projected waits and the advice.
-import ./advice { Advice, Policy, advise, after_order }
+import ./advice { Advice, Policy, advise, is_safe_to_close }
 import ./forecast { Forecast, forecast_minutes }
 import ./history { current }
 import ./projection { Outlook, Point, project }
@@ -61,22 +61,7 @@ pub fn Report.new(store: Store, policy: Policy, is_log_readable: Bool) -> Report
   claim if result.advice is :close(at) {
     result.doubt is none
       and is_log_readable
-      and meets_target(
-        result.forecast.outlook(),
-        after_order(store.lanes, at, :close, store.now),
-        policy.target,
-        store.now,
-      )
-  }
-
-  claim if result.advice is :close(at)
-      and (any lane in store.lanes { lane.seems_idle(store.now) }) {
-    store.lanes[at].seems_idle(store.now)
-  }
-
-  claim if result.advice is :close(at) {
-    store.lanes[at].status(store.now) is :open
-      and any other, lane in store.lanes { other != at and lane.status(store.now) is :open }
+      and is_safe_to_close(result.forecast.outlook(), store.lanes, at, policy.target, store.now)
   }
 
   // No rush could be seen through a door that's stuck.
