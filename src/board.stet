@@ -16,7 +16,7 @@ pub type Board {
 // What has to be true of any advice that's shown beside this report, however old the advice is.
 pub spec fn is_safe(advice: Advice, report: Report, store: Store, policy: Policy) -> Bool {
   (lanes, now) = (store.lanes, store.now)
-  is_within_target = report.peaks.all(peak => not peak.is_over(policy.target))
+  is_within_target = report.is_within(policy.target)
   hides_a_call = says_call_now(report.advice, now) and not says_call_now(advice, now)
   (advice is :shut) == (report.advice is :shut) and not hides_a_call and match advice {
     :steady => is_within_target
@@ -25,11 +25,7 @@ pub spec fn is_safe(advice: Advice, report: Report, store: Store, policy: Policy
       and is_safe_to_close(report.forecast.outlook(), lanes, at, policy.target, now)
     :call(at, deadline, _) => at < lanes.size
       and lanes[at].duty is not :staffed(_)
-      and every minute, peak in report.peaks {
-        if deadline > now and peak.is_over(policy.target) {
-          deadline <= store.past.start + 1m * minute - Duration.from_seconds(policy.walk)
-        }
-      }
+      and report.leaves_time_to_walk(deadline, store, policy)
     :no_lane_left => every lane in lanes { lane.duty is :staffed(_) }
     :clearing | :shut => true
   }

@@ -202,13 +202,15 @@ pub fn History.head_counts(self) -> List<HeadCount> {
   @minutes.filter_map(minute => minute.head_count)
 }
 
+pub spec fn History.nobody_waited_in(self, pause: Pause) -> Bool {
+  every count in @head_counts() {
+    count.waiting == 0 or not pause.start <= count.time < pause.end
+  }
+}
+
 // A lane that paused while people were counted waiting wasn't short of shoppers.
 fn History.shows_no_line(self, lull: Lull) -> Bool {
-  claim if result {
-    every count in @head_counts() {
-      count.waiting == 0 or not lull.pause.start <= count.time < lull.pause.end
-    }
-  }
+  claim if result { @nobody_waited_in(lull.pause) }
 
   pause = lull.pause
   minutes = @minutes[(@position(pause.start) else 0)..(@position(pause.end) else current) + 1]
@@ -269,11 +271,7 @@ pub fn History.splits(self) -> List<Split> {
   // Only a sale can show that there was no line, and not by a pause in which people were counted.
   claim every at, split in result {
     if split.before.had_no_line or split.rest.had_no_line {
-      any lull in @minutes[at].lulls {
-        every count in @head_counts() {
-          count.waiting == 0 or not lull.pause.start <= count.time < lull.pause.end
-        }
-      }
+      any lull in @minutes[at].lulls { @nobody_waited_in(lull.pause) }
     }
   }
 

@@ -48,94 +48,33 @@ pub data Report {
 }
 
 pub fn Report.new(store: Store, policy: Policy, is_log_readable: Bool) -> Report {
-  claim result.forecast.line + result.forecast.in_store.sum() + result.forecast.later
-    <= store.past.backlog.people() + store.past.entered() * one_shopper + result.forecast.missed
-  claim result.forecast.accounts_for(store.past, store.spread())
+  // The forecast, and the numbers that are shown.
+  claim result.has_each_shopper_once(store)
+  claim result.starts_from_any_head_count(store)
+  claim result.shows_the_waits_of(store)
 
-  // A head count is the line for the rest of its minute, and the waits start from it at its moment.
-  claim if store.past.minutes[current].head_count is some(count) {
-    result.forecast.line == count.waiting * one_shopper
-      and result.forecast.outlook().start_of(0) == count.time
+  // The advice. All but SHUT agrees with the waits that are shown beside it.
+  claim (result.advice is :shut) == has_nobody(store)
+  claim if result.advice is not :shut {
+    (result.advice is :steady | :close(_)) == result.is_within(policy.target)
   }
 
-  claim if result.advice is :close(at) {
-    result.doubt is none
+  claim match result.advice {
+    :close(at) => result.doubt is none
       and is_log_readable
       and is_safe_to_close(result.forecast.outlook(), store.lanes, at, policy.target, store.now)
+    :call(at, deadline, _) => store.lanes[at].duty is not :staffed(_)
+      and result.leaves_time_to_walk(deadline, store, policy)
+    :clearing => result.eases_before_help(store, policy)
+    :no_lane_left => every lane in store.lanes { lane.duty is :staffed(_) }
+    :steady | :shut => true
   }
 
-  // No rush could be seen through a door that's stuck.
+  // The doubts. No rush could be seen through a door that's stuck. Nor are idle lanes relied on,
+  // unless their cashiers may just have had nobody to serve.
   claim if store.is_door_stuck() { result.doubt is not none }
-
-  // While some lanes sell, it doesn't rely on idle ones without a doubt, unless a recent sale or
-  // head count shows that their cashiers may just have had nobody to serve.
-  claim if result.doubt is none
-      and (any lane in store.lanes { lane.seems_idle(store.now) })
-      and (any lane in store.lanes {
-        lane.status(store.now) is :open and not lane.seems_idle(store.now)
-      }) {
-    others = store.lanes.filter(lane => not lane.seems_idle(store.now))
-    meets_target(result.forecast.outlook(), others, policy.target, store.now)
-      or (any count in store.past.head_counts() {
-        count.waiting == 0 and store.now - count.time <= 10m
-      })
-      or any minute in store.past.minutes {
-        any lull in minute.lulls {
-          store.now - lull.until <= 10m and every count in store.past.head_counts() {
-            count.waiting == 0 or not lull.pause.start <= count.time < lull.pause.end
-          }
-        }
-      }
-  }
-
-  // The waits and speeds that are shown are those of the store's own lanes, from its own time on.
-  claim result.peaks.size == forecast_minutes and result.speeds.size == forecast_minutes
-  claim every minute, peak in result.peaks {
-    every limit: Seconds {
-      peak.is_over(limit)
-        == misses_target(result.forecast.outlook(), store.lanes, limit, store.now, minute)
-    }
-  }
-
-  claim every minute, speed in result.speeds {
-    speed == store.lanes.sum(lane => lane.speed(store.past.start + 1m * (minute + 1)))
-  }
-
-  // A countdown leaves time to walk over before any minute that's shown over the target begins.
-  claim if result.advice is :call(_, deadline, _) and deadline > store.now {
-    every minute, peak in result.peaks {
-      if peak.is_over(policy.target) {
-        deadline <= store.past.start + 1m * minute - Duration.from_seconds(policy.walk)
-      }
-    }
-  }
-
-  // A call is left out only if no lane is spare, or the waits ease before it could help.
-  claim if result.advice is :call(at, _, _) { store.lanes[at].duty is not :staffed(_) }
-  claim if result.advice is :no_lane_left {
-    every lane in store.lanes { lane.duty is :staffed(_) }
-  }
-
-  claim if result.advice is :clearing {
-    every minute in 0..forecast_minutes {
-      arrival = store.now + Duration.from_seconds(policy.walk)
-      if store.past.start + 1m * (minute + 1) >= arrival {
-        not misses_target(result.forecast.outlook(), store.lanes, policy.target, arrival, minute)
-      }
-    }
-  }
-
-  // A store with no cashier and nobody coming in or waiting gets no warning. No other is said to be
-  // shut.
-  claim (result.advice is :shut)
-    == ((every lane in store.lanes { lane.duty is not :staffed(_) })
-      and nobody_came_lately(store.events, store.now)
-      and nobody_waited_lately(store.past, store.now))
-
-  // Any other advice agrees with the waits that are shown beside it.
-  claim if result.advice is not :shut {
-    (result.advice is :steady | :close(_))
-      == result.peaks.all(peak => not peak.is_over(policy.target))
+  claim if result.relies_on_idle_lanes(store, policy.target) and not was_empty_lately(store) {
+    result.doubt is not none
   }
 
   forecast = Forecast.new(store.past, store.spread(), store.now)
@@ -195,4 +134,98 @@ fn due_by_door_alone(store: Store) -> Int {
 
   entered = store.past.minutes.map(minute => minute.entered)
   store.spread().arrivals(entered)[current - silent_minutes..current].sum()
+}
+
+// What follows spells out the claims on `Report.new`, in their order.
+
+// Nobody is counted twice, and nobody is lost.
+spec fn Report.has_each_shopper_once(self, store: Store) -> Bool {
+  @forecast.line + @forecast.in_store.sum() + @forecast.later
+      <= store.past.backlog.people() + store.past.entered() * one_shopper + @forecast.missed
+    and @forecast.accounts_for(store.past, store.spread())
+}
+
+// A head count is the line for the rest of its minute, and the waits start from it at its moment.
+spec fn Report.starts_from_any_head_count(self, store: Store) -> Bool {
+  count = store.past.minutes[current].head_count else return true
+  @forecast.line == count.waiting * one_shopper and @forecast.outlook().start_of(0) == count.time
+}
+
+// The waits and speeds are those of the store's own lanes, from its own time on.
+spec fn Report.shows_the_waits_of(self, store: Store) -> Bool {
+  has_the_waits = every minute, peak in @peaks {
+    every limit: Seconds {
+      peak.is_over(limit)
+        == misses_target(@forecast.outlook(), store.lanes, limit, store.now, minute)
+    }
+  }
+
+  has_the_speeds = every minute, speed in @speeds {
+    speed == store.lanes.sum(lane => lane.speed(store.past.start + 1m * (minute + 1)))
+  }
+
+  @peaks.size == forecast_minutes
+    and @speeds.size == forecast_minutes
+    and has_the_waits
+    and has_the_speeds
+}
+
+// There's no cashier, and nobody has lately come in or been counted waiting.
+spec fn has_nobody(store: Store) -> Bool {
+  (every lane in store.lanes { lane.duty is not :staffed(_) })
+    and nobody_came_lately(store.events, store.now)
+    and nobody_waited_lately(store.past, store.now)
+}
+
+pub spec fn Report.is_within(self, target: Seconds) -> Bool {
+  @peaks.all(peak => not peak.is_over(target))
+}
+
+// A countdown leaves time to walk over before any minute that's shown over the target begins.
+pub spec fn Report.leaves_time_to_walk(
+  self,
+  deadline: Moment,
+  store: Store,
+  policy: Policy,
+) -> Bool {
+  every minute, peak in @peaks {
+    if deadline > store.now and peak.is_over(policy.target) {
+      deadline <= store.past.start + 1m * minute - Duration.from_seconds(policy.walk)
+    }
+  }
+}
+
+// No wait is over the target from when a cashier who is called now would arrive.
+spec fn Report.eases_before_help(self, store: Store, policy: Policy) -> Bool {
+  arrival = store.now + Duration.from_seconds(policy.walk)
+  every minute in 0..forecast_minutes {
+    if store.past.start + 1m * (minute + 1) >= arrival {
+      not misses_target(@forecast.outlook(), store.lanes, policy.target, arrival, minute)
+    }
+  }
+}
+
+// Some open lanes are idle and others are selling, and the target can't be met without the idle
+// ones.
+spec fn Report.relies_on_idle_lanes(self, store: Store, target: Seconds) -> Bool {
+  (lanes, now) = (store.lanes, store.now)
+  is_any_idle = any lane in lanes { lane.seems_idle(now) }
+  is_any_selling = any lane in lanes { lane.status(now) is :open and not lane.seems_idle(now) }
+  others = lanes.filter(lane => not lane.seems_idle(now))
+  is_any_idle and is_any_selling and not meets_target(@forecast.outlook(), others, target, now)
+}
+
+// A head count or a sale has shown an empty line in the last ten minutes.
+spec fn was_empty_lately(store: Store) -> Bool {
+  was_counted_empty = any count in store.past.head_counts() {
+    count.waiting == 0 and store.now - count.time <= 10m
+  }
+
+  had_a_lull = any minute in store.past.minutes {
+    any lull in minute.lulls {
+      store.now - lull.until <= 10m and store.past.nobody_waited_in(lull.pause)
+    }
+  }
+
+  was_counted_empty or had_a_lull
 }
