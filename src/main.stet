@@ -13,7 +13,7 @@ import ./advice { Policy }
 import ./app { App }
 import ./demo
 import ./log_file { LogFile }
-import ./named_lane { Frames, NamedLane, Watcher }
+import ./named_lane { LaneTracker, NamedLane, TrackedTerminal }
 import ./store { LaneCount }
 import ./units { Seconds }
 import ./view
@@ -60,7 +60,7 @@ fn start(options: Options) -> (App, Zone) {
 // Takes over the terminal, runs the view until it ends, and then puts the terminal back.
 fn run_on_screen(edit app: App, local: Zone) -> ui.Ending {
   (ending, received) = terminal.full_screen(time_to_stop, screen => {
-    with NamedLane = Frames.new(), ScreenIo = screen.io(), ScreenIo = Watcher {} {
+    with NamedLane = LaneTracker.new(), ScreenIo = screen.io(), ScreenIo = TrackedTerminal {} {
       ui.run(edit app, (edit draft, edit provider) => with ui.View = edit provider {
         view.show(edit draft, local, named: NamedLane.at_key())
         NamedLane.name_next(draft.board.lane_to_call())
