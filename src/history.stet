@@ -278,8 +278,15 @@ pub fn History.splits(self) -> List<Split> {
   List.filled_by(kept_minutes, at => @split(at))
 }
 
+pub spec fn History.has_gained_lull(self, before: History, number: Int) -> Bool {
+  @minute(number).has_lull() and not before.minute(number).has_lull()
+}
+
 pub fn History.add_lull(edit self, lull: Lull) {
   claim @entered() == (old self).entered()
+  claim every number: Int {
+    if @has_gained_lull(old self, number) { number == minute_of(lull.until) }
+  }
 
   if @position(lull.until) is some(at) { @minutes[at].lulls.push(lull) }
 }
@@ -287,6 +294,8 @@ pub fn History.add_lull(edit self, lull: Lull) {
 // Drops this lane's lulls that a sale between these times falls in. If it's earlier in the pause,
 // that pause starts from it.
 pub fn History.drop_lulls(edit self, lane: Size, began: Moment, ended: Moment) {
+  claim every number: Int { not @has_gained_lull(old self, number) }
+
   for at in (@position(began) else 0)..kept_minutes {
     @minutes[at].lulls.retain(lull => not lull.overlaps(lane, began, ended))
     for edit lull in @minutes[at].lulls {

@@ -16,6 +16,8 @@ pub data Pause { start: Moment, end: Moment }
 
 // Takes a sale that's about to be recorded for `lane`, which is at position `at`.
 pub fn Lull.before_sale(lane: Lane, at: Size, time: Moment, took: Seconds?) -> Lull? {
+  claim if result is some(lull) { lane.idle_until(time, took) == lull.until }
+
   until = try lane.idle_until(time, took)
   pause = Pause { start: try lane.last_sale, end: if took is none { time } else { until } }
   Lull { lane: at, from: time - lane.longest_gap(took), until, pause }

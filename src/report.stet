@@ -1,9 +1,10 @@
 // What the screen has to say at one moment: the forecast, the projected waits and the advice.
 import ./advice { Advice, Policy, advise, is_safe_to_close }
 import ./forecast { Forecast, forecast_minutes }
-import ./history { current }
+import ./history { History, current }
 import ./projection { Outlook, Point, project }
 import ./silence { silent_minutes }
+import ./spread { Spread }
 import ./store { Store, nobody_came_lately, nobody_waited_lately }
 import ./units { Seconds, one_shopper }
 import ./waits { first_miss, meets_target, misses_target }
@@ -59,15 +60,19 @@ pub fn Report.new(store: Store, policy: Policy, is_log_readable: Bool) -> Report
     (result.advice is :steady | :close(_)) == result.is_within(policy.target)
   }
 
-  claim match result.advice {
-    :close(at) => result.doubt is none
+  claim if result.advice is :close(at) {
+    result.doubt is none
       and is_log_readable
       and is_safe_to_close(result.forecast.outlook(), store.lanes, at, policy.target, store.now)
-    :call(at, deadline, _) => store.lanes[at].duty is not :staffed(_)
-      and result.leaves_time_to_walk(deadline, store, policy)
-    :clearing => result.eases_before_help(store, policy)
-    :no_lane_left => every lane in store.lanes { lane.duty is :staffed(_) }
-    :steady | :shut => true
+  }
+
+  claim if result.advice is :call(at, deadline, _) {
+    store.lanes[at].duty is not :staffed(_) and result.leaves_time_to_walk(deadline, store, policy)
+  }
+
+  claim if result.advice is :clearing { result.eases_before_help(store, policy) }
+  claim if result.advice is :no_lane_left {
+    every lane in store.lanes { lane.duty is :staffed(_) }
   }
 
   // The doubts. No rush could be seen through a door that's stuck. Nor are idle lanes relied on,
@@ -103,7 +108,8 @@ pub fn Report.new(store: Store, policy: Policy, is_log_readable: Bool) -> Report
 fn find_doubt(store: Store, outlook: Outlook, target: Seconds) -> Doubt? {
   if store.door.is_silent(store.now) { return :door_silent }
   if store.is_door_stuck() { return :door_stuck }
-  if store.are_registers_silent() and due_by_door_alone(store) >= missing_sales * one_shopper {
+  if store.are_registers_silent()
+      and due_by_door_alone(store.past, store.spread()) >= missing_sales * one_shopper {
     return :registers_silent
   }
 
@@ -124,16 +130,15 @@ fn lane_to_check(store: Store, outlook: Outlook, target: Seconds) -> Size? {
 }
 
 // The thousandths of a shopper who were due at the registers in the last ten minutes, by the door's
-// reports alone. This mustn't come from the forecast's Tally, in which a head count moves shoppers
-// out of those minutes, since giving one would then end the doubt while the registers stayed
-// silent.
-fn due_by_door_alone(store: Store) -> Int {
+// reports alone. This mustn't come from the forecast's Tally, where a head count takes shoppers out
+// of those minutes. Giving one could then end the doubt, while the registers stayed silent.
+fn due_by_door_alone(past: History, spread: Spread) -> Int {
   claim result == range_list(current - 10, current).sum(minute => {
-    store.spread().arriving_in(store.past.minutes.map(each => each.entered), minute)
+    spread.arriving_in(past.minutes.map(each => each.entered), minute)
   })
 
-  entered = store.past.minutes.map(minute => minute.entered)
-  store.spread().arrivals(entered)[current - silent_minutes..current].sum()
+  entered = past.minutes.map(minute => minute.entered)
+  spread.arrivals(entered)[current - silent_minutes..current].sum()
 }
 
 // What follows spells out the claims on `Report.new`, in their order.

@@ -128,10 +128,6 @@ spec fn keeps_minutes(past: History, before: History) -> Bool {
   }
 }
 
-spec fn has_gained_lull(past: History, before: History, number: Int) -> Bool {
-  past.minute(number).has_lull() and not before.minute(number).has_lull()
-}
-
 // Moves the store's clock on. It never goes back.
 pub fn Store.advance(edit self, now: Moment) {
   claim @past.entered() <= (old @past).entered()
@@ -139,7 +135,7 @@ pub fn Store.advance(edit self, now: Moment) {
   claim keeps_minutes(@past, old @past)
 
   // However long the lanes are silent, that's no sign of an empty line.
-  claim every number: Int { not has_gained_lull(@past, old @past, number) }
+  claim every number: Int { not @past.has_gained_lull(old @past, number) }
 
   latest = max(@now, now)
   var rolled = 0
@@ -162,7 +158,7 @@ pub fn Store.advance(edit self, now: Moment) {
 fn Store.end_minute(edit self) {
   proved require @past.start + 1m - @past.start == 1m
   claim keeps_minutes(@past, old @past) and minute_of(@past.start) == minute_of(old @past.start) + 1
-  claim every number: Int { not has_gained_lull(@past, old @past, number) }
+  claim every number: Int { not @past.has_gained_lull(old @past, number) }
 
   // For as long as sales go on, whoever is left from the oldest minute is carried over.
   claim if @last_sale is some(last) and @now - last < 4h {
@@ -241,7 +237,7 @@ pub fn Store.record(edit self, event: Event) {
 
   // A minute comes to have a lull only if this is the sale that ended it.
   claim every number: Int {
-    if has_gained_lull(@past, old @past, number) {
+    if @past.has_gained_lull(old @past, number) {
       event.action is :sale(at, took)
         and (old @lanes)[at].idle_until(event.time, took) is some(began)
         and minute_of(began) == number
