@@ -279,11 +279,11 @@ will really do, so the [limits](#limits) above still apply.
   out. Only a reported sale can be such a sign, and not if people were counted waiting in the pause
   before it. When a minute is four hours old, those who are left from it are carried over, as long
   as there's been a sale in the last four hours.
-- **Head counts.** A head count stands when it's read, and stays until one that's read later is
-  dated within 60 seconds of it. It's the line until its minute ends, and the waits start from it,
-  plus the margin. If it's above the estimate, the extra people are first those dropped in the last
-  30 minutes, then those still shopping, and only then new. Whoever it moves to the line is no
-  longer shopping.
+- **Head counts.** A head count stands when it's read. While its minute is kept, only one that's
+  read later and dated within 60 seconds of it can replace it. It's the line until its minute ends,
+  and the waits start from it, plus the margin. If it's above the estimate, the extra people are
+  first those dropped in the last 30 minutes, then those still shopping, and only then new. Whoever
+  it moves to the line is no longer shopping.
 - **Walking time.** A call that you make is timed from no earlier than your key, and lasts the whole
   `--walk`. Until that's over, the lane adds nothing, and the projected line is what it would be
   without the call. No sale or order shortens a walk, short of canceling the call.

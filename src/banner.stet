@@ -37,6 +37,7 @@ fn compose(advice: Advice, report: Report, policy: Policy, now: Moment, local: Z
   }
 
   claim if result.badge == :word("STEADY") { report.doubt is none }
+  claim (result.badge == :word("QUIET")) == (advice is :close(_))
   claim (result.badge == :word("SHUT")) == (advice is :shut)
   claim if advice is :shut { result.color is not :red | :yellow }
   claim if advice is :close(at) { result.headline == "Lane {at + 1} can close" }
